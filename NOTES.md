@@ -1,0 +1,35 @@
+# Notes
+
+## Open questions
+- **Is it acceptable that rounding can move a writer's own share by 0.01%?** The brief's first line says that nobody's ratings can raise their own share, and its rule says "before rounding". The app follows the rule. A writer's ratings change the others' fractions, so they can change who is rounded up.
+- **How much may a sheet give away?** Ratings are never shown, but shares come from them. A share of 0% says that everyone rated that writer 0 or nearly so, two sheets show which way ratings moved, and writers who compare notes can work out the last one's. The app accepts that, and says so on its "How it works" page.
+- **What if a writer never answers?** The brief has no deadline, so the song waits. Nobody can rate or accept for them. An administrator can withdraw the song, or change its writers.
+- **Can a final sheet be amended?** The brief doesn't say, so it can't. An administrator would list the song again.
+
+## Rules that always hold
+Who may see and do what:
+- A visitor can join, sign in and read how the method works.
+- A writer sees only the songs that they're listed on: who has rated, every version of the sheet, and who has accepted it. They rate their cowriters, and accept a sheet or call for another round.
+- An administrator sees every song in the same way, lists, changes and withdraws songs, and manages accounts. They can't rate, accept or call for a round unless they're one of the song's writers.
+- Nobody sees a writer's ratings but that writer, not even an administrator.
+
+The split:
+1. A song has four or more different writers.
+2. The song is cut into equal portions, one for each writer. Each writer's ratings divide their portion among the others, in proportion.
+3. Your own ratings never change your own share before rounding.
+4. The rounded shares total exactly 100%.
+5. Only you can give or change your ratings, and only while their round is open. You rate every cowriter, and not yourself.
+6. There's no sheet until everyone has rated, and then it has the shares that those ratings give.
+
+The agreement:
+
+7. A sheet never changes. Another round makes a new version.
+8. Only you can accept for you, and only the version that's under review.
+9. A sheet is final only when every writer has accepted that same version. Accepting an old one counts for nothing.
+10. Once its sheet is final, nothing about a song changes.
+11. Only an administrator lists, changes, withdraws or reinstates a song.
+12. Changing a song's writers starts a new round. So does changing its title or artist while a sheet is under review.
+
+## Other rules
+- A rating is a whole number from 0 to 100, and at least one cowriter has to get more than 0.
+- Shares are in hundredths of a percent. Each is rounded down, and the hundredths left over go to those who lost most by that. In a tie, the writer who is listed first gets it.
