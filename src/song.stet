@@ -1,0 +1,18 @@
+// A song, as it's saved. A form shows the message that follows each `where`.
+
+pub type Title = Text
+  where not it.is_blank() and it.char_count() <= 200, "Enter a title of up to 200 characters."
+
+pub type Artist = Text where it.char_count() <= 200, "Keep the artist's name to 200 characters."
+
+// `artist` is empty if nobody has recorded the song yet.
+pub data Details { title: Title, artist: Artist }
+
+// The ids of a song's writers, in the order that its sheets list them.
+pub type Lineup = List<Text>
+  where it.size >= 4 and Set.of(it).size == it.size, "Choose four or more different writers."
+
+pub type Stage = rating | reviewing | final | withdrawn
+
+// Rounds count from 1, and `since` is when the song reached its stage.
+pub data Song { details: Details, writers: Lineup, round: Int, stage: Stage, since: Moment }
