@@ -25,10 +25,10 @@ fn broken_by(before: State, user_id: Str, make_edit: fn(edit State)) -> Text? {
   tx.broken_rule.map(rule => "{rule.text()}")
 }
 
-test "only staff can set someone else's name" {
+test "only an administrator can set someone else's name" {
   expect broken_by(State {}, each("ann", "admin"), db => db.names.put("ann", "Ann")) is none
   expect broken_by(State {}, "bo", db => db.names.put("ann", "Ann"))
-    == "only staff can set someone else's name"
+    == "only an administrator can set someone else's name"
 }
 
 test "a song whose sheet is final never changes" {
