@@ -1,0 +1,79 @@
+// Rounds exact shares to hundredths of a percent, by the method of largest remainders.
+import big { Integer }
+
+// One hundred percent, in hundredths of a percent.
+pub const whole_song = 10_000
+
+// Writer number i has exactly `parts[i] / whole` of the song. The numbers outgrow an Int once a
+// song has about seven writers.
+pub data ExactShares { parts: List<Integer>, whole: Integer }
+
+pub spec fn total(numbers: [Integer]) -> Int { numbers.sum(number => number.value()) }
+
+pub spec fn ExactShares.cover_the_song(self) -> Bool {
+  @whole.value() > 0
+    and total(@parts) == @whole.value()
+    and (every part in @parts { part.value() >= 0 })
+}
+
+// How far `hundredths` falls short of a writer's exact share, where `whole` is one hundredth.
+pub spec fn ExactShares.shortfall(self, writer: Int, hundredths: Int) -> Int {
+  whole_song * @parts[writer].value() - hundredths * @whole.value()
+}
+
+// Rounds each share down, and gives each hundredth that's left to the writer who is furthest short.
+// In a tie, that's the one who comes first.
+pub fn ExactShares.rounded(self) -> List<Int> {
+  proved require @cover_the_song()
+  claim result.size == @parts.size and result.sum() == whole_song
+
+  // Nobody gains or loses as much as one hundredth.
+  claim every i, share in result { -@whole.value() < @shortfall(i, share) < @whole.value() }
+
+  var shares = List<Int>(), shortfalls = List<Integer>()
+  for done, part in @parts {
+    invariant shares.size == done and shortfalls.size == done
+    invariant every i, short in shortfalls {
+      short.value() == @shortfall(i, shares[i]) and 0 <= short.value() < @whole.value()
+    }
+
+    invariant total(shortfalls)
+      == whole_song * total(@parts[..done]) - shares.sum() * @whole.value()
+
+    division = part.mul_int(whole_song).div_rem_floor(@whole) else panic("the whole isn't 0")
+    shares.push(division.quotient.to_int() else panic("no part is more than the whole"))
+    shortfalls.push(division.remainder)
+  }
+
+  while shares.sum() < whole_song {
+    invariant shares.size == @parts.size and shortfalls.size == @parts.size
+    invariant every i, short in shortfalls {
+      short.value() == @shortfall(i, shares[i]) and -@whole.value() < short.value() < @whole.value()
+    }
+
+    invariant shares.sum() <= whole_song
+    invariant total(shortfalls) == (whole_song - shares.sum()) * @whole.value()
+
+    neediest = position_of_largest(shortfalls)
+    shares[neediest] += 1
+    shortfalls[neediest] = shortfalls[neediest].sub(@whole)
+  }
+
+  shares
+}
+
+fn position_of_largest(numbers: [Integer]) -> Size {
+  require not numbers.is_empty()
+  claim result < numbers.size
+  claim every number in numbers { number.value() <= numbers[result].value() }
+
+  var best: Size = 0
+  for i, number in numbers {
+    if number.compare(numbers[best]) > 0 { best = i }
+  }
+
+  best
+}
+
+// Writes hundredths of a percent as "12.50%".
+pub fn percent(hundredths: Int) -> Text { "{hundredths / 100}.{(hundredths % 100).zero_pad(2)}%" }
