@@ -1,0 +1,120 @@
+// The impartial method. A song is cut into one equal portion for each writer, and each writer's
+// ratings divide their portion among the others, in proportion.
+//
+// Ratings come as a square table, in which `rows[rater][writer]` is what `rater` gave `writer`.
+import big { Integer }
+import ./rounding { ExactShares, total, whole_song }
+
+// Whether every writer has given out some points, and none to themselves.
+pub fn is_complete(rows: [List<Int>]) -> Bool {
+  claim result
+    == (rows.size > 0 and (every rater, row in rows { is_fair_row(row, rater, rows.size) }))
+
+  for rater, row in rows {
+    if not is_fair_row(row, rater, rows.size) { return false }
+  }
+
+  not rows.is_empty()
+}
+
+fn is_fair_row(row: [Int], rater: Int, writer_count: Int) -> Bool {
+  row.size == writer_count
+    and row.get(rater) == 0
+    and row.all(points => points >= 0)
+    and row.sum() > 0
+}
+
+// Returns each writer's share, in hundredths of a percent.
+pub fn split(rows: [List<Int>]) -> List<Int> {
+  require is_complete(rows)
+  claim result.size == rows.size and result.sum() == whole_song
+  claim every share in result { share >= 0 }
+
+  // Each is less than one hundredth away from what the method gives.
+  spec whole = rows.size * denominator(rows)
+  claim every writer, share in result {
+    -whole < whole_song * numerator(rows, writer) - share * whole < whole
+  }
+
+  exact_shares(rows).rounded()
+}
+
+pub fn exact_shares(rows: [List<Int>]) -> ExactShares {
+  proved require is_complete(rows)
+  claim result.cover_the_song() and result.parts.size == rows.size
+  claim result.whole.value() == rows.size * denominator(rows)
+  claim every writer, part in result.parts { part.value() == numerator(rows, writer) }
+
+  // A part that equals `portion` stands for one whole portion.
+  var parts = List.filled(rows.size, Integer.from_int(0)), portion = Integer.from_int(1)
+  for done, row in rows {
+    invariant parts.size == rows.size and total(parts) == done * portion.value()
+    invariant portion.value() == denominator(rows[..done]) and portion.value() > 0
+    invariant every writer, part in parts {
+      part.value() == numerator(rows[..done], writer) and part.value() >= 0
+    }
+
+    parts = with_portion_added(parts, portion, row)
+    portion = portion.mul_int(row.sum())
+  }
+
+  ExactShares { parts, whole: portion.mul_int(rows.size) }
+}
+
+// Adds `row[i] / row.sum()` to each `parts[i] / portion`, and returns the new numerators.
+fn with_portion_added(parts: [Integer], portion: Integer, row: [Int]) -> List<Integer> {
+  proved require parts.size == row.size
+  claim result.size == parts.size
+  claim total(result) == (total(parts) + portion.value()) * row.sum()
+  claim every i, sum in result {
+    sum.value() == parts[i].value() * row.sum() + portion.value() * row[i]
+  }
+
+  all_points = row.sum()
+  var sums = List<Integer>()
+  for done, part in parts {
+    invariant total(sums) == total(parts[..done]) * all_points + portion.value() * row[..done].sum()
+
+    sums.push(part.mul_int(all_points).add(portion.mul_int(row[done])))
+  }
+
+  sums
+}
+
+// ## What the method means
+// A writer receives the sum of `row[writer] / row.sum()` portions, over all the rows. These two
+// give that sum as one fraction, by a/b + c/d = (ad + cb) / bd.
+
+pub spec fn numerator(rows: [List<Int>], writer: Int) -> Int {
+  last = rows.last() else return 0
+  rest = rows[..rows.size - 1]
+  numerator(rest, writer) * last.sum() + (last.get(writer) else 0) * denominator(rest)
+}
+
+pub spec fn denominator(rows: [List<Int>]) -> Int {
+  last = rows.last() else return 1
+  denominator(rows[..rows.size - 1]) * last.sum()
+}
+
+// Whatever a writer changes their ratings to, their own exact share is the same fraction.
+pub proof fn own_ratings_never_change_own_share(a: [List<Int>], b: [List<Int>], writer: Size) {
+  require is_complete(a) and is_complete(b) and a.size == b.size and writer < a.size
+  require every rater, row in a { rater == writer or row == b[rater] }
+  claim exact_shares(a).parts[writer].value() * exact_shares(b).whole.value()
+    == exact_shares(b).parts[writer].value() * exact_shares(a).whole.value()
+
+  same_portions_received(a, b, writer)
+}
+
+proof fn same_portions_received(a: [List<Int>], b: [List<Int>], writer: Size) {
+  require a.size == b.size
+  require every rater, row in a {
+    row == b[rater] or (row.get(writer) == 0 and b[rater].get(writer) == 0)
+  }
+
+  claim numerator(a, writer) * denominator(b) == numerator(b, writer) * denominator(a)
+
+  if a.size > 0 {
+    same_portions_received(a[..a.size - 1], b[..b.size - 1], writer)
+  }
+}
