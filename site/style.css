@@ -28,3 +28,18 @@ h2 { font-size: 1.25rem }
 .sign-in-again > .row { order: -1 }
 .sign-in-again::backdrop { background: var(--background) }
 fieldset[name=code] { display: contents }
+
+/* A song */
+.song-body { display: grid; grid-template-columns: minmax(0, 1fr) 19rem; gap: 2.5rem; align-items: start }
+.song-body > .stack { --gap: 1.5rem }
+.song-body aside h2 { font-size: 1.1rem; margin-bottom: .5rem }
+.writers li > div { min-width: 0; overflow-wrap: anywhere }
+
+.steps { display: grid; grid-template-columns: repeat(3, 1fr); gap: .5rem; padding: 0; list-style: none }
+.steps li { margin: 0; padding-top: .5rem; border-top: 4px solid var(--border); color: var(--muted-foreground) }
+.steps .reached { border-color: var(--primary) }
+.steps [aria-current] { color: var(--foreground); font-weight: 600 }
+
+@media (max-width: 56rem) {
+  .song-body { grid-template-columns: minmax(0, 1fr) }
+}

@@ -55,8 +55,25 @@ pub State is saved_state.Stored {
       only_own_name or tx.role >= Role.admin.rank(),
     )
 
+    only_admins = songs.all_changes(before.songs, (_, was, now) => {
+      tx.role >= Role.admin.rank() or is_writers_step(was, now)
+    })
+
+    kept_admins =
+      tx.keeps_rule("only an administrator lists, changes or withdraws a song", only_admins)
+    proved require kept_admins
+
     final_is_fixed = songs.all_old_rows(before.songs, song => song.stage != :final)
     kept_final = tx.keeps_rule("a song whose sheet is final never changes", final_is_fixed)
     proved require kept_final
   }
+}
+
+// Writers only move a song between its stages and rounds.
+fn is_writers_step(before: Song?, after: Song?) -> Bool {
+  (some(was), some(now)) = (before, after) else return false
+  now.details == was.details
+    and now.writers == was.writers
+    and was.stage != :withdrawn
+    and now.stage != :withdrawn
 }

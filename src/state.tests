@@ -36,3 +36,16 @@ test "a song whose sheet is final never changes" {
   expect broken_by(state_at(:final), "admin", db => db.songs.remove("s")) == rule
   expect broken_by(state_at(:final), "admin", db => db.songs.put("s", song_at(:withdrawn))) == rule
 }
+
+test "only an administrator lists, changes or withdraws a song" {
+  (before, song) = (state_at(:rating), song_at(:rating))
+  rule = "only an administrator lists, changes or withdraws a song"
+  changed = each(
+    Song { ..song, details: Details { title: "Mine", artist: "" } },
+    Song { ..song, writers: ["ann", "bo", "cy", "ed"], round: 2 },
+    song_at(:withdrawn),
+  )
+  expect broken_by(before, "ann", db => db.songs.put("s", changed)) == rule
+  expect broken_by(before, "ann", db => db.songs.put("new", song)) == rule
+  expect broken_by(before, "admin", db => db.songs.put("s", changed)) is none
+}

@@ -16,6 +16,9 @@ view HomeScreen() at "/" in Shell {
     <h1>
       if @is_admin { "All songs" } else { "Your songs" }
     </h1>
+    if @is_admin {
+      <a class="button primary" href="/songs/new"><Icon name={icons.plus}/>"List a song"</a>
+    }
   </header>
   if @songs.is_empty() { <NoSongs is_admin={@is_admin}/> } else { <SongTable songs={@songs}/> }
 }

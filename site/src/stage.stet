@@ -9,3 +9,19 @@ pub view StageBadge(stage: Stage) {
     :withdrawn => <span class="badge">"Withdrawn"</span>
   }
 }
+
+const steps: List<(Stage, Text)> = [
+  (:rating, "1. Rate in private"),
+  (:reviewing, "2. Review the sheet"),
+  (:final, "3. Agreed"),
+]
+
+pub view Steps(stage: Stage) {
+  <ol class="steps" aria-label="Steps">
+    for (step, label) in steps key step {
+      <li class.reached={Int(step) <= Int(stage)} aria-current={if step == stage { "step" }}>
+        {label}
+      </li>
+    }
+  </ol>
+}

@@ -1,0 +1,25 @@
+// Where one song stands, as its writers and the administrators see it.
+import server/backend { User }
+import ./access
+import ./account
+import ./song { Details, Stage }
+import ./state { State }
+
+pub data Writer { key id: Text, name: Text, is_me: Bool }
+
+pub data Progress { id: Text, details: Details, round: Int, stage: Stage, writers: List<Writer> }
+
+export query of_song(user: User, db: State, id: Text) -> Progress {
+  song = access.song(db, user, id)
+  Progress {
+    id,
+    details: song.details,
+    round: song.round,
+    stage: song.stage,
+    writers: song.writers.map(writer_id => Writer {
+      id: writer_id,
+      name: account.name_of(db, writer_id),
+      is_me: writer_id == user.id,
+    }),
+  }
+}
