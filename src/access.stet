@@ -2,11 +2,15 @@
 // test the user themselves.
 import calls
 import server/backend { User }
+import server/private_rows
+import ./ballot { Ballot }
 import ./roles { Role }
 import ./song { Song }
 import ./state { State }
 
 pub fn is_admin(user: User) -> Bool { user.role >= Role.admin.rank() }
+
+pub fn is_writer(user: User, listed: Song) -> Bool { listed.writers.has(user.id) }
 
 // Returns the songs that the user may see, each with its id.
 pub fn visible_songs(db: State, user: User) -> List<(Text, Song)> {
@@ -18,9 +22,29 @@ pub fn visible_songs(db: State, user: User) -> List<(Text, Song)> {
 pub fn song(db: State, user: User, id: Str) -> Song {
   claim succeeds == (db.songs.row(id) is some(row) and (is_admin(user) or row.writers.has(user.id)))
 
-  if db.songs.get(id) is some(found) and (is_admin(user) or found.writers.has(user.id)) {
-    return found
-  }
+  if db.songs.get(id) is some(found) and (is_admin(user) or is_writer(user, found)) { return found }
 
   fail calls.not_found("There's no such song, or you aren't one of its writers.")
+}
+
+// Returns a song whose split the user has a say in. Being an administrator doesn't give one.
+pub fn own_song(db: State, user: User, id: Str) -> Song {
+  found = song(db, user, id)
+  if not is_writer(user, found) {
+    fail calls.forbidden("Only this song's writers can do that.")
+  }
+
+  found
+}
+
+// Returns the ratings that the user sent most recently for a song, up to `last_round`.
+pub fn last_own_ballot(db: State, user: User, id: Str, last_round: Int) -> Ballot? {
+  claim before private_rows.read_as(owner) { owner == user.id }
+
+  for round in reverse 1..=last_round {
+    stored = db.ballots.get((id, round, user.id)) else continue
+    return stored.read(private_rows.read_as(user.id))
+  }
+
+  none
 }

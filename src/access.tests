@@ -2,9 +2,10 @@ import server/access_test { Customer }
 import server/scenarios { anonymous }
 import server/two_worlds
 import ./account { joined, signed_in }
-import ./band { Band }
+import ./band { Band, listing }
 import ./main { play }
 import ./people { invited }
+import ./manage
 
 // This fails if a user can see or change what's another's, or use what's only for staff. It finds
 // each export by itself, so keep it when you replace the example. If the app is meant to share
@@ -23,13 +24,33 @@ test "each route keeps users apart" with scenarios {
 test "only an administrator can tell what a writer's email address is" with scenarios {
   set_time_limit(5m)
   two_worlds.run(play, worlds => {
-    (admin, (bo, _)) = (signed_in("admin"), invited("bo"))
+    band = Band()
+    (admin, bo) = (band.admin, band.bo.client)
+    id = band.list_song()
     _ = worlds.secretly_either(
       owner: admin,
       outsiders: [bo, anonymous()],
-      () => admin.post_call(Server.people.invite("Ann", "ann@example.com", :writer)),
-      () => admin.post_call(Server.people.invite("Ann", "amy@example.com", :writer)),
+      () => admin.post_call(Server.people.invite("Eve", "eve@example.com", :writer)),
+      () => admin.post_call(Server.people.invite("Eve", "amy@example.com", :writer)),
     )
+    band.bo.rate(id, [1, 2, 3])
+    _ = bo.post_call(Server.manage.add(listing("Mine", band.ids())))
+  })
+}
+
+test "neither a cowriter nor an administrator can tell what Ann's ratings are" with scenarios {
+  set_time_limit(5m)
+  two_worlds.run(play, worlds => {
+    band = Band()
+    id = band.list_song()
+    _ = worlds.secretly_either(
+      owner: band.ann.client,
+      outsiders: [band.bo.client, band.admin, anonymous()],
+      () => band.ann.client.post_call(band.ann.rating(id, [90, 5, 5])),
+      () => band.ann.client.post_call(band.ann.rating(id, [0, 60, 70])),
+    )
+    band.bo.rate(id, [1, 2, 3])
+    _ = band.list_song("Another")
   })
 }
 
@@ -39,7 +60,8 @@ fn set_up_users(name: Str) -> Customer {
   (band, signed_out, admin) = (Band("-{name}"), joined("old-{name}"), signed_in("admin"))
   expect signed_out.post("/_calls/sign_out", "").status() == 204
   (leaver, leaver_id) = invited("left-{name}", :admin)
-  _ = band.list_song("Song of {name}")
+  id = band.list_song("Song of {name}")
+  band.ann.rate(id, [1, 2, 3])
   Customer {
     people: [copy band.ann.client, copy band.bo.client],
     staff: [copy admin],  // They may see every user's data.

@@ -1,9 +1,12 @@
 // The people whom most scenes need, and the steps that they take.
+import calls { Edit, ExportCall }
 import server/scenarios { TestClient }
 import ./account { signed_in }
+import ./ballot { Points, Rating }
 import ./manage { Listing }
 import ./people { invited }
 import ./progress { Progress }
+import ./ratings
 import ./song { Details }
 
 pub data Player { client: TestClient, id: Text }
@@ -39,3 +42,19 @@ pub fn Band.list_song(self, title: Str = "Tin Roof") -> Text {
 }
 
 pub fn Band.progress(self, id: Str) -> Progress { @admin.send(Server.progress.of_song(id)) }
+
+pub fn Player.ratings(self, id: Str) -> List<Rating> {
+  @client.send(Server.ratings.mine(id)) else panic("they aren't one of its writers")
+}
+
+pub fn Player.points(self, id: Str) -> List<Int> { @ratings(id).map(it => Int(it.points)) }
+
+// The call that their screen would make now. `points` are for the other writers, in order.
+pub fn Player.rating(self, id: Str, points: [Points]) -> ExportCall<List<Rating>> {
+  shown = @ratings(id)
+  var changed = copy shown
+  for i, given in points { changed[i].points = given }
+  Server.ratings.send(id, @client.send(Server.progress.of_song(id)).round, Edit.of(shown, changed))
+}
+
+pub fn Player.rate(self, id: Str, points: [Points]) { _ = @client.send(@rating(id, points)) }

@@ -6,8 +6,9 @@ import ./account_mail
 import ./catalog
 import ./manage
 import ./people
-import ./reset
 import ./progress
+import ./ratings
+import ./reset
 import ./state { database }
 
 // To keep one user from filling the server, add `calls_per_tenant` (`stet doc OVERLOAD`).
@@ -24,6 +25,7 @@ pub fn add(edit router: backend.Router) {
   manage.add_routes(edit router)
   people.add_routes(edit router)
   progress.add_routes(edit router)
+  ratings.add_routes(edit router)
   reset.add_routes(edit router)
   backend.add_sign_out(edit router, database)
   router.background(() => account_mail.send_codes(database))

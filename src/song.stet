@@ -16,3 +16,5 @@ pub type Stage = rating | reviewing | final | withdrawn
 
 // Rounds count from 1, and `since` is when the song reached its stage.
 pub data Song { details: Details, writers: Lineup, round: Int, stage: Stage, since: Moment }
+
+pub fn Song.is_at(self, stage: Stage, round: Int) -> Bool { @stage == stage and @round == round }

@@ -1,9 +1,12 @@
-// What the server saves, and the rules that it follows. Rows are held in memory, and each change is
+// What the server saves. Rows are held in memory, and each change is
 // synced to a log on disk before the reply is sent.
 import server/members
+import server/private_rows { Private }
 import server/saved_state
 import server/store
+import ./ballot { Ballot }
 import ./roles { Role }
+import ./rules
 import ./song { Song }
 
 // A form shows the message that follows each `where`.
@@ -18,10 +21,14 @@ pub SongIndexes is store.Indexes<Text, Song> {
   }
 }
 
+// A song's id, a round and a writer's id.
+pub type Turn = (Text, Int, Text)
+
 pub type State {
   // By user id. Show these to others, and not email addresses.
   pub names: store.Table<Text, UserName> = store.Table(),
   pub songs: store.Table<Text, Song, store.InMemory, SongIndexes> = store.Table(),  // by id
+  pub ballots: store.Table<Turn, Private<Ballot>> = store.Table(),
 }
 
 pub State is store.Tables
@@ -47,33 +54,34 @@ pub State is saved_state.Stored {
   // This runs after every change, whichever mutation, job or sign-up made it. If a rule is broken,
   // nothing is saved. Each `proved require` also shows that no mutation can break its rule.
   fn rules(before: State, after: State, edit tx: saved_state.Tx) {
-    State { names, songs } = after
+    // A new table won't compile until it's listed here, as a reminder to give it rules.
+    State { names: _, songs: _, ballots: _ } = after
 
-    only_own_name = names.all_changes(before.names, (member_id, _, _) => member_id == tx.user_id)
     tx.guard_rule(
       "only an administrator can set someone else's name",
-      only_own_name or tx.role >= Role.admin.rank(),
+      rules.only_own_name(before, after, tx),
+    )
+    tx.guard_rule(
+      "you rate every cowriter, and not yourself",
+      rules.ballots_are_complete(before, after),
     )
 
-    only_admins = songs.all_changes(before.songs, (_, was, now) => {
-      tx.role >= Role.admin.rank() or is_writers_step(was, now)
-    })
+    own_ballot = tx.keeps_rule(
+      "only you can give your ratings, while their round is open",
+      rules.only_own_ballot(before, after, tx),
+    )
+    proved require own_ballot
 
-    kept_admins =
-      tx.keeps_rule("only an administrator lists, changes or withdraws a song", only_admins)
-    proved require kept_admins
+    admins_manage = tx.keeps_rule(
+      "only an administrator lists, changes or withdraws a song",
+      rules.only_admins_manage(before, after, tx),
+    )
+    proved require admins_manage
 
-    final_is_fixed = songs.all_old_rows(before.songs, song => song.stage != :final)
-    kept_final = tx.keeps_rule("a song whose sheet is final never changes", final_is_fixed)
-    proved require kept_final
+    final_is_fixed = tx.keeps_rule(
+      "a song whose sheet is final never changes",
+      rules.final_songs_are_fixed(before, after),
+    )
+    proved require final_is_fixed
   }
-}
-
-// Writers only move a song between its stages and rounds.
-fn is_writers_step(before: Song?, after: Song?) -> Bool {
-  (some(was), some(now)) = (before, after) else return false
-  now.details == was.details
-    and now.writers == was.writers
-    and was.stage != :withdrawn
-    and now.stage != :withdrawn
 }

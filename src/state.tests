@@ -1,5 +1,6 @@
-// These tests break each rule in `State.rules` on purpose. The mutations never do, so nothing else
+// These tests break each rule in rules.stet on purpose. The mutations never do, so nothing else
 // would notice if a rule were weakened or removed.
+import ./ballot { Rating }
 import ./song { Details, Stage }
 
 const band: List<Text> = ["ann", "bo", "cy", "di"]
@@ -48,4 +49,27 @@ test "only an administrator lists, changes or withdraws a song" {
   expect broken_by(before, "ann", db => db.songs.put("s", changed)) == rule
   expect broken_by(before, "ann", db => db.songs.put("new", song)) == rule
   expect broken_by(before, "admin", db => db.songs.put("s", changed)) is none
+}
+
+fn put_ballot(edit db: State, rater: Str, rated: [Text], round: Int = 1) {
+  ballot = Ballot { ratings: rated.map(writer => Rating { writer, points: 1 }) }
+  db.ballots.put(("s", round, rater), Private(rater, ballot))
+}
+
+fn cowriters_of(rater: Str) -> List<Text> { band.filter(writer => writer != rater) }
+
+test "only you can give your ratings, while their round is open" {
+  rule = "only you can give your ratings, while their round is open"
+  (open, others) = (state_at(:rating), cowriters_of("ann"))
+  expect broken_by(open, "ann", db => put_ballot(edit db, "ann", others)) is none
+  expect broken_by(open, each("bo", "admin"), db => put_ballot(edit db, "ann", others)) == rule
+  expect broken_by(open, "mal", db => put_ballot(edit db, "mal", band)) == rule
+  expect broken_by(open, "ann", db => put_ballot(edit db, "ann", others, round: 2)) == rule
+  expect broken_by(state_at(:reviewing), "ann", db => put_ballot(edit db, "ann", others)) == rule
+}
+
+test "you rate every cowriter, and not yourself" {
+  rated = each(copy band, band[2..].list())
+  expect broken_by(state_at(:rating), "ann", db => put_ballot(edit db, "ann", rated))
+    == "you rate every cowriter, and not yourself"
 }

@@ -1,0 +1,20 @@
+// One writer's ratings in one round, as they're saved.
+
+pub type Points = Int where 0 <= it <= 100, "Enter a whole number from 0 to 100."
+
+// `writer` is the id of the cowriter who is being rated.
+pub data Rating { key writer: Text, points: Points }
+
+pub data Ballot { ratings: List<Rating> }
+
+pub fn Ballot.points_for(self, writer: Str) -> Points? {
+  @ratings.first_where(rating => rating.writer == writer)?.points
+}
+
+// Whether it rates each of the other writers once, in order, and nobody else.
+pub fn Ballot.rates_all_but(self, rater: Str, writers: [Text]) -> Bool {
+  @ratings.map(rating => copy rating.writer) == writers.filter(writer => writer != rater)
+}
+
+// Ratings that are all 0 don't say how to divide a portion.
+pub fn Ballot.gives_points(self) -> Bool { @ratings.any(rating => rating.points > 0) }

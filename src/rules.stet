@@ -1,0 +1,60 @@
+// What each of the rules in `State.rules` means. Each function says whether a change, which took
+// the saved data from `before` to `after`, keeps its rule.
+import server/private_rows
+import server/saved_state { Tx }
+import ./roles { Role }
+import ./song { Song, Stage }
+import ./state { State, Turn }
+
+pub fn only_own_name(before: State, after: State, tx: Tx) -> Bool {
+  is_by_admin(tx) or after.names.all_changes(before.names, (id, _, _) => id == tx.user_id)
+}
+
+// ## Ratings
+
+pub fn only_own_ballot(before: State, after: State, tx: Tx) -> Bool {
+  after.ballots.all_changes(before.ballots, (turn, _, row) => {
+    row?.owner == tx.user_id and is_own_turn(before, tx, turn, :rating)
+  })
+}
+
+pub fn ballots_are_complete(before: State, after: State) -> Bool {
+  after.ballots.all_changes(before.ballots, ((id, _, rater), _, row) => {
+    row is some(stored)
+      and stored.read(private_rows.read_as(rater)) is some(ballot)
+      and before.songs.get(id) is some(song)
+      and ballot.rates_all_but(rater, song.writers)
+      and ballot.gives_points()
+  })
+}
+
+// ## Songs
+
+pub fn only_admins_manage(before: State, after: State, tx: Tx) -> Bool {
+  is_by_admin(tx)
+    or after.songs.all_changes(before.songs, (_, was, now) => is_writers_step(was, now))
+}
+
+pub fn final_songs_are_fixed(before: State, after: State) -> Bool {
+  after.songs.all_old_rows(before.songs, song => song.stage != :final)
+}
+
+// ## Helpers
+
+// Whether the turn is the caller's, in a song of theirs that's at this stage of that round.
+fn is_own_turn(db: State, tx: Tx, turn: Turn, stage: Stage) -> Bool {
+  (id, round, writer) = turn
+  song = db.songs.get(id) else return false
+  writer == tx.user_id and song.writers.has(writer) and song.stage == stage and song.round == round
+}
+
+fn is_by_admin(tx: Tx) -> Bool { tx.role >= Role.admin.rank() }
+
+// Writers only move a song between its stages and rounds.
+fn is_writers_step(before: Song?, after: Song?) -> Bool {
+  (some(was), some(now)) = (before, after) else return false
+  now.details == was.details
+    and now.writers == was.writers
+    and was.stage != :withdrawn
+    and now.stage != :withdrawn
+}
