@@ -9,13 +9,13 @@
 }
 
 h1 { font-size: 2rem; line-height: 1.15; overflow-wrap: anywhere }
-h2 { font-size: 1.25rem }
+h2 { font: 700 1.3rem/1.25 var(--font-heading); letter-spacing: normal }
+hgroup .badge { margin-inline-start: .35rem; vertical-align: baseline }
 
 .brand {
   display: flex; align-items: center; gap: .5rem;
   font: 700 1.15rem var(--font-heading); color: var(--foreground); text-decoration: none;
 }
-.brand svg { width: 1.5rem; height: 1.5rem; color: var(--primary-text) }
 .account-link { display: flex; align-items: center; gap: .5rem; color: inherit; text-decoration: none }
 .song-title { font: 600 1.05rem var(--font-heading) }
 .byline { display: block; color: var(--muted-foreground); font-weight: 400 }
@@ -33,6 +33,8 @@ fieldset[name=code] { display: contents }
 .song-body { display: grid; grid-template-columns: minmax(0, 1fr) 19rem; gap: 2.5rem; align-items: start }
 .song-body > .stack { --gap: 1.5rem }
 .song-body aside h2 { font-size: 1.1rem; margin-bottom: .5rem }
+.writers li { align-items: center }
+.writers .avatar { background: oklch(.88 .07 var(--hue)); color: oklch(.35 .08 var(--hue)) }
 .writers li > div { min-width: 0; overflow-wrap: anywhere }
 
 .steps { display: grid; grid-template-columns: repeat(3, 1fr); gap: .5rem; padding: 0; list-style: none }
@@ -42,4 +44,23 @@ fieldset[name=code] { display: contents }
 
 @media (max-width: 56rem) {
   .song-body { grid-template-columns: minmax(0, 1fr) }
+}
+
+/* Each writer's color comes from the --hue that their row or their arc sets. */
+.rating, .swatched, .arc { --writer-color: oklch(.68 .14 var(--hue)) }
+.swatched { display: flex; align-items: center; gap: .6rem; font-weight: 600; overflow-wrap: anywhere }
+.swatched::before { content: ""; flex: none; border: .4rem solid var(--writer-color); border-radius: 50% }
+
+/* Rating */
+.rating { display: grid; grid-template-columns: 11rem 1fr 4.75rem 8rem; gap: .25rem 1rem; align-items: center }
+.rating [type=range] { width: 100% }
+.rating .gives { color: var(--muted-foreground); text-align: end; font-variant-numeric: tabular-nums }
+.rating .field-error { order: 1; grid-column: 1 / -1 }
+.with-note { align-items: center }
+.with-note p { flex: 1 1 16rem; align-self: center; display: flex; align-items: center; gap: .5rem; font-size: .875rem }
+
+@media (max-width: 42rem) {
+  .rating { grid-template-columns: 1fr 3rem 4.75rem }
+  .rating [type=range] { grid-column: 1 / 3 }
+  .rating .gives { grid-area: 1 / 2 / 2 / 4 }
 }

@@ -5,7 +5,8 @@ import ./account
 import ./song { Details, Stage }
 import ./state { State }
 
-pub data Writer { key id: Text, name: Text, is_me: Bool }
+// A writer is done once they've done what the song's stage asks of them.
+pub data Writer { key id: Text, name: Text, is_me: Bool, is_done: Bool }
 
 pub data Progress { id: Text, details: Details, round: Int, stage: Stage, writers: List<Writer> }
 
@@ -20,6 +21,7 @@ export query of_song(user: User, db: State, id: Text) -> Progress {
       id: writer_id,
       name: account.name_of(db, writer_id),
       is_me: writer_id == user.id,
+      is_done: db.ballots.has((id, song.round, writer_id)),
     }),
   }
 }

@@ -1,4 +1,5 @@
-import server/scenarios { anonymous }
+import test_tabs { css }
+import server/scenarios { anonymous, becomes_true }
 import ./account { joined }
 import ./band { Band }
 import ./main { play }
@@ -57,5 +58,56 @@ test "ratings that arrive late don't replace newer ones" {
     band.ann.rate(id, [7, 8, 9])
     expect band.ann.client.send(delayed) fails e and e.code == "changed_elsewhere"
     expect band.ann.points(id) == [7, 8, 9]
+  })
+}
+
+// ## Through the page
+
+test "a writer sees what their ratings give away, and then whom the song waits for" with test_tabs {
+  play(() => {
+    band = Band()
+    id = band.list_song()
+    tab = band.bo.client.open_tab("/songs/{id}")
+    expect tab.texts(css(".rating .swatched")) == ["Ann", "Cy", "Di"]
+    tab.type("Rate Ann", "80")
+    tab.type("Points for Cy", "40")
+    tab.type("Points for Di", "0")
+    expect tab.texts(css(".gives"))
+      == ["16.67% of the song", "8.33% of the song", "0.00% of the song"]
+
+    tab.click("Send my ratings")
+    expect band.bo.points(id) == [80, 40, 0]
+    expect tab.texts(css(".writers .status")) == ["Waiting", "Rated", "Waiting", "Waiting"]
+    band.ann.rate(id, [1, 1, 1])
+    expect becomes_true(10s, () => tab.has_text(css("main"), "Waiting for Cy and Di to rate."))
+
+    tab.type("Rate Di", "5")
+    tab.click("Update my ratings")
+    expect band.bo.points(id) == [80, 40, 5]
+  })
+}
+
+test "equal ratings can be sent without touching the form" with test_tabs {
+  play(() => {
+    band = Band()
+    id = band.list_song()
+    band.ann.client.open_tab("/songs/{id}").click("Send my ratings")
+    office = band.admin.open_tab("/songs/{id}")
+    expect office.texts(css(".writers .status")) == ["Rated", "Waiting", "Waiting", "Waiting"]
+    expect office.count(css(".rating")) == 0
+  })
+}
+
+test "a rating that's out of range is explained, and so are ratings that are all 0" with test_tabs {
+  play(() => {
+    band = Band()
+    tab = band.ann.client.open_tab("/songs/{band.list_song()}")
+    tab.type("Points for Bo", "101")
+    tab.click("Send my ratings")
+    expect tab.is_visible("Enter a whole number from 0 to 100.")
+
+    for name in ["Bo", "Cy", "Di"] { tab.type("Points for {name}", "0") }
+    tab.click("Send my ratings")
+    expect tab.is_visible("Give at least one cowriter more than 0.")
   })
 }

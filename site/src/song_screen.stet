@@ -1,11 +1,17 @@
 // One song: what there is to do now, with its writers beside that.
 import avatar { Avatar }
+import locale
 import ../../src/progress { Progress }
+import ../../src/ratings
+import ../../src/song { Stage }
+import ./charts { writer_hue }
 import ./layout { Shell }
+import ./rating_form { RatingForm }
 import ./stage { StageBadge, Steps }
 
 view SongScreen(id: Text) at "/songs/{id}" in Shell {
   live song = await Server.progress.of_song(id)
+  live my_ratings = await Server.ratings.mine(id)
 
   <title>"{@song.details.title} · Fair Measure"</title>
   <header>
@@ -21,6 +27,10 @@ view SongScreen(id: Text) at "/songs/{id}" in Shell {
   <div class="song-body">
     <div class="stack">
       if @song.stage != :withdrawn { <Steps stage={@song.stage}/> }
+      <WaitingNotice song={@song}/>
+      if @song.stage is :rating and @my_ratings is some(saved) {
+        <RatingForm song={@song} saved={saved}/>
+      }
     </div>
     <aside class="stack">
       <Writers song={@song}/>
@@ -28,18 +38,44 @@ view SongScreen(id: Text) at "/songs/{id}" in Shell {
   </div>
 }
 
+// Says whom the song is waiting for, unless the user is one of them.
+view WaitingNotice(song: Progress) {
+  live awaited = song.writers.filter(writer => not writer.is_done)
+
+  if song.stage is :rating | :reviewing and not @awaited.any(writer => writer.is_me) {
+    names = locale.list(@awaited.map(writer => copy writer.name))
+    <p class="alert" role="status">
+      if song.stage is :rating {
+        "Waiting for {names} to rate. The sheet appears once everyone has."
+      } else {
+        "Waiting for {names} to accept."
+      }
+    </p>
+  }
+}
+
 view Writers(song: Progress) {
   <div>
     <h2>"Writers"</h2>
     <ul class="list writers">
-      for writer in song.writers {
-        <li>
+      for place, writer in song.writers {
+        <li style.--hue="{writer_hue(place)}">
           <Avatar name={writer.name}/>
           <div>
             {writer.name} if writer.is_me { <span class="muted">" (you)"</span> }
           </div>
+          if standing(song.stage, writer.is_done) is some(word) {
+            <span class="status" class.success={writer.is_done}>{word}</span>
+          }
         </li>
       }
     </ul>
   </div>
+}
+
+table standing(stage: Stage, is_done: Bool) -> Str? {
+  :withdrawn           | _     => none
+  _                    | false => "Waiting"
+  :rating              | true  => "Rated"
+  :reviewing or :final | true  => "Accepted"
 }

@@ -1,0 +1,74 @@
+// Where a writer rates the others, and sees what that does with their portion.
+import editing { Draft }
+import icons { Icon }
+import widgets/toasts
+import ../../share/rounding { percent, whole_song }
+import ../../src/ballot { Rating }
+import ../../src/progress { Progress }
+import ../../src/ratings
+import ./charts { writer_hue }
+
+pub view RatingForm(song: Progress, saved: List<Rating>) {
+  var draft = Draft.of(saved)
+  live all_points = @draft.sum(rating => rating.points.value() else 0)
+  live is_sent = song.writers.any(writer => writer.is_me and writer.is_done)
+
+  <form
+    class="card"
+    data-never-store=""
+    edits={edit @draft}
+    key={song.round}
+    on.submit={
+      await Server.ratings.send(song.id, song.round, form)
+      toasts.show("Your ratings are in.", kind: :success)
+    }
+  >
+    <hgroup>
+      <h2>"How much did each of the others contribute?"</h2>
+      <p>
+        "You divide one of this song's {song.writers.size} equal portions. Only the proportions matter, so rating everyone low gains you nothing."
+      </p>
+    </hgroup>
+    for i, rating in @draft {
+      place = song.writers.find_where(writer => rating.writer.value() == writer.id) else continue
+      name = song.writers[place].name
+      <div class="rating" style.--hue="{writer_hue(place)}">
+        <span class="swatched">{name}</span>
+        <input
+          type="range"
+          min="0"
+          max="100"
+          aria-label="Rate {name}"
+          value={edit @draft[i].points}
+        />
+        <input
+          type="number"
+          min="0"
+          max="100"
+          aria-label="Points for {name}"
+          value={edit @draft[i].points}
+          required
+        />
+        <small class="gives">
+          {part_of_song(rating.points.value() else 0, @all_points, song.writers.size)}
+        </small>
+      </div>
+    }
+    <footer class="with-note">
+      <p class="muted">
+        <Icon name={icons.lock}/>
+        "Only you can see these. You can change them until everyone has rated."
+      </p>
+      <button class.primary={not @is_sent}>
+        if @is_sent { "Update my ratings" } else { "Send my ratings" }
+      </button>
+    </footer>
+  </form>
+}
+
+// How much of the whole song one rating gives away, to the nearest hundredth of a percent.
+pub fn part_of_song(points: Int, all_points: Int, portions: Int) -> Text {
+  whole = all_points * portions
+  hundredths = if whole == 0 { 0 } else { (whole_song * points + whole / 2) / whole }
+  "{percent(hundredths)} of the song"
+}
