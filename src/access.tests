@@ -50,7 +50,7 @@ test "neither a cowriter nor an administrator can tell what Ann's ratings are" w
       () => band.ann.client.post_call(band.ann.rating(id, [0, 60, 70])),
     )
     band.bo.rate(id, [1, 2, 3])
-    _ = band.list_song("Another")
+    _ = band.rated_song("Another")
   })
 }
 
@@ -62,6 +62,7 @@ fn set_up_users(name: Str) -> Customer {
   (leaver, leaver_id) = invited("left-{name}", :admin)
   id = band.list_song("Song of {name}")
   band.ann.rate(id, [1, 2, 3])
+  _ = band.rated_song("Ballad of {name}")
   Customer {
     people: [copy band.ann.client, copy band.bo.client],
     staff: [copy admin],  // They may see every user's data.

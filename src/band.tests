@@ -8,6 +8,7 @@ import ./people { invited }
 import ./progress { Progress }
 import ./ratings
 import ./song { Details }
+import ./versions
 
 pub data Player { client: TestClient, id: Text }
 
@@ -58,3 +59,26 @@ pub fn Player.rating(self, id: Str, points: [Points]) -> ExportCall<List<Rating>
 }
 
 pub fn Player.rate(self, id: Str, points: [Points]) { _ = @client.send(@rating(id, points)) }
+
+// These give Ann 45%, Bo 30%, Cy 15% and Di 10%, as share/method.tests works out.
+pub const uneven_ratings: List<List<Points>> = [
+  [50, 30, 20],
+  [3, 1, 1],
+  [100, 100, 0],
+  [70, 20, 10],
+]
+
+pub fn Band.rate_all(self, id: Str, points: [List<Points>]) {
+  for i, member in @players() { member.rate(id, points[i]) }
+}
+
+// Returns the id of a song whose first sheet, from `uneven_ratings`, is under review.
+pub fn Band.rated_song(self, title: Str = "Tin Roof") -> Text {
+  id = @list_song(title)
+  @rate_all(id, uneven_ratings)
+  id
+}
+
+pub fn Band.shares(self, id: Str, round: Int) -> List<Int> {
+  @admin.send(Server.versions.one(id, round)).lines.map(line => line.hundredths)
+}

@@ -16,9 +16,14 @@ import ./access
 import ./people
 import ./routes
 import ./state { database }
+import ./tally
 
-// Ratings are only opened for their own writer, and to check them as they're saved.
-claim never uses private_rows.read_as except [access.last_own_ballot, state.State.rules]
+// Ratings are only opened for their own writer, to check them, and to work out the shares.
+claim never uses private_rows.read_as except [
+  access.last_own_ballot,
+  state.State.rules,
+  tally.shares,
+]
 
 fn main() {
   system.private_file_modes()  // so that this machine's other users can't read what it saves

@@ -4,6 +4,7 @@ import server/backend { Tx, User }
 import server/private_rows { Private }
 import ./access
 import ./ballot { Ballot, Points, Rating }
+import ./rounds
 import ./song { Song }
 import ./state { State }
 
@@ -18,6 +19,7 @@ export query mine(user: User, db: State, id: Text) -> List<Rating>? {
 export mutation send(
   user: User,
   edit db: State,
+  edit tx: Tx,
   id: Text,
   round: Int,
   change: Edit<List<Rating>>,
@@ -37,6 +39,7 @@ export mutation send(
   }
 
   db.ballots.put((id, round, user.id), Private(user.id, ballot))
+  rounds.draw_sheet_if_all_rated(edit db, edit tx, id, song)
   ballot.ratings
 }
 

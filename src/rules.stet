@@ -5,6 +5,7 @@ import server/saved_state { Tx }
 import ./roles { Role }
 import ./song { Song, Stage }
 import ./state { State, Turn }
+import ./tally
 
 pub fn only_own_name(before: State, after: State, tx: Tx) -> Bool {
   is_by_admin(tx) or after.names.all_changes(before.names, (id, _, _) => id == tx.user_id)
@@ -25,6 +26,22 @@ pub fn ballots_are_complete(before: State, after: State) -> Bool {
       and before.songs.get(id) is some(song)
       and ballot.rates_all_but(rater, song.writers)
       and ballot.gives_points()
+  })
+}
+
+// ## Sheets
+
+pub fn sheets_are_fixed(before: State, after: State) -> Bool {
+  after.sheets.all_old_rows(before.sheets, _ => false)
+}
+
+pub fn sheets_follow_ballots(before: State, after: State) -> Bool {
+  after.sheets.all_changes(before.sheets, ((id, round), _, row) => {
+    sheet = row else return true
+    before.songs.get(id) is some(song)
+      and song.is_at(:rating, round)
+      and sheet.details == song.details
+      and tally.shares(after, id, song) == sheet.shares
   })
 }
 

@@ -7,6 +7,7 @@ import server/store
 import ./ballot { Ballot }
 import ./roles { Role }
 import ./rules
+import ./sheet { Sheet }
 import ./song { Song }
 
 // A form shows the message that follows each `where`.
@@ -29,6 +30,7 @@ pub type State {
   pub names: store.Table<Text, UserName> = store.Table(),
   pub songs: store.Table<Text, Song, store.InMemory, SongIndexes> = store.Table(),  // by id
   pub ballots: store.Table<Turn, Private<Ballot>> = store.Table(),
+  pub sheets: store.Table<(Text, Int), Sheet> = store.Table(),  // by song and round
 }
 
 pub State is store.Tables
@@ -55,7 +57,7 @@ pub State is saved_state.Stored {
   // nothing is saved. Each `proved require` also shows that no mutation can break its rule.
   fn rules(before: State, after: State, edit tx: saved_state.Tx) {
     // A new table won't compile until it's listed here, as a reminder to give it rules.
-    State { names: _, songs: _, ballots: _ } = after
+    State { names: _, songs: _, ballots: _, sheets: _ } = after
 
     tx.guard_rule(
       "only an administrator can set someone else's name",
@@ -65,12 +67,19 @@ pub State is saved_state.Stored {
       "you rate every cowriter, and not yourself",
       rules.ballots_are_complete(before, after),
     )
+    tx.guard_rule(
+      "a sheet has the shares that everyone's ratings give",
+      rules.sheets_follow_ballots(before, after),
+    )
 
     own_ballot = tx.keeps_rule(
       "only you can give your ratings, while their round is open",
       rules.only_own_ballot(before, after, tx),
     )
     proved require own_ballot
+
+    sheet_is_fixed = tx.keeps_rule("a sheet never changes", rules.sheets_are_fixed(before, after))
+    proved require sheet_is_fixed
 
     admins_manage = tx.keeps_rule(
       "only an administrator lists, changes or withdraws a song",

@@ -1,6 +1,7 @@
 // These tests break each rule in rules.stet on purpose. The mutations never do, so nothing else
 // would notice if a rule were weakened or removed.
 import ./ballot { Rating }
+import ./sheet { Share }
 import ./song { Details, Stage }
 
 const band: List<Text> = ["ann", "bo", "cy", "di"]
@@ -72,4 +73,28 @@ test "you rate every cowriter, and not yourself" {
   rated = each(copy band, band[2..].list())
   expect broken_by(state_at(:rating), "ann", db => put_ballot(edit db, "ann", rated))
     == "you rate every cowriter, and not yourself"
+}
+
+fn put_sheet(edit db: State, split: [Size]) {
+  shares = List.filled_by(4, i => Share { writer: band[i], hundredths: split[i] })
+  db.sheets.put(("s", 1), Sheet {
+    details: song_at(:rating).details,
+    shares,
+    drawn_at: Moment.epoch(),
+  })
+}
+
+test "a sheet has the shares that everyone's ratings give, and never changes" {
+  (rule, even) = ("a sheet has the shares that everyone's ratings give", List.filled(4, Size(2500)))
+  var before = state_at(:rating)
+  for rater in band {
+    expect broken_by(before, "ann", db => put_sheet(edit db, even)) == rule
+    put_ballot(edit before, rater, cowriters_of(rater))
+  }
+
+  expect broken_by(before, "ann", db => put_sheet(edit db, even)) is none
+  expect broken_by(before, "ann", db => put_sheet(edit db, [2501, 2499, 2500, 2500])) == rule
+
+  put_sheet(edit before, even)
+  expect broken_by(before, "admin", db => db.sheets.remove(("s", 1))) == "a sheet never changes"
 }

@@ -1,0 +1,65 @@
+// The versions of a song's split sheet, as people see them.
+import calls
+import fields
+import server/backend { User }
+import ./access
+import ./account
+import ./sheet { Sheet }
+import ./song { Details, Song, Stage }
+import ./state { State }
+
+// A version has the number of the round that made it.
+pub data Version { song_id: Text, round: Int }
+
+pub type Standing = under_review | final | void
+
+// `change` is from the previous version, and is none if the writer wasn't on one.
+pub data Line { key writer: Text, name: Text, is_me: Bool, hundredths: Int, change: Int? }
+
+pub Line is fields.Fields
+
+pub data SplitSheet {
+  version: Version,
+  standing: Standing,
+  details: Details,
+  drawn_at: Moment,
+  lines: List<Line>,
+}
+
+export query one(user: User, db: State, id: Text, round: Int) -> SplitSheet {
+  find(db, user, id, round) else fail calls.not_found("This song has no such version of its sheet.")
+}
+
+pub fn find(db: State, user: User, id: Str, round: Int) -> SplitSheet? {
+  song = access.song(db, user, id)
+  sheet = try db.sheets.get((id, round))
+  previous = sheet_before(db, id, round)
+  SplitSheet {
+    version: Version { song_id: id, round },
+    standing: standing(round == song.round, song.stage),
+    details: sheet.details,
+    drawn_at: sheet.drawn_at,
+    lines: sheet.shares.map(share => Line {
+      writer: share.writer,
+      name: account.name_of(db, share.writer),
+      is_me: share.writer == user.id,
+      hundredths: share.hundredths,
+      change: (previous?.share_of(share.writer)).map(was => share.hundredths - was),
+    }),
+  }
+}
+
+table standing(is_latest: Bool, stage: Stage) -> Standing {
+  true | :reviewing => :under_review
+  true | :final     => :final
+  _    | _          => :void
+}
+
+// A round that was cut short has no sheet, so this may go back more than one.
+fn sheet_before(db: State, id: Str, round: Int) -> Sheet? {
+  for earlier in reverse 1..round {
+    if db.sheets.get((id, earlier)) is some(found) { return found }
+  }
+
+  none
+}

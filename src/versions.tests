@@ -1,0 +1,59 @@
+import tasks
+import server/scenarios
+import ./band { Band, uneven_ratings }
+import ./main { play }
+
+with scenarios
+
+test "the last writer's ratings draw up the sheet, and close the round" {
+  play(() => {
+    band = Band()
+    id = band.list_song()
+    for i, player in band.players() {
+      expect band.shares(id, 1) fails e and e.kind is :not_found
+      player.rate(id, uneven_ratings[i])
+    }
+
+    expect band.shares(id, 1) == [4500, 3000, 1500, 1000]
+    expect band.progress(id).stage is :reviewing
+    expect band.ann.rate(id, [1, 1, 1]) fails e
+      and e.message == "That round has closed, so these ratings weren't saved."
+  })
+}
+
+test "whatever Cy gives the others, Cy's share is the same" {
+  play(() => {
+    band = Band()
+    id = band.list_song()
+    band.rate_all(id, [[50, 30, 20], [3, 1, 1], [0, 0, 1], [70, 20, 10]])
+    expect band.shares(id, 1) == [3250, 1750, 1500, 3500]
+  })
+}
+
+test "four writers who rate at the same moment get one sheet" {
+  play(() => {
+    band = Band()
+    id = band.list_song()
+    players = band.players()
+    sendings = List.filled_by(4, i => players[i].rating(id, uneven_ratings[i]))
+    simulate(only: [], () => {
+      replies = tasks.map_index(4, i => players[i].client.post_call(sendings[i]))
+      expect replies.all(reply => reply.status() == 200)
+    })
+
+    expect band.shares(id, 1) == [4500, 3000, 1500, 1000]
+  })
+}
+
+test "the last ratings and their sheet are saved once, even if the server crashes" {
+  play(() => {
+    band = Band()
+    id = band.list_song()
+    for i, player in band.players()[..3] { player.rate(id, uneven_ratings[i]) }
+    (di, sending) =
+      (band.di.client.with_header("idempotency-key", "k"), band.di.rating(id, uneven_ratings[3]))
+    _ = simulate(() => di.post_call(sending))
+    _ = di.send(sending)
+    expect band.shares(id, 1) == [4500, 3000, 1500, 1000]
+  })
+}
