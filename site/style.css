@@ -64,3 +64,20 @@ fieldset[name=code] { display: contents }
   .rating [type=range] { grid-column: 1 / 3 }
   .rating .gives { grid-area: 1 / 2 / 2 / 4 }
 }
+
+/* A split sheet */
+.review { --gap: 1.25rem }
+.shares { display: flex; flex-wrap: wrap; gap: 1.5rem 2.5rem; align-items: flex-start; justify-content: center }
+.shares > div { flex: 1 1 20rem; min-width: 0 }
+.share { font-size: 1.05rem }
+.total { display: flex; justify-content: space-between; padding: .6rem .75rem; font-variant-numeric: tabular-nums }
+.total strong { font-size: 1.05rem }
+
+.record { flex: none; width: 15rem; height: auto; filter: drop-shadow(0 .4rem .6rem rgb(0 0 0 / .25)) }
+.record .vinyl { fill: #1d1917; stroke: #4a423d; stroke-width: .5 }
+.record .arc { fill: none; stroke: var(--writer-color); stroke-width: 47 }
+.record .groove { fill: none; stroke: rgb(0 0 0 / .16); stroke-width: .6 }
+.record .paper { fill: #fbf5e9 }
+.record text { text-anchor: middle; fill: #1d1917 }
+.record .figure { font: 700 20px var(--font-heading) }
+.record .caption { font-size: 10px; fill: #5f564f }

@@ -4,11 +4,19 @@ import ./access
 import ./account
 import ./song { Details, Stage }
 import ./state { State }
+import ./versions { SplitSheet }
 
 // A writer is done once they've done what the song's stage asks of them.
 pub data Writer { key id: Text, name: Text, is_me: Bool, is_done: Bool }
 
-pub data Progress { id: Text, details: Details, round: Int, stage: Stage, writers: List<Writer> }
+pub data Progress {
+  id: Text,
+  details: Details,
+  round: Int,
+  stage: Stage,
+  writers: List<Writer>,
+  sheet: SplitSheet?,
+}
 
 export query of_song(user: User, db: State, id: Text) -> Progress {
   song = access.song(db, user, id)
@@ -23,5 +31,6 @@ export query of_song(user: User, db: State, id: Text) -> Progress {
       is_me: writer_id == user.id,
       is_done: db.ballots.has((id, song.round, writer_id)),
     }),
+    sheet: versions.find(db, user, id, song.round),
   }
 }

@@ -1,4 +1,5 @@
 import tasks
+import test_tabs { css }
 import server/scenarios
 import ./band { Band, uneven_ratings }
 import ./main { play }
@@ -55,5 +56,31 @@ test "the last ratings and their sheet are saved once, even if the server crashe
     _ = simulate(() => di.post_call(sending))
     _ = di.send(sending)
     expect band.shares(id, 1) == [4500, 3000, 1500, 1000]
+  })
+}
+
+// ## Through the page
+
+test "the last to rate is shown the sheet, as figures and as a picture" with test_tabs {
+  play(() => {
+    band = Band()
+    id = band.list_song()
+    for i, player in band.players()[..3] { player.rate(id, uneven_ratings[i]) }
+    tab = band.di.client.open_tab("/songs/{id}")
+    for (name, points) in [("Ann", "70"), ("Bo", "20"), ("Cy", "10")] {
+      tab.type("Rate {name}", points)
+    }
+
+    tab.click("Send my ratings")
+
+    expect tab.texts(css(".shares .swatched")) == ["Ann", "Bo", "Cy", "Di"]
+    expect tab.texts(css(".share")) == ["45.00%", "30.00%", "15.00%", "10.00%"]
+    expect tab.texts(css(".total strong")) == ["100.00%"]
+    expect tab.texts(css(".record text")) == ["10.00%", "your share"]
+    for i, (start, length) in [(0, 4500), (4500, 3000), (7500, 1500), (9000, 1000)] {
+      arc = css(".arc:nth-of-type({i + 2})")
+      expect tab.attribute(arc, "stroke-dashoffset") == "{-start}"
+      expect tab.attribute(arc, "stroke-dasharray") == "{length} 10000"
+    }
   })
 }

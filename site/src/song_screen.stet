@@ -7,6 +7,7 @@ import ../../src/song { Stage }
 import ./charts { writer_hue }
 import ./layout { Shell }
 import ./rating_form { RatingForm }
+import ./review { Review }
 import ./stage { StageBadge, Steps }
 
 view SongScreen(id: Text) at "/songs/{id}" in Shell {
@@ -30,6 +31,9 @@ view SongScreen(id: Text) at "/songs/{id}" in Shell {
       <WaitingNotice song={@song}/>
       if @song.stage is :rating and @my_ratings is some(saved) {
         <RatingForm song={@song} saved={saved}/>
+      }
+      if @song.sheet is some(sheet) and sheet.standing != :void {
+        <Review sheet={sheet} key={@song.round}/>
       }
     </div>
     <aside class="stack">

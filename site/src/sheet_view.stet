@@ -1,0 +1,53 @@
+// A split sheet's shares, as a picture and a table.
+import extra/data_table { column }
+import ../../share/rounding { percent }
+import ../../src/versions { Line, SplitSheet }
+import ./charts { Record, writer_hue }
+
+pub view Shares(sheet: SplitSheet) {
+  live mine = sheet.lines.first_where(line => line.is_me)
+  live total = percent(sheet.lines.sum(line => line.hundredths))
+
+  <div class="shares">
+    <Record
+      shares={sheet.lines.map(line => line.hundredths)}
+      figure={if @mine is some(line) { percent(line.hundredths) } else { @total }}
+      caption={if @mine is none { "in all" } else { "your share" }}
+    />
+    <div>
+      <ShareTable lines={sheet.lines}/>
+      <p class="total"><span>"Total"</span> <strong>{@total}</strong></p>
+    </div>
+  </div>
+}
+
+view ShareTable(lines: List<Line>) {
+  live columns = [
+    column("name", "Writer", cell_class: "wrap"),
+    column("change", "Change", hidden: lines.all(line => line.change is none)),
+    column("hundredths", "Share"),
+  ]
+  live table = data_table.table(lines, line => line.writer, @columns, is_paged: false)
+
+  <data_table.Table table={@table} label="Shares" cards={false}>
+    view cell(line, field) {
+      match field {
+        "name" => {
+          place = lines.find_where(other => other.writer == line.writer) else return
+          <span class="swatched" style.--hue="{writer_hue(place)}">{line.name}</span>
+        }
+        "change" => <span class="muted change">{change_text(line.change)}</span>
+        else => <strong class="share">{percent(line.hundredths)}</strong>
+      }
+    }
+  </data_table.Table>
+}
+
+fn change_text(change: Int?) -> Text {
+  match change {
+    none => "New"
+    some(0) => "Same"
+    some(gain) if gain > 0 => "+{percent(gain)}"
+    some(loss) => "−{percent(-loss)}"
+  }
+}
