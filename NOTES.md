@@ -33,3 +33,4 @@ The agreement:
 ## Other rules
 - A rating is a whole number from 0 to 100, and at least one cowriter has to get more than 0.
 - Shares are in hundredths of a percent. Each is rounded down, and the hundredths left over go to those who lost most by that. In a tie, the writer who is listed first gets it.
+- A writer can change their ratings until the last writer's are in. The form starts at what they gave last time, or else at 50.

@@ -34,6 +34,7 @@ test "only an administrator can tell what a writer's email address is" with scen
       () => admin.post_call(Server.people.invite("Eve", "amy@example.com", :writer)),
     )
     band.bo.rate(id, [1, 2, 3])
+    band.bo.accept(band.rated_song("Another"), 1)
     _ = bo.post_call(Server.manage.add(listing("Mine", band.ids())))
   })
 }
@@ -50,7 +51,7 @@ test "neither a cowriter nor an administrator can tell what Ann's ratings are" w
       () => band.ann.client.post_call(band.ann.rating(id, [0, 60, 70])),
     )
     band.bo.rate(id, [1, 2, 3])
-    _ = band.rated_song("Another")
+    band.bo.accept(band.rated_song("Another"), 1)
   })
 }
 
@@ -62,7 +63,7 @@ fn set_up_users(name: Str) -> Customer {
   (leaver, leaver_id) = invited("left-{name}", :admin)
   id = band.list_song("Song of {name}")
   band.ann.rate(id, [1, 2, 3])
-  _ = band.rated_song("Ballad of {name}")
+  band.ann.accept(band.rated_song("Ballad of {name}"), 1)
   Customer {
     people: [copy band.ann.client, copy band.bo.client],
     staff: [copy admin],  // They may see every user's data.

@@ -1,14 +1,15 @@
 // The people whom most scenes need, and the steps that they take.
-import calls { Edit, ExportCall }
+import calls { Edit, ExportCall, Seen }
 import server/scenarios { TestClient }
 import ./account { signed_in }
 import ./ballot { Points, Rating }
+import ./decisions
 import ./manage { Listing }
 import ./people { invited }
 import ./progress { Progress }
 import ./ratings
 import ./song { Details }
-import ./versions
+import ./versions { Version }
 
 pub data Player { client: TestClient, id: Text }
 
@@ -81,4 +82,17 @@ pub fn Band.rated_song(self, title: Str = "Tin Roof") -> Text {
 
 pub fn Band.shares(self, id: Str, round: Int) -> List<Int> {
   @admin.send(Server.versions.one(id, round)).lines.map(line => line.hundredths)
+}
+
+pub fn version(id: Str, round: Int) -> Seen<Version> { Seen.of(Version { song_id: id, round }) }
+
+pub fn accepting(id: Str, round: Int) -> ExportCall<()> {
+  Server.decisions.accept(version(id, round))
+}
+
+pub fn Player.accept(self, id: Str, round: Int) { @client.send(accepting(id, round)) }
+
+// The names of the writers whom the song isn't waiting for.
+pub fn Band.done(self, id: Str) -> List<Text> {
+  @progress(id).writers.filter(writer => writer.is_done).map(writer => copy writer.name)
 }

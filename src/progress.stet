@@ -2,6 +2,7 @@
 import server/backend { User }
 import ./access
 import ./account
+import ./rounds
 import ./song { Details, Stage }
 import ./state { State }
 import ./versions { SplitSheet }
@@ -29,7 +30,7 @@ export query of_song(user: User, db: State, id: Text) -> Progress {
       id: writer_id,
       name: account.name_of(db, writer_id),
       is_me: writer_id == user.id,
-      is_done: db.ballots.has((id, song.round, writer_id)),
+      is_done: not rounds.is_waiting_for(db, id, song, writer_id),
     }),
     sheet: versions.find(db, user, id, song.round),
   }

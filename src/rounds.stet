@@ -10,3 +10,18 @@ pub fn draw_sheet_if_all_rated(edit db: State, edit tx: Tx, id: Str, song: Song)
   db.sheets.insert((id, song.round), Sheet { details: song.details, shares, drawn_at: tx.now })
   db.songs.put(id, Song { ..song, stage: :reviewing, since: tx.now })
 }
+
+pub fn finalize_if_all_accepted(edit db: State, edit tx: Tx, id: Str, song: Song) {
+  if not song.writers.all(writer => db.acceptances.has((id, song.round, writer))) { return }
+  db.songs.put(id, Song { ..song, stage: :final, since: tx.now })
+}
+
+// Whether the song can't move on until this writer has rated or accepted.
+pub fn is_waiting_for(db: State, id: Str, song: Song, writer: Str) -> Bool {
+  if not song.writers.has(writer) { return false }
+  match song.stage {
+    :rating => not db.ballots.has((id, song.round, writer))
+    :reviewing => not db.acceptances.has((id, song.round, writer))
+    :final | :withdrawn => false
+  }
+}

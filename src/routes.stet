@@ -4,6 +4,7 @@ import server/http
 import ./account
 import ./account_mail
 import ./catalog
+import ./decisions
 import ./manage
 import ./people
 import ./progress
@@ -23,6 +24,7 @@ pub fn config() -> http.Config {
 pub fn add(edit router: backend.Router) {
   account.add_routes(edit router)
   catalog.add_routes(edit router)
+  decisions.add_routes(edit router)
   manage.add_routes(edit router)
   people.add_routes(edit router)
   progress.add_routes(edit router)

@@ -45,6 +45,23 @@ pub fn sheets_follow_ballots(before: State, after: State) -> Bool {
   })
 }
 
+// ## Agreeing
+
+// An acceptance is never edited or removed either.
+pub fn only_own_acceptance(before: State, after: State, tx: Tx) -> Bool {
+  after.acceptances.all_changes(before.acceptances, (turn, was, _) => {
+    was is none and is_own_turn(before, tx, turn, :reviewing)
+  })
+}
+
+pub fn final_is_unanimous(before: State, after: State) -> Bool {
+  after.songs.all_changes(before.songs, (id, _, now) => {
+    song = now else return true
+    song.stage != :final
+      or song.writers.all(writer => after.acceptances.has((id, song.round, writer)))
+  })
+}
+
 // ## Songs
 
 pub fn only_admins_manage(before: State, after: State, tx: Tx) -> Bool {

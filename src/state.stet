@@ -31,6 +31,7 @@ pub type State {
   pub songs: store.Table<Text, Song, store.InMemory, SongIndexes> = store.Table(),  // by id
   pub ballots: store.Table<Turn, Private<Ballot>> = store.Table(),
   pub sheets: store.Table<(Text, Int), Sheet> = store.Table(),  // by song and round
+  pub acceptances: store.Table<Turn, Moment> = store.Table(),
 }
 
 pub State is store.Tables
@@ -57,7 +58,7 @@ pub State is saved_state.Stored {
   // nothing is saved. Each `proved require` also shows that no mutation can break its rule.
   fn rules(before: State, after: State, edit tx: saved_state.Tx) {
     // A new table won't compile until it's listed here, as a reminder to give it rules.
-    State { names: _, songs: _, ballots: _, sheets: _ } = after
+    State { names: _, songs: _, ballots: _, sheets: _, acceptances: _ } = after
 
     tx.guard_rule(
       "only an administrator can set someone else's name",
@@ -80,6 +81,18 @@ pub State is saved_state.Stored {
 
     sheet_is_fixed = tx.keeps_rule("a sheet never changes", rules.sheets_are_fixed(before, after))
     proved require sheet_is_fixed
+
+    own_acceptance = tx.keeps_rule(
+      "only you can accept for you, and only the version that's under review",
+      rules.only_own_acceptance(before, after, tx),
+    )
+    proved require own_acceptance
+
+    unanimous = tx.keeps_rule(
+      "a sheet is final only when every writer has accepted that version",
+      rules.final_is_unanimous(before, after),
+    )
+    proved require unanimous
 
     admins_manage = tx.keeps_rule(
       "only an administrator lists, changes or withdraws a song",

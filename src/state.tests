@@ -98,3 +98,34 @@ test "a sheet has the shares that everyone's ratings give, and never changes" {
   put_sheet(edit before, even)
   expect broken_by(before, "admin", db => db.sheets.remove(("s", 1))) == "a sheet never changes"
 }
+
+fn put_acceptance(edit db: State, writer: Str, round: Int) {
+  db.acceptances.put(("s", round, writer), Moment.epoch())
+}
+
+test "only you can accept for you, and only the version that's under review" {
+  rule = "only you can accept for you, and only the version that's under review"
+  var before = state_at(:reviewing)
+  expect broken_by(before, "ann", db => put_acceptance(edit db, "ann", 1)) is none
+  expect broken_by(before, each("bo", "admin"), db => put_acceptance(edit db, "ann", 1)) == rule
+  expect broken_by(before, "mal", db => put_acceptance(edit db, "mal", 1)) == rule
+  expect broken_by(before, "ann", db => put_acceptance(edit db, "ann", 2)) == rule
+  expect broken_by(state_at(:rating), "ann", db => put_acceptance(edit db, "ann", 1)) == rule
+
+  put_acceptance(edit before, "ann", 1)
+  expect broken_by(before, "ann", db => db.acceptances.remove(("s", 1, "ann"))) == rule
+}
+
+test "a sheet is final only when every writer has accepted that version" {
+  var before = State {}
+  before.songs.put("s", song_at(:reviewing, 2))
+  for writer in band {
+    put_acceptance(edit before, writer, if writer == "di" { 1 } else { 2 })
+  }
+
+  expect broken_by(before, each("ann", "admin"), db => db.songs.put("s", song_at(:final, 2)))
+    == "a sheet is final only when every writer has accepted that version"
+
+  put_acceptance(edit before, "di", 2)
+  expect broken_by(before, "di", db => db.songs.put("s", song_at(:final, 2))) is none
+}

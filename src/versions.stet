@@ -14,7 +14,14 @@ pub data Version { song_id: Text, round: Int }
 pub type Standing = under_review | final | void
 
 // `change` is from the previous version, and is none if the writer wasn't on one.
-pub data Line { key writer: Text, name: Text, is_me: Bool, hundredths: Int, change: Int? }
+pub data Line {
+  key writer: Text,
+  name: Text,
+  is_me: Bool,
+  hundredths: Int,
+  change: Int?,
+  accepted_at: Moment?,
+}
 
 pub Line is fields.Fields
 
@@ -45,6 +52,7 @@ pub fn find(db: State, user: User, id: Str, round: Int) -> SplitSheet? {
       is_me: share.writer == user.id,
       hundredths: share.hundredths,
       change: (previous?.share_of(share.writer)).map(was => share.hundredths - was),
+      accepted_at: db.acceptances.get((id, round, share.writer)),
     }),
   }
 }

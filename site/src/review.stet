@@ -1,6 +1,11 @@
 // A song's present sheet, and what a writer can do about it.
+import calls
+import icons { Icon }
 import locale
-import ../../src/versions { SplitSheet }
+import widgets/dialog
+import ../../share/rounding { percent }
+import ../../src/decisions
+import ../../src/versions { Line, SplitSheet, Version }
 import ./sheet_view { Shares }
 
 pub view Review(sheet: SplitSheet) {
@@ -10,5 +15,39 @@ pub view Review(sheet: SplitSheet) {
       <p>"Drawn up from everyone's ratings on {locale.moment_date(sheet.drawn_at)}."</p>
     </hgroup>
     <Shares sheet={sheet}/>
+    if sheet.standing is :final {
+      <p class="alert success">"Every writer has accepted this version, so it's final."</p>
+    } else if sheet.lines.first_where(line => line.is_me) is some(mine) {
+      <Choices version={sheet.version} mine={mine}/>
+    }
+  </div>
+}
+
+view Choices(version: Version, mine: Line) {
+  live decision = calls.deciding_on(version)
+
+  fn ask_and_accept() {
+    // This is the version that the question names, even if the screen moves on behind it.
+    seen = copy @decision.seen
+    is_sure = await dialog.confirm(
+      "Accept version {version.round}, with {percent(mine.hundredths)} for you?",
+      detail: "Once every writer has accepted it, it can't be changed.",
+      accept: "Accept",
+    )
+    if is_sure { await Server.decisions.accept(seen) }
+  }
+
+  <div class="row with-note">
+    if mine.accepted_at is some(moment) {
+      <p class="success">
+        <Icon name={icons.circle_check}/>
+        "You accepted this version on {locale.moment_date(moment)}."
+      </p>
+    } else {
+      <p class="muted">"It's final once every writer has accepted it."</p>
+    }
+    if mine.accepted_at is none {
+      <button class="primary" on.click={await ask_and_accept()}>"Accept this split"</button>
+    }
   </div>
 }

@@ -22,12 +22,14 @@ pub view Shares(sheet: SplitSheet) {
 }
 
 view ShareTable(lines: List<Line>) {
+  var query = data_table.Query { page_size: lines.size }  // A sheet is always on one page.
   live columns = [
     column("name", "Writer", cell_class: "wrap"),
     column("change", "Change", hidden: lines.all(line => line.change is none)),
     column("hundredths", "Share"),
   ]
-  live table = data_table.table(lines, line => line.writer, @columns, is_paged: false)
+  live table =
+    data_table.table(lines, line => line.writer, @columns, @query, on.query: @query = value)
 
   <data_table.Table table={@table} label="Shares" cards={false}>
     view cell(line, field) {

@@ -1,0 +1,38 @@
+// What a writer decides about a sheet.
+import calls { Seen }
+import server/backend { Tx, User }
+import ./access
+import ./rounds
+import ./song { Song }
+import ./state { State }
+import ./versions { Version }
+
+// Accepting again does nothing, and keeps the first date.
+export mutation accept(user: User, edit db: State, edit tx: Tx, seen: Seen<Version>) {
+  id = seen.value.song_id
+  song = song_under_review(db, user, seen)
+  if db.acceptances.has((id, song.round, user.id)) { return }
+  db.acceptances.insert((id, song.round, user.id), tx.now)
+  rounds.finalize_if_all_accepted(edit db, edit tx, id, song)
+}
+
+// Returns the song, if the version that the writer was looking at is the one under review.
+fn song_under_review(db: State, user: User, seen: Seen<Version>) -> Song {
+  claim if succeeds {
+    result.stage == :reviewing and result.round == seen.value.round
+  }
+
+  Version { song_id, round } = seen.value
+  song = access.own_song(db, user, song_id)
+  seen.check_unchanged(
+    Version { song_id, round: song.round },
+    message: "Version {round} is no longer under review, since another round has begun.",
+  )
+
+  match song.stage {
+    :reviewing => song
+    :rating => fail calls.invalid("There's no sheet until everyone has rated.")
+    :final => fail calls.invalid("Everyone has accepted this sheet, so it's final.")
+    :withdrawn => fail calls.invalid("An administrator has withdrawn this song.")
+  }
+}
