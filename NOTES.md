@@ -34,3 +34,5 @@ The agreement:
 - A rating is a whole number from 0 to 100, and at least one cowriter has to get more than 0.
 - Shares are in hundredths of a percent. Each is rounded down, and the hundredths left over go to those who lost most by that. In a tie, the writer who is listed first gets it.
 - A writer can change their ratings until the last writer's are in. The form starts at what they gave last time, or else at 50.
+- A writer who has accepted can still call for another round, until the sheet is final. Everyone sees who called, and their note.
+- A version has the number of the round that made it, so a round that's cut short leaves a gap.

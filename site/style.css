@@ -81,3 +81,17 @@ fieldset[name=code] { display: contents }
 .record text { text-anchor: middle; fill: #1d1917 }
 .record .figure { font: 700 20px var(--font-heading) }
 .record .caption { font-size: 10px; fill: #5f564f }
+
+/* A song's history */
+.history { padding: 0; list-style: none }
+.history li { margin: 0; padding: .25rem 0 .75rem 1rem; border-inline-start: 2px solid var(--border) }
+.history li:first-child { border-color: var(--primary) }
+.history h3 { font-size: 1rem }
+.history small { margin-inline-start: .25rem; color: var(--muted-foreground); font-weight: 400 }
+.why { padding: .75rem 1.25rem; border-radius: var(--radius); background: var(--muted) }
+.note {
+  margin: .25rem 0; padding: 0; border: 0;
+  font: italic 1.1rem/1.35 var(--font-heading); white-space: pre-line; overflow-wrap: anywhere;
+}
+.note::before { content: "“" }
+.note::after { content: "”" }

@@ -33,9 +33,7 @@ test "only an administrator can tell what a writer's email address is" with scen
       () => admin.post_call(Server.people.invite("Eve", "eve@example.com", :writer)),
       () => admin.post_call(Server.people.invite("Eve", "amy@example.com", :writer)),
     )
-    band.bo.rate(id, [1, 2, 3])
-    band.bo.accept(band.rated_song("Another"), 1)
-    _ = bo.post_call(Server.manage.add(listing("Mine", band.ids())))
+    go_on_working(band, id)
   })
 }
 
@@ -50,9 +48,17 @@ test "neither a cowriter nor an administrator can tell what Ann's ratings are" w
       () => band.ann.client.post_call(band.ann.rating(id, [90, 5, 5])),
       () => band.ann.client.post_call(band.ann.rating(id, [0, 60, 70])),
     )
-    band.bo.rate(id, [1, 2, 3])
-    band.bo.accept(band.rated_song("Another"), 1)
+    go_on_working(band, id)
   })
+}
+
+// Makes the calls whose arguments `two_worlds` can't guess, so that their replies are compared too.
+fn go_on_working(band: Band, id: Str) {
+  band.bo.rate(id, [1, 2, 3])
+  another = band.rated_song("Another")
+  band.bo.accept(another, 1)
+  band.bo.call_another_round(another, 1)
+  _ = band.bo.client.post_call(Server.manage.add(listing("Mine", band.ids())))
 }
 
 // This is called for each of two users, on one server. If the test can't make an export work, it
@@ -64,6 +70,7 @@ fn set_up_users(name: Str) -> Customer {
   id = band.list_song("Song of {name}")
   band.ann.rate(id, [1, 2, 3])
   band.ann.accept(band.rated_song("Ballad of {name}"), 1)
+  band.ann.call_another_round(band.rated_song("Hymn of {name}"), 1)
   Customer {
     people: [copy band.ann.client, copy band.bo.client],
     staff: [copy admin],  // They may see every user's data.

@@ -96,3 +96,9 @@ pub fn Player.accept(self, id: Str, round: Int) { @client.send(accepting(id, rou
 pub fn Band.done(self, id: Str) -> List<Text> {
   @progress(id).writers.filter(writer => writer.is_done).map(writer => copy writer.name)
 }
+
+pub fn calling(id: Str, round: Int) -> ExportCall<()> {
+  Server.decisions.call_another_round(version(id, round), "I wrote the bridge.")
+}
+
+pub fn Player.call_another_round(self, id: Str, round: Int) { @client.send(calling(id, round)) }

@@ -1,9 +1,10 @@
 // What a writer decides about a sheet.
 import calls { Seen }
+import unicode
 import server/backend { Tx, User }
 import ./access
 import ./rounds
-import ./song { Song }
+import ./song { Note, Song }
 import ./state { State }
 import ./versions { Version }
 
@@ -14,6 +15,18 @@ export mutation accept(user: User, edit db: State, edit tx: Tx, seen: Seen<Versi
   if db.acceptances.has((id, song.round, user.id)) { return }
   db.acceptances.insert((id, song.round, user.id), tx.now)
   rounds.finalize_if_all_accepted(edit db, edit tx, id, song)
+}
+
+// A writer may do this even after accepting, until the last of the others has accepted too.
+export mutation call_another_round(
+  user: User,
+  edit db: State,
+  edit tx: Tx,
+  seen: Seen<Version>,
+  note: Note,
+) {
+  song = song_under_review(db, user, seen)
+  rounds.open_next(edit db, edit tx, seen.value.song_id, song, :called(unicode.trim(note)))
 }
 
 // Returns the song, if the version that the writer was looking at is the one under review.

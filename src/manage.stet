@@ -3,6 +3,7 @@ import calls
 import unicode
 import server/backend { Staff, Tx }
 import ./account
+import ./rounds
 import ./song { Details, Lineup, Song, Title }
 import ./state { State }
 
@@ -14,8 +15,7 @@ export mutation add(_: Staff, edit db: State, edit tx: Tx, listing: Listing) -> 
   writers = lineup_of(listing.writers)
   check_can_take_part(db, tx, writers)
   id = tx.new_id()
-  details = trimmed(listing.details)
-  db.songs.insert(id, Song { details, writers, round: 1, stage: :rating, since: tx.now })
+  rounds.open_first(edit db, edit tx, id, trimmed(listing.details), writers)
   id
 }
 

@@ -3,12 +3,14 @@ import server/backend { User }
 import ./access
 import ./account
 import ./rounds
-import ./song { Details, Stage }
+import ./song { Cause, Details, Stage }
 import ./state { State }
 import ./versions { SplitSheet }
 
 // A writer is done once they've done what the song's stage asks of them.
 pub data Writer { key id: Text, name: Text, is_me: Bool, is_done: Bool }
+
+pub data Round { key number: Int, cause: Cause, opened_by: Text, opened_at: Moment }
 
 pub data Progress {
   id: Text,
@@ -17,6 +19,7 @@ pub data Progress {
   stage: Stage,
   writers: List<Writer>,
   sheet: SplitSheet?,
+  history: List<Round>,
 }
 
 export query of_song(user: User, db: State, id: Text) -> Progress {
@@ -33,5 +36,18 @@ export query of_song(user: User, db: State, id: Text) -> Progress {
       is_done: not rounds.is_waiting_for(db, id, song, writer_id),
     }),
     sheet: versions.find(db, user, id, song.round),
+    history: history(db, id),
   }
+}
+
+fn history(db: State, id: Str) -> List<Round> {
+  db.openings.all().under(id).map(row => {
+    ((_, number), opening) = (row.key(), row.value())
+    Round {
+      number,
+      cause: opening.cause,
+      opened_by: account.name_of(db, opening.by),
+      opened_at: opening.at,
+    }
+  })
 }

@@ -1,9 +1,22 @@
 // How a song moves from one stage to the next. The caller has already checked who is asking.
 import server/saved_state { Tx }
 import ./sheet { Sheet }
-import ./song { Song }
+import ./song { Cause, Details, Lineup, Opening, Song }
 import ./state { State }
 import ./tally
+
+pub fn open_first(edit db: State, edit tx: Tx, id: Str, details: Details, writers: Lineup) {
+  db.songs.insert(id, Song { details, writers, round: 1, stage: :rating, since: tx.now })
+  db.openings.insert((id, 1), Opening { cause: :listed, by: tx.user_id, at: tx.now })
+}
+
+// Saves the song at the start of its next round. Ratings and acceptances are kept by round, so the
+// new one has none.
+pub fn open_next(edit db: State, edit tx: Tx, id: Str, song: Song, cause: Cause) {
+  round = song.round + 1
+  db.songs.put(id, Song { ..song, round, stage: :rating, since: tx.now })
+  db.openings.insert((id, round), Opening { cause, by: tx.user_id, at: tx.now })
+}
 
 pub fn draw_sheet_if_all_rated(edit db: State, edit tx: Tx, id: Str, song: Song) {
   shares = tally.shares(db, id, song) else return

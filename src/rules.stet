@@ -62,11 +62,39 @@ pub fn final_is_unanimous(before: State, after: State) -> Bool {
   })
 }
 
+// ## Rounds
+
+// A round's number is never used again, so neither are its ratings or its acceptances.
+pub fn rounds_go_forward(before: State, after: State) -> Bool {
+  after.songs.all_changes(before.songs, (id, old_song, new_song) => {
+    now = new_song else return false
+    was = old_song else return now.is_at(:rating, 1)
+    if now.round != was.round { return now.round > was.round and now.stage == :rating }
+    now.writers == was.writers
+      and may_follow(was.stage, now.stage)
+      and (now.stage == :rating or now.details == was.details)
+      and (now.stage != :reviewing or after.sheets.has((id, now.round)))
+  })
+}
+
+table may_follow(from: Stage, to: Stage) -> Bool {
+  :rating    | :rating or :reviewing or :withdrawn => true
+  :reviewing | :final or :withdrawn                => true
+  _          | _                                   => false
+}
+
+pub fn history_is_true(before: State, after: State, tx: Tx) -> Bool {
+  after.openings.all_changes(
+    before.openings,
+    (_, was, now) => was is none and now?.by == tx.user_id,
+  )
+}
+
 // ## Songs
 
 pub fn only_admins_manage(before: State, after: State, tx: Tx) -> Bool {
   is_by_admin(tx)
-    or after.songs.all_changes(before.songs, (_, was, now) => is_writers_step(was, now))
+    or after.songs.all_changes(before.songs, (_, was, now) => is_writers_step(was, now, tx))
 }
 
 pub fn final_songs_are_fixed(before: State, after: State) -> Bool {
@@ -84,10 +112,11 @@ fn is_own_turn(db: State, tx: Tx, turn: Turn, stage: Stage) -> Bool {
 
 fn is_by_admin(tx: Tx) -> Bool { tx.role >= Role.admin.rank() }
 
-// Writers only move a song between its stages and rounds.
-fn is_writers_step(before: Song?, after: Song?) -> Bool {
+// Writers only move their own song between its stages and rounds.
+fn is_writers_step(before: Song?, after: Song?, tx: Tx) -> Bool {
   (some(was), some(now)) = (before, after) else return false
-  now.details == was.details
+  was.writers.has(tx.user_id)
+    and now.details == was.details
     and now.writers == was.writers
     and was.stage != :withdrawn
     and now.stage != :withdrawn

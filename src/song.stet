@@ -18,3 +18,11 @@ pub type Stage = rating | reviewing | final | withdrawn
 pub data Song { details: Details, writers: Lineup, round: Int, stage: Stage, since: Moment }
 
 pub fn Song.is_at(self, stage: Stage, round: Int) -> Bool { @stage == stage and @round == round }
+
+pub type Note = Text where it.char_count() <= 1_000, "Keep your note to 1,000 characters."
+
+// Why a round began.
+pub type Cause = listed | called(Note)
+
+// How a round began. `by` is an account's id.
+pub data Opening { cause: Cause, by: Text, at: Moment }

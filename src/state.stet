@@ -8,7 +8,7 @@ import ./ballot { Ballot }
 import ./roles { Role }
 import ./rules
 import ./sheet { Sheet }
-import ./song { Song }
+import ./song { Opening, Song }
 
 // A form shows the message that follows each `where`.
 pub type UserName = Text
@@ -29,6 +29,7 @@ pub type State {
   // By user id. Show these to others, and not email addresses.
   pub names: store.Table<Text, UserName> = store.Table(),
   pub songs: store.Table<Text, Song, store.InMemory, SongIndexes> = store.Table(),  // by id
+  pub openings: store.Table<(Text, Int), Opening> = store.Table(),  // by song and round
   pub ballots: store.Table<Turn, Private<Ballot>> = store.Table(),
   pub sheets: store.Table<(Text, Int), Sheet> = store.Table(),  // by song and round
   pub acceptances: store.Table<Turn, Moment> = store.Table(),
@@ -58,7 +59,7 @@ pub State is saved_state.Stored {
   // nothing is saved. Each `proved require` also shows that no mutation can break its rule.
   fn rules(before: State, after: State, edit tx: saved_state.Tx) {
     // A new table won't compile until it's listed here, as a reminder to give it rules.
-    State { names: _, songs: _, ballots: _, sheets: _, acceptances: _ } = after
+    State { names: _, songs: _, openings: _, ballots: _, sheets: _, acceptances: _ } = after
 
     tx.guard_rule(
       "only an administrator can set someone else's name",
@@ -94,16 +95,28 @@ pub State is saved_state.Stored {
     )
     proved require unanimous
 
-    admins_manage = tx.keeps_rule(
-      "only an administrator lists, changes or withdraws a song",
-      rules.only_admins_manage(before, after, tx),
-    )
-    proved require admins_manage
-
     final_is_fixed = tx.keeps_rule(
       "a song whose sheet is final never changes",
       rules.final_songs_are_fixed(before, after),
     )
     proved require final_is_fixed
+
+    in_order = tx.keeps_rule(
+      "a round goes forward, with the same writers and the same sheet",
+      rules.rounds_go_forward(before, after),
+    )
+    proved require in_order
+
+    recorded = tx.keeps_rule(
+      "a round is opened in your own name, and stays in the history",
+      rules.history_is_true(before, after, tx),
+    )
+    proved require recorded
+
+    admins_manage = tx.keeps_rule(
+      "only an administrator lists, changes or withdraws a song",
+      rules.only_admins_manage(before, after, tx),
+    )
+    proved require admins_manage
   }
 }

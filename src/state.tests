@@ -129,3 +129,31 @@ test "a sheet is final only when every writer has accepted that version" {
   put_acceptance(edit before, "di", 2)
   expect broken_by(before, "di", db => db.songs.put("s", song_at(:final, 2))) is none
 }
+
+test "a round goes forward, with the same writers and the same sheet" {
+  rule = "a round goes forward, with the same writers and the same sheet"
+  reviewing = state_at(:reviewing)
+  expect broken_by(reviewing, "ann", db => db.songs.put("s", song_at(:rating, 2))) is none
+  expect broken_by(reviewing, "admin", db => db.songs.remove("s")) == rule
+
+  retitled = Song { ..song_at(:reviewing), details: Details { title: "Other", artist: "" } }
+  for song in [song_at(:rating), song_at(:rating, 0), song_at(:reviewing, 2), retitled] {
+    expect broken_by(reviewing, "admin", db => db.songs.put("s", song)) == rule
+  }
+
+  for song in [
+    song_at(:reviewing),
+    Song { ..song_at(:rating), writers: ["ann", "bo", "cy", "ed"] },
+  ] {
+    expect broken_by(state_at(:rating), "admin", db => db.songs.put("s", song)) == rule
+  }
+}
+
+test "a round is opened in your own name, and stays in the history" {
+  rule = "a round is opened in your own name, and stays in the history"
+  opening = Opening { cause: :called(""), by: "ann", at: Moment.epoch() }
+  var before = state_at(:reviewing)
+  expect broken_by(before, "bo", db => db.openings.put(("s", 2), opening)) == rule
+  before.openings.put(("s", 2), opening)
+  expect broken_by(before, "ann", db => db.openings.remove(("s", 2))) == rule
+}

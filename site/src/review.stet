@@ -25,6 +25,7 @@ pub view Review(sheet: SplitSheet) {
 
 view Choices(version: Version, mine: Line) {
   live decision = calls.deciding_on(version)
+  var is_calling = false
 
   fn ask_and_accept() {
     // This is the version that the question names, even if the screen moves on behind it.
@@ -46,8 +47,37 @@ view Choices(version: Version, mine: Line) {
     } else {
       <p class="muted">"It's final once every writer has accepted it."</p>
     }
+    <button on.click={@is_calling = true}>"Call for another round"</button>
     if mine.accepted_at is none {
       <button class="primary" on.click={await ask_and_accept()}>"Accept this split"</button>
     }
   </div>
+  if @is_calling {
+    <AnotherRoundDialog seen={@decision.seen} on.close={@is_calling = false}/>
+  }
+}
+
+view AnotherRoundDialog(seen: calls.Seen<Version>, on.close) {
+  <dialog.Dialog aria-label="Another round" on.close={on.close()}>
+    <form on.submit={await Server.decisions.call_another_round(seen, form)}>
+      <hgroup>
+        <h2>"Call for another round?"</h2>
+        <p>
+          "Version {seen.value.round} and its acceptances will be set aside, and everyone will rate again."
+        </p>
+      </hgroup>
+      <label>
+        "A note for the others, if you like"
+        <textarea
+          name="note"
+          rows="3"
+          placeholder="Is there a contribution that was overlooked?"
+        ></textarea>
+      </label>
+      <footer>
+        <button type="button" on.click={on.close()}>"Cancel"</button>
+        <button class="primary">"Start round {seen.value.round + 1}"</button>
+      </footer>
+    </form>
+  </dialog.Dialog>
 }

@@ -5,6 +5,7 @@ import ../../src/progress { Progress }
 import ../../src/ratings
 import ../../src/song { Stage }
 import ./charts { writer_hue }
+import ./history { Cause, History }
 import ./layout { Shell }
 import ./rating_form { RatingForm }
 import ./review { Review }
@@ -29,6 +30,9 @@ view SongScreen(id: Text) at "/songs/{id}" in Shell {
     <div class="stack">
       if @song.stage != :withdrawn { <Steps stage={@song.stage}/> }
       <WaitingNotice song={@song}/>
+      if @song.stage is :rating and @song.round > 1 and @song.history.last() is some(round) {
+        <div class="why"><Cause round={round}/></div>
+      }
       if @song.stage is :rating and @my_ratings is some(saved) {
         <RatingForm song={@song} saved={saved}/>
       }
@@ -38,6 +42,7 @@ view SongScreen(id: Text) at "/songs/{id}" in Shell {
     </div>
     <aside class="stack">
       <Writers song={@song}/>
+      <History rounds={@song.history}/>
     </aside>
   </div>
 }

@@ -1,0 +1,27 @@
+// A song's rounds, newest first: why each began, and the sheet that came of it.
+import locale
+import ../../src/progress { Round }
+
+pub view History(rounds: List<Round>) {
+  <div>
+    <h2>"History"</h2>
+    <ol class="history">
+      for round in rounds.reversed() {
+        <li>
+          <h3>"Round {round.number} " <small>{locale.moment_date(round.opened_at)}</small></h3>
+          <Cause round={round}/>
+        </li>
+      }
+    </ol>
+  </div>
+}
+
+pub view Cause(round: Round) {
+  match round.cause {
+    :listed => <p>"{round.opened_by} listed the song."</p>
+    :called(note) => {
+      <p>"{round.opened_by} called for another round."</p>
+      if not note.is_empty() { <blockquote class="note">{note}</blockquote> }
+    }
+  }
+}
