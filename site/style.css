@@ -95,3 +95,7 @@ fieldset[name=code] { display: contents }
 }
 .note::before { content: "“" }
 .note::after { content: "”" }
+
+/* Forms */
+.short-form { max-width: 42rem }
+.picker { --gap: .4rem }

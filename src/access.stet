@@ -1,7 +1,7 @@
 // Who may see and do what. Queries and mutations get their rows from these functions, and don't
 // test the user themselves.
 import calls
-import server/backend { User }
+import server/backend { Staff, User }
 import server/private_rows
 import ./ballot { Ballot }
 import ./roles { Role }
@@ -32,6 +32,16 @@ pub fn own_song(db: State, user: User, id: Str) -> Song {
   found = song(db, user, id)
   if not is_writer(user, found) {
     fail calls.forbidden("Only this song's writers can do that.")
+  }
+
+  found
+}
+
+// Returns a song that an administrator may still change.
+pub fn song_to_manage(db: State, _: Staff, id: Str) -> Song {
+  found = db.songs.get(id) else fail calls.not_found("There's no such song.")
+  if found.stage is :final {
+    fail calls.forbidden("This song's sheet is final, so it can't be changed.")
   }
 
   found

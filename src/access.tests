@@ -59,6 +59,11 @@ fn go_on_working(band: Band, id: Str) {
   band.bo.accept(another, 1)
   band.bo.call_another_round(another, 1)
   _ = band.bo.client.post_call(Server.manage.add(listing("Mine", band.ids())))
+  for client in [band.bo.client, band.admin] {
+    _ = client.post_call(band.amending(id, "Renamed", band.ids()))
+    _ = client.post_call(Server.manage.withdraw(band.position(another)))
+    _ = client.post_call(Server.manage.reinstate(band.position(another)))
+  }
 }
 
 // This is called for each of two users, on one server. If the test can't make an export work, it

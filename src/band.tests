@@ -4,7 +4,7 @@ import server/scenarios { TestClient }
 import ./account { signed_in }
 import ./ballot { Points, Rating }
 import ./decisions
-import ./manage { Listing }
+import ./manage { Listing, Position }
 import ./people { invited }
 import ./progress { Progress }
 import ./ratings
@@ -102,3 +102,24 @@ pub fn calling(id: Str, round: Int) -> ExportCall<()> {
 }
 
 pub fn Player.call_another_round(self, id: Str, round: Int) { @client.send(calling(id, round)) }
+
+pub fn Band.position(self, id: Str) -> Seen<Position> {
+  song = @progress(id)
+  Seen.of(Position { song_id: id, round: song.round, stage: song.stage })
+}
+
+pub fn Band.amending(self, id: Str, title: Str, writers: List<Text>) -> ExportCall<Listing> {
+  song = @progress(id)
+  shown = Listing { details: song.details, writers: song.writers.map(writer => copy writer.id) }
+  Server.manage.amend(@position(id), Edit.of(shown, listing(title, writers)))
+}
+
+pub fn Band.amend(self, id: Str, title: Str, writers: List<Text>) {
+  _ = @admin.send(@amending(id, title, writers))
+}
+
+pub fn Band.final_song(self, title: Str = "Tin Roof") -> Text {
+  id = @rated_song(title)
+  for member in @players() { member.accept(id, 1) }
+  id
+}

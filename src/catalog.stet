@@ -23,7 +23,7 @@ export query list(user: User, db: State) -> List<ListedSong> {
     id,
     title: song.details.title,
     artist: song.details.artist,
-    writers: song.writers.map(writer_id => account.name_of(db, writer_id)),
+    writers: account.names_of(db, song.writers),
     stage: song.stage,
     round: song.round,
     since: song.since,

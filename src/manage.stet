@@ -1,14 +1,19 @@
 // What an administrator does to songs.
-import calls
+import calls { Edit, Seen }
 import unicode
 import server/backend { Staff, Tx }
+import ./access
 import ./account
 import ./rounds
-import ./song { Details, Lineup, Song, Title }
+import ./song { Amendment, Details, Lineup, Song, Stage, Title }
 import ./state { State }
 
 // A song as its form has it. `writers` are accounts' ids.
 pub data Listing { details: Details, writers: List<Text> }
+
+// Where a song stood when an administrator decided to change it. What a change sets aside depends
+// on that, so it's refused if the song has moved on.
+pub data Position { song_id: Text, round: Int, stage: Stage }
 
 // Returns the new song's id.
 export mutation add(_: Staff, edit db: State, edit tx: Tx, listing: Listing) -> Text {
@@ -17,6 +22,65 @@ export mutation add(_: Staff, edit db: State, edit tx: Tx, listing: Listing) -> 
   id = tx.new_id()
   rounds.open_first(edit db, edit tx, id, trimmed(listing.details), writers)
   id
+}
+
+export mutation amend(
+  staff: Staff,
+  edit db: State,
+  edit tx: Tx,
+  seen: Seen<Position>,
+  change: Edit<Listing>,
+) -> Listing {
+  (id, song) = (seen.value.song_id, unmoved_song(db, staff, seen))
+  if song.stage is :withdrawn {
+    fail calls.invalid("Reinstate this song before you change it.")
+  }
+
+  listing = change.over(Listing { details: song.details, writers: song.writers })
+  (details, chosen) = (trimmed(listing.details), lineup_of(listing.writers))
+  (added, removed) = (missing_from(song.writers, chosen), missing_from(chosen, song.writers))
+  check_can_take_part(db, tx, added)
+
+  // The same people in another order aren't a change, since that only comes from picking one again.
+  has_same_writers = added.is_empty() and removed.is_empty()
+  amended = Song { ..song, details, writers: if has_same_writers { song.writers } else { chosen } }
+  if not has_same_writers or (song.stage is :reviewing and details != song.details) {
+    amendment = Amendment {
+      added: account.names_of(db, added),
+      removed: account.names_of(db, removed),
+    }
+
+    rounds.open_next(edit db, edit tx, id, amended, :amended(amendment))
+  } else if song.stage is :rating {
+    db.songs.put(id, amended)
+  }
+
+  Listing { details, writers: amended.writers }
+}
+
+export mutation withdraw(staff: Staff, edit db: State, edit tx: Tx, seen: Seen<Position>) {
+  song = unmoved_song(db, staff, seen)
+  if song.stage is :withdrawn { fail calls.invalid("This song has already been withdrawn.") }
+  rounds.withdraw(edit db, edit tx, seen.value.song_id, song)
+}
+
+export mutation reinstate(staff: Staff, edit db: State, edit tx: Tx, seen: Seen<Position>) {
+  song = unmoved_song(db, staff, seen)
+  if song.stage != :withdrawn { fail calls.invalid("This song hasn't been withdrawn.") }
+  rounds.open_next(edit db, edit tx, seen.value.song_id, song, :reinstated)
+}
+
+fn unmoved_song(db: State, staff: Staff, seen: Seen<Position>) -> Song {
+  song = access.song_to_manage(db, staff, seen.value.song_id)
+  seen.check_unchanged(
+    Position { ..seen.value, round: song.round, stage: song.stage },
+    message: "This song has moved on since you saw it. Look at it again first.",
+  )
+  song
+}
+
+fn missing_from(lineup: [Text], writers: [Text]) -> List<Text> {
+  writers.filter(writer => not lineup.has(writer))
 }
 
 fn lineup_of(writers: List<Text>) -> Lineup {

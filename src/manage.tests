@@ -1,7 +1,7 @@
 import test_tabs { css }
-import server/scenarios { wait }
+import server/scenarios
 import ./account { joined }
-import ./band { Band, listing }
+import ./band { Band, listing, player, uneven_ratings }
 import ./catalog
 import ./main { play }
 import ./people
@@ -54,5 +54,86 @@ test "a writer can't list a song, and a stranger can't see one" with test_tabs {
     expect stranger.send(Server.catalog.list()).is_empty()
     expect stranger.open_tab("/songs/{id}").texts(css("h1"))
       == ["There's no such song, or you aren't one of its writers."]
+  })
+}
+
+test "replacing a writer starts a new round, which the history explains" with test_tabs {
+  play(() => {
+    (band, ed) = (Band(), player("Ed"))
+    id = band.rated_song()
+    for member in [band.ann, band.bo, band.cy] { member.accept(id, 1) }
+    tab = band.admin.open_tab("/songs/{id}")
+    tab.click("Edit")
+    tab.click("Remove: Di (di@example.com)")
+    tab.type("Cowriters", "ed@")
+    tab.click(css("[role=option]"))
+    tab.click("Save")
+
+    expect tab.texts(css(".why")) == ["Admin added Ed, and removed Di."]
+    expect tab.texts(css(".writers .status")) == ["Waiting", "Waiting", "Waiting", "Waiting"]
+    expect band.ann.points(id) == [50, 30, 50] and ed.points(id) == [50, 50, 50]
+    expect band.di.accept(id, 1) fails e and e.kind is :not_found
+  })
+}
+
+test "a title can be corrected while writers rate, but not under a sheet that they're accepting" {
+  play(() => {
+    band = Band()
+    id = band.list_song("Tin Rof")
+    band.ann.rate(id, [1, 2, 3])
+    band.amend(id, "Tin Roof", band.ids().reversed())
+    expect band.progress(id).details.title == "Tin Roof" and band.done(id) == ["Ann"]
+
+    from_old_screen = band.amending(id, "Slate Roof", band.ids())
+    band.rate_all(id, uneven_ratings)
+    expect band.admin.send(from_old_screen) fails e and e.message.contains("has moved on")
+    band.amend(id, "Tin Roof", band.ids())
+    expect band.progress(id).stage is :reviewing
+
+    band.amend(id, "Slate Roof", band.ids())
+    expect band.progress(id).round == 2 and band.done(id).is_empty()
+  })
+}
+
+test "a withdrawn song takes no acceptances, and starts over if it's reinstated" with test_tabs {
+  play(() => {
+    band = Band()
+    id = band.rated_song()
+    tab = band.admin.open_tab("/songs/{id}")
+    tab.click("Withdraw")
+    tab.click("Withdraw the song")
+    expect band.ann.accept(id, 1) fails e
+      and e.message == "An administrator has withdrawn this song."
+    expect band.amend(id, "Other", band.ids()) fails e and e.message.starts_with("Reinstate")
+    expect tab.count(css(".review")) == 0
+
+    tab.click("Reinstate")
+    expect tab.texts(css(".why")) == ["Admin reinstated the song."]
+    expect band.admin.send(Server.manage.reinstate(band.position(id))) fails e
+      and e.message == "This song hasn't been withdrawn."
+  })
+}
+
+test "a writer can't change a song, and nor can an administrator once it's final" with test_tabs {
+  play(() => {
+    band = Band()
+    for (client, id) in [(band.ann.client, band.rated_song()), (band.admin, band.final_song())] {
+      expect not client.open_tab("/songs/{id}").is_visible("Withdraw")
+      expect client.send(band.amending(id, "Other", band.ids())) fails e and e.kind is :forbidden
+      expect client.send(Server.manage.withdraw(band.position(id))) fails e and e.kind is :forbidden
+      expect client.send(Server.manage.reinstate(band.position(id))) fails e
+        and e.kind is :forbidden
+    }
+  })
+}
+
+test "someone who is only invited can be listed, and then their invitation can't be withdrawn" {
+  play(() => {
+    band = Band()
+    band.admin.send(Server.people.invite("Ed", "ed@example.com", :writer))
+    ed = band.admin.send(Server.people.list()).first_where(person => person.is_invited) else never
+    _ = band.admin.send(Server.manage.add(listing("Tin Roof", band.ids() + [ed.id])))
+    expect band.admin.send(Server.people.withdraw(ed.id)) fails e
+      and e.message == "Ed is listed on a song. Take them off it first."
   })
 }

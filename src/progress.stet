@@ -20,6 +20,7 @@ pub data Progress {
   writers: List<Writer>,
   sheet: SplitSheet?,
   history: List<Round>,
+  may_manage: Bool,
 }
 
 export query of_song(user: User, db: State, id: Text) -> Progress {
@@ -37,6 +38,7 @@ export query of_song(user: User, db: State, id: Text) -> Progress {
     }),
     sheet: versions.find(db, user, id, song.round),
     history: history(db, id),
+    may_manage: access.is_admin(user) and song.stage != :final,
   }
 }
 

@@ -29,6 +29,10 @@ pub fn finalize_if_all_accepted(edit db: State, edit tx: Tx, id: Str, song: Song
   db.songs.put(id, Song { ..song, stage: :final, since: tx.now })
 }
 
+pub fn withdraw(edit db: State, edit tx: Tx, id: Str, song: Song) {
+  db.songs.put(id, Song { ..song, stage: :withdrawn, since: tx.now })
+}
+
 // Whether the song can't move on until this writer has rated or accepted.
 pub fn is_waiting_for(db: State, id: Str, song: Song, writer: Str) -> Bool {
   if not song.writers.has(writer) { return false }

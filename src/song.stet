@@ -21,8 +21,11 @@ pub fn Song.is_at(self, stage: Stage, round: Int) -> Bool { @stage == stage and 
 
 pub type Note = Text where it.char_count() <= 1_000, "Keep your note to 1,000 characters."
 
+// The names of the writers who were added to a song, and of those who were taken off it.
+pub data Amendment { added: List<Text>, removed: List<Text> }
+
 // Why a round began.
-pub type Cause = listed | called(Note)
+pub type Cause = listed | called(Note) | amended(Amendment) | reinstated
 
 // How a round began. `by` is an account's id.
 pub data Opening { cause: Cause, by: Text, at: Moment }

@@ -1,6 +1,7 @@
 // A song's rounds, newest first: why each began, and the sheet that came of it.
 import locale
 import ../../src/progress { Round }
+import ../../src/song { Amendment }
 
 pub view History(rounds: List<Round>) {
   <div>
@@ -19,9 +20,21 @@ pub view History(rounds: List<Round>) {
 pub view Cause(round: Round) {
   match round.cause {
     :listed => <p>"{round.opened_by} listed the song."</p>
+    :reinstated => <p>"{round.opened_by} reinstated the song."</p>
+    :amended(amendment) => <p>"{round.opened_by} {describe(amendment)}."</p>
     :called(note) => {
       <p>"{round.opened_by} called for another round."</p>
       if not note.is_empty() { <blockquote class="note">{note}</blockquote> }
     }
+  }
+}
+
+fn describe(amendment: Amendment) -> Text {
+  (added, removed) = (locale.list(amendment.added), locale.list(amendment.removed))
+  match (added.is_empty(), removed.is_empty()) {
+    (true, true) => "changed the title or the artist"
+    (false, true) => "added {added}"
+    (true, false) => "removed {removed}"
+    (false, false) => "added {added}, and removed {removed}"
   }
 }

@@ -1,10 +1,13 @@
-// Where an administrator lists a song.
+// Where an administrator lists a song, or changes one.
+import calls
 import editing { Draft }
 import router
 import text_search
 import widgets/combobox { MultiSelect, Option }
 import ../../src/manage { Listing }
 import ../../src/people { Person }
+import ../../src/progress
+import ./admin_tools { position_of }
 import ./layout { Field, Shell }
 
 view NewSongScreen() at "/songs/new" in Shell {
@@ -29,6 +32,40 @@ view NewSongScreen() at "/songs/new" in Shell {
     <footer>
       <button type="button" on.click={router.push("/")}>"Cancel"</button>
       <button class="primary">"Start the first round"</button>
+    </footer>
+  </form>
+}
+
+view EditSongScreen(id: Text) at "/songs/{id}/edit" in Shell {
+  live everyone = await Server.people.list()
+  live song = await Server.progress.of_song(id)
+  live decision = calls.deciding_on(position_of(@song))
+  var draft =
+    Draft.of(Listing { details: @song.details, writers: @song.writers.map(it => copy it.id) })
+
+  <title>"Edit a song · Fair Measure"</title>
+  <h1>"Edit “{@song.details.title}”"</h1>
+  <form
+    class="card short-form"
+    edits={edit @draft}
+    key={id}
+    on.submit={
+      await Server.manage.amend(@decision.seen, form)
+      router.push("/songs/{id}")
+    }
+  >
+    <SongFields listing={edit @draft} everyone={@everyone}/>
+    <p class="alert warning">
+      match @song.stage {
+        :rating => "If you change the writers, a new round begins and everyone rates again."
+        :reviewing => "A sheet is under review. Any change sets it aside, and everyone rates again."
+        :final => "This song's sheet is final, so it can't be changed."
+        :withdrawn => "Reinstate this song before you change it."
+      }
+    </p>
+    <footer>
+      <button type="button" on.click={router.push("/songs/{id}")}>"Cancel"</button>
+      <button class="primary">"Save"</button>
     </footer>
   </form>
 }

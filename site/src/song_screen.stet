@@ -4,6 +4,7 @@ import locale
 import ../../src/progress { Progress }
 import ../../src/ratings
 import ../../src/song { Stage }
+import ./admin_tools { AdminTools }
 import ./charts { writer_hue }
 import ./history { Cause, History }
 import ./layout { Shell }
@@ -25,10 +26,17 @@ view SongScreen(id: Text) at "/songs/{id}" in Shell {
         <StageBadge stage={@song.stage}/>
       </p>
     </hgroup>
+    if @song.may_manage { <AdminTools song={@song}/> }
   </header>
   <div class="song-body">
     <div class="stack">
-      if @song.stage != :withdrawn { <Steps stage={@song.stage}/> }
+      if @song.stage is :withdrawn {
+        <p class="alert warning">
+          "An administrator has withdrawn this song, so there's nothing to rate or accept."
+        </p>
+      } else {
+        <Steps stage={@song.stage}/>
+      }
       <WaitingNotice song={@song}/>
       if @song.stage is :rating and @song.round > 1 and @song.history.last() is some(round) {
         <div class="why"><Cause round={round}/></div>

@@ -1,0 +1,35 @@
+// An administrator's buttons on a song's screen.
+import calls
+import icons { Icon }
+import widgets/dialog
+import ../../src/manage { Position }
+import ../../src/progress { Progress }
+
+pub fn position_of(song: Progress) -> Position {
+  Position { song_id: song.id, round: song.round, stage: song.stage }
+}
+
+pub view AdminTools(song: Progress) {
+  live decision = calls.deciding_on(position_of(song))
+
+  fn ask_and_withdraw() {
+    is_sure = await dialog.confirm(
+      "Withdraw “{song.details.title}”?",
+      detail: "This round ends. If you reinstate the song, everyone rates again.",
+      accept: "Withdraw the song",
+      is_destructive: true,
+    )
+    if is_sure { await Server.manage.withdraw(@decision.seen) }
+  }
+
+  <div class="row">
+    if song.stage is :withdrawn {
+      <button on.click={await Server.manage.reinstate(@decision.seen)}>"Reinstate"</button>
+    } else {
+      <a class="button ghost" href="/songs/{song.id}/edit"><Icon name={icons.pencil}/>"Edit"</a>
+      <button class="ghost" on.click={await ask_and_withdraw()}>
+        <Icon name={icons.archive}/>"Withdraw"
+      </button>
+    }
+  </div>
+}
