@@ -99,3 +99,15 @@ fieldset[name=code] { display: contents }
 /* Forms */
 .short-form { max-width: 42rem }
 .picker { --gap: .4rem }
+
+/* The first screen */
+.to-do { display: grid; grid-template-columns: repeat(auto-fill, minmax(17rem, 1fr)); gap: 1rem; padding: 0 0 1rem; list-style: none }
+.to-do li { margin: 0 }
+.to-do .card {
+  display: flex; flex-direction: column; gap: .2rem; height: 100%;
+  border-top: 4px solid var(--primary); color: inherit; text-decoration: none;
+}
+.to-do .card:hover { border-color: var(--primary) }
+.to-do .song-title { font-size: 1.3rem; overflow-wrap: anywhere }
+.next-step { display: flex; align-items: center; gap: .4rem; margin-top: auto; padding-top: .75rem; color: var(--primary-text) }
+.headcount { margin-inline-start: .5rem }

@@ -3,7 +3,8 @@ import fields
 import server/backend { User }
 import ./access
 import ./account
-import ./song { Stage }
+import ./rounds
+import ./song { Song, Stage }
 import ./state { State }
 
 pub data ListedSong {
@@ -14,6 +15,9 @@ pub data ListedSong {
   stage: Stage,
   round: Int,
   since: Moment,
+  awaited_count: Int,
+  is_my_turn: Bool,
+  my_share: Int?,  // on the sheet that's under review or final
 }
 
 pub ListedSong is fields.Fields
@@ -27,5 +31,13 @@ export query list(user: User, db: State) -> List<ListedSong> {
     stage: song.stage,
     round: song.round,
     since: song.since,
+    awaited_count: song.writers.count(writer => rounds.is_waiting_for(db, id, song, writer)),
+    is_my_turn: rounds.is_waiting_for(db, id, song, user.id),
+    my_share: present_share(db, id, song, user.id),
   })
+}
+
+fn present_share(db: State, id: Str, song: Song, writer: Str) -> Int? {
+  if song.stage is :withdrawn { return none }
+  db.sheets.get((id, song.round))?.share_of(writer)
 }
