@@ -39,3 +39,4 @@ The agreement:
 - A writer who is taken off a song can no longer see it. One who is added sees its earlier sheets.
 - Withdrawing a song ends its round, and reinstating it starts a new one. No song is ever deleted.
 - Someone who has been invited can be listed at once, and the invitation can't then be withdrawn. Someone whose account is disabled can't be added to a song.
+- Any version can be printed, and says whether it's final, not final or void. Only a final one can be downloaded.

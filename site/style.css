@@ -111,3 +111,13 @@ fieldset[name=code] { display: contents }
 .to-do .song-title { font-size: 1.3rem; overflow-wrap: anywhere }
 .next-step { display: flex; align-items: center; gap: .4rem; margin-top: auto; padding-top: .75rem; color: var(--primary-text) }
 .headcount { margin-inline-start: .5rem }
+
+/* A sheet as a document */
+.document { --gap: 1.5rem; padding: clamp(1rem, 4vw, 3rem) }
+.document small { overflow-wrap: anywhere }
+.eyebrow { color: var(--primary-text); font-size: .8rem; font-weight: 700; letter-spacing: .1em; text-transform: uppercase }
+
+@media print {
+  .off-paper, .shell > header { display: none }
+  .document { padding: 0; border: 0 }
+}

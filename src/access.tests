@@ -72,10 +72,7 @@ fn set_up_users(name: Str) -> Customer {
   (band, signed_out, admin) = (Band("-{name}"), joined("old-{name}"), signed_in("admin"))
   expect signed_out.post("/_calls/sign_out", "").status() == 204
   (leaver, leaver_id) = invited("left-{name}", :admin)
-  id = band.list_song("Song of {name}")
-  band.ann.rate(id, [1, 2, 3])
-  band.ann.accept(band.rated_song("Ballad of {name}"), 1)
-  band.ann.call_another_round(band.rated_song("Hymn of {name}"), 1)
+  add_songs_at_every_stage(band, name)
   Customer {
     people: [copy band.ann.client, copy band.bo.client],
     staff: [copy admin],  // They may see every user's data.
@@ -83,4 +80,15 @@ fn set_up_users(name: Str) -> Customer {
     refused: [(signed_out, "/_calls/account/my_name")],
     leavers: [(leaver, admin.new_call(Server.people.set_disabled(leaver_id, true)))],
   }
+}
+
+fn add_songs_at_every_stage(band: Band, name: Str) {
+  id = band.list_song("Sketch of {name}")
+  band.amend(id, "Song of {name}", band.ids())
+  band.admin.send(Server.manage.withdraw(band.position(id)))
+  band.admin.send(Server.manage.reinstate(band.position(id)))
+  band.ann.rate(id, [1, 2, 3])
+  band.ann.accept(band.rated_song("Ballad of {name}"), 1)
+  band.ann.call_another_round(band.rated_song("Hymn of {name}"), 1)
+  _ = band.final_song("Anthem of {name}")
 }

@@ -10,7 +10,13 @@ import ./versions { SplitSheet }
 // A writer is done once they've done what the song's stage asks of them.
 pub data Writer { key id: Text, name: Text, is_me: Bool, is_done: Bool }
 
-pub data Round { key number: Int, cause: Cause, opened_by: Text, opened_at: Moment }
+pub data Round {
+  key number: Int,
+  cause: Cause,
+  opened_by: Text,
+  opened_at: Moment,
+  has_sheet: Bool,
+}
 
 pub data Progress {
   id: Text,
@@ -36,7 +42,7 @@ export query of_song(user: User, db: State, id: Text) -> Progress {
       is_me: writer_id == user.id,
       is_done: not rounds.is_waiting_for(db, id, song, writer_id),
     }),
-    sheet: versions.find(db, user, id, song.round),
+    sheet: versions.find(db, user, id, song, song.round),
     history: history(db, id),
     may_manage: access.is_admin(user) and song.stage != :final,
   }
@@ -50,6 +56,7 @@ fn history(db: State, id: Str) -> List<Round> {
       cause: opening.cause,
       opened_by: account.name_of(db, opening.by),
       opened_at: opening.at,
+      has_sheet: db.sheets.has((id, number)),
     }
   })
 }

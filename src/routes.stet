@@ -5,6 +5,7 @@ import ./account
 import ./account_mail
 import ./catalog
 import ./decisions
+import ./download
 import ./manage
 import ./people
 import ./progress
@@ -25,6 +26,7 @@ pub fn add(edit router: backend.Router) {
   account.add_routes(edit router)
   catalog.add_routes(edit router)
   decisions.add_routes(edit router)
+  download.add_route(edit router)
   manage.add_routes(edit router)
   people.add_routes(edit router)
   progress.add_routes(edit router)

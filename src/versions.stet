@@ -34,11 +34,11 @@ pub data SplitSheet {
 }
 
 export query one(user: User, db: State, id: Text, round: Int) -> SplitSheet {
-  find(db, user, id, round) else fail calls.not_found("This song has no such version of its sheet.")
+  find(db, user, id, access.song(db, user, id), round)
+    else fail calls.not_found("This song has no such version of its sheet.")
 }
 
-pub fn find(db: State, user: User, id: Str, round: Int) -> SplitSheet? {
-  song = access.song(db, user, id)
+pub fn find(db: State, user: User, id: Str, song: Song, round: Int) -> SplitSheet? {
   sheet = try db.sheets.get((id, round))
   previous = sheet_before(db, id, round)
   SplitSheet {

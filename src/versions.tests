@@ -1,6 +1,6 @@
 import tasks
 import test_tabs { css }
-import server/scenarios
+import server/scenarios { becomes_true, wait }
 import ./band { Band, uneven_ratings }
 import ./main { play }
 
@@ -82,5 +82,34 @@ test "the last to rate is shown the sheet, as figures and as a picture" with tes
       expect tab.attribute(arc, "stroke-dashoffset") == "{-start}"
       expect tab.attribute(arc, "stroke-dasharray") == "{length} 10000"
     }
+  })
+}
+
+test "each version says whether it counts, and who accepted that one" with test_tabs {
+  play(() => {
+    band = Band()
+    id = band.rated_song()
+    band.bo.accept(id, 1)
+    band.di.call_another_round(id, 1)
+    wait(48h)
+    band.rate_all(id, List.filled(4, [1, 1, 1]))
+    band.cy.accept(id, 2)
+
+    tab = band.ann.client.open_tab("/songs/{id}")
+    tab.click("See version 1")
+    expect tab.has_text(css(".document .alert"), "Void.")
+    expect tab.texts(css(".share")) == ["45.00%", "30.00%", "15.00%", "10.00%"]
+    expect tab.texts(css(".accepted")) == ["No", "Mar 1, 2027", "No", "No"]
+
+    tab.click("Back to the song")
+    tab.click("Full sheet")
+    expect tab.has_text(css(".document .alert"), "Not final.")
+      and not tab.is_visible("Download CSV")
+    expect tab.texts(css(".accepted")) == ["No", "No", "Mar 3, 2027", "No"]
+
+    for player in band.players() { player.accept(id, 2) }
+    expect becomes_true(10s, () => tab.is_visible("Download CSV"))
+    tab.visit("/songs/{id}/sheets/1")
+    expect tab.has_text(css(".document .alert"), "Void.")
   })
 }

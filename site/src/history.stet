@@ -3,7 +3,7 @@ import locale
 import ../../src/progress { Round }
 import ../../src/song { Amendment }
 
-pub view History(rounds: List<Round>) {
+pub view History(song_id: Str, rounds: List<Round>) {
   <div>
     <h2>"History"</h2>
     <ol class="history">
@@ -11,6 +11,9 @@ pub view History(rounds: List<Round>) {
         <li>
           <h3>"Round {round.number} " <small>{locale.moment_date(round.opened_at)}</small></h3>
           <Cause round={round}/>
+          if round.has_sheet {
+            <a href="/songs/{song_id}/sheets/{round.number}">"See version {round.number}"</a>
+          }
         </li>
       }
     </ol>

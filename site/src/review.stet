@@ -10,10 +10,15 @@ import ./sheet_view { Shares }
 
 pub view Review(sheet: SplitSheet) {
   <div class="card stack review">
-    <hgroup>
-      <h2>"Split sheet, version {sheet.version.round}"</h2>
-      <p>"Drawn up from everyone's ratings on {locale.moment_date(sheet.drawn_at)}."</p>
-    </hgroup>
+    <div class="row">
+      <hgroup>
+        <h2>"Split sheet, version {sheet.version.round}"</h2>
+        <p>"Drawn up from everyone's ratings on {locale.moment_date(sheet.drawn_at)}."</p>
+      </hgroup>
+      <a class="button end" href="/songs/{sheet.version.song_id}/sheets/{sheet.version.round}">
+        <Icon name={icons.file_text}/>"Full sheet"
+      </a>
+    </div>
     <Shares sheet={sheet}/>
     if sheet.standing is :final {
       <p class="alert success">"Every writer has accepted this version, so it's final."</p>

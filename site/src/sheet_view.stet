@@ -6,19 +6,24 @@ import ./charts { Record, writer_hue }
 
 pub view Shares(sheet: SplitSheet) {
   live mine = sheet.lines.first_where(line => line.is_me)
-  live total = percent(sheet.lines.sum(line => line.hundredths))
 
   <div class="shares">
     <Record
       shares={sheet.lines.map(line => line.hundredths)}
-      figure={if @mine is some(line) { percent(line.hundredths) } else { @total }}
-      caption={if @mine is none { "in all" } else { "your share" }}
+      figure={if @mine is some(line) { percent(line.hundredths) } else { "{sheet.lines.size}" }}
+      caption={if @mine is none { "writers" } else { "your share" }}
     />
     <div>
       <ShareTable lines={sheet.lines}/>
-      <p class="total"><span>"Total"</span> <strong>{@total}</strong></p>
+      <Total lines={sheet.lines}/>
     </div>
   </div>
+}
+
+pub view Total(lines: List<Line>) {
+  <p class="total">
+    <span>"Total"</span> <strong>{percent(lines.sum(line => line.hundredths))}</strong>
+  </p>
 }
 
 view ShareTable(lines: List<Line>) {

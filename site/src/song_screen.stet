@@ -50,7 +50,7 @@ view SongScreen(id: Text) at "/songs/{id}" in Shell {
     </div>
     <aside class="stack">
       <Writers song={@song}/>
-      <History rounds={@song.history}/>
+      <History song_id={id} rounds={@song.history}/>
     </aside>
   </div>
 }

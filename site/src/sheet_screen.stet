@@ -1,0 +1,78 @@
+// One version of a split sheet, as a document to keep or print.
+import icons { Icon }
+import locale
+import extra/data_table { column }
+import ../../share/rounding { percent }
+import ../../src/versions { Line, Standing }
+import ./layout { Shell }
+import ./sheet_view { Total }
+
+view SheetScreen(id: Text, round: Int) at "/songs/{id}/sheets/{round}" in Shell {
+  live sheet = await Server.versions.one(id, round)
+
+  <title>"{@sheet.details.title}, split sheet version {round}"</title>
+  <div class="row off-paper">
+    <a class="button ghost" href="/songs/{id}"><Icon name={icons.arrow_left}/>"Back to the song"</a>
+    <div class="row end">
+      if @sheet.standing is :final {
+        <a class="button" href="/songs/{id}/split-sheet.csv" rel="external" download="">
+          <Icon name={icons.download}/>"Download CSV"
+        </a>
+      }
+      <button class="primary" on.click={Window.print()}><Icon name={icons.printer}/>"Print"</button>
+    </div>
+  </div>
+  <article class="card stack document">
+    <hgroup>
+      <p class="eyebrow">"Songwriter split sheet · Version {round}"</p>
+      <h1>{@sheet.details.title}</h1>
+      <p>
+        if not @sheet.details.artist.is_empty() { "{@sheet.details.artist} · " }
+        "Drawn up on {locale.moment_date(@sheet.drawn_at, :long)}"
+      </p>
+    </hgroup>
+    <StandingNotice standing={@sheet.standing}/>
+    <div>
+      <Signatures lines={@sheet.lines}/>
+      <Total lines={@sheet.lines}/>
+    </div>
+    <small class="muted">
+      "The song was cut into {@sheet.lines.size} equal portions, and each writer's private ratings divided one portion among the others. Reference: {id}/{round}."
+    </small>
+  </article>
+}
+
+view StandingNotice(standing: Standing) {
+  match standing {
+    :final => <p class="alert success">"Final. Every writer has accepted this version."</p>
+    :under_review => <p class="alert warning">
+      "Not final. Some writers haven't accepted this version."
+    </p>
+    :void => <p class="alert danger">
+      "Void. This version was set aside, and its acceptances count for nothing."
+    </p>
+  }
+}
+
+view Signatures(lines: List<Line>) {
+  var query = data_table.Query { page_size: lines.size }
+  live columns = [
+    column("name", "Writer", cell_class: "wrap"),
+    column("accepted_at", "Accepted"),
+    column("hundredths", "Share"),
+  ]
+  live table =
+    data_table.table(lines, line => line.writer, @columns, @query, on.query: @query = value)
+
+  <data_table.Table table={@table} label="Writers and their shares">
+    view cell(line, field) {
+      match field {
+        "accepted_at" => <span class="accepted">
+          {line.accepted_at.map(moment => locale.moment_date(moment)) else "No"}
+        </span>
+        "hundredths" => <strong class="share">{percent(line.hundredths)}</strong>
+        else => "{@table.cell_text(line, field)}"
+      }
+    }
+  </data_table.Table>
+}

@@ -1,0 +1,44 @@
+// A final sheet as a spreadsheet, to send to a publisher or a collecting society.
+import csv
+import error
+import server/backend { User }
+import server/http { Request }
+import server/sheets
+import server/verbs { Verbs }
+import ../share/rounding { percent }
+import ./access
+import ./state { database, State }
+import ./versions { SplitSheet }
+
+pub fn add_route(edit router: backend.Router) {
+  router.read("GET /songs/:id/split-sheet.csv", (user: User, request: Request, id: Text) => {
+    database.read(request, db => {
+      sheet = error.found(final_sheet(db, user, id))
+      sheets.download("{sheet.details.title} split sheet.csv", rows(sheet))
+    })
+  })
+}
+
+// A file can't say that it was later set aside, so there's none of a sheet that isn't final.
+fn final_sheet(db: State, user: User, id: Str) -> SplitSheet? {
+  song = access.song(db, user, id) catch _ { return none }
+  if song.stage is :final { versions.find(db, user, id, song, song.round) } else { none }
+}
+
+fn rows(sheet: SplitSheet) -> csv.Writer {
+  var file = csv.Writer.for_people(',', [:words, :words, :words])
+  file.write_row(["Title", "Artist", "Writer", "Share", "Accepted"])
+  for line in sheet.lines {
+    accepted_at = line.accepted_at else panic("every writer has accepted a final sheet")
+    cells: List<Text> = [
+      sheet.details.title,
+      sheet.details.artist,
+      line.name,
+      percent(line.hundredths),
+      "{accepted_at}",
+    ]
+    file.write_row(cells)
+  }
+
+  file
+}
