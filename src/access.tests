@@ -1,8 +1,10 @@
+import calls { Edit }
 import server/access_test { Customer }
 import server/scenarios { anonymous }
 import server/two_worlds
 import ./account { joined, signed_in }
 import ./band { Band, listing }
+import ./credits { Credit }
 import ./main { play }
 import ./people { invited }
 import ./manage
@@ -72,6 +74,8 @@ fn set_up_users(name: Str) -> Customer {
   (band, signed_out, admin) = (Band("-{name}"), joined("old-{name}"), signed_in("admin"))
   expect signed_out.post("/_calls/sign_out", "").status() == 204
   (leaver, leaver_id) = invited("left-{name}", :admin)
+  credit = Credit { ipi: "514782390", publisher: "{name} Music" }
+  _ = band.ann.client.send(Server.credits.update(Edit.of(Credit {}, credit)))
   add_songs_at_every_stage(band, name)
   Customer {
     people: [copy band.ann.client, copy band.bo.client],

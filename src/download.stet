@@ -26,14 +26,17 @@ fn final_sheet(db: State, user: User, id: Str) -> SplitSheet? {
 }
 
 fn rows(sheet: SplitSheet) -> csv.Writer {
-  var file = csv.Writer.for_people(',', [:words, :words, :words])
-  file.write_row(["Title", "Artist", "Writer", "Share", "Accepted"])
+  var file = csv.Writer.for_people(',', [:words, :words, :words, :words, :codes, :words])
+  file.write_row(["Title", "Artist", "Writer", "Society", "IPI", "Publisher", "Share", "Accepted"])
   for line in sheet.lines {
     accepted_at = line.accepted_at else panic("every writer has accepted a final sheet")
     cells: List<Text> = [
       sheet.details.title,
       sheet.details.artist,
       line.name,
+      line.credit.society,
+      line.credit.ipi,
+      line.credit.publisher,
       percent(line.hundredths),
       "{accepted_at}",
     ]

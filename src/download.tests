@@ -8,8 +8,8 @@ test "only a final sheet can be downloaded, and not by a stranger" with scenario
     band = Band()
     address = "/songs/{band.final_song()}/split-sheet.csv"
     reply = band.ann.client.get(address)
-    expect reply.contains("Title,Artist,Writer,Share,Accepted\r\n")
-    for row in ["Ann,45.00%", "Bo,30.00%", "Cy,15.00%", "Di,10.00%"] {
+    expect reply.contains("Title,Artist,Writer,Society,IPI,Publisher,Share,Accepted\r\n")
+    for row in ["Ann,,,,45.00%", "Bo,,,,30.00%", "Cy,,,,15.00%", "Di,,,,10.00%"] {
       expect reply.contains("Tin Roof,The Larks,{row},2027-03-01T")
     }
 

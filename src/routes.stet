@@ -4,6 +4,7 @@ import server/http
 import ./account
 import ./account_mail
 import ./catalog
+import ./credits
 import ./decisions
 import ./download
 import ./manage
@@ -25,6 +26,7 @@ pub fn config() -> http.Config {
 pub fn add(edit router: backend.Router) {
   account.add_routes(edit router)
   catalog.add_routes(edit router)
+  credits.add_routes(edit router)
   decisions.add_routes(edit router)
   download.add_route(edit router)
   manage.add_routes(edit router)

@@ -11,6 +11,10 @@ pub fn only_own_name(before: State, after: State, tx: Tx) -> Bool {
   is_by_admin(tx) or after.names.all_changes(before.names, (id, _, _) => id == tx.user_id)
 }
 
+pub fn only_own_profile(before: State, after: State, tx: Tx) -> Bool {
+  after.profiles.all_changes(before.profiles, (id, _, _) => id == tx.user_id)
+}
+
 // ## Ratings
 
 pub fn only_own_ballot(before: State, after: State, tx: Tx) -> Bool {

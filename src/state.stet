@@ -5,6 +5,7 @@ import server/private_rows { Private }
 import server/saved_state
 import server/store
 import ./ballot { Ballot }
+import ./credits { Credit }
 import ./roles { Role }
 import ./rules
 import ./sheet { Sheet }
@@ -13,6 +14,8 @@ import ./song { Opening, Song }
 // A form shows the message that follows each `where`.
 pub type UserName = Text
   where not it.is_blank() and it.char_count() <= 100, "Enter a name of up to 100 characters."
+
+pub data Profile { credit: Credit }
 
 pub data SongIndexes { writer: store.Index<Text> }
 
@@ -28,6 +31,7 @@ pub type Turn = (Text, Int, Text)
 pub type State {
   // By user id. Show these to others, and not email addresses.
   pub names: store.Table<Text, UserName> = store.Table(),
+  pub profiles: store.Table<Text, Profile> = store.Table(),  // by user id
   pub songs: store.Table<Text, Song, store.InMemory, SongIndexes> = store.Table(),  // by id
   pub openings: store.Table<(Text, Int), Opening> = store.Table(),  // by song and round
   pub ballots: store.Table<Turn, Private<Ballot>> = store.Table(),
@@ -59,7 +63,8 @@ pub State is saved_state.Stored {
   // nothing is saved. Each `proved require` also shows that no mutation can break its rule.
   fn rules(before: State, after: State, edit tx: saved_state.Tx) {
     // A new table won't compile until it's listed here, as a reminder to give it rules.
-    State { names: _, songs: _, openings: _, ballots: _, sheets: _, acceptances: _ } = after
+    State { names: _, profiles: _, songs: _, openings: _, ballots: _, sheets: _, acceptances: _ } =
+      after
 
     tx.guard_rule(
       "only an administrator can set someone else's name",
@@ -73,6 +78,12 @@ pub State is saved_state.Stored {
       "a sheet has the shares that everyone's ratings give",
       rules.sheets_follow_ballots(before, after),
     )
+
+    own_profile = tx.keeps_rule(
+      "only you can change your details for payment",
+      rules.only_own_profile(before, after, tx),
+    )
+    proved require own_profile
 
     own_ballot = tx.keeps_rule(
       "only you can give your ratings, while their round is open",

@@ -157,3 +157,9 @@ test "a round is opened in your own name, and stays in the history" {
   before.openings.put(("s", 2), opening)
   expect broken_by(before, "ann", db => db.openings.remove(("s", 2))) == rule
 }
+
+test "only you can change your details for payment" {
+  profile = Profile { credit: Credit { publisher: "Mal Music" } }
+  expect broken_by(State {}, each("mal", "admin"), db => db.profiles.put("ann", profile))
+    == "only you can change your details for payment"
+}

@@ -4,6 +4,7 @@ import fields
 import server/backend { User }
 import ./access
 import ./account
+import ./credits { Credit }
 import ./sheet { Sheet }
 import ./song { Details, Song, Stage }
 import ./state { State }
@@ -17,6 +18,7 @@ pub type Standing = under_review | final | void
 pub data Line {
   key writer: Text,
   name: Text,
+  credit: Credit,
   is_me: Bool,
   hundredths: Int,
   change: Int?,
@@ -49,6 +51,7 @@ pub fn find(db: State, user: User, id: Str, song: Song, round: Int) -> SplitShee
     lines: sheet.shares.map(share => Line {
       writer: share.writer,
       name: account.name_of(db, share.writer),
+      credit: credits.credit_of(db, share.writer),
       is_me: share.writer == user.id,
       hundredths: share.hundredths,
       change: (previous?.share_of(share.writer)).map(was => share.hundredths - was),

@@ -1,12 +1,47 @@
 // A user's own account.
+import editing { Draft }
+import widgets/toasts
 import ../../src/account
+import ../../src/credits { Credit }
 import ./layout { Field, Shell }
 
 view AccountScreen() at "/account" in Shell {
+  live credit = await Server.credits.mine()
+
+  <title>"Your account · Fair Measure"</title>
+  <h1>"Your account"</h1>
+  <div class="columns">
+    <CreditForm saved={@credit}/>
+    <PasswordForm/>
+  </div>
+}
+
+view CreditForm(saved: Credit) {
+  var draft = Draft.of(saved)
+
+  <form
+    class="card"
+    edits={edit @draft}
+    key={1}
+    on.submit={
+      await Server.credits.update(form)
+      toasts.show("Your details have been saved.", kind: :success)
+    }
+  >
+    <hgroup>
+      <h2>"Details for your split sheets"</h2>
+      <p>"These are optional. They appear beside your name on all your sheets."</p>
+    </hgroup>
+    <Field label="Collecting society" value={edit @draft.society} placeholder="ASCAP, BMI, PRS…"/>
+    <Field label="IPI number" value={edit @draft.ipi} inputmode="numeric"/>
+    <Field label="Publisher" value={edit @draft.publisher}/>
+    <button class="primary">"Save details"</button>
+  </form>
+}
+
+view PasswordForm() {
   var is_changed = false
 
-  <title>"Your account"</title>
-  <h1>"Your account"</h1>
   <form
     class="card"
     on.submit={
@@ -16,6 +51,7 @@ view AccountScreen() at "/account" in Shell {
       @is_changed = true
     }
   >
+    <h2>"Password"</h2>
     <Field
       label="Current password"
       name="old_password"
@@ -30,7 +66,7 @@ view AccountScreen() at "/account" in Shell {
       required
       autocomplete="new-password"
     />
-    <button class="primary">"Change password"</button>
+    <button>"Change password"</button>
     <p role="status">
       if @is_changed { "Your password has been changed." }
     </p>

@@ -40,6 +40,9 @@ view SheetScreen(id: Text, round: Int) at "/songs/{id}/sheets/{round}" in Shell 
       "The song was cut into {@sheet.lines.size} equal portions, and each writer's private ratings divided one portion among the others. Reference: {id}/{round}."
     </small>
   </article>
+  if @sheet.lines.any(line => line.is_me and line.credit.ipi.is_empty()) {
+    <p class="off-paper"><a href="/account">"Add your society, IPI number and publisher"</a></p>
+  }
 }
 
 view StandingNotice(standing: Standing) {
@@ -58,6 +61,9 @@ view Signatures(lines: List<Line>) {
   var query = data_table.Query { page_size: lines.size }
   live columns = [
     column("name", "Writer", cell_class: "wrap"),
+    column("credit.society", "Society", cell_class: "wrap"),
+    column("credit.ipi", "IPI number"),
+    column("credit.publisher", "Publisher", cell_class: "wrap"),
     column("accepted_at", "Accepted"),
     column("hundredths", "Share"),
   ]

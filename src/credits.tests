@@ -1,0 +1,26 @@
+import test_tabs { css }
+import server/scenarios
+import ./band { Band }
+import ./main { play }
+
+test "a writer's society, number and publisher go on their line of a sheet"
+    with scenarios, test_tabs {
+  play(() => {
+    band = Band()
+    id = band.final_song()
+    tab = band.bo.client.open_tab("/account")
+    tab.type("Collecting society", "BMI")
+    tab.type("Publisher", "Bo Songs")
+    tab.type("IPI number", "12-34")
+    tab.click("Save details")
+    expect tab.is_visible("An IPI number has 9 to 11 digits.")
+    tab.type("IPI number", "514782390")
+    tab.click("Save details")
+
+    sheet = band.ann.client.open_tab("/songs/{id}/sheets/1")
+    expect sheet.texts(css("tbody tr:nth-child(2) > *"))
+      == ["Bo", "BMI", "514782390", "Bo Songs", "Mar 1, 2027", "30.00%"]
+    file = band.ann.client.get("/songs/{id}/split-sheet.csv")
+    expect file.contains("Bo,BMI,514782390,Bo Songs,30.00%")
+  })
+}
