@@ -4,6 +4,7 @@ import unicode
 import server/backend { Staff, Tx }
 import ./access
 import ./account
+import ./notices
 import ./rounds
 import ./song { Amendment, Details, Lineup, Song, Stage, Title }
 import ./state { State }
@@ -51,6 +52,7 @@ export mutation amend(
     }
 
     rounds.open_next(edit db, edit tx, id, amended, :amended(amendment))
+    notices.queue(edit tx, removed, :removed, id, song)
   } else if song.stage is :rating {
     db.songs.put(id, amended)
   }
@@ -68,6 +70,14 @@ export mutation reinstate(staff: Staff, edit db: State, edit tx: Tx, seen: Seen<
   song = unmoved_song(db, staff, seen)
   if song.stage != :withdrawn { fail calls.invalid("This song hasn't been withdrawn.") }
   rounds.open_next(edit db, edit tx, seen.value.song_id, song, :reinstated)
+}
+
+// Mails the writers whom the song is waiting for, and returns how many there are.
+export mutation remind(staff: Staff, edit db: State, edit tx: Tx, id: Text) -> Int {
+  song = access.song_to_manage(db, staff, id)
+  awaited = song.writers.filter(writer => rounds.is_waiting_for(db, id, song, writer))
+  notices.queue(edit tx, awaited, notices.news_of(song.stage), id, song)
+  awaited.size
 }
 
 fn unmoved_song(db: State, staff: Staff, seen: Seen<Position>) -> Song {

@@ -1,36 +1,44 @@
 // How a song moves from one stage to the next. The caller has already checked who is asking.
 import server/saved_state { Tx }
+import ./notices
 import ./sheet { Sheet }
-import ./song { Cause, Details, Lineup, Opening, Song }
+import ./song { Cause, Details, Lineup, Opening, Song, Stage }
 import ./state { State }
 import ./tally
 
 pub fn open_first(edit db: State, edit tx: Tx, id: Str, details: Details, writers: Lineup) {
-  db.songs.insert(id, Song { details, writers, round: 1, stage: :rating, since: tx.now })
+  song = Song { details, writers, round: 1, stage: :rating, since: tx.now }
+  db.songs.insert(id, song)
   db.openings.insert((id, 1), Opening { cause: :listed, by: tx.user_id, at: tx.now })
+  notices.queue(edit tx, writers, :time_to_rate, id, song)
 }
 
 // Saves the song at the start of its next round. Ratings and acceptances are kept by round, so the
 // new one has none.
 pub fn open_next(edit db: State, edit tx: Tx, id: Str, song: Song, cause: Cause) {
   round = song.round + 1
-  db.songs.put(id, Song { ..song, round, stage: :rating, since: tx.now })
+  move_to(edit db, edit tx, id, Song { ..song, round }, :rating)
   db.openings.insert((id, round), Opening { cause, by: tx.user_id, at: tx.now })
 }
 
 pub fn draw_sheet_if_all_rated(edit db: State, edit tx: Tx, id: Str, song: Song) {
   shares = tally.shares(db, id, song) else return
   db.sheets.insert((id, song.round), Sheet { details: song.details, shares, drawn_at: tx.now })
-  db.songs.put(id, Song { ..song, stage: :reviewing, since: tx.now })
+  move_to(edit db, edit tx, id, song, :reviewing)
 }
 
 pub fn finalize_if_all_accepted(edit db: State, edit tx: Tx, id: Str, song: Song) {
   if not song.writers.all(writer => db.acceptances.has((id, song.round, writer))) { return }
-  db.songs.put(id, Song { ..song, stage: :final, since: tx.now })
+  move_to(edit db, edit tx, id, song, :final)
 }
 
 pub fn withdraw(edit db: State, edit tx: Tx, id: Str, song: Song) {
-  db.songs.put(id, Song { ..song, stage: :withdrawn, since: tx.now })
+  move_to(edit db, edit tx, id, song, :withdrawn)
+}
+
+fn move_to(edit db: State, edit tx: Tx, id: Str, song: Song, stage: Stage) {
+  db.songs.put(id, Song { ..song, stage, since: tx.now })
+  notices.queue(edit tx, song.writers, notices.news_of(stage), id, song)
 }
 
 // Whether the song can't move on until this writer has rated or accepted.

@@ -2,6 +2,7 @@
 import calls
 import icons { Icon }
 import widgets/dialog
+import widgets/toasts
 import ../../src/manage { Position }
 import ../../src/progress { Progress }
 
@@ -11,6 +12,11 @@ pub fn position_of(song: Progress) -> Position {
 
 pub view AdminTools(song: Progress) {
   live decision = calls.deciding_on(position_of(song))
+
+  fn remind() {
+    count = await Server.manage.remind(song.id)
+    toasts.show("A reminder is on its way to {count.with_noun("writer", "writers")}.")
+  }
 
   fn ask_and_withdraw() {
     is_sure = await dialog.confirm(
@@ -26,6 +32,7 @@ pub view AdminTools(song: Progress) {
     if song.stage is :withdrawn {
       <button on.click={await Server.manage.reinstate(@decision.seen)}>"Reinstate"</button>
     } else {
+      <button class="ghost" on.click={await remind()}><Icon name={icons.bell}/>"Remind"</button>
       <a class="button ghost" href="/songs/{song.id}/edit"><Icon name={icons.pencil}/>"Edit"</a>
       <button class="ghost" on.click={await ask_and_withdraw()}>
         <Icon name={icons.archive}/>"Withdraw"

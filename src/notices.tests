@@ -1,0 +1,72 @@
+import test_tabs
+import server/scenarios { Checkpoint, checkpoint, last_as_reply, wait }
+import ./band { Band, player, uneven_ratings }
+import ./main { play }
+import ./manage
+
+with scenarios
+
+// Takes a step, and returns the last mail that it caused to be sent to `name`.
+fn mail_to(name: Str, step: fn()) -> Text? {
+  wait(10s)
+  since = checkpoint()
+  step()
+  wait(10s)
+  sent = since.outgoing_calls("MAIL {name}@example.com")
+  if sent.is_empty() { none } else { last_as_reply(sent).body }
+}
+
+fn first_line(name: Str, step: fn()) -> Text? {
+  mail_to(name, step).map(text => Text(text.lines()[0]))
+}
+
+test "a writer is told when to rate, when to review, and when the split is final" {
+  play(() => {
+    band = Band()
+    var id = ""
+    invitation = mail_to("bo", () => { id = band.list_song() }) else ""
+    expect invitation.lines() == [
+      "Round 1 of “Tin Roof” is waiting for your ratings.",
+      "",
+      "https://app.example/songs/{id}",
+    ]
+    expect first_line("bo", () => band.rate_all(id, uneven_ratings))
+      == "Version 1 of the split for “Tin Roof” is waiting for your answer."
+    expect first_line("bo", () => {
+      for member in band.players() { member.accept(id, 1) }
+    }) == "Every writer has accepted version 1 of the split for “Tin Roof”."
+  })
+}
+
+test "a writer is told if they're taken off a song, or it's withdrawn" {
+  play(() => {
+    (band, ed) = (Band(), player("Ed"))
+    id = band.list_song()
+    expect first_line("di", () => band.amend(id, "New Name", band.ids()[..3] + [ed.id]))
+      == "An administrator has taken you off “Tin Roof”."
+    expect first_line("ed", () => band.admin.send(Server.manage.withdraw(band.position(id))))
+      == "An administrator has withdrawn “New Name”."
+  })
+}
+
+test "an administrator's reminder goes only to those who are awaited" with test_tabs {
+  play(() => {
+    band = Band()
+    id = band.rated_song()
+    band.ann.accept(id, 1)
+    tab = band.admin.open_tab("/songs/{id}")
+    tab.click("Remind")
+    expect tab.is_visible("A reminder is on its way to 3 writers.")
+    expect mail_to("ann", () => tab.click("Remind")) is none
+    expect first_line("bo", () => tab.click("Remind"))
+      == "Version 1 of the split for “Tin Roof” is waiting for your answer."
+    expect band.ann.client.send(Server.manage.remind(id)) fails e and e.kind is :forbidden
+  })
+}
+
+test "a title with a line break in it is still mailed" {
+  play(() => {
+    band = Band()
+    expect mail_to("bo", () => { _ = band.list_song("Tin\r\nBcc: mal@example.com") }) is not none
+  })
+}
