@@ -121,3 +121,15 @@ fieldset[name=code] { display: contents }
   .off-paper, .shell > header { display: none }
   .document { padding: 0; border: 0 }
 }
+
+/* The welcome, and how it works */
+.hero { display: flex; flex-wrap: wrap; align-items: center; gap: 2rem 4rem; padding-block: 1rem 2rem }
+.hero hgroup { flex: 1 1 22rem }
+.hero h1 { font-size: clamp(2.25rem, 6vw, 4rem); line-height: 1.05 }
+.hero hgroup p { max-width: 32rem; margin-top: 1rem; font-size: 1.2rem }
+.explainer, .explainer .columns { --gap: 2rem }
+.example { align-items: center; padding: clamp(1rem, 3vw, 2rem) }
+.example .stack { --gap: .75rem }
+.example-row { display: grid; grid-template-columns: 5rem 1fr 4rem; gap: 1rem; align-items: center; min-height: 2rem }
+.example-row input { width: 100% }
+.example-row .share { text-align: end; font-variant-numeric: tabular-nums }

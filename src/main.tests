@@ -1,4 +1,5 @@
 // Scenes run the real main on a simulated network, disk and clock.
+import test_tabs { css, open_tab }
 import server/scenarios
 import ./band { Band }  // so that stet eval has it
 
@@ -13,4 +14,14 @@ pub fn play(scene: fn()) {
   ]
 
   scenarios.run(main, settings: settings, scene)
+}
+
+test "with no settings and no data, a visitor can try the method" with scenarios, test_tabs {
+  scenarios.run(main, () => {
+    tab = open_tab("/")
+    expect tab.texts(css(".share")) == ["30.00%", "30.42%", "23.33%", "16.25%"]
+    for name in ["Mara", "Theo"] { tab.type("Rate {name}", "1") }
+    tab.type("Rate June", "98")
+    expect tab.texts(css(".share")) == ["30.00%", "19.00%", "15.25%", "35.75%"]
+  })
 }

@@ -40,6 +40,9 @@ pub view Shell(children: view()) in Layout {
             <Icon name={icons.users}/>"People"
           </a>
         }
+        <a href="/how-it-works" aria-current={if @section == "how-it-works" { "page" }}>
+          <Icon name={icons.scale}/>"How it works"
+        </a>
       </nav>
       <div class="row">
         <a class="account-link" href="/account" aria-label="Your account">
