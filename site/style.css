@@ -16,8 +16,10 @@ hgroup .badge { margin-inline-start: .35rem; vertical-align: baseline }
   display: flex; align-items: center; gap: .5rem;
   font: 700 1.15rem var(--font-heading); color: var(--foreground); text-decoration: none;
 }
+main .brand svg { width: 1.6rem; height: 1.6rem; color: var(--primary-text) }
 .account-link { display: flex; align-items: center; gap: .5rem; color: inherit; text-decoration: none }
 .song-title { font: 600 1.05rem var(--font-heading) }
+.alert, .total { max-width: none; margin-block: 0 }
 .byline { display: block; color: var(--muted-foreground); font-weight: 400 }
 
 /* Signing in */
@@ -57,7 +59,7 @@ fieldset[name=code] { display: contents }
 .rating .gives { color: var(--muted-foreground); text-align: end; font-variant-numeric: tabular-nums }
 .rating .field-error { order: 1; grid-column: 1 / -1 }
 .with-note { align-items: center }
-.with-note p { flex: 1 1 16rem; align-self: center; display: flex; align-items: center; gap: .5rem; font-size: .875rem }
+.with-note p { flex: 1 1 16rem; margin: 0; max-width: none; display: flex; align-items: center; gap: .5rem; font-size: .875rem }
 
 @media (max-width: 42rem) {
   .rating { grid-template-columns: 1fr 3rem 4.75rem }
@@ -70,8 +72,8 @@ fieldset[name=code] { display: contents }
 .shares { display: flex; flex-wrap: wrap; gap: 1.5rem 2.5rem; align-items: flex-start; justify-content: center }
 .shares > div { flex: 1 1 20rem; min-width: 0 }
 .share { font-size: 1.05rem }
-.total { display: flex; justify-content: space-between; padding: .6rem .75rem; font-variant-numeric: tabular-nums }
-.total strong { font-size: 1.05rem }
+.total { display: flex; justify-content: space-between; padding-block: .6rem }
+.total strong { font-size: 1.05rem; font-variant-numeric: tabular-nums }
 
 .record { flex: none; width: 15rem; height: auto; filter: drop-shadow(0 .4rem .6rem rgb(0 0 0 / .25)) }
 .record .vinyl { fill: #1d1917; stroke: #4a423d; stroke-width: .5 }
@@ -87,6 +89,7 @@ fieldset[name=code] { display: contents }
 .history li { margin: 0; padding: .25rem 0 .75rem 1rem; border-inline-start: 2px solid var(--border) }
 .history li:first-child { border-color: var(--primary) }
 .history h3 { font-size: 1rem }
+.history p, .why p { margin-block: .25rem }
 .history small { margin-inline-start: .25rem; color: var(--muted-foreground); font-weight: 400 }
 .why { padding: .75rem 1.25rem; border-radius: var(--radius); background: var(--muted) }
 .note {
@@ -98,6 +101,7 @@ fieldset[name=code] { display: contents }
 
 /* Forms */
 .short-form { max-width: 42rem }
+form.card { align-content: start }
 .picker { --gap: .4rem }
 
 /* The first screen */
@@ -110,7 +114,6 @@ fieldset[name=code] { display: contents }
 .to-do .card:hover { border-color: var(--primary) }
 .to-do .song-title { font-size: 1.3rem; overflow-wrap: anywhere }
 .next-step { display: flex; align-items: center; gap: .4rem; margin-top: auto; padding-top: .75rem; color: var(--primary-text) }
-.headcount { margin-inline-start: .5rem }
 
 /* A sheet as a document */
 .document { --gap: 1.5rem; padding: clamp(1rem, 4vw, 3rem) }

@@ -97,7 +97,7 @@ view SongTable(songs: List<ListedSong>) {
         "writers" => <span class="muted">{song.writers.join(", ")}</span>
         "stage" => {
           <StageBadge stage={song.stage}/>
-          <small class="muted headcount wide-only">{headcount(song)}</small>
+          <small class="muted wide-only">{headcount(song)}</small>
         }
         "my_share" => <strong class="share">{song.my_share.map(percent) else "–"}</strong>
         "since" => <RelativeTime at={song.since} is_past={true}/>

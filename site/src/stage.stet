@@ -11,8 +11,8 @@ pub view StageBadge(stage: Stage) {
 }
 
 const steps: List<(Stage, Text)> = [
-  (:rating, "1. Rate in private"),
-  (:reviewing, "2. Review the sheet"),
+  (:rating, "1. Rate"),
+  (:reviewing, "2. Review"),
   (:final, "3. Agreed"),
 ]
 
