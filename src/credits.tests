@@ -24,3 +24,22 @@ test "a writer's society, number and publisher go on their line of a sheet"
     expect file.contains("Bo,BMI,514782390,Bo Songs,30.00%")
   })
 }
+
+test "a writer's new name goes on their next sheet, and not on an earlier one"
+    with scenarios, test_tabs {
+  play(() => {
+    band = Band()
+    earlier = band.final_song()
+    tab = band.di.client.open_tab("/account")
+    tab.type("Name", " ")
+    tab.click("Save name")
+    expect tab.is_visible("Enter a name of up to 100 characters.")
+    tab.type("Name", "Dinah")
+    tab.click("Save name")
+
+    for (id, name) in [(earlier, "Di"), (band.rated_song(), "Dinah")] {
+      tab.visit("/songs/{id}")
+      expect tab.texts(css(".shares .swatched")) == ["Ann", "Bo", "Cy", name]
+    }
+  })
+}

@@ -76,7 +76,7 @@ test "you rate every cowriter, and not yourself" {
 }
 
 fn put_sheet(edit db: State, split: [Size]) {
-  shares = List.filled_by(4, i => Share { writer: band[i], hundredths: split[i] })
+  shares = List.filled_by(4, i => Share { writer: band[i], name: "", hundredths: split[i] })
   db.sheets.put(("s", 1), Sheet {
     details: song_at(:rating).details,
     shares,

@@ -2,6 +2,7 @@
 // the shares, and those only once the last ballot is in.
 import server/private_rows
 import ../share/method
+import ./account
 import ./sheet { Share, Shares }
 import ./song { Song }
 import ./state { State }
@@ -21,5 +22,9 @@ pub fn shares(db: State, id: Str, song: Song) -> Shares? {
   }
 
   split = method.split(rows)
-  List.filled_by(split.size, i => Share { writer: song.writers[i], hundredths: split[i] })
+  List.filled_by(split.size, i => Share {
+    writer: song.writers[i],
+    name: account.name_of(db, song.writers[i]),
+    hundredths: split[i],
+  })
 }

@@ -3,7 +3,6 @@ import calls
 import fields
 import server/backend { User }
 import ./access
-import ./account
 import ./credits { Credit }
 import ./sheet { Sheet }
 import ./song { Details, Song, Stage }
@@ -50,7 +49,7 @@ pub fn find(db: State, user: User, id: Str, song: Song, round: Int) -> SplitShee
     drawn_at: sheet.drawn_at,
     lines: sheet.shares.map(share => Line {
       writer: share.writer,
-      name: account.name_of(db, share.writer),
+      name: share.name,
       credit: credits.credit_of(db, share.writer),
       is_me: share.writer == user.id,
       hundredths: share.hundredths,

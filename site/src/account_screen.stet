@@ -6,14 +6,36 @@ import ../../src/credits { Credit }
 import ./layout { Field, Shell }
 
 view AccountScreen() at "/account" in Shell {
+  live name = await Server.account.my_name()
   live credit = await Server.credits.mine()
 
   <title>"Your account · Fair Measure"</title>
   <h1>"Your account"</h1>
   <div class="columns">
-    <CreditForm saved={@credit}/>
-    <PasswordForm/>
+    <div class="stack"><NameForm saved={@name}/> <CreditForm saved={@credit}/></div>
+    <div><PasswordForm/></div>
   </div>
+}
+
+view NameForm(saved: account.UserName) {
+  var draft = Draft.of(saved)
+
+  <form
+    class="card"
+    edits={edit @draft}
+    key={1}
+    on.submit={
+      await Server.account.rename(form)
+      toasts.show("Your name has been saved.", kind: :success)
+    }
+  >
+    <hgroup>
+      <h2>"How you're credited"</h2>
+      <p>"Sheets that have already been drawn up keep the name that they have."</p>
+    </hgroup>
+    <Field label="Name" value={edit @draft} required autocomplete="name"/>
+    <button>"Save name"</button>
+  </form>
 }
 
 view CreditForm(saved: Credit) {
