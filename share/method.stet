@@ -106,6 +106,24 @@ pub proof fn own_ratings_never_change_own_share(a: [List<Int>], b: [List<Int>], 
   same_portions_received(a, b, writer)
 }
 
+// So the most that a writer could gain by changing them is one hundredth, from the rounding.
+pub proof fn own_ratings_gain_a_hundredth_at_most(a: [List<Int>], b: [List<Int>], writer: Size) {
+  require is_complete(a) and is_complete(b) and a.size == b.size and writer < a.size
+  require every rater, row in a { rater == writer or row == b[rater] }
+  claim split(b)[writer] <= split(a)[writer] + 1
+
+  own_ratings_never_change_own_share(a, b, writer)
+  (first, second) = (exact_shares(a), exact_shares(b))
+  roundings_are_close(
+    whole_song * first.parts[writer].value(),
+    first.whole.value(),
+    split(a)[writer],
+    whole_song * second.parts[writer].value(),
+    second.whole.value(),
+    split(b)[writer],
+  )
+}
+
 proof fn same_portions_received(a: [List<Int>], b: [List<Int>], writer: Size) {
   require a.size == b.size
   require every rater, row in a {
@@ -117,4 +135,14 @@ proof fn same_portions_received(a: [List<Int>], b: [List<Int>], writer: Size) {
   if a.size > 0 {
     same_portions_received(a[..a.size - 1], b[..b.size - 1], writer)
   }
+}
+
+// If p/q and r/s are equal, and `low` and `high` are within 1 of them, they're at most 1 apart.
+proof fn roundings_are_close(p: Int, q: Int, low: Int, r: Int, s: Int, high: Int) {
+  require q > 0 and s > 0 and p * s == r * q
+  require p - low * q < q and -s < r - high * s
+  claim high <= low + 1
+
+  prove p * s < (low + 1) * q * s
+  prove (high - 1) * q * s < r * q
 }
