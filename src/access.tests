@@ -1,17 +1,17 @@
 import calls { Edit }
 import server/access_test { Customer }
-import server/scenarios { anonymous }
+import server/request_search
+import server/scenarios { TestClient, anonymous }
 import server/two_worlds
 import ./account { joined, signed_in }
 import ./band { Band, listing }
 import ./credits { Credit }
 import ./main { play }
-import ./people { invited }
+import ./people { id_of, invited }
 import ./manage
 
 // This fails if a user can see or change what's another's, or use what's only for staff. It finds
-// each export by itself, so keep it when you replace the example. If the app is meant to share
-// something, list that here.
+// each export by itself. What's meant for everyone is listed as `:shared`.
 test "each route keeps users apart" with scenarios {
   set_time_limit(5m)
   access_test.run(play, set_up_users, [
@@ -20,9 +20,13 @@ test "each route keeps users apart" with scenarios {
   ])
 }
 
-// The test above lets a `:shared` route send anything. This one plays a scene twice, changing only
-// a secret, and fails if any route then sends an outsider something different. Copy it for each
-// thing that your app hides, such as a private title or a bid.
+test "no request breaks a rule or gets a 500" (seed: request_search.Seed) with scenarios {
+  set_time_limit(5m)
+  request_search.run(play, seed, set_up_users)
+}
+
+// The first test lets a `:shared` route send anything. This one plays a scene twice, changing only
+// a secret, and fails if any route then sends an outsider something different.
 test "only an administrator can tell what a writer's email address is" with scenarios {
   set_time_limit(5m)
   two_worlds.run(play, worlds => {
@@ -62,6 +66,7 @@ fn go_on_working(band: Band, id: Str) {
   band.bo.call_another_round(another, 1)
   _ = band.bo.client.post_call(Server.manage.add(listing("Mine", band.ids())))
   for client in [band.bo.client, band.admin] {
+    _ = client.send(Server.account.rename(Edit.of(client.send(Server.account.my_name()), "Max")))
     _ = client.post_call(band.amending(id, "Renamed", band.ids()))
     _ = client.post_call(Server.manage.withdraw(band.position(another)))
     _ = client.post_call(Server.manage.reinstate(band.position(another)))
@@ -74,6 +79,7 @@ fn set_up_users(name: Str) -> Customer {
   (band, signed_out, admin) = (Band("-{name}"), joined("old-{name}"), signed_in("admin"))
   expect signed_out.post("/_calls/sign_out", "").status() == 204
   (leaver, leaver_id) = invited("left-{name}", :admin)
+  invite_by_mistake(admin, "typo-{name}")
   credit = Credit { ipi: "514782390", publisher: "{name} Music" }
   _ = band.ann.client.send(Server.credits.update(Edit.of(Credit {}, credit)))
   add_songs_at_every_stage(band, name)
@@ -95,4 +101,10 @@ fn add_songs_at_every_stage(band: Band, name: Str) {
   band.ann.accept(band.rated_song("Ballad of {name}"), 1)
   band.ann.call_another_round(band.rated_song("Hymn of {name}"), 1)
   _ = band.final_song("Anthem of {name}")
+}
+
+fn invite_by_mistake(admin: TestClient, name: Str) {
+  admin.send(Server.people.invite(name, "{name}@example.com", :admin))
+  admin.send(Server.people.set_role(id_of(admin, name), :writer))
+  admin.send(Server.people.withdraw(id_of(admin, name)))
 }

@@ -137,3 +137,20 @@ test "someone who is only invited can be listed, and then their invitation can't
       and e.message == "Ed is listed on a song. Take them off it first."
   })
 }
+
+test "an administrator who cowrote a song has one say in it, like the other four" {
+  play(() => {
+    band = Band()
+    ed = player("Ed")
+    band.admin.send(Server.people.set_role(ed.id, :admin))
+    id = ed.client.send(Server.manage.add(listing("Tin Roof", band.ids() + [ed.id])))
+    band.rate_all(id, List.filled(4, [1, 1, 1, 1]))
+    ed.rate(id, [1, 0, 0, 0])
+    expect band.shares(id, 1) == [3500, 1500, 1500, 1500, 2000]
+
+    for member in band.players() { member.accept(id, 1) }
+    expect band.progress(id).stage is :reviewing
+    ed.accept(id, 1)
+    expect band.progress(id).stage is :final
+  })
+}

@@ -1,0 +1,105 @@
+#!/usr/bin/env python3
+"""Takes a song with 40 writers through the built server, and compares its final sheet with the
+same method worked out in Python's exact fractions."""
+import json
+import os
+import random
+import re
+import subprocess
+import time
+import urllib.request
+from fractions import Fraction
+from pathlib import Path
+
+WRITER_COUNT = 40
+PASSWORD = "a-password"
+LOG = Path("server.log")
+
+
+class Client:
+    def __init__(self):
+        self.opener = urllib.request.build_opener(
+            urllib.request.ProxyHandler({}), urllib.request.HTTPCookieProcessor()
+        )
+
+    def call(self, export, **arguments):
+        url = os.environ["URL"]
+        headers = {"content-type": "application/json", "origin": url}
+        body = json.dumps(arguments).encode()
+        request = urllib.request.Request(f"{url}/_calls/{export}", body, headers)
+        return json.load(self.opener.open(request, timeout=60))
+
+
+def signed_in(email):
+    client = Client()
+    client.call("account/sign_in", email=email, password=PASSWORD)
+    return client
+
+
+def logged(pattern, count):
+    """Waits until the server's log has that many matches, and returns them."""
+    for _ in range(600):
+        matches = re.findall(pattern, LOG.read_text(errors="replace"))
+        if len(matches) >= count:
+            return matches
+        time.sleep(0.1)
+    raise SystemExit(f"The server didn't log {pattern} {count} times.")
+
+
+def invite_writers(admin):
+    """Returns a client for each writer, by id."""
+    for n in range(WRITER_COUNT):
+        admin.call("people/invite", name=f"Writer {n}", email=f"w{n}@example.com", role="writer")
+    for code in logged(r"/reset#([\w-]+)", WRITER_COUNT):
+        Client().call("reset/set_password", code=code, password=PASSWORD)
+    people = admin.call("people/list")
+    return {it["id"]: signed_in(it["email"]) for it in people if it["role"] == "writer"}
+
+
+def rate(client, song, rng):
+    """Sends random ratings, and returns them by cowriter."""
+    shown = client.call("ratings/mine", id=song)
+    given = [{**rating, "points": rng.randint(0, 100)} for rating in shown]
+    client.call("ratings/send", id=song, round=1, change={"was": shown, "now": given})
+    return {rating["writer"]: rating["points"] for rating in given}
+
+
+def expected_shares(writers, ballots):
+    portion = Fraction(10_000, len(writers))
+    exact = [
+        sum(portion * ballot.get(writer, 0) / sum(ballot.values()) for ballot in ballots)
+        for writer in writers
+    ]
+    shares = [int(share) for share in exact]
+    by_remainder = sorted(range(len(writers)), key=lambda i: shares[i] - exact[i])
+    for i in by_remainder[: 10_000 - sum(shares)]:
+        shares[i] += 1
+    return shares
+
+
+def check_big_song():
+    admin = signed_in("admin@example.com")
+    writers = invite_writers(admin)
+    listing = {"details": {"title": "Posse Cut", "artist": ""}, "writers": list(writers)}
+    song = admin.call("manage/add", listing=listing)
+
+    rng = random.Random(1)
+    ballots = [rate(client, song, rng) for client in writers.values()]
+    for client in writers.values():
+        client.call("decisions/accept", seen={"song_id": song, "round": 1})
+
+    sheet = admin.call("versions/one", id=song, round=1)
+    assert sheet["standing"] == "final", sheet
+    shares = [line["hundredths"] for line in sheet["lines"]]
+    assert shares == expected_shares(writers, ballots), shares
+
+
+settings = {"SMTP": "log", "ADMIN_EMAIL": "admin@example.com", "ADMIN_PASSWORD": PASSWORD}
+with LOG.open("w") as log:
+    server = subprocess.Popen(os.environ["PROGRAM"], env=os.environ | settings, stdout=log, stderr=log)
+try:
+    logged(r"ready \d+", 1)
+    check_big_song()
+finally:
+    server.terminate()
+    server.wait()
