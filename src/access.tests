@@ -79,10 +79,10 @@ fn set_up_users(name: Str) -> Customer {
   (band, signed_out, admin) = (Band("-{name}"), joined("old-{name}"), signed_in("admin"))
   expect signed_out.post("/_calls/sign_out", "").status() == 204
   (leaver, leaver_id) = invited("left-{name}", :admin)
-  invite_by_mistake(admin, "typo-{name}")
   credit = Credit { ipi: "514782390", publisher: "{name} Music" }
   _ = band.ann.client.send(Server.credits.update(Edit.of(Credit {}, credit)))
   add_songs_at_every_stage(band, name)
+  invite_by_mistake(admin, "typo-{name}")
   Customer {
     people: [copy band.ann.client, copy band.bo.client],
     staff: [copy admin],  // They may see every user's data.

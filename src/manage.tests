@@ -154,3 +154,37 @@ test "an administrator who cowrote a song has one say in it, like the other four
     expect band.progress(id).stage is :final
   })
 }
+
+test "a third round, with a fifth writer, goes on from the second and not the first"
+    with test_tabs {
+  play(() => {
+    (band, ed) = (Band(), player("Ed"))
+    id = band.rated_song()
+    band.di.call_another_round(id, 1)
+    band.rate_all(id, List.filled(4, [10, 10, 10]))
+    band.amend(id, "Tin Roof (Remix)", band.ids() + [ed.id])
+
+    // Ann's ratings are now 10, 10, 10 and 50, and her portion is 20%.
+    tab = band.ann.client.open_tab("/songs/{id}")
+    expect tab.texts(css(".gives"))
+      == ["2.50", "2.50", "2.50", "12.50"].map(it => "{it}% of the song")
+
+    for member in band.players() + [ed] { member.rate(id, [1, 1, 1, 1]) }
+    tab.reload()
+    expect tab.texts(css(".change")) == ["−5.00%", "−5.00%", "−5.00%", "−5.00%", "New"]
+    tab.click("See version 2")
+    expect tab.texts(css("h1")) == ["Tin Roof"] and tab.count(css(".share")) == 4
+  })
+}
+
+test "a change can't leave a song with three writers, or add one who can't sign in" {
+  play(() => {
+    (band, ed) = (Band(), player("Ed"))
+    id = band.list_song()
+    band.admin.send(Server.people.set_disabled(ed.id, true))
+    expect band.amend(id, "Tin Roof", band.ids()[..3]) fails e
+      and e.message.contains("four or more")
+    expect band.amend(id, "Tin Roof", band.ids() + [ed.id]) fails e
+      and e.message.contains("disabled")
+  })
+}

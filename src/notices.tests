@@ -3,6 +3,7 @@ import server/scenarios { Checkpoint, checkpoint, last_as_reply, wait }
 import ./band { Band, player, uneven_ratings }
 import ./main { play }
 import ./manage
+import ./song { Details }
 
 with scenarios
 
@@ -69,4 +70,25 @@ test "a title with a line break in it is still mailed" {
     band = Band()
     expect mail_to("bo", () => { _ = band.list_song("Tin\r\nBcc: mal@example.com") }) is not none
   })
+}
+
+test "a notice that has waited is dropped if it's no longer true" {
+  var db = State {}
+  details = Details { title: "Tin Roof", artist: "" }
+  writers: List<Text> = ["ann", "bo", "cy", "di"]
+  db.songs.insert("s", Song {
+    details,
+    writers,
+    round: 2,
+    stage: :reviewing,
+    since: Moment.epoch(),
+  })
+
+  db.acceptances.insert(("s", 2, "bo"), Moment.epoch())
+
+  notice = Notice { news: :time_to_review, writer: "ann", song_id: "s", title: "", round: 2 }
+  expect is_still_true(db, notice)
+  expect not is_still_true(db, Notice { ..notice, round: 1 })
+  expect not is_still_true(db, Notice { ..notice, writer: each("bo", "ed") })
+  expect not is_still_true(db, Notice { ..notice, news: each(:time_to_rate, :withdrawn, :removed) })
 }
