@@ -142,7 +142,4 @@ proof fn roundings_are_close(p: Int, q: Int, low: Int, r: Int, s: Int, high: Int
   require q > 0 and s > 0 and p * s == r * q
   require p - low * q < q and -s < r - high * s
   claim high <= low + 1
-
-  prove p * s < (low + 1) * q * s
-  prove (high - 1) * q * s < r * q
 }
