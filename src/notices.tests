@@ -3,6 +3,7 @@ import server/scenarios { Checkpoint, checkpoint, last_as_reply, wait }
 import ./band { Band, player, uneven_ratings }
 import ./main { play }
 import ./manage
+import ./people
 import ./song { Details }
 
 with scenarios
@@ -62,6 +63,15 @@ test "an administrator's reminder goes only to those who are awaited" with test_
     expect first_line("bo", () => tab.click("Remind"))
       == "Version 1 of the split for “Tin Roof” is waiting for your answer."
     expect band.ann.client.send(Server.manage.remind(id)) fails e and e.kind is :forbidden
+  })
+}
+
+test "a writer whose account is disabled gets no mail" {
+  play(() => {
+    band = Band()
+    id = band.rated_song()
+    band.admin.send(Server.people.set_disabled(band.bo.id, true))
+    expect mail_to("bo", () => band.ann.call_another_round(id, 1)) is none
   })
 }
 
