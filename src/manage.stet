@@ -38,26 +38,31 @@ export mutation amend(
   }
 
   listing = change.over(Listing { details: song.details, writers: song.writers })
-  (details, chosen) = (trimmed(listing.details), lineup_of(listing.writers))
-  (added, removed) = (missing_from(song.writers, chosen), missing_from(chosen, song.writers))
-  check_can_take_part(db, tx, added)
+  chosen = lineup_of(listing.writers)
+  check_can_take_part(db, tx, not_among(chosen, song.writers))
 
   // The same people in another order aren't a change, since that only comes from picking one again.
-  has_same_writers = added.is_empty() and removed.is_empty()
-  amended = Song { ..song, details, writers: if has_same_writers { song.writers } else { chosen } }
-  if not has_same_writers or (song.stage is :reviewing and details != song.details) {
-    amendment = Amendment {
-      added: account.names_of(db, added),
-      removed: account.names_of(db, removed),
-    }
-
-    rounds.open_next(edit db, edit tx, id, amended, :amended(amendment))
-    notices.queue(edit tx, removed, :removed, id, song)
-  } else if song.stage is :rating {
+  writers = if chosen.sorted() == song.writers.sorted() { song.writers } else { chosen }
+  amended = Song { ..song, details: trimmed(listing.details), writers }
+  if song.stage is :rating and writers == song.writers {
     db.songs.put(id, amended)
+  } else if amended != song {
+    start_over(edit db, edit tx, id, song, amended)
   }
 
-  Listing { details, writers: amended.writers }
+  Listing { details: amended.details, writers }
+}
+
+fn start_over(edit db: State, edit tx: Tx, id: Str, was: Song, amended: Song) {
+  (added, removed) =
+    (not_among(amended.writers, was.writers), not_among(was.writers, amended.writers))
+  amendment = Amendment {
+    added: account.names_of(db, added),
+    removed: account.names_of(db, removed),
+  }
+
+  rounds.open_next(edit db, edit tx, id, amended, :amended(amendment))
+  notices.queue(edit tx, removed, :removed, id, was)
 }
 
 export mutation withdraw(staff: Staff, edit db: State, edit tx: Tx, seen: Seen<Position>) {
@@ -89,7 +94,7 @@ fn unmoved_song(db: State, staff: Staff, seen: Seen<Position>) -> Song {
   song
 }
 
-fn missing_from(lineup: [Text], writers: [Text]) -> List<Text> {
+fn not_among(writers: [Text], lineup: [Text]) -> List<Text> {
   writers.filter(writer => not lineup.has(writer))
 }
 

@@ -1,7 +1,7 @@
 import test_tabs { css }
 import server/scenarios { anonymous, becomes_true }
 import ./account { joined }
-import ./band { Band }
+import ./band { Band, player }
 import ./main { play }
 
 with scenarios
@@ -109,5 +109,21 @@ test "a rating that's out of range is explained, and so are ratings that are all
     for name in ["Bo", "Cy", "Di"] { tab.type("Points for {name}", "0") }
     tab.click("Send my ratings")
     expect tab.is_visible("Give at least one cowriter more than 0.")
+  })
+}
+
+test "a form that's half filled in when a writer is replaced moves to the new round"
+    with test_tabs {
+  play(() => {
+    (band, ed) = (Band(), player("Ed"))
+    id = band.list_song()
+    tab = band.ann.client.open_tab("/songs/{id}")
+    tab.type("Points for Di", "99")
+    band.amend(id, "Tin Roof", band.ids()[..3] + [ed.id])
+    expect becomes_true(10s, () => tab.texts(css(".rating .swatched")) == ["Bo", "Cy", "Ed"])
+
+    tab.type("Rate Bo", "20")
+    tab.click("Send my ratings")
+    expect band.ann.points(id) == [20, 50, 50] and band.done(id) == ["Ann"]
   })
 }

@@ -77,7 +77,7 @@ view PersonMenu(person: Person) {
   </Menu>
 }
 
-pub view InviteDialog(on.close) {
+view InviteDialog(on.close) {
   <dialog.Dialog aria-label="Invitation" on.close={on.close()}>
     <form
       on.submit={

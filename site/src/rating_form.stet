@@ -67,7 +67,7 @@ pub view RatingForm(song: Progress, saved: List<Rating>) {
 }
 
 // How much of the whole song one rating gives away, to the nearest hundredth of a percent.
-pub fn part_of_song(points: Int, all_points: Int, portions: Int) -> Text {
+fn part_of_song(points: Int, all_points: Int, portions: Int) -> Text {
   whole = all_points * portions
   hundredths = if whole == 0 { 0 } else { (whole_song * points + whole / 2) / whole }
   "{percent(hundredths)} of the song"
