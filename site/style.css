@@ -22,6 +22,8 @@ main .brand svg { width: 1.6rem; height: 1.6rem; color: var(--primary-text) }
 .alert, .total { max-width: none; margin-block: 0 }
 .byline { display: block; color: var(--muted-foreground); font-weight: 400 }
 
+.refusal { margin-block: 4rem }
+
 /* Signing in */
 .sign-in { width: 100%; max-width: 24rem; margin-inline: auto }
 .signed-out { visibility: hidden }
@@ -48,8 +50,8 @@ fieldset[name=code] { display: contents }
   .song-body { grid-template-columns: minmax(0, 1fr) }
 }
 
-/* Each writer's color comes from the --hue that their row or their arc sets. */
-.rating, .swatched, .arc { --writer-color: oklch(.68 .14 var(--hue)) }
+/* Each writer's color comes from the --hue that their row or their wedge sets. */
+.rating, .swatched, .wedge { --writer-color: oklch(.68 .14 var(--hue)) }
 .swatched { display: flex; align-items: center; gap: .6rem; font-weight: 600; overflow-wrap: anywhere }
 .swatched::before { content: ""; flex: none; border: .4rem solid var(--writer-color); border-radius: 50% }
 
@@ -77,9 +79,9 @@ fieldset[name=code] { display: contents }
 
 .record { flex: none; width: 15rem; height: auto; filter: drop-shadow(0 .4rem .6rem rgb(0 0 0 / .25)) }
 .record .vinyl { fill: #1d1917; stroke: #4a423d; stroke-width: .5 }
-.record .arc { fill: none; stroke: var(--writer-color); stroke-width: 47 }
+.record .wedge { fill: var(--writer-color); stroke: #1d1917; stroke-width: .8; stroke-linejoin: round }
 .record .groove { fill: none; stroke: rgb(0 0 0 / .16); stroke-width: .6 }
-.record .paper { fill: #fbf5e9 }
+.record .paper { fill: #fbf5e9; stroke: #1d1917; stroke-width: 4 }
 .record text { text-anchor: middle; fill: #1d1917 }
 .record .figure { font: 700 20px var(--font-heading) }
 .record .caption { font-size: 10px; fill: #5f564f }
@@ -118,11 +120,13 @@ form.card { align-content: start }
 /* A sheet as a document */
 .document { --gap: 1.5rem; padding: clamp(1rem, 4vw, 3rem) }
 .document small { overflow-wrap: anywhere }
+.accepted { white-space: nowrap }
 .eyebrow { color: var(--primary-text); font-size: .8rem; font-weight: 700; letter-spacing: .1em; text-transform: uppercase }
 
 @media print {
   .off-paper, .shell > header { display: none }
   .document { padding: 0; border: 0 }
+  .total { padding-inline: .4rem }
 }
 
 /* The welcome, and how it works */

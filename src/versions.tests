@@ -77,10 +77,12 @@ test "the last to rate is shown the sheet, as figures and as a picture" with tes
     expect tab.texts(css(".share")) == ["45.00%", "30.00%", "15.00%", "10.00%"]
     expect tab.texts(css(".total strong")) == ["100.00%"]
     expect tab.texts(css(".record text")) == ["10.00%", "your share"]
-    for i, (start, length) in [(0, 4500), (4500, 3000), (7500, 1500), (9000, 1000)] {
-      arc = css(".arc:nth-of-type({i + 2})")
-      expect tab.attribute(arc, "stroke-dashoffset") == "{-start}"
-      expect tab.attribute(arc, "stroke-dasharray") == "{length} 10000"
+
+    // The rim is 96 from the middle, and these points are 0%, 45%, 75%, 90% and 100% round it.
+    rim = ["0.0 -96.0", "29.7 91.3", "-96.0 0.0", "-56.4 -77.7", "0.0 -96.0"]
+    for i in 0..4 {
+      expect tab.attribute(css(".wedge:nth-of-type({i + 1})"), "d")
+        == "M 0 0 L {rim[i]} A 96 96 0 0 1 {rim[i + 1]} Z"
     }
   })
 }

@@ -2,7 +2,7 @@
 // import that file here.
 import calls { CallError }
 import site
-import ./layout { Brand, Layout }
+import ./layout { Layout }
 import ./account_screen
 import ./explainer
 import ./home_screen
@@ -23,10 +23,9 @@ view ErrorPage(error: CallError) at else in Layout {
   if error.kind is :signed_out and not Server.session_ended {
     <Welcome/>
   } else {
-    <main class="flow narrow">
-      <Brand/>
+    <div class="empty refusal">
       <h1>{error.message}</h1>
       <a href="/">"Go to your songs"</a>
-    </main>
+    </div>
   }
 }

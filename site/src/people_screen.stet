@@ -11,8 +11,7 @@ import ./layout { Field, Shell }
 view PeopleScreen() at "/people" in Shell {
   live everyone = await Server.people.list()
   live columns = [
-    column("name", "Name"),
-    column("email", "Email"),
+    column("name", "Name", also_shows: ["email"]),
     column("role", "Role", filter: true),
     column("status", "Account", has_data: false),
     data_table.actions_column("Actions"),
@@ -33,6 +32,10 @@ view PeopleScreen() at "/people" in Shell {
   <DataTable table={@table} label="People">
     view cell(person, field) {
       match field {
+        "name" => {
+          <strong>{person.name}</strong>
+          <small class="byline">{person.email}</small>
+        }
         "status" => <AccountStatus person={person}/>
         "actions" => if person.may_change { <PersonMenu person={person}/> }
         else => "{@table.cell_text(person, field)}"
