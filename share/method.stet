@@ -3,7 +3,7 @@
 //
 // Ratings come as a square table, in which `rows[rater][writer]` is what `rater` gave `writer`.
 import big { Integer }
-import ./rounding { ExactShares, total, whole_song }
+import ./rounding { ExactShares, comes_first, total, whole_song }
 
 // Whether every writer has given out some points, and none to themselves.
 pub fn is_complete(rows: [List<Int>]) -> Bool {
@@ -31,9 +31,23 @@ pub fn split(rows: [List<Int>]) -> List<Int> {
   claim every share in result { share >= 0 }
 
   // Each is less than one hundredth away from what the method gives.
-  spec whole = rows.size * denominator(rows)
+  spec hundredth = rows.size * denominator(rows)
+  claim every writer, share in result { -hundredth < shortfall(rows, writer, share) < hundredth }
+
+  // The spare hundredths go to the largest remainders, and in a tie to whoever is listed first.
+  claim every up, raised in result {
+    every down, lowered in result {
+      if shortfall(rows, up, raised) < 0 <= shortfall(rows, down, lowered) {
+        comes_first(up, shortfall(rows, up, raised - 1), down, shortfall(rows, down, lowered))
+      }
+    }
+  }
+
+  // Rounding never puts a writer behind one whose exact share is smaller.
   claim every writer, share in result {
-    -whole < whole_song * numerator(rows, writer) - share * whole < whole
+    every other, other_share in result {
+      if numerator(rows, writer) > numerator(rows, other) { share >= other_share }
+    }
   }
 
   exact_shares(rows).rounded()
@@ -94,6 +108,12 @@ pub spec fn numerator(rows: [List<Int>], writer: Int) -> Int {
 pub spec fn denominator(rows: [List<Int>]) -> Int {
   last = rows.last() else return 1
   denominator(rows[..rows.size - 1]) * last.sum()
+}
+
+// How far `hundredths` falls short of a writer's exact share, where one hundredth is
+// `rows.size * denominator(rows)`.
+pub spec fn shortfall(rows: [List<Int>], writer: Int, hundredths: Int) -> Int {
+  whole_song * numerator(rows, writer) - hundredths * (rows.size * denominator(rows))
 }
 
 // Whatever a writer changes their ratings to, their own exact share is the same fraction.

@@ -21,6 +21,12 @@ pub spec fn ExactShares.shortfall(self, writer: Int, hundredths: Int) -> Int {
   whole_song * @parts[writer].value() - hundredths * @whole.value()
 }
 
+// Whether a spare hundredth would go to one writer before another, given what each of them loses by
+// being rounded down.
+pub spec fn comes_first(writer: Int, remainder: Int, other: Int, other_remainder: Int) -> Bool {
+  remainder > other_remainder or (remainder == other_remainder and writer < other)
+}
+
 // Rounds each share down, and gives each hundredth that's left to the writer who is furthest short.
 // In a tie, that's the one who comes first.
 pub fn ExactShares.rounded(self) -> List<Int> {
@@ -29,6 +35,15 @@ pub fn ExactShares.rounded(self) -> List<Int> {
 
   // Nobody gains or loses as much as one hundredth.
   claim every i, share in result { -@whole.value() < @shortfall(i, share) < @whole.value() }
+
+  // Everyone who is rounded up comes before everyone who isn't.
+  claim every up in 0..result.size {
+    every down in 0..result.size {
+      if @shortfall(up, result[up]) < 0 <= @shortfall(down, result[down]) {
+        comes_first(up, @shortfall(up, result[up] - 1), down, @shortfall(down, result[down]))
+      }
+    }
+  }
 
   var shares = List<Int>(), shortfalls = List<Integer>()
   for done, part in @parts {
@@ -51,6 +66,14 @@ pub fn ExactShares.rounded(self) -> List<Int> {
       short.value() == @shortfall(i, shares[i]) and -@whole.value() < short.value() < @whole.value()
     }
 
+    invariant every up, over in shortfalls {
+      every down, short in shortfalls {
+        if over.value() < 0 <= short.value() {
+          comes_first(up, over.value() + @whole.value(), down, short.value())
+        }
+      }
+    }
+
     invariant shares.sum() <= whole_song
     invariant total(shortfalls) == (whole_song - shares.sum()) * @whole.value()
 
@@ -66,6 +89,7 @@ fn position_of_largest(numbers: [Integer]) -> Size {
   require not numbers.is_empty()
   claim result < numbers.size
   claim every number in numbers { number.value() <= numbers[result].value() }
+  claim every earlier in 0..result { numbers[earlier].value() < numbers[result].value() }
 
   var best: Size = 0
   for i, number in numbers {
