@@ -27,21 +27,8 @@ fn is_fair_row(row: [Int], rater: Int, writer_count: Int) -> Bool {
 // Returns each writer's share, in hundredths of a percent.
 pub fn split(rows: [List<Int>]) -> List<Int> {
   require is_complete(rows)
-  claim result.size == rows.size and result.sum() == whole_song
+  claim is_split_of(result, rows)
   claim every share in result { share >= 0 }
-
-  // Each is less than one hundredth away from what the method gives.
-  spec hundredth = rows.size * denominator(rows)
-  claim every writer, share in result { -hundredth < shortfall(rows, writer, share) < hundredth }
-
-  // The spare hundredths go to the largest remainders, and in a tie to whoever is listed first.
-  claim every up, raised in result {
-    every down, lowered in result {
-      if shortfall(rows, up, raised) < 0 <= shortfall(rows, down, lowered) {
-        comes_first(up, shortfall(rows, up, raised - 1), down, shortfall(rows, down, lowered))
-      }
-    }
-  }
 
   // Rounding never puts a writer behind one whose exact share is smaller.
   claim every writer, share in result {
@@ -116,10 +103,38 @@ pub spec fn shortfall(rows: [List<Int>], writer: Int, hundredths: Int) -> Int {
   whole_song * numerator(rows, writer) - hundredths * (rows.size * denominator(rows))
 }
 
+// Whether these are the writers' shares, in hundredths of a percent.
+pub spec fn is_split_of(shares: [Int], rows: [List<Int>]) -> Bool {
+  if shares.size != rows.size or shares.sum() != whole_song { return false }
+
+  // Each is less than one hundredth away from what the method gives.
+  hundredth = rows.size * denominator(rows)
+  are_close = every writer, share in shares {
+    -hundredth < shortfall(rows, writer, share) < hundredth
+  }
+
+  // The spare hundredths go to the largest remainders, and in a tie to whoever is listed first.
+  are_in_turn = every up, raised in shares {
+    every down, lowered in shares {
+      if shortfall(rows, up, raised) < 0 <= shortfall(rows, down, lowered) {
+        comes_first(up, shortfall(rows, up, raised - 1), down, shortfall(rows, down, lowered))
+      }
+    }
+  }
+
+  are_close and are_in_turn
+}
+
+// Whether two tables of one size give a writer the same share before rounding.
+pub spec fn same_exact_share(a: [List<Int>], b: [List<Int>], writer: Int) -> Bool {
+  numerator(a, writer) * denominator(b) == numerator(b, writer) * denominator(a)
+}
+
 // Whatever a writer changes their ratings to, their own exact share is the same fraction.
 pub proof fn own_ratings_never_change_own_share(a: [List<Int>], b: [List<Int>], writer: Size) {
   require is_complete(a) and is_complete(b) and a.size == b.size and writer < a.size
   require every rater, row in a { rater == writer or row == b[rater] }
+  claim same_exact_share(a, b, writer)
   claim exact_shares(a).parts[writer].value() * exact_shares(b).whole.value()
     == exact_shares(b).parts[writer].value() * exact_shares(a).whole.value()
 
@@ -133,14 +148,27 @@ pub proof fn own_ratings_gain_a_hundredth_at_most(a: [List<Int>], b: [List<Int>]
   claim split(b)[writer] <= split(a)[writer] + 1
 
   own_ratings_never_change_own_share(a, b, writer)
-  (first, second) = (exact_shares(a), exact_shares(b))
+  equal_shares_round_closely(a, split(a), b, split(b), writer)
+}
+
+pub proof fn equal_shares_round_closely(
+  a: [List<Int>],
+  a_shares: [Int],
+  b: [List<Int>],
+  b_shares: [Int],
+  writer: Size,
+) {
+  require is_split_of(a_shares, a) and is_split_of(b_shares, b)
+  require a.size == b.size and writer < a.size and same_exact_share(a, b, writer)
+  claim b_shares[writer] <= a_shares[writer] + 1
+
   roundings_are_close(
-    whole_song * first.parts[writer].value(),
-    first.whole.value(),
-    split(a)[writer],
-    whole_song * second.parts[writer].value(),
-    second.whole.value(),
-    split(b)[writer],
+    whole_song * numerator(a, writer),
+    a.size * denominator(a),
+    a_shares[writer],
+    whole_song * numerator(b, writer),
+    b.size * denominator(b),
+    b_shares[writer],
   )
 }
 
@@ -150,7 +178,7 @@ proof fn same_portions_received(a: [List<Int>], b: [List<Int>], writer: Size) {
     row == b[rater] or (row.get(writer) == 0 and b[rater].get(writer) == 0)
   }
 
-  claim numerator(a, writer) * denominator(b) == numerator(b, writer) * denominator(a)
+  claim same_exact_share(a, b, writer)
 
   if a.size > 0 {
     same_portions_received(a[..a.size - 1], b[..b.size - 1], writer)

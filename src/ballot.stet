@@ -8,6 +8,11 @@ pub data Rating { key writer: Text, points: Points }
 pub data Ballot { ratings: List<Rating> }
 
 pub fn Ballot.points_for(self, writer: Str) -> Points? {
+  claim (result is none) == (every rating in @ratings { rating.writer != writer })
+  claim if result is some(points) {
+    any rating in @ratings { rating.writer == writer and rating.points == points }
+  }
+
   @ratings.first_where(rating => rating.writer == writer)?.points
 }
 

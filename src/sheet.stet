@@ -12,5 +12,10 @@ pub type Shares = List<Share> where it.sum(share => share.hundredths) == whole_s
 pub data Sheet { details: Details, shares: Shares, drawn_at: Moment }
 
 pub fn Sheet.share_of(self, writer: Str) -> Int? {
+  claim (result is none) == (every share in @shares { share.writer != writer })
+  claim if result is some(hundredths) {
+    any share in @shares { share.writer == writer and share.hundredths == hundredths }
+  }
+
   @shares.first_where(share => share.writer == writer)?.hundredths
 }

@@ -69,14 +69,18 @@ pub State is saved_state.Stored {
       "only an administrator can set someone else's name",
       rules.only_own_name(before, after, tx),
     )
-    tx.guard_rule(
+
+    complete = tx.keeps_rule(
       "you rate every cowriter, and not yourself",
       rules.ballots_are_complete(before, after),
     )
-    tx.guard_rule(
+    proved require complete
+
+    tallied = tx.keeps_rule(
       "a sheet has the shares that everyone's ratings give",
       rules.sheets_follow_ballots(before, after),
     )
+    proved require tallied
 
     own_profile = tx.keeps_rule(
       "only you can change your details for payment",

@@ -1,6 +1,6 @@
 // These tests break each rule in rules.stet on purpose. The mutations never do, so nothing else
 // would notice if a rule were weakened or removed.
-import ./ballot { Rating }
+import ./ballot { Points, Rating }
 import ./sheet { Share }
 import ./song { Details, Stage }
 
@@ -75,8 +75,21 @@ test "you rate every cowriter, and not yourself" {
     == "you rate every cowriter, and not yourself"
 }
 
-fn put_sheet(edit db: State, split: [Size]) {
-  shares = List.filled_by(4, i => Share { writer: band[i], name: "", hundredths: split[i] })
+// `points` are for the other writers, in order.
+fn put_points(edit db: State, rater: Str, points: [Points]) {
+  others = cowriters_of(rater)
+  ratings = List.filled_by(3, i => Rating { writer: others[i], points: points[i] })
+  db.ballots.put(("s", 1, rater), Private(rater, Ballot { ratings }))
+}
+
+test "ratings that are all 0 don't count as rating your cowriters" {
+  expect broken_by(state_at(:rating), "ann", db => put_points(edit db, "ann", [0, 0, 1])) is none
+  expect broken_by(state_at(:rating), "ann", db => put_points(edit db, "ann", [0, 0, 0]))
+    == "you rate every cowriter, and not yourself"
+}
+
+fn put_sheet(edit db: State, split: [Size], writers: [Text] = band) {
+  shares = List.filled_by(4, i => Share { writer: writers[i], name: "", hundredths: split[i] })
   db.sheets.put(("s", 1), Sheet {
     details: song_at(:rating).details,
     shares,
@@ -97,6 +110,20 @@ test "a sheet has the shares that everyone's ratings give, and never changes" {
 
   put_sheet(edit before, even)
   expect broken_by(before, "admin", db => db.sheets.remove(("s", 1))) == "a sheet never changes"
+}
+
+test "a sheet can't give the right shares to the wrong writers" {
+  rule = "a sheet has the shares that everyone's ratings give"
+  var before = state_at(:rating)
+  put_points(edit before, "ann", [50, 30, 20])  // 12.5, 7.5 and 5
+  put_points(edit before, "bo", [3, 1, 1])      // 15, 5 and 5
+  put_points(edit before, "cy", [100, 100, 0])  // 12.5, 12.5 and 0
+  put_points(edit before, "di", [70, 20, 10])   // 17.5, 5 and 2.5
+
+  split: List<Size> = [4500, 3000, 1500, 1000]
+  expect broken_by(before, "di", db => put_sheet(edit db, split)) is none
+  expect broken_by(before, "di", db => put_sheet(edit db, split.reversed())) == rule
+  expect broken_by(before, "di", db => put_sheet(edit db, split, writers: band.reversed())) == rule
 }
 
 fn put_acceptance(edit db: State, writer: Str, round: Int) {

@@ -1,8 +1,9 @@
 // Turns a round's ballots into shares. This opens everyone's ratings, and gives out nothing but
 // the shares, and those only once the last ballot is in.
-import server/private_rows
+import server/private_rows { Private }
 import ../share/method
 import ./account
+import ./ballot { Ballot }
 import ./sheet { Share, Shares }
 import ./song { Song }
 import ./state { State }
@@ -12,8 +13,21 @@ pub fn shares(db: State, id: Str, song: Song) -> Shares? {
   claim (result is not none)
     == (every writer in song.writers { db.ballots.row((id, song.round, writer))?.owner == writer })
 
+  // Each writer has their own name, and the share that the method gives them.
+  spec table = saved_table(db, id, song)
+  claim if result is some(drawn) {
+    method.is_complete(table)
+      and method.is_split_of(hundredths_of(drawn), table)
+      and drawn.size == song.writers.size
+      and (every place, share in drawn {
+        share.writer == song.writers[place] and share.name == (db.names.row(share.writer) else "")
+      })
+  }
+
   var rows = List<List<Int>>()
-  for rater in song.writers {
+  for done, rater in song.writers {
+    invariant rows.size == done and (every i, row in rows { row == table[i] })
+
     stored = try db.ballots.get((id, song.round, rater))
     ballot = try stored.read(private_rows.read_as(rater))
 
@@ -21,10 +35,68 @@ pub fn shares(db: State, id: Str, song: Song) -> Shares? {
     rows.push(song.writers.map(writer => Int(ballot.points_for(writer) else 0)))
   }
 
+  prove rows == table
   split = method.split(rows)
   List.filled_by(split.size, i => Share {
     writer: song.writers[i],
     name: account.name_of(db, song.writers[i]),
     hundredths: split[i],
   })
+}
+
+// ## What the tally means
+
+// The method's table for the song's present round. A writer's place in the lineup is their row, for
+// what they gave, and their column, for what they were given.
+pub spec fn saved_table(db: State, id: Str, song: Song) -> List<List<Int>> {
+  claim result.size == song.writers.size
+  claim every row in result {
+    row.size == song.writers.size and (every points in row { 0 <= points <= 100 })
+  }
+
+  song.writers.map(rater => {
+    song.writers.map(writer => saved_points(db.ballots.row((id, song.round, rater)), writer))
+  })
+}
+
+spec fn saved_points(row: Private<Ballot>?, writer: Str) -> Int {
+  stored = row else return 0
+  stored.read(private_rows.read_as(stored.owner))?.points_for(writer) else 0
+}
+
+pub spec fn hundredths_of(drawn: [Share]) -> List<Int> { drawn.map(share => Int(share.hundredths)) }
+
+// If two sets of saved ballots differ only in one writer's, that writer's exact share is the same
+// fraction in both, and their line on the sheet differs by one hundredth at most.
+pub proof fn own_ballot_never_changes_own_share(
+  a: State,
+  b: State,
+  id: Str,
+  song: Song,
+  place: Size,
+) {
+  require place < song.writers.size
+  require every rater in song.writers {
+    rater == song.writers[place]
+      or identical(a.ballots.row((id, song.round, rater)), b.ballots.row((id, song.round, rater)))
+  }
+
+  claim if shares(a, id, song) is some(first) and shares(b, id, song) is some(second) {
+    method.same_exact_share(saved_table(a, id, song), saved_table(b, id, song), place)
+      and first[place].writer == song.writers[place]
+      and second[place].writer == song.writers[place]
+      and second[place].hundredths <= first[place].hundredths + 1
+  }
+
+  if shares(a, id, song) is some(first) and shares(b, id, song) is some(second) {
+    (one, other) = (saved_table(a, id, song), saved_table(b, id, song))
+    method.own_ratings_never_change_own_share(one, other, place)
+    method.equal_shares_round_closely(
+      one,
+      hundredths_of(first),
+      other,
+      hundredths_of(second),
+      place,
+    )
+  }
 }
