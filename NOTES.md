@@ -29,7 +29,8 @@ The agreement:
 10. Once its sheet is final, nothing about a song changes.
 11. Only an administrator lists, changes, withdraws or reinstates a song.
 12. Changing a song's writers starts a new round. So does changing its title or artist while a sheet is under review.
-13. A round is opened in the name of whoever opened it, and stays in the song's history.
+13. Every round has an entry in the song's history, which says who opened it, when and why, and never changes.
+14. A writer can only call for another round while a sheet is under review. A round that's being rated is only cut short by a change of writers, or by withdrawing the song.
 
 ## Other rules
 - A rating is a whole number from 0 to 100, and at least one cowriter has to get more than 0.

@@ -3,7 +3,7 @@
 import server/private_rows
 import server/saved_state { Tx }
 import ./roles { Role }
-import ./song { Song, Stage }
+import ./song { Cause, Song, Stage }
 import ./state { State, Turn }
 import ./tally
 
@@ -87,11 +87,48 @@ table may_follow(from: Stage, to: Stage) -> Bool {
   _          | _                                   => false
 }
 
+// A new round sets aside everyone's ratings. This binds an administrator who cowrote the song too.
+pub fn ratings_are_kept(before: State, after: State) -> Bool {
+  after.songs.all_changes(before.songs, (_, old_song, new_song) => {
+    (some(was), some(now)) = (old_song, new_song) else return true
+    was.stage != :rating or now.round == was.round or now.writers != was.writers
+  })
+}
+
+// Each round that begins gets an entry, and no other entry is added, edited or removed.
 pub fn history_is_true(before: State, after: State, tx: Tx) -> Bool {
-  after.openings.all_changes(
-    before.openings,
-    (_, was, now) => was is none and now?.by == tx.user_id,
-  )
+  has_entries = after.songs.all_changes(before.songs, (id, was, now) => {
+    song = now else return true
+    was?.round == song.round
+      or (after.openings.has((id, song.round)) and not before.openings.has((id, song.round)))
+  })
+
+  has_entries and after.openings.all_changes(before.openings, ((id, round), was, now) => {
+    was is none
+      and now is some(opening)
+      and opening.by == tx.user_id
+      and opening.at == tx.now
+      and after.songs.get(id)?.round == round
+      and before.songs.get(id)?.round != round
+  })
+}
+
+pub fn causes_are_true(before: State, after: State, tx: Tx) -> Bool {
+  after.openings.all_changes(before.openings, ((id, _), _, row) => {
+    (some(opening), some(now)) = (row, after.songs.get(id)) else return true
+    explains(opening.cause, before.songs.get(id), now, tx)
+  })
+}
+
+fn explains(cause: Cause, before: Song?, now: Song, tx: Tx) -> Bool {
+  was = before else return cause is :listed
+  is_amended = now.writers != was.writers or now.details != was.details
+  match cause {
+    :listed => false
+    :called(_) => was.stage == :reviewing and was.writers.has(tx.user_id) and not is_amended
+    :amended(_) => was.stage != :withdrawn and is_amended
+    :reinstated => was.stage == :withdrawn and not is_amended
+  }
 }
 
 // ## Songs

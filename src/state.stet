@@ -121,11 +121,23 @@ pub State is saved_state.Stored {
     )
     proved require in_order
 
+    kept = tx.keeps_rule(
+      "only a change of writers restarts a round that's being rated",
+      rules.ratings_are_kept(before, after),
+    )
+    proved require kept
+
     recorded = tx.keeps_rule(
       "a round is opened in your own name, and stays in the history",
       rules.history_is_true(before, after, tx),
     )
     proved require recorded
+
+    explained = tx.keeps_rule(
+      "a round begins for the reason that the history gives",
+      rules.causes_are_true(before, after, tx),
+    )
+    proved require explained
 
     admins_manage = tx.keeps_rule(
       "only an administrator lists, changes or withdraws a song",

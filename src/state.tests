@@ -2,7 +2,7 @@
 // would notice if a rule were weakened or removed.
 import ./ballot { Points, Rating }
 import ./sheet { Share }
-import ./song { Details, Stage }
+import ./song { Amendment, Cause, Details, Stage }
 
 const band: List<Text> = ["ann", "bo", "cy", "di"]
 
@@ -39,17 +39,28 @@ test "a song whose sheet is final never changes" {
   expect broken_by(state_at(:final), "admin", db => db.songs.put("s", song_at(:withdrawn))) == rule
 }
 
+const amended: Cause = :amended(Amendment { added: [], removed: [] })
+
+// Saves the song, with an entry in the history for its round.
+fn open_round(edit db: State, song: Song, cause: Cause, by: Str) {
+  db.songs.put("s", song)
+  db.openings.put(("s", song.round), Opening { cause, by, at: Moment.epoch() })
+}
+
 test "only an administrator lists, changes or withdraws a song" {
   (before, song) = (state_at(:rating), song_at(:rating))
   rule = "only an administrator lists, changes or withdraws a song"
-  changed = each(
-    Song { ..song, details: Details { title: "Mine", artist: "" } },
-    Song { ..song, writers: ["ann", "bo", "cy", "ed"], round: 2 },
-    song_at(:withdrawn),
-  )
+  changed =
+    each(Song { ..song, details: Details { title: "Mine", artist: "" } }, song_at(:withdrawn))
   expect broken_by(before, "ann", db => db.songs.put("s", changed)) == rule
-  expect broken_by(before, "ann", db => db.songs.put("new", song)) == rule
   expect broken_by(before, "admin", db => db.songs.put("s", changed)) is none
+
+  recast = Song { ..song, writers: ["ann", "bo", "cy", "ed"], round: 2 }
+  expect broken_by(before, "ann", db => open_round(edit db, recast, amended, "ann")) == rule
+  expect broken_by(before, "admin", db => open_round(edit db, recast, amended, "admin")) is none
+
+  expect broken_by(State {}, "ann", db => open_round(edit db, song, :listed, "ann")) == rule
+  expect broken_by(State {}, "admin", db => open_round(edit db, song, :listed, "admin")) is none
 }
 
 fn put_ballot(edit db: State, rater: Str, rated: [Text], round: Int = 1) {
@@ -160,7 +171,11 @@ test "a sheet is final only when every writer has accepted that version" {
 test "a round goes forward, with the same writers and the same sheet" {
   rule = "a round goes forward, with the same writers and the same sheet"
   reviewing = state_at(:reviewing)
-  expect broken_by(reviewing, "ann", db => db.songs.put("s", song_at(:rating, 2))) is none
+  expect broken_by(
+    reviewing,
+    "ann",
+    db => open_round(edit db, song_at(:rating, 2), :called(""), "ann"),
+  ) is none
   expect broken_by(reviewing, "admin", db => db.songs.remove("s")) == rule
 
   retitled = Song { ..song_at(:reviewing), details: Details { title: "Other", artist: "" } }
@@ -179,10 +194,59 @@ test "a round goes forward, with the same writers and the same sheet" {
 test "a round is opened in your own name, and stays in the history" {
   rule = "a round is opened in your own name, and stays in the history"
   opening = Opening { cause: :called(""), by: "ann", at: Moment.epoch() }
+  next = song_at(:rating, 2)
   var before = state_at(:reviewing)
   expect broken_by(before, "bo", db => db.openings.put(("s", 2), opening)) == rule
+  expect broken_by(before, "bo", db => open_round(edit db, next, :called(""), "ann")) == rule
+
+  // Neither a round nor its entry comes without the other.
+  expect broken_by(before, "ann", db => db.songs.put("s", next)) == rule
+  expect broken_by(State {}, "admin", db => db.songs.put("s", song_at(:rating))) == rule
+  expect broken_by(before, "ann", db => db.openings.put(("s", each(1, 2)), opening)) == rule
+
+  misdated = broken_by(before, "ann", db => {
+    db.songs.put("s", next)
+    db.openings.put(("s", 2), Opening { ..opening, at: Moment.epoch() + 1h })
+  })
+
+  expect misdated == rule
+
   before.openings.put(("s", 2), opening)
   expect broken_by(before, "ann", db => db.openings.remove(("s", 2))) == rule
+  expect broken_by(before, "bo", db => db.songs.put("s", next)) == rule
+}
+
+test "only a change of writers restarts a round that's being rated" {
+  (by, cause) = (each("ann", "admin"), each(Cause.called(""), amended))
+  next = Song {
+    ..song_at(:rating, 2),
+    details: Details { title: each("Tin Roof", "Other"), artist: "" },
+  }
+
+  expect broken_by(state_at(:rating), by, db => open_round(edit db, next, cause, by))
+    == "only a change of writers restarts a round that's being rated"
+}
+
+test "a round begins for the reason that the history gives" {
+  rule = "a round begins for the reason that the history gives"
+  next = song_at(:rating, 2)
+  retitled = Song { ..next, details: Details { title: "Other", artist: "" } }
+  beginnings: List<(State, Text, Song, Cause)> = [
+    (State {}, "admin", song_at(:rating), :listed),
+    (state_at(:reviewing), "ann", next, :called("")),
+    (state_at(:reviewing), "admin", retitled, amended),
+    (state_at(:withdrawn), "admin", next, :reinstated),
+  ]
+
+  given = each(Cause.listed, Cause.called(""), amended, Cause.reinstated)
+  for (before, by, song, cause) in beginnings {
+    broken = broken_by(before, by, db => open_round(edit db, song, given, by))
+    expect if given == cause { broken is none } else { broken == rule }
+  }
+
+  // An administrator who isn't one of its writers can't call for a round, under any name.
+  expect broken_by(state_at(:reviewing), "admin", db => open_round(edit db, next, given, "admin"))
+    == rule
 }
 
 test "only you can change your details for payment" {
