@@ -12,6 +12,10 @@ pub fn is_admin(user: User) -> Bool { user.role >= Role.admin.rank() }
 
 pub fn is_writer(user: User, listed: Song) -> Bool { listed.writers.has(user.id) }
 
+pub spec fn may_see(db: State, user: User, id: Str) -> Bool {
+  db.songs.row(id) is some(row) and (user.role >= Role.admin.rank() or row.writers.has(user.id))
+}
+
 // Returns the songs that the user may see, each with its id.
 pub fn visible_songs(db: State, user: User) -> List<(Text, Song)> {
   if is_admin(user) { return db.songs.all().to_list() }
@@ -20,7 +24,8 @@ pub fn visible_songs(db: State, user: User) -> List<(Text, Song)> {
 
 // A stranger is told the same as if there were no such song.
 pub fn song(db: State, user: User, id: Str) -> Song {
-  claim succeeds == (db.songs.row(id) is some(row) and (is_admin(user) or row.writers.has(user.id)))
+  claim succeeds == may_see(db, user, id)
+  claim if succeeds { db.songs.row(id) == result }
 
   if db.songs.get(id) is some(found) and (is_admin(user) or is_writer(user, found)) { return found }
 

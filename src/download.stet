@@ -21,11 +21,23 @@ pub fn add_route(edit router: backend.Router) {
 
 // A file can't say that it was later set aside, so there's none of a sheet that isn't final.
 fn final_sheet(db: State, user: User, id: Str) -> SplitSheet? {
+  claim if result is some(sheet) {
+    access.may_see(db, user, id)
+      and sheet.standing is :final
+      and sheet.shows(db, id, sheet.version.round)
+  }
+
+  claim if db.is_valid() and access.may_see(db, user, id) and db.songs.row(id)?.stage == :final {
+    result is some(sheet) and sheet.is_agreed(db)
+  }
+
   song = access.song(db, user, id) catch _ { return none }
   if song.stage is :final { versions.find(db, user, id, song, song.round) } else { none }
 }
 
 fn rows(sheet: SplitSheet) -> csv.Writer {
+  proved require sheet.standing is :final
+
   var file = csv.Writer.for_people(',', [:words, :words, :words, :words, :codes, :words])
   file.write_row(["Title", "Artist", "Writer", "Society", "IPI", "Publisher", "Share", "Accepted"])
   for line in sheet.lines {

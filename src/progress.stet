@@ -30,6 +30,16 @@ pub data Progress {
 }
 
 export query of_song(user: User, db: State, id: Text) -> Progress {
+  claim succeeds == access.may_see(db, user, id)
+  claim if succeeds and db.songs.row(id) is some(saved) {
+    result.stage == saved.stage and result.round == saved.round
+  }
+
+  claim if succeeds and result.sheet is some(shown) { shown.shows(db, id, result.round) }
+  claim if succeeds and db.is_valid() and result.stage is :final {
+    result.sheet is some(shown) and shown.is_agreed(db)
+  }
+
   song = access.song(db, user, id)
   Progress {
     id,

@@ -142,6 +142,28 @@ pub fn final_songs_are_fixed(before: State, after: State) -> Bool {
   after.songs.all_old_rows(before.songs, song => song.stage != :final)
 }
 
+// ## All the rows
+
+pub fn stages_are_supported(db: State) -> Bool {
+  claim result == db.is_valid()
+
+  for (id, song) in db.songs.all().to_list() {
+    if not is_supported(db, id, song) { return false }
+  }
+
+  true
+}
+
+fn is_supported(db: State, id: Str, song: Song) -> Bool {
+  claim result == db.supports(id, song)
+
+  if song.stage is :rating | :withdrawn { return true }
+  db.sheets.get((id, song.round)) is some(sheet)
+    and sheet.is_for(song)
+    and (song.stage is :reviewing
+      or song.writers.all(writer => db.acceptances.has((id, song.round, writer))))
+}
+
 // ## Helpers
 
 // Whether the turn is the caller's, in a song of theirs that's at this stage of that round.

@@ -41,6 +41,29 @@ pub type State {
 
 pub State is store.Tables
 
+// What `State.invariants` proves of all the rows, at a start and after every change.
+pub spec fn State.is_valid(self) -> Bool {
+  every id: Text {
+    if @songs.row(id) is some(song) { @supports(id, song) }
+  }
+}
+
+// A song that's under review has a sheet of its title and its writers. So does one that's final,
+// and each of them has accepted that sheet.
+pub spec fn State.supports(self, id: Str, song: Song) -> Bool {
+  if song.stage is :rating | :withdrawn { return true }
+  sheet = @sheets.row((id, song.round)) else return false
+  is_accepted = every writer in song.writers {
+    @acceptances.row((id, song.round, writer)) is not none
+  }
+
+  sheet.details == song.details
+    and sheet.lists(song.writers)
+    and (song.stage is :reviewing or is_accepted)
+}
+
+pub proof fn new_state_is_valid() { claim State {}.is_valid() }
+
 pub const database = saved_state.Database<State>.new()
 
 // Users sign in with an email address that they've shown is theirs. Their session is in a cookie.
@@ -144,5 +167,15 @@ pub State is saved_state.Stored {
       rules.only_admins_manage(before, after, tx),
     )
     proved require admins_manage
+  }
+
+  // When a new build first starts, this runs with an empty `before`, and tests the rows that
+  // earlier builds saved. The proof covers each change from there.
+  fn invariants(before: State, after: State, edit checks: saved_state.Checks) {
+    is_sound = before.songs.size() > 0 or rules.stages_are_supported(after)
+    checks.guard_rule("each song has the sheet and the acceptances that its stage needs", is_sound)
+
+    // `have_passed` implies `is_sound`, but the prover doesn't see that.
+    proved require if before.is_valid() and is_sound and checks.have_passed() { after.is_valid() }
   }
 }

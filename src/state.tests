@@ -254,3 +254,25 @@ test "only you can change your details for payment" {
   expect broken_by(State {}, each("mal", "admin"), db => db.profiles.put("ann", profile))
     == "only you can change your details for payment"
 }
+
+test "a new build only starts if each song has the sheet and the acceptances that its stage needs" {
+  even = List.filled(4, Size(2500))
+  expect rules.stages_are_supported(state_at(each(:rating, :withdrawn)))
+
+  var db = state_at(:reviewing)
+  expect not rules.stages_are_supported(db)
+  put_sheet(edit db, even, writers: ["ann", "bo", "cy", "ed"])
+  expect not rules.stages_are_supported(db)
+  put_sheet(edit db, even)
+  expect rules.stages_are_supported(db)
+
+  db.songs.put("s", song_at(:final))
+  for writer in band {
+    expect not rules.stages_are_supported(db)
+    put_acceptance(edit db, writer, 1)
+  }
+
+  expect rules.stages_are_supported(db)
+  _ = db.songs.update("s", song => { song.details.title = "Other" })
+  expect not rules.stages_are_supported(db)
+}

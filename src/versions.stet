@@ -35,11 +35,22 @@ pub data SplitSheet {
 }
 
 export query one(user: User, db: State, id: Text, round: Int) -> SplitSheet {
+  claim succeeds == (access.may_see(db, user, id) and db.sheets.row((id, round)) is not none)
+  claim if succeeds { result.shows(db, id, round) }
+  claim if succeeds and db.is_valid() and result.standing is :final { result.is_agreed(db) }
+
   find(db, user, id, access.song(db, user, id), round)
     else fail calls.not_found("This song has no such version of its sheet.")
 }
 
 pub fn find(db: State, user: User, id: Str, song: Song, round: Int) -> SplitSheet? {
+  proved require db.songs.row(id) == song
+  claim (result is none) == (db.sheets.row((id, round)) is none)
+  claim if result is some(shown) { shown.shows(db, id, round) }
+  claim if result is some(shown) and db.is_valid() and shown.standing is :final {
+    shown.is_agreed(db)
+  }
+
   sheet = try db.sheets.get((id, round))
   previous = sheet_before(db, id, round)
   SplitSheet {
@@ -72,4 +83,33 @@ fn sheet_before(db: State, id: Str, round: Int) -> Sheet? {
   }
 
   none
+}
+
+// ## What a sheet that's shown has to be
+
+// Whether it has that saved version's shares, its acceptances and its standing.
+pub spec fn SplitSheet.shows(self, db: State, id: Str, round: Int) -> Bool {
+  (some(song), some(saved)) = (db.songs.row(id), db.sheets.row((id, round))) else return false
+  @version.song_id == id
+    and @version.round == round
+    and (@standing is :final) == (song.round == round and song.stage is :final)
+    and (@standing is :under_review) == (song.round == round and song.stage is :reviewing)
+    and @details == saved.details
+    and @lines.size == saved.shares.size
+    and (every place, line in @lines {
+      line.writer == saved.shares[place].writer
+        and line.name == saved.shares[place].name
+        and line.hundredths == saved.shares[place].hundredths
+        and line.accepted_at == db.acceptances.row((id, round, line.writer))
+    })
+}
+
+// Whether it lists just the song's writers, and each of them has accepted this very version.
+pub spec fn SplitSheet.is_agreed(self, db: State) -> Bool {
+  song = db.songs.row(@version.song_id) else return false
+  @lines.size == song.writers.size
+    and (every place, writer in song.writers {
+      @lines[place].writer == writer
+        and db.acceptances.row((@version.song_id, @version.round, writer)) is not none
+    })
 }
