@@ -5,7 +5,7 @@ import server/backend { Staff, User }
 import server/private_rows
 import ./ballot { Ballot }
 import ./roles { Role }
-import ./song { Song }
+import ./song { Song, Stage }
 import ./state { State }
 
 pub fn is_admin(user: User) -> Bool { user.role >= Role.admin.rank() }
@@ -14,6 +14,11 @@ pub fn is_writer(user: User, listed: Song) -> Bool { listed.writers.has(user.id)
 
 pub spec fn may_see(db: State, user: User, id: Str) -> Bool {
   db.songs.row(id) is some(row) and (user.role >= Role.admin.rank() or row.writers.has(user.id))
+}
+
+// Whether the user is a writer of a song that's at this stage of that round.
+pub spec fn is_turn_of(db: State, user: User, id: Str, stage: Stage, round: Int) -> Bool {
+  db.songs.row(id) is some(row) and row.writers.has(user.id) and db.has_song_at(id, stage, round)
 }
 
 // Returns the songs that the user may see, each with its id.

@@ -10,6 +10,27 @@ import ./versions { Version }
 
 // Accepting again does nothing, and keeps the first date.
 export mutation accept(user: User, edit db: State, edit tx: Tx, seen: Seen<Version>) {
+  spec song_id = seen.value.song_id
+  spec round = seen.value.round
+  claim succeeds == access.is_turn_of(old db, user, song_id, :reviewing, round)
+
+  spec turn = (song_id, round, user.id)
+  claim if succeeds {
+    db.acceptances.row(turn) == ((old db).acceptances.row(turn) else tx.now)
+  }
+
+  // The last acceptance makes the sheet final, and no earlier one does.
+  claim if succeeds and (old db).songs.row(song_id) is some(was) {
+    if (old db).acceptances.row(turn) is none
+        and (every writer in was.writers {
+          db.acceptances.row((song_id, round, writer)) is not none
+        }) {
+      db.has_song_at(song_id, :final, round)
+    } else {
+      identical(db.songs, old db.songs)
+    }
+  }
+
   id = seen.value.song_id
   song = song_under_review(db, user, seen)
   if db.acceptances.has((id, song.round, user.id)) { return }
@@ -25,6 +46,11 @@ export mutation call_another_round(
   seen: Seen<Version>,
   note: Note,
 ) {
+  spec song_id = seen.value.song_id
+  spec round = seen.value.round
+  claim succeeds == access.is_turn_of(old db, user, song_id, :reviewing, round)
+  claim if succeeds { db.has_song_at(song_id, :rating, round + 1) }
+
   song = song_under_review(db, user, seen)
   rounds.open_next(edit db, edit tx, seen.value.song_id, song, :called(unicode.trim(note)))
 }

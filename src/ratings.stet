@@ -10,6 +10,13 @@ import ./state { State }
 
 // Returns none for an administrator who isn't one of the song's writers.
 export query mine(user: User, db: State, id: Text) -> List<Rating>? {
+  claim succeeds == access.may_see(db, user, id)
+
+  // So a writer's form has just the lines that `send` asks for.
+  claim if db.songs.row(id) is some(saved) and saved.writers.has(user.id) {
+    succeeds and result is some(shown) and cover_cowriters(shown, user.id, saved.writers)
+  }
+
   song = access.song(db, user, id)
   if access.is_writer(user, song) { latest_ratings(db, user, id, song) } else { none }
 }
@@ -24,6 +31,35 @@ export mutation send(
   round: Int,
   change: Edit<List<Rating>>,
 ) -> List<Rating> {
+  // From a form that began with what `mine` gives now, ratings are taken just if they're valid.
+  claim if access.is_turn_of(old db, user, id, :rating, round)
+      and mine(user, old db, id) returns some(shown)
+      and change.over(shown) returns given
+      and (old db).songs.row(id) is some(was) {
+    if cover_cowriters(given, user.id, was.writers)
+        and (any rating in given { rating.points > 0 }) {
+      succeeds and result == given
+    } else {
+      fails
+    }
+  }
+
+  // They're saved as the user's, and nobody else's change.
+  claim if succeeds {
+    db.ballots.differs_only_at(old db.ballots, (id, round, user.id))
+      and db.ballots.row((id, round, user.id))?.read(private_rows.read_as(user.id))?.ratings
+        == result
+  }
+
+  // The last of them draw up a sheet and put it under review, and no earlier ones do.
+  claim if succeeds and (old db).songs.row(id) is some(was) {
+    if every writer in was.writers { db.ballots.row((id, round, writer))?.owner == writer } {
+      db.has_song_at(id, :reviewing, round) and db.sheets.row((id, round)) is not none
+    } else {
+      identical(db.songs, old db.songs) and identical(db.sheets, old db.sheets)
+    }
+  }
+
   song = access.own_song(db, user, id)
   if not song.is_at(:rating, round) {
     fail calls.invalid("That round has closed, so these ratings weren't saved.")
@@ -41,6 +77,10 @@ export mutation send(
   db.ballots.put((id, round, user.id), Private(user.id, ballot))
   rounds.draw_sheet_if_all_rated(edit db, edit tx, id, song)
   ballot.ratings
+}
+
+spec fn cover_cowriters(given: [Rating], rater: Str, writers: [Text]) -> Bool {
+  given.map(rating => rating.writer) == writers.filter(writer => writer != rater)
 }
 
 const starting_points: Points = 50

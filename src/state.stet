@@ -9,7 +9,7 @@ import ./credits { Credit }
 import ./roles { Role }
 import ./rules
 import ./sheet { Sheet }
-import ./song { Opening, Song }
+import ./song { Opening, Song, Stage }
 
 // A form shows the message that follows each `where`.
 pub type UserName = Text
@@ -40,6 +40,10 @@ pub type State {
 }
 
 pub State is store.Tables
+
+pub spec fn State.has_song_at(self, id: Str, stage: Stage, round: Int) -> Bool {
+  @songs.row(id) is some(song) and song.stage == stage and song.round == round
+}
 
 // What `State.invariants` proves of all the rows, at a start and after every change.
 pub spec fn State.is_valid(self) -> Bool {
