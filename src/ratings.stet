@@ -53,7 +53,7 @@ export mutation send(
 
   // The last of them draw up a sheet and put it under review, and no earlier ones do.
   claim if succeeds and (old db).songs.row(id) is some(was) {
-    if every writer in was.writers { db.ballots.row((id, round, writer))?.owner == writer } {
+    if every writer in was.writers { db.ballots.row((id, round, writer)) is not none } {
       db.has_song_at(id, :reviewing, round) and db.sheets.row((id, round)) is not none
     } else {
       identical(db.songs, old db.songs) and identical(db.sheets, old db.sheets)

@@ -43,6 +43,11 @@ fn move_to(edit db: State, edit tx: Tx, id: Str, song: Song, stage: Stage) {
 
 // Whether the song can't move on until this writer has rated or accepted.
 pub fn is_waiting_for(db: State, id: Str, song: Song, writer: Str) -> Bool {
+  spec turn = (id, song.round, writer)
+  spec has_to_rate = song.stage is :rating and db.ballots.row(turn) is none
+  spec has_to_accept = song.stage is :reviewing and db.acceptances.row(turn) is none
+  claim result == (song.writers.has(writer) and (has_to_rate or has_to_accept))
+
   if not song.writers.has(writer) { return false }
   match song.stage {
     :rating => not db.ballots.has((id, song.round, writer))

@@ -3,6 +3,7 @@
 import server/private_rows
 import server/saved_state { Tx }
 import ./roles { Role }
+import ./rounds
 import ./song { Cause, Song, Stage }
 import ./state { State, Turn }
 import ./tally
@@ -49,6 +50,13 @@ pub fn sheets_follow_ballots(before: State, after: State) -> Bool {
   })
 }
 
+// Otherwise a writer could read the sheet, and then change the ratings behind it.
+pub fn sheets_end_the_rating(before: State, after: State) -> Bool {
+  after.sheets.all_changes(before.sheets, ((id, round), was, _) => {
+    was is not none or (after.songs.get(id) is some(song) and song.is_at(:reviewing, round))
+  })
+}
+
 // ## Agreeing
 
 // An acceptance is never edited or removed either.
@@ -85,6 +93,25 @@ table may_follow(from: Stage, to: Stage) -> Bool {
   :rating    | :rating or :reviewing or :withdrawn => true
   :reviewing | :final or :withdrawn                => true
   _          | _                                   => false
+}
+
+// After each rating or acceptance, its song has moved on or is still waiting for someone.
+pub fn songs_never_stall(before: State, after: State) -> Bool {
+  after_rating = after.ballots.all_changes(before.ballots, ((id, _, _), _, _) => {
+    not is_stalled(after, id, :rating)
+  })
+
+  after_accepting = after.acceptances.all_changes(before.acceptances, ((id, _, _), _, _) => {
+    not is_stalled(after, id, :reviewing)
+  })
+
+  after_rating and after_accepting
+}
+
+fn is_stalled(db: State, id: Str, stage: Stage) -> Bool {
+  song = db.songs.get(id) else return false
+  song.stage == stage
+    and not song.writers.any(writer => rounds.is_waiting_for(db, id, song, writer))
 }
 
 // A new round sets aside everyone's ratings. This binds an administrator who cowrote the song too.

@@ -124,6 +124,10 @@ pub State is saved_state.Stored {
     sheet_is_fixed = tx.keeps_rule("a sheet never changes", rules.sheets_are_fixed(before, after))
     proved require sheet_is_fixed
 
+    closed =
+      tx.keeps_rule("a sheet ends its round's rating", rules.sheets_end_the_rating(before, after))
+    proved require closed
+
     own_acceptance = tx.keeps_rule(
       "only you can accept for you, and only the version that's under review",
       rules.only_own_acceptance(before, after, tx),
@@ -147,6 +151,12 @@ pub State is saved_state.Stored {
       rules.rounds_go_forward(before, after),
     )
     proved require in_order
+
+    moves_on = tx.keeps_rule(
+      "a song moves on once nobody is awaited",
+      rules.songs_never_stall(before, after),
+    )
+    proved require moves_on
 
     kept = tx.keeps_rule(
       "only a change of writers restarts a round that's being rated",

@@ -108,16 +108,23 @@ fn put_sheet(edit db: State, split: [Size], writers: [Text] = band) {
   })
 }
 
+fn draw_sheet(edit db: State, split: [Size], writers: [Text] = band) {
+  put_sheet(edit db, split, writers: writers)
+  db.songs.put("s", song_at(:reviewing))
+}
+
 test "a sheet has the shares that everyone's ratings give, and never changes" {
   (rule, even) = ("a sheet has the shares that everyone's ratings give", List.filled(4, Size(2500)))
   var before = state_at(:rating)
   for rater in band {
-    expect broken_by(before, "ann", db => put_sheet(edit db, even)) == rule
+    expect broken_by(before, "ann", db => draw_sheet(edit db, even)) == rule
     put_ballot(edit before, rater, cowriters_of(rater))
   }
 
-  expect broken_by(before, "ann", db => put_sheet(edit db, even)) is none
-  expect broken_by(before, "ann", db => put_sheet(edit db, [2501, 2499, 2500, 2500])) == rule
+  expect broken_by(before, "ann", db => draw_sheet(edit db, even)) is none
+  expect broken_by(before, "ann", db => draw_sheet(edit db, [2501, 2499, 2500, 2500])) == rule
+  expect broken_by(before, "ann", db => put_sheet(edit db, even))
+    == "a sheet ends its round's rating"
 
   put_sheet(edit before, even)
   expect broken_by(before, "admin", db => db.sheets.remove(("s", 1))) == "a sheet never changes"
@@ -132,9 +139,9 @@ test "a sheet can't give the right shares to the wrong writers" {
   put_points(edit before, "di", [70, 20, 10])   // 17.5, 5 and 2.5
 
   split: List<Size> = [4500, 3000, 1500, 1000]
-  expect broken_by(before, "di", db => put_sheet(edit db, split)) is none
-  expect broken_by(before, "di", db => put_sheet(edit db, split.reversed())) == rule
-  expect broken_by(before, "di", db => put_sheet(edit db, split, writers: band.reversed())) == rule
+  expect broken_by(before, "di", db => draw_sheet(edit db, split)) is none
+  expect broken_by(before, "di", db => draw_sheet(edit db, split.reversed())) == rule
+  expect broken_by(before, "di", db => draw_sheet(edit db, split, writers: band.reversed())) == rule
 }
 
 fn put_acceptance(edit db: State, writer: Str, round: Int) {
@@ -166,6 +173,18 @@ test "a sheet is final only when every writer has accepted that version" {
 
   put_acceptance(edit before, "di", 2)
   expect broken_by(before, "di", db => db.songs.put("s", song_at(:final, 2))) is none
+}
+
+test "a song moves on once nobody is awaited" {
+  rule = "a song moves on once nobody is awaited"
+  var rating = state_at(:rating), reviewing = state_at(:reviewing)
+  for writer in cowriters_of("di") {
+    put_ballot(edit rating, writer, cowriters_of(writer))
+    put_acceptance(edit reviewing, writer, 1)
+  }
+
+  expect broken_by(rating, "di", db => put_ballot(edit db, "di", cowriters_of("di"))) == rule
+  expect broken_by(reviewing, "di", db => put_acceptance(edit db, "di", 1)) == rule
 }
 
 test "a round goes forward, with the same writers and the same sheet" {

@@ -11,7 +11,7 @@ import ./state { State }
 // Returns none until every writer has rated in the song's present round.
 pub fn shares(db: State, id: Str, song: Song) -> Shares? {
   claim (result is not none)
-    == (every writer in song.writers { db.ballots.row((id, song.round, writer))?.owner == writer })
+    == (every writer in song.writers { db.ballots.row((id, song.round, writer)) is not none })
 
   // Each writer has their own name, and the share that the method gives them.
   spec table = saved_table(db, id, song)
@@ -29,7 +29,8 @@ pub fn shares(db: State, id: Str, song: Song) -> Shares? {
     invariant rows.size == done and (every i, row in rows { row == table[i] })
 
     stored = try db.ballots.get((id, song.round, rater))
-    ballot = try stored.read(private_rows.read_as(rater))
+    ballot =
+      stored.read(private_rows.read_as(rater)) else panic("a ballot is saved under its owner")
 
     // A ballot has no rating of its own writer.
     rows.push(song.writers.map(writer => Int(ballot.points_for(writer) else 0)))
