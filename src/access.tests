@@ -4,11 +4,15 @@ import server/request_search
 import server/scenarios { TestClient, anonymous }
 import server/two_worlds
 import ./account { joined, signed_in }
-import ./band { Band, listing }
+import ./band { Band, accepting, calling, listing, player, uneven_ratings }
 import ./credits { Credit }
 import ./main { play }
 import ./people { id_of, invited }
 import ./manage
+import ./progress
+import ./catalog
+import ./ratings
+import ./versions
 
 // This fails if a user can see or change what's another's, or use what's only for staff. It finds
 // each export by itself. What's meant for everyone is listed as `:shared`.
@@ -56,6 +60,119 @@ test "neither a cowriter nor an administrator can tell what Ann's ratings are" w
     )
     go_on_working(band, id)
   })
+}
+
+test "nobody can tell apart two ratings that give the same sheet, at any stage" with scenarios {
+  set_time_limit(5m)
+  two_worlds.run(play, worlds => {
+    band = Band()
+    id = band.list_song()
+    outsiders: List<TestClient> = [band.bo.client, band.admin, anonymous()]
+    _ = worlds.secretly_either(
+      owner: band.ann.client,
+      outsiders: outsiders,
+      () => band.ann.client.post_call(band.ann.rating(id, [1, 2, 3])),
+      () => band.ann.client.post_call(band.ann.rating(id, [10, 20, 30])),
+    )
+
+    for i in 1..4 { band.players()[i].rate(id, uneven_ratings[i]) }
+    look_at(id, outsiders)
+    band.bo.call_another_round(id, 1)
+    look_at(id, outsiders)
+
+    // Each writer sends their form as it starts, so Ann's secret goes into the second sheet too.
+    for member in band.players() { member.rate(id, []) }
+    look_at(id, outsiders)
+    for member in band.players() { member.accept(id, 2) }
+    look_at(id, outsiders)
+    go_on_working(band, band.list_song("Next"))
+  })
+}
+
+test "nobody can tell whether Ann changed her ratings in a later round" with scenarios {
+  set_time_limit(5m)
+  two_worlds.run(play, worlds => {
+    (band, ed) = (Band(), player("Ed"))
+    id = band.rated_song()
+    band.bo.call_another_round(id, 1)
+    outsiders: List<TestClient> = [band.bo.client, band.admin, ed.client]
+    _ = worlds.secretly_either(
+      owner: band.ann.client,
+      outsiders: outsiders,
+      () => band.ann.client.post_call(band.ann.rating(id, uneven_ratings[0])),
+      () => band.ann.client.post_call(band.ann.rating(id, [0, 60, 70])),
+    )
+    look_at(id, outsiders)
+
+    // Her round is cut short, and a newcomer gets to see the song's history.
+    recast = Band { ..band, di: ed }
+    recast.amend(id, "Tin Roof", recast.ids())
+    look_at(id, outsiders)
+    go_on_working(recast, id)
+  })
+}
+
+test "a stranger can't tell that a song exists, even if they write with its writers"
+    with scenarios {
+  set_time_limit(5m)
+  two_worlds.run(play, worlds => {
+    band = Band()
+    side_project = Band { ..band, bo: player("Mal") }
+    outsiders: List<TestClient> = [side_project.bo.client, anonymous()]
+    listed = worlds.secretly(owner: band.ann.client, outsiders: outsiders, () => {
+      add_songs_at_every_stage(band, "Ann")
+      band.admin.send(Server.manage.withdraw(band.position(band.rated_song("Hush"))))
+      band.ann.client.post_call(Server.catalog.list())
+    })
+
+    for i in 0..5 {
+      id = listed.text_at("{i}.id")
+      look_at(id, outsiders)
+      try_to_take_part(id, side_project.bo.client)
+    }
+
+    go_on_working(side_project, side_project.list_song())
+  })
+}
+
+test "a writer who was taken off a song can't tell what became of it" with scenarios {
+  set_time_limit(5m)
+  two_worlds.run(play, worlds => {
+    band = Band()
+    id = band.rated_song()
+    band.bo.accept(id, 1)
+    recast = Band { ..band, bo: player("Ed") }
+    recast.amend(id, "Tin Roof", recast.ids())
+    _ = worlds.secretly(owner: band.ann.client, outsiders: [band.bo.client], () => {
+      recast.amend(id, "Slate Roof", recast.ids())
+      recast.rate_all(id, uneven_ratings)
+      for member in recast.players()[1..] { member.accept(id, 2) }
+      band.ann.client.post_call(accepting(id, 2))
+    })
+
+    look_at(id, [band.bo.client])
+    try_to_take_part(id, band.bo.client)
+    go_on_working(band, band.list_song("Next"))
+  })
+}
+
+// `two_worlds` only reads when the scene is over, and this reads at the stages in between.
+fn look_at(id: Str, clients: [TestClient]) {
+  for client in clients {
+    _ = client.post_call(Server.catalog.list())
+    _ = client.post_call(Server.progress.of_song(id))
+    _ = client.post_call(Server.ratings.mine(id))
+    for round in 1..=2 { _ = client.post_call(Server.versions.one(id, round)) }
+    _ = client.get("/songs/{id}/split-sheet.csv")
+  }
+}
+
+fn try_to_take_part(id: Str, client: TestClient) {
+  for round in 1..=2 {
+    _ = client.post_call(Server.ratings.send(id, round, Edit.of([], [])))
+    _ = client.post_call(accepting(id, round))
+    _ = client.post_call(calling(id, round))
+  }
 }
 
 // Makes the calls whose arguments `two_worlds` can't guess, so that their replies are compared too.

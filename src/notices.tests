@@ -51,6 +51,20 @@ test "a writer is told if they're taken off a song, or it's withdrawn" {
   })
 }
 
+test "a writer who was taken off a song gets no more mail about it" {
+  play(() => {
+    band = Band()
+    id = band.rated_song()
+    recast = Band { ..band, di: player("Ed") }
+    recast.amend(id, "Tin Roof", recast.ids())
+    expect mail_to("di", () => {
+      _ = band.admin.send(Server.manage.remind(id))
+      recast.rate_all(id, uneven_ratings)
+      for member in recast.players() { member.accept(id, 2) }
+    }) is none
+  })
+}
+
 test "an administrator's reminder goes only to those who are awaited" with test_tabs {
   play(() => {
     band = Band()
