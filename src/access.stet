@@ -2,7 +2,7 @@
 // test the user themselves.
 import calls
 import server/backend { Staff, User }
-import server/private_rows
+import server/private_rows { Private }
 import ./ballot { Ballot }
 import ./roles { Role }
 import ./song { Song, Stage }
@@ -23,6 +23,10 @@ pub spec fn is_turn_of(db: State, user: User, id: Str, stage: Stage, round: Int)
 
 // Returns the songs that the user may see, each with its id.
 pub fn visible_songs(db: State, user: User) -> List<(Text, Song)> {
+  claim every entry in result {
+    db.songs.row(entry.0) == entry.1 and may_see(db, user, entry.0)
+  }
+
   if is_admin(user) { return db.songs.all().to_list() }
   db.songs.all_with_key(it => it.writer, user.id).to_list()
 }
@@ -60,11 +64,20 @@ pub fn song_to_manage(db: State, _: Staff, id: Str) -> Song {
 // Returns the ratings that the user sent most recently for a song, up to `last_round`.
 pub fn last_own_ballot(db: State, user: User, id: Str, last_round: Int) -> Ballot? {
   claim before private_rows.read_as(owner) { owner == user.id }
+  claim result == latest_row(db, id, user.id, last_round)?.read(private_rows.read_as(user.id))
 
   for round in reverse 1..=last_round {
+    invariant identical(latest_row(db, id, user.id, last_round), latest_row(db, id, user.id, round))
+
     stored = db.ballots.get((id, round, user.id)) else continue
     return stored.read(private_rows.read_as(user.id))
   }
 
   none
+}
+
+pub spec fn latest_row(db: State, id: Str, writer: Str, round: Int) -> Private<Ballot>? {
+  if round < 1 or round > Int.max_value() { return none }
+  stored = db.ballots.row((id, round, writer)) else return latest_row(db, id, writer, round - 1)
+  stored
 }

@@ -23,6 +23,10 @@ pub data ListedSong {
 pub ListedSong is fields.Fields
 
 export query list(user: User, db: State) -> List<ListedSong> {
+  claim if succeeds {
+    every listed in result { access.may_see(db, user, listed.id) }
+  }
+
   access.visible_songs(db, user).map(((id, song)) => ListedSong {
     id,
     title: song.details.title,

@@ -20,7 +20,7 @@ pub fn add_route(edit router: backend.Router) {
 }
 
 // A file can't say that it was later set aside, so there's none of a sheet that isn't final.
-fn final_sheet(db: State, user: User, id: Str) -> SplitSheet? {
+pub fn final_sheet(db: State, user: User, id: Str) -> SplitSheet? {
   claim if result is some(sheet) {
     access.may_see(db, user, id)
       and sheet.standing is :final

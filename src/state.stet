@@ -21,6 +21,10 @@ pub data SongIndexes { writer: store.Index<Text> }
 
 pub SongIndexes is store.Indexes<Text, Song> {
   fn add_keys(edit self, _id: Text, song: Song) {
+    claim every id: Text {
+      @writer.has(id) == ((old @writer).has(id) or song.writers.has(id))
+    }
+
     for writer_id in song.writers { @writer.add(writer_id) }
   }
 }
