@@ -1,0 +1,239 @@
+// Takes generated steps on the server and in a plain model of NOTES.md, and compares the two after
+// each. The proofs say nothing of a call that panics, which this would notice. The model has its
+// own arithmetic on purpose.
+import calls { Edit }
+import server/scenarios { kill, start }
+import ./ballot { Points, Rating }
+import ./band { Band, Player, accepting, calling, player }
+import ./main { play }
+import ./manage
+import ./progress
+import ./ratings
+import ./versions { Standing }
+
+const names: List<Text> = ["Ann", "Bo", "Cy", "Di", "Ed"]
+
+type Person = Int where 0 <= it < 5
+
+// What someone would give each of the five, if they were all that person's cowriters.
+type Opinion = [Points; 5]
+
+// Which round the caller's screen shows.
+type Screen = present | previous
+
+type Step =
+  | rate(Person, Opinion, Screen)
+  | accept(Person, Screen)
+  | call(Person, Screen)
+  | add_or_remove(Person)
+  | retitle
+  | withdraw
+  | reinstate
+
+// Single steps would seldom add up to a sheet, so some moves are many steps.
+type Move = one(Step) | all_rate([Opinion; 5]) | all_accept_but(Person) | restart
+type Moves = List<Move> where it.size <= 16
+
+test "the server agrees with a plain model, and any song can still be finished" (moves: Moves)
+    with scenarios {
+  set_time_limit(5m)
+  play_to_the_end(moves)
+}
+
+test "the server agrees with the model when each way to end a review is tried" with scenarios {
+  ending = each(Step.call(1, :present), Step.add_or_remove(4), Step.retitle, Step.withdraw)
+  play_to_the_end([
+    :all_rate([[1, 1, 1, 4, 0]; 5]),  // Three writers tie for two spare hundredths.
+    :all_accept_but(3),
+    :one(ending),
+    :one(:accept(3, :previous)),
+    :one(:accept(3, :present)),
+    :one(:call(3, :present)),
+  ])
+}
+
+fn play_to_the_end(moves: [Move]) {
+  play(() => {
+    var game = Game()
+    for move in moves { game.make(move) }
+
+    game.step(:reinstate)
+    game.make(:all_rate([[1, 2, 3, 4, 5]; 5]))
+    for person in 0..5 { game.step(:accept(person, :present)) }
+    expect game.model.stage is :final
+  })
+}
+
+// ## The model
+
+type Model {
+  title: Text = "Tin Roof",
+  writers: List<Int> = [0, 1, 2, 3],
+  stage: Stage = :rating,
+  openers: List<Text> = ["Admin"],  // of each round so far
+  opinions: Map<Int, Opinion> = Map(),
+  accepted: Set<Int> = Set(),
+  sheets: Map<Int, List<(Text, Int)>> = Map(),  // by round
+}
+
+fn Model.round(self) -> Int { @openers.size }
+
+// Returns whether the step is allowed.
+fn Model.step(edit self, step: Step) -> Bool {
+  is_live = @stage is :rating | :reviewing
+  match step {
+    :rate(person, opinion, :present) if @stage is :rating and @writers.has(person) => {
+      if @points_given(person, opinion) == 0 { return false }
+      @opinions[person] = opinion
+      if @opinions.size == @writers.size {
+        @sheets[@round()] = @sheet()
+        @stage = :reviewing
+      }
+    }
+    :accept(person, :present) if @stage is :reviewing and @writers.has(person) => {
+      _ = @accepted.add(person)
+      if @accepted.size == @writers.size { @stage = :final }
+    }
+    :call(person, :present) if @stage is :reviewing and @writers.has(person) => @open(names[person])
+    :add_or_remove(person) if is_live and @with_or_without(person).size >= 4 => {
+      @writers = @with_or_without(person)
+      @open("Admin")
+    }
+    :retitle if is_live => {
+      @title += "!"
+      if @stage is :reviewing { @open("Admin") }
+    }
+    :withdraw if is_live => @stage = :withdrawn
+    :reinstate if @stage is :withdrawn => @open("Admin")
+    else => return false
+  }
+
+  true
+}
+
+fn Model.open(edit self, opener: Str) {
+  @openers.push(opener)
+  @stage = :rating
+  @opinions = Map()
+  @accepted = Set()
+}
+
+fn Model.with_or_without(self, person: Int) -> List<Int> {
+  if @writers.has(person) { @writers.filter(it => it != person) } else { @writers + [person] }
+}
+
+fn Model.points_given(self, rater: Int, opinion: Opinion) -> Int {
+  @writers.filter(writer => writer != rater).sum(writer => Int(opinion[writer]))
+}
+
+// Five writers' fractions fit in an Int.
+fn Model.sheet(self) -> List<(Text, Int)> {
+  var portion = 1
+  for rater, opinion in @opinions { portion *= @points_given(rater, opinion) }
+
+  var exact = List.filled(5, 0)
+  for rater, opinion in @opinions {
+    for writer in @writers.filter(it => it != rater) {
+      exact[writer] += portion / @points_given(rater, opinion) * opinion[writer] * 10_000
+    }
+  }
+
+  whole = portion * @writers.size
+  spare = 10_000 - @writers.sum(writer => exact[writer] / whole)
+  in_line = @writers.sorted_by(writer => -(exact[writer] % whole))
+  @writers.map(writer => {
+    (
+      Text(names[writer]),
+      exact[writer] / whole + (if in_line[..spare].has(writer) { 1 } else { 0 }),
+    )
+  })
+}
+
+// ## The server, beside it
+
+type Game { band: Band, people: List<Player>, id: Text, model: Model = Model {} }
+
+fn Game.new() -> Game {
+  band = Band()
+  Game { band, people: band.players() + [player("Ed")], id: band.list_song() }
+}
+
+fn Game.make(edit self, move: Move) {
+  match move {
+    :one(step) => @step(step)
+    :all_rate(opinions) => for person in 0..5 { @step(:rate(person, opinions[person], :present)) }
+    :all_accept_but(holdout) => for person in 0..5 {
+      if person != holdout { @step(:accept(person, :present)) }
+    }
+    :restart => {
+      kill()
+      start([])
+    }
+  }
+}
+
+fn Game.step(edit self, step: Step) {
+  status = @send(step)
+  is_allowed = @model.step(step)
+  expect if is_allowed { status == 200 } else { 400 <= status < 500 }
+  @compare()
+}
+
+// Returns the reply's status.
+fn Game.send(self, step: Step) -> Int {
+  admin = @band.admin
+  reply = match step {
+    :rate(person, opinion, screen) => {
+      client = @people[person].client
+      shown = (client.send(Server.ratings.mine(@id)) catch _ { none }) else []
+      given = @model.writers.filter(writer => writer != person).map(writer => {
+        Rating { writer: @people[writer].id, points: opinion[writer] }
+      })
+
+      client.post_call(Server.ratings.send(@id, @round_on(screen), Edit.of(shown, given)))
+    }
+    :accept(person, screen) => @people[person].client.post_call(accepting(@id, @round_on(screen)))
+    :call(person, screen) => @people[person].client.post_call(calling(@id, @round_on(screen)))
+    :add_or_remove(person) =>
+      admin.post_call(@band.amending(@id, @model.title, @ids(@model.with_or_without(person))))
+    :retitle => admin.post_call(@band.amending(@id, "{@model.title}!", @ids(@model.writers)))
+    :withdraw => admin.post_call(Server.manage.withdraw(@band.position(@id)))
+    :reinstate => admin.post_call(Server.manage.reinstate(@band.position(@id)))
+  }
+
+  reply.status()
+}
+
+fn Game.round_on(self, screen: Screen) -> Int {
+  if screen is :present { @model.round() } else { @model.round() - 1 }
+}
+
+fn Game.ids(self, writers: [Int]) -> List<Text> { writers.map(writer => copy @people[writer].id) }
+
+fn Game.compare(self) {
+  song = @band.progress(@id)
+  expect (song.stage, song.round) == (@model.stage, @model.round())
+  expect song.details.title == @model.title
+  expect song.writers.map(writer => copy writer.id) == @ids(@model.writers)
+  expect song.history.map(round => copy round.opened_by) == @model.openers
+  expect song.history.all(round => round.has_sheet == @model.sheets.has(round.number))
+  for place, writer in @model.writers {
+    if @model.stage is :rating {
+      expect song.writers[place].is_done == @model.opinions.has(writer)
+    }
+
+    if @model.stage is :reviewing {
+      expect song.writers[place].is_done == @model.accepted.has(writer)
+    }
+  }
+
+  for round, lines in @model.sheets {
+    sheet = @band.admin.send(Server.versions.one(@id, round))
+    expect sheet.lines.map(line => (copy line.name, line.hundredths)) == lines
+    expect (sheet.standing is :final) == (round == song.round and song.stage is :final)
+    expect (sheet.standing is :void) == (round < song.round or song.stage is :withdrawn)
+  }
+
+  expect @band.admin.get("/songs/{@id}/split-sheet.csv").status()
+    == if @model.stage is :final { 200 } else { 404 }
+}
