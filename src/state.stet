@@ -96,10 +96,11 @@ pub State is saved_state.Stored {
     State { names: _, profiles: _, songs: _, openings: _, ballots: _, sheets: _, acceptances: _ } =
       after
 
-    tx.guard_rule(
+    own_name = tx.keeps_rule(
       "only an administrator can set someone else's name",
       rules.only_own_name(before, after, tx),
     )
+    proved require own_name
 
     complete = tx.keeps_rule(
       "you rate every cowriter, and not yourself",
