@@ -24,7 +24,9 @@ pub ListedSong is fields.Fields
 
 export query list(user: User, db: State) -> List<ListedSong> {
   claim if succeeds {
-    every listed in result { access.may_see(db, user, listed.id) }
+    every listed in result {
+      access.may_see(db, user, listed.id) and listed.is_current(db, user)
+    }
   }
 
   access.visible_songs(db, user).map(((id, song)) => ListedSong {
@@ -44,4 +46,13 @@ export query list(user: User, db: State) -> List<ListedSong> {
 fn present_share(db: State, id: Str, song: Song, writer: Str) -> Int? {
   if song.stage is :withdrawn { return none }
   db.sheets.get((id, song.round))?.share_of(writer)
+}
+
+// Whether it has the song's saved stage, and the user's share of that round's sheet and no other.
+spec fn ListedSong.is_current(self, db: State, user: User) -> Bool {
+  song = db.songs.row(@id) else return false
+  share = db.sheets.row((@id, song.round))?.share_of(user.id)
+  @stage == song.stage
+    and @round == song.round
+    and (if song.stage is :withdrawn { @my_share is none } else { @my_share == share })
 }

@@ -7,7 +7,6 @@ import ./ballot { Points, Rating }
 import ./band { Band, Player, accepting, calling, player }
 import ./main { play }
 import ./manage
-import ./progress
 import ./ratings
 import ./versions { Standing }
 
