@@ -12,34 +12,53 @@ It's written in Stet, and its tests and `stet run --watch` need Node 22.15 or la
 Open http://127.0.0.1:8081, sign in, invite four writers under People, and list a song. `stet run` prints each mail, with its link, in place of sending it. The server also starts with no settings, but then has no administrator.
 
     stet prove --thorough             # proves the claims
-    stet test --thorough --scripts    # runs every test, in about four minutes; one script needs Python 3
+    stet test --thorough --scripts    # runs every test, in about five minutes; one script needs Python 3
     stet accept                       # records the saved types, after they change
 
 ## What's proved
-About the arithmetic, in share/, for any number of writers and any ratings:
-- A writer's own ratings never change their own share before rounding, and can gain them 0.01% at most after it.
+About a sheet's shares, for any number of writers and any ratings (share/ and src/tally.stet):
+- Each saved rating counts from the writer who gave it to the writer who was given it, and each share goes beside the right writer and their name.
+- A writer's own ratings never change their own share before rounding, and can gain them 0.01% at most on the sheet.
 - The rounded shares total exactly 100%, none is negative, and each is less than 0.01% from its exact value.
+- The spare hundredths go to the largest remainders, and in a tie to whoever is listed first. Rounding never puts a writer behind one whose exact share is smaller.
 
 About every mutation, by `State.rules`, which also checks each change as it's saved:
-- A song becomes final only when every one of its writers has accepted that same version, and it never changes afterward.
-- A sheet never changes. A round's number is never used again, and a round never changes its writers.
+- Only you can give or change your ratings, and only while their round is open. They cover every cowriter, leave you out, and aren't all 0.
+- A new sheet has those shares of everyone's ratings in its round, and ends the rating. It never changes.
 - Only you can accept for you, and only the version that's under review.
-- Only you can give or change your ratings, and only while their round is open.
+- A song becomes final only when every one of its writers has accepted that same version, and it never changes afterward.
+- No rating or acceptance leaves its song at the same stage with nobody to wait for.
+- A round's number is never used again, and a round never changes its writers.
+- Only a song's writer can call for another round, and only while a sheet is under review. A round that's being rated is only cut short by a change of writers or a withdrawal.
+- Each round begins with an entry in the history, which never changes. It has who opened the round, when, and whether by listing, calling, amending or reinstating.
 - Only an administrator can list a song, change its title, artist or writers, withdraw it or reinstate it.
-- Only you can change your society, IPI number or publisher.
+- Only you can change your society, IPI number or publisher, and only you or an administrator can set your name.
 
-The proofs take Stet's store and its big integers on trust, and say nothing about a call that panics, which saves nothing.
+That a song does move on (src/ratings.stet and src/decisions.stet):
+- In an open round, a writer's valid ratings are taken and saved as they were sent, unless their form is out of date. The last writer's put a sheet under review.
+- A writer's acceptance of the version under review is taken, and the last one makes it final. Their call for another round is taken too, and starts one.
 
-## What's checked on every change, but not proved
-- A song has four or more different writers.
-- Ratings cover every cowriter, leave out the rater, and aren't all 0.
-- A new sheet has the shares that the tally gives for that round's ratings.
+About what the server replies, in its four queries about songs and in the sheet that it picks for the CSV:
+- A version has its own saved shares and acceptances. It's called final, or downloaded, only if it lists just the song's writers and they have all accepted that version. A final song always has one.
+- A song is shown to its present writers and to administrators, and to nobody else.
+- No reply or refusal depends on what's in someone else's saved ratings, other than through the sheets that were drawn from them (src/privacy.stet).
+
+### Where the proofs stop
+- They take Stet's store, its sign-in and its big integers on trust.
+- They say nothing about a call that panics, which saves nothing. So "is taken" means that the app doesn't refuse it.
+- They end at the value that a query returns, and don't reach the page or the text of the CSV. A new query isn't covered until it's given claims, and a function in src/privacy.stet.
+
+## What's checked as it runs, but not proved
+- A song has four or more different writers, and a rating is from 0 to 100. Their types allow nothing else.
+- When a new build first starts, it refuses saved data in which a song lacks the sheet or the acceptances that its stage needs. The proof about final versions begins there. That check's answer is proved, but that it stops the start was only tried by hand.
 
 ## What's only tested
-- That the tally hands each rating to the arithmetic in the right place, and each share to the right writer. So is who gets a spare hundredth. test/big_song.py compares a 40-writer sheet from the built server with Python's exact fractions.
-- That a song does move on: the last ratings draw up a sheet, and the last acceptance makes it final. The tests include races, stale screens, lost replies, restarts and crashes.
-- That nobody else is sent your ratings, and that a stranger sees no song. The compiler does check that only the three functions named in src/main.stet can open ratings. They aren't encrypted, so whoever can read the server's disk can read them.
-- Everything on the page, the CSV, the mail and the accounts.
+- That valid calls don't panic, and that an administrator's changes are taken. src/rounds.tests compares the server with a plain model on generated steps, and then takes each song to a final sheet. test/big_song.py compares a 40-writer sheet from the built server with Python's exact fractions.
+- Races, stale screens, lost replies, restarts and crashes.
+- That no mutation gives ratings away, by its reply or by what it saves. src/access.tests plays scenes twice with different ratings: before any sheet, behind equal sheets, and in a later round. The compiler does check that only the three functions named in src/main.stet can open ratings. They aren't encrypted, so whoever can read the server's disk can read them.
+- That a stranger can't tell whether a song exists, and that a writer who was taken off one can't tell what became of it. No test compares how long replies take.
+- That the list of songs leaves none of yours out, and the names and notes in a song's history.
+- Everything on the page, the text of the CSV, the mail and the accounts.
 
 ## Reading the code
 - share/method.stet and share/rounding.stet are the method. The server and the page's example both run it.
