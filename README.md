@@ -12,7 +12,7 @@ It's written in Stet, and its tests and `stet run --watch` need Node 22.15 or la
 Open http://127.0.0.1:8081, sign in, invite four writers under People, and list a song. `stet run` prints each mail, with its link, in place of sending it. The server also starts with no settings, but then has no administrator.
 
     stet prove --thorough             # proves the claims
-    stet test --thorough --scripts    # runs every test, in about five minutes; one script needs Python 3
+    stet test --thorough --scripts    # runs every test, in about seven minutes; one script needs Python 3
     stet accept                       # records the saved types, after they change
 
 ## What's proved
