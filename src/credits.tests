@@ -43,3 +43,22 @@ test "a writer's new name goes on their next sheet, and not on an earlier one"
     }
   })
 }
+
+test "a society's long name doesn't push the shares off a printed sheet" with scenarios, test_tabs {
+  play(() => {
+    band = Band()
+    id = band.final_song()
+    gema = Credit {
+      society: "Gesellschaft für musikalische Aufführungs- und mechanische Vervielfältigungsrechte",
+      ipi: "00514782390",
+      publisher: "Universal Music Publishing Group",
+    }
+
+    _ = band.ann.client.send(Server.credits.update(Edit.of(Credit {}, gema)))
+
+    tab = band.bo.client.open_tab("/songs/{id}/sheets/1")
+    tab.resize(720, 1000)
+    tab.set_printing(true)
+    expect tab.count(css(".share")) == 4 and not tab.overflows_horizontally(css("html"))
+  })
+}
