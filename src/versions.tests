@@ -1,8 +1,11 @@
+import calls { Edit }
 import tasks
 import test_tabs { css }
 import server/scenarios { becomes_true, wait }
+import ./account
 import ./band { Band, uneven_ratings }
 import ./main { play }
+import ./manage { Listing }
 
 with scenarios
 
@@ -113,5 +116,34 @@ test "each version says whether it counts, and who accepted that one" with test_
     expect becomes_true(10s, () => tab.is_visible("Download CSV"))
     tab.visit("/songs/{id}/sheets/1")
     expect tab.has_text(css(".document .alert"), "Void.")
+  })
+}
+
+test "every share stays in view, however long the texts beside it are" with test_tabs {
+  set_time_limit(2m)
+  play(() => {
+    (band, long) = (Band(), each("WWWWW", "WWW W").repeat(20))
+    _ = band.ann.client.send(Server.account.rename(Edit.of("Ann", long)))
+    credit = Credit { society: long, ipi: "00514782390", publisher: long }
+    _ = band.ann.client.send(Server.credits.update(Edit.of(Credit {}, credit)))
+    details = Details { title: long.repeat(2), artist: long.repeat(2) }
+    id = band.admin.send(Server.manage.add(Listing { details, writers: band.ids() }))
+    band.rate_all(id, uneven_ratings)
+    band.ann.call_another_round(id, 1)
+    band.rate_all(id, List.filled(4, [1, 1, 1]))
+    band.bo.accept(id, 2)
+
+    tab = band.bo.client.open_tab("/")
+    screens: List<(Text, Int)> = [("/", 1), ("/songs/{id}", 4), ("/songs/{id}/sheets/2", 4)]
+    for (address, share_count) in screens {
+      tab.visit(address)
+      for (width, is_printing) in [(390, false), (820, false), (1280, false), (720, true)] {
+        tab.resize(width, 1000)
+        tab.set_printing(is_printing)
+        shares = tab.bounding_boxes(css(".share"))
+        expect shares.size == share_count and shares.all(box => box.x + box.width <= F64(width))
+        expect not tab.overflows_horizontally(css("html, div:has(> table)"))
+      }
+    }
   })
 }
