@@ -8,7 +8,10 @@
   --font-size: 15px;
 }
 
-h1 { font-size: 2rem; line-height: 1.15; overflow-wrap: anywhere }
+/* People type what's in these, and one long word would push the shares out of view. */
+h1, p, .wrap { overflow-wrap: anywhere }
+
+h1 { font-size: 2rem; line-height: 1.15 }
 h2 { font: 700 1.3rem/1.25 var(--font-heading); letter-spacing: normal }
 hgroup .badge { margin-inline-start: .35rem; vertical-align: baseline }
 
@@ -120,6 +123,7 @@ form.card { align-content: start }
 /* A sheet as a document */
 .document { --gap: 1.5rem; padding: clamp(1rem, 4vw, 3rem) }
 .document small { overflow-wrap: anywhere }
+.document .wrap { min-width: 6rem }
 .accepted { white-space: nowrap }
 .eyebrow { color: var(--primary-text); font-size: .8rem; font-weight: 700; letter-spacing: .1em; text-transform: uppercase }
 

@@ -61,7 +61,7 @@ view Signatures(lines: List<Line>) {
   var query = data_table.Query { page_size: lines.size }
   live columns = [
     column("name", "Writer", cell_class: "wrap"),
-    column("credit.society", "Society"),
+    column("credit.society", "Society", cell_class: "wrap"),
     column("credit.ipi", "IPI number"),
     column("credit.publisher", "Publisher", cell_class: "wrap"),
     column("accepted_at", "Accepted"),
