@@ -1,5 +1,5 @@
 import test_tabs { open_tab }
-import server/scenarios { TestClient, anonymous, checkpoint }
+import server/scenarios { TestClient, anonymous, checkpoint, wait }
 import ./account { mailed_code, signed_in }
 import ./main { play }
 import ./people
@@ -59,5 +59,22 @@ test "an admin can disable another, even the first, but not themselves" with sce
     ann.send(Server.people.set_disabled(id_of(ann, "admin"), true))
     expect first.send(Server.people.list()) fails e and e.kind is :signed_out
     expect ann.send(Server.people.set_disabled(ann_id, true)) fails e and e.kind is :forbidden
+  })
+}
+
+test "inviting someone again mails a new link, and doesn't undo their demotion"
+    with scenarios, test_tabs {
+  play(() => {
+    (admin, (other, _)) = (signed_in("admin"), invited("flo", :admin))
+    admin.send(Server.people.invite("ed", "ed@example.com", :admin))
+    wait(10s)
+    (office, since) = (admin.open_tab("/people"), checkpoint())
+    office.click("Manage ed@example.com")
+    office.set_network(:late_request(5s))
+    office.click("Invite again")
+    other.send(Server.people.set_role(id_of(other, "ed"), :writer))
+
+    anonymous().send(Server.reset.set_password(mailed_code("ed", since), "a-password"))
+    expect not signed_in("ed").send(Server.account.is_admin())
   })
 }
