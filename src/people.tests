@@ -15,9 +15,11 @@ pub fn invited(name: Str, role: Role = :writer) -> (TestClient, Text) {
 }
 
 pub fn id_of(staff: TestClient, name: Str) -> Text {
-  everyone = staff.send(Server.people.list())
-  copy (everyone.first_where(it => it.email == "{name.lower_ascii()}@example.com")
-    else panic("not listed")).id
+  entry_for(staff, name)?.id else panic("not listed")
+}
+
+fn entry_for(staff: TestClient, name: Str) -> Person? {
+  staff.send(Server.people.list()).first_where(it => it.email == "{name.lower_ascii()}@example.com")
 }
 
 test "an admin invites another, demotes them, and disables them" with scenarios, test_tabs {
@@ -76,5 +78,46 @@ test "inviting someone again mails a new link, and doesn't undo their demotion"
 
     anonymous().send(Server.reset.set_password(mailed_code("ed", since), "a-password"))
     expect not signed_in("ed").send(Server.account.is_admin())
+  })
+}
+
+type Choice = make_writer | disable | invite_again | withdraw
+
+table Choice.label(self) -> Str {
+  :make_writer  => "Make writer"
+  :disable      => "Disable account"
+  :invite_again => "Invite again"
+  :withdraw     => "Withdraw invitation"
+}
+
+test "a late choice in a person's menu does just what it says, whatever was done meanwhile"
+    with scenarios, test_tabs {
+  play(() => {
+    (admin, (other, _)) = (signed_in("admin"), invited("flo", :admin))
+    admin.send(Server.people.invite("ed", "ed@example.com", :admin))
+    (office, id) = (admin.open_tab("/people"), id_of(admin, "ed"))
+    choice = Choice.all[each(0..Choice.all.size)]
+    office.click("Manage ed@example.com")
+    office.set_network(:late_request(5s))
+    office.click(choice.label())
+    other.send(
+      each(
+        Server.people.set_role(id, :writer),
+        Server.people.set_disabled(id, true),
+        Server.people.invite("Edward", "ed@example.com", :admin),
+        Server.people.withdraw(id),
+      )
+    )
+
+    meanwhile = entry_for(other, "ed")
+    expected: Person? = match choice {
+      :make_writer => meanwhile.map(ed => Person { ..ed, role: :writer })
+      :disable => meanwhile.map(ed => Person { ..ed, is_disabled: true })
+      :invite_again => meanwhile
+      :withdraw => none
+    }
+
+    wait(10s)
+    expect entry_for(other, "ed") == expected
   })
 }
