@@ -7,7 +7,7 @@ import ./account { joined, signed_in }
 import ./band { Band, accepting, calling, listing, player, uneven_ratings }
 import ./credits { Credit }
 import ./main { play }
-import ./people { id_of, invited }
+import ./people { id_of, invite_only, invited }
 import ./manage
 import ./progress
 import ./catalog
@@ -182,7 +182,9 @@ fn go_on_working(band: Band, id: Str) {
   band.bo.accept(another, 1)
   band.bo.call_another_round(another, 1)
   _ = band.bo.client.post_call(Server.manage.add(listing("Mine", band.ids())))
+  latecomer = invite_only(band.admin, "Flo")
   for client in [band.bo.client, band.admin] {
+    _ = client.post_call(Server.people.invite_again(latecomer))
     _ = client.send(Server.account.rename(Edit.of(client.send(Server.account.my_name()), "Max")))
     _ = client.post_call(band.amending(id, "Renamed", band.ids()))
     _ = client.post_call(Server.manage.withdraw(band.position(another)))
@@ -200,6 +202,7 @@ fn set_up_users(name: Str) -> Customer {
   _ = band.ann.client.send(Server.credits.update(Edit.of(Credit {}, credit)))
   add_songs_at_every_stage(band, name)
   invite_by_mistake(admin, "typo-{name}")
+  admin.send(Server.people.invite_again(invite_only(admin, "slow-{name}")))
   Customer {
     people: [copy band.ann.client, copy band.bo.client],
     staff: [copy admin],  // They may see every user's data.

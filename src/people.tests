@@ -14,6 +14,12 @@ pub fn invited(name: Str, role: Role = :writer) -> (TestClient, Text) {
   (signed_in(name), id_of(admin, name))
 }
 
+// Returns the id of someone who has yet to accept.
+pub fn invite_only(admin: TestClient, name: Str, role: Role = :writer) -> Text {
+  admin.send(Server.people.invite(name, "{name.lower_ascii()}@example.com", role))
+  id_of(admin, name)
+}
+
 pub fn id_of(staff: TestClient, name: Str) -> Text {
   entry_for(staff, name)?.id else panic("not listed")
 }
@@ -94,8 +100,8 @@ test "a late choice in a person's menu does just what it says, whatever was done
     with scenarios, test_tabs {
   play(() => {
     (admin, (other, _)) = (signed_in("admin"), invited("flo", :admin))
-    admin.send(Server.people.invite("ed", "ed@example.com", :admin))
-    (office, id) = (admin.open_tab("/people"), id_of(admin, "ed"))
+    id = invite_only(admin, "ed", :admin)
+    office = admin.open_tab("/people")
     choice = Choice.all[each(0..Choice.all.size)]
     office.click("Manage ed@example.com")
     office.set_network(:late_request(5s))

@@ -69,7 +69,7 @@ view PersonMenu(person: Person) {
     if person.is_invited {
       <MenuItem
         on.click={
-          await Server.people.invite(person.name, person.email, person.role)
+          await Server.people.invite_again(person.id)
           toasts.show("A new invitation is on its way.", kind: :success)
         }
       >
