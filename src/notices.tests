@@ -1,4 +1,4 @@
-import test_tabs
+import test_tabs { css }
 import server/scenarios { Checkpoint, checkpoint, last_as_reply, wait }
 import ./band { Band, player, uneven_ratings }
 import ./main { play }
@@ -77,6 +77,19 @@ test "an administrator's reminder goes only to those who are awaited" with test_
     expect first_line("bo", () => tab.click("Remind"))
       == "Version 1 of the split for “Tin Roof” is waiting for your answer."
     expect band.ann.client.send(Server.manage.remind(id)) fails e and e.kind is :forbidden
+  })
+}
+
+test "a reminder isn't said to be on its way to a writer who is disabled" with test_tabs {
+  play(() => {
+    band = Band()
+    id = band.rated_song()
+    for member in [band.ann, band.bo, band.cy] { member.accept(id, 1) }
+    band.admin.send(Server.people.set_disabled(band.di.id, true))
+    tab = band.admin.open_tab("/songs/{id}")
+    tab.click("Remind")
+    expect not tab.has_text(css("body"), "on its way")
+    expect tab.has_text(css("body"), "Di's account is disabled")
   })
 }
 
