@@ -1,5 +1,5 @@
 import test_tabs { css }
-import server/scenarios { Checkpoint, checkpoint, last_as_reply, wait }
+import server/scenarios { Checkpoint, checkpoint, last_as_reply, start, wait }
 import ./band { Band, player, uneven_ratings }
 import ./main { play }
 import ./manage
@@ -90,6 +90,34 @@ test "a reminder isn't said to be on its way to a writer who is disabled" with t
     tab.click("Remind")
     expect not tab.has_text(css("body"), "on its way")
     expect tab.has_text(css("body"), "Di's account is disabled")
+  })
+}
+
+type Part = awaited | done | disabled
+
+test "a reminder's count is the number of mails that are sent" (parts: [Part; 3]) {
+  play(() => {
+    (band, has_mail) = (Band(), each(true, false))
+    id = band.list_song()
+    all_parts = parts.list() + [each(Part.awaited, Part.disabled)]
+    for i, member in band.players() {
+      match all_parts[i] {
+        :awaited => {}
+        :done => member.rate(id, [])
+        :disabled => band.admin.send(Server.people.set_disabled(member.id, true))
+      }
+    }
+
+    wait(10s)
+    if not has_mail { start(["MAIL_FROM=not an address"]) }
+    since = checkpoint()
+    reply = band.admin.post_call(Server.manage.remind(id))
+    wait(10s)
+
+    sent = since.outgoing_calls("MAIL").size
+    expect sent == if has_mail { all_parts.count(part => part is :awaited) } else { 0 }
+    refusal = if has_mail { 400 } else { 403 }
+    expect if sent > 0 { reply.body == "{sent}" } else { reply.status() == refusal }
   })
 }
 
