@@ -1,9 +1,10 @@
 // What an administrator does to songs.
 import calls { Edit, Seen }
 import unicode
-import server/backend { Staff, Tx }
+import server/backend { After, Staff, Tx }
 import ./access
 import ./account
+import ./account_mail
 import ./notices
 import ./rounds
 import ./song { Amendment, Details, Lineup, Song, Stage, Title }
@@ -77,12 +78,23 @@ export mutation reinstate(staff: Staff, edit db: State, edit tx: Tx, seen: Seen<
   rounds.open_next(edit db, edit tx, seen.value.song_id, song, :reinstated)
 }
 
-// Mails the writers whom the song is waiting for, and returns how many there are.
-export mutation remind(staff: Staff, edit db: State, edit tx: Tx, id: Text) -> Int {
-  song = access.song_to_manage(db, staff, id)
-  awaited = song.writers.filter(writer => rounds.is_waiting_for(db, id, song, writer))
-  notices.queue(edit tx, awaited, notices.news_of(song.stage), id, song)
-  awaited.size
+// Mails the writers whom the song is waiting for, and returns how many get that mail.
+export mutation remind(_: Staff, id: Text) -> After<Reminder, Int> {
+  account_mail.check_can_send()
+  After(Reminder { id })
+}
+
+data Reminder { id: Text }
+
+Reminder is backend.Change {
+  fn save(self, staff: Staff, edit db: State, edit tx: Tx) -> Int {
+    song = access.song_to_manage(db, staff, @id)
+    awaited = song.writers.filter(writer => rounds.is_waiting_for(db, @id, song, writer))
+    reachable = awaited.filter(writer => tx.members.get(writer)?.disabled == false)
+    if reachable.is_empty() { check_can_take_part(db, tx, awaited) }  // to say why the song is stuck
+    notices.queue(edit tx, reachable, notices.news_of(song.stage), @id, song)
+    reachable.size
+  }
 }
 
 fn unmoved_song(db: State, staff: Staff, seen: Seen<Position>) -> Song {
