@@ -3,14 +3,13 @@
 // own arithmetic on purpose.
 import calls { Edit }
 import server/scenarios { kill, start }
+import ./account
 import ./ballot { Points, Rating }
 import ./band { Band, Player, accepting, calling, player }
 import ./main { play }
 import ./manage
 import ./ratings
 import ./versions { Standing }
-
-const names: List<Text> = ["Ann", "Bo", "Cy", "Di", "Ed"]
 
 type Person = Int where 0 <= it < 5
 
@@ -24,6 +23,7 @@ type Step =
   | rate(Person, Opinion, Screen)
   | accept(Person, Screen)
   | call(Person, Screen)
+  | rename(Person)
   | add_or_remove(Person)
   | retitle
   | withdraw
@@ -45,6 +45,7 @@ test "the server agrees with the model when each way to end a review is tried" w
     :all_rate([[1, 1, 1, 4, 0]; 5]),  // Three writers tie for two spare hundredths.
     :all_accept_but(3),
     :one(ending),
+    :one(:rename(1)),
     :one(:accept(3, :previous)),
     :one(:accept(3, :present)),
     :one(:call(3, :present)),
@@ -67,6 +68,7 @@ fn play_to_the_end(moves: [Move]) {
 
 type Model {
   title: Text = "Tin Roof",
+  names: List<Text> = ["Ann", "Bo", "Cy", "Di", "Ed"],
   writers: List<Int> = [0, 1, 2, 3],
   stage: Stage = :rating,
   openers: List<Text> = ["Admin"],  // of each round so far
@@ -93,7 +95,9 @@ fn Model.step(edit self, step: Step) -> Bool {
       _ = @accepted.add(person)
       if @accepted.size == @writers.size { @stage = :final }
     }
-    :call(person, :present) if @stage is :reviewing and @writers.has(person) => @open(names[person])
+    :call(person, :present) if @stage is :reviewing and @writers.has(person) =>
+      @open(copy @names[person])
+    :rename(person) => @names[person] += "!"
     :add_or_remove(person) if is_live and @with_or_without(person).size >= 4 => {
       @writers = @with_or_without(person)
       @open("Admin")
@@ -142,7 +146,7 @@ fn Model.sheet(self) -> List<(Text, Int)> {
   in_line = @writers.sorted_by(writer => -(exact[writer] % whole))
   @writers.map(writer => {
     (
-      Text(names[writer]),
+      copy @names[writer],
       exact[writer] / whole + (if in_line[..spare].has(writer) { 1 } else { 0 }),
     )
   })
@@ -193,6 +197,10 @@ fn Game.send(self, step: Step) -> Int {
     }
     :accept(person, screen) => @people[person].client.post_call(accepting(@id, @round_on(screen)))
     :call(person, screen) => @people[person].client.post_call(calling(@id, @round_on(screen)))
+    :rename(person) => {
+      name = @model.names[person]
+      @people[person].client.post_call(Server.account.rename(Edit.of(name, "{name}!")))
+    }
     :add_or_remove(person) =>
       admin.post_call(@band.amending(@id, @model.title, @ids(@model.with_or_without(person))))
     :retitle => admin.post_call(@band.amending(@id, "{@model.title}!", @ids(@model.writers)))
