@@ -45,4 +45,4 @@ The agreement:
 - Any version can be printed, and says whether it's final, not final or void. Only a final one can be downloaded.
 - A writer's society, IPI number and publisher aren't part of what's accepted. Only that writer can change them, and every sheet shows the present ones, even a final sheet.
 - Writers are mailed whenever their song reaches a new stage or round, and if they're taken off it. An administrator can remind those who are awaited, and is told how many get that mail. A disabled account gets none. No mail has a share or a rating in it.
-- People can change their own names. A sheet keeps the names that it was drawn up with.
+- People can change their own names. A sheet keeps the names that it was drawn up with, and so does each entry in the history. The lists of a song's writers show their present names, as does an old entry that was saved without one.

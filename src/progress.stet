@@ -64,7 +64,7 @@ fn history(db: State, id: Str) -> List<Round> {
     Round {
       number,
       cause: opening.cause,
-      opened_by: account.name_of(db, opening.by),
+      opened_by: opening.name else account.name_of(db, opening.by),
       opened_at: opening.at,
       has_sheet: db.sheets.has((id, number)),
     }

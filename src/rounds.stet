@@ -9,7 +9,7 @@ import ./tally
 pub fn open_first(edit db: State, edit tx: Tx, id: Str, details: Details, writers: Lineup) {
   song = Song { details, writers, round: 1, stage: :rating, since: tx.now }
   db.songs.insert(id, song)
-  db.openings.insert((id, 1), Opening { cause: :listed, by: tx.user_id, at: tx.now })
+  add_to_history(edit db, tx, id, 1, :listed)
   notices.queue(edit tx, writers, :time_to_rate, id, song)
 }
 
@@ -18,7 +18,12 @@ pub fn open_first(edit db: State, edit tx: Tx, id: Str, details: Details, writer
 pub fn open_next(edit db: State, edit tx: Tx, id: Str, song: Song, cause: Cause) {
   round = song.round + 1
   move_to(edit db, edit tx, id, Song { ..song, round }, :rating)
-  db.openings.insert((id, round), Opening { cause, by: tx.user_id, at: tx.now })
+  add_to_history(edit db, tx, id, round, cause)
+}
+
+fn add_to_history(edit db: State, tx: Tx, id: Str, round: Int, cause: Cause) {
+  name = db.names.get(tx.user_id)
+  db.openings.insert((id, round), Opening { cause, by: tx.user_id, at: tx.now, name })
 }
 
 pub fn draw_sheet_if_all_rated(edit db: State, edit tx: Tx, id: Str, song: Song) {

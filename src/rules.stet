@@ -134,6 +134,7 @@ pub fn history_is_true(before: State, after: State, tx: Tx) -> Bool {
     was is none
       and now is some(opening)
       and opening.by == tx.user_id
+      and opening.name == before.names.get(tx.user_id)
       and opening.at == tx.now
       and after.songs.get(id)?.round == round
       and before.songs.get(id)?.round != round

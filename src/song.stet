@@ -27,5 +27,6 @@ pub data Amendment { added: List<Text>, removed: List<Text> }
 // Why a round began.
 pub type Cause = listed | called(Note) | amended(Amendment) | reinstated
 
-// How a round began. `by` is an account's id.
-pub data Opening { cause: Cause, by: Text, at: Moment }
+// How a round began. `by` is an account's id, and `name` is the name that it had then. Older rows
+// have no name.
+pub data Opening { cause: Cause, by: Text, at: Moment, name: Text? = none }

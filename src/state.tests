@@ -230,6 +230,13 @@ test "a round is opened in your own name, and stays in the history" {
 
   expect misdated == rule
 
+  misnamed = broken_by(before, "ann", db => {
+    db.songs.put("s", next)
+    db.openings.put(("s", 2), Opening { ..opening, name: "Bo" })
+  })
+
+  expect misnamed == rule
+
   before.openings.put(("s", 2), opening)
   expect broken_by(before, "ann", db => db.openings.remove(("s", 2))) == rule
   expect broken_by(before, "bo", db => db.songs.put("s", next)) == rule

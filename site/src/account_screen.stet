@@ -31,7 +31,7 @@ view NameForm(saved: account.UserName) {
   >
     <hgroup>
       <h2>"How you're credited"</h2>
-      <p>"Sheets that have already been drawn up keep the name that they have."</p>
+      <p>"Earlier sheets and your songs' histories keep the name that they have."</p>
     </hgroup>
     <Field label="Name" value={edit @draft} required autocomplete="name"/>
     <button>"Save name"</button>
