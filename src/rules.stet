@@ -2,6 +2,7 @@
 // the saved data from `before` to `after`, keeps its rule.
 import server/private_rows
 import server/saved_state { Tx }
+import ./namesakes { has_namesake }
 import ./roles { Role }
 import ./rounds
 import ./song { Cause, Song, Stage }
@@ -10,6 +11,25 @@ import ./tally
 
 pub fn only_own_name(before: State, after: State, tx: Tx) -> Bool {
   is_by_admin(tx) or after.names.all_changes(before.names, (id, _, _) => id == tx.user_id)
+}
+
+// This looks at each writer who joins a song or gets a new name, so namesakes that were saved
+// before the rule was made don't hold up their song.
+pub fn cowriters_have_own_names(before: State, after: State) -> Bool {
+  on_joining = after.songs.all_changes(before.songs, (_, old_song, new_song) => {
+    song = new_song else return true
+    song.writers.all(writer => {
+      (old_song is some(was) and was.writers.has(writer)) or not has_namesake(after, writer, song.writers)
+    })
+  })
+
+  on_renaming = after.names.all_changes(before.names, (writer, was, now) => {
+    was is none or now is none or after.songs.all_with_key(it => it.writer, writer).values().all(song => {
+      not has_namesake(after, writer, song.writers)
+    })
+  })
+
+  on_joining and on_renaming
 }
 
 pub fn only_own_profile(before: State, after: State, tx: Tx) -> Bool {

@@ -102,6 +102,12 @@ pub State is saved_state.Stored {
     )
     proved require own_name
 
+    told_apart = tx.keeps_rule(
+      "no two writers of a song have the same name",
+      rules.cowriters_have_own_names(before, after),
+    )
+    proved require told_apart
+
     complete = tx.keeps_rule(
       "you rate every cowriter, and not yourself",
       rules.ballots_are_complete(before, after),

@@ -11,9 +11,16 @@ fn song_at(stage: Stage, round: Int = 1) -> Song {
   Song { details, writers: band, round, stage, since: Moment.epoch() }
 }
 
+// Returns a State with no songs, in which each person's name is their id.
+fn just_people() -> State {
+  var db = State {}
+  for id in band + ["ed"] { db.names.put(id, id) }
+  db
+}
+
 // Returns a State with one song, whose id is "s".
 fn state_at(stage: Stage) -> State {
-  var db = State {}
+  var db = just_people()
   db.songs.insert("s", song_at(stage))
   db
 }
@@ -44,7 +51,12 @@ const amended: Cause = :amended(Amendment { added: [], removed: [] })
 // Saves the song, with an entry in the history for its round.
 fn open_round(edit db: State, song: Song, cause: Cause, by: Str) {
   db.songs.put("s", song)
-  db.openings.put(("s", song.round), Opening { cause, by, at: Moment.epoch() })
+  db.openings.put(("s", song.round), Opening {
+    cause,
+    by,
+    at: Moment.epoch(),
+    name: db.names.get(by),
+  })
 }
 
 test "only an administrator lists, changes or withdraws a song" {
@@ -59,8 +71,25 @@ test "only an administrator lists, changes or withdraws a song" {
   expect broken_by(before, "ann", db => open_round(edit db, recast, amended, "ann")) == rule
   expect broken_by(before, "admin", db => open_round(edit db, recast, amended, "admin")) is none
 
-  expect broken_by(State {}, "ann", db => open_round(edit db, song, :listed, "ann")) == rule
-  expect broken_by(State {}, "admin", db => open_round(edit db, song, :listed, "admin")) is none
+  expect broken_by(just_people(), "ann", db => open_round(edit db, song, :listed, "ann")) == rule
+  expect broken_by(just_people(), "admin", db => open_round(edit db, song, :listed, "admin"))
+    is none
+}
+
+test "no two writers of a song have the same name" {
+  rule = "no two writers of a song have the same name"
+  var before = state_at(:rating)
+  expect broken_by(before, "di", db => db.names.put("di", "ann")) == rule
+  expect broken_by(before, "ed", db => db.names.put("ed", "ann")) is none
+
+  before.names.put("ed", "ann")
+  recast = Song { ..song_at(:rating, 2), writers: ["ann", "bo", "cy", "ed"] }
+  expect broken_by(before, "admin", db => open_round(edit db, recast, amended, "admin")) == rule
+
+  // A song that already has two can go on, and either of them can choose another name.
+  before.names.put("di", "ann")
+  expect broken_by(before, "admin", db => db.songs.put("s", song_at(:withdrawn))) is none
+  expect broken_by(before, "di", db => db.names.put("di", "di")) is none
 }
 
 fn put_ballot(edit db: State, rater: Str, rated: [Text], round: Int = 1) {
@@ -100,7 +129,8 @@ test "ratings that are all 0 don't count as rating your cowriters" {
 }
 
 fn put_sheet(edit db: State, split: [Size], writers: [Text] = band) {
-  shares = List.filled_by(4, i => Share { writer: writers[i], name: "", hundredths: split[i] })
+  shares =
+    List.filled_by(4, i => Share { writer: writers[i], name: writers[i], hundredths: split[i] })
   db.sheets.put(("s", 1), Sheet {
     details: song_at(:rating).details,
     shares,
@@ -212,7 +242,7 @@ test "a round goes forward, with the same writers and the same sheet" {
 
 test "a round is opened in your own name, and stays in the history" {
   rule = "a round is opened in your own name, and stays in the history"
-  opening = Opening { cause: :called(""), by: "ann", at: Moment.epoch() }
+  opening = Opening { cause: :called(""), by: "ann", at: Moment.epoch(), name: "ann" }
   next = song_at(:rating, 2)
   var before = state_at(:reviewing)
   expect broken_by(before, "bo", db => db.openings.put(("s", 2), opening)) == rule
@@ -220,7 +250,7 @@ test "a round is opened in your own name, and stays in the history" {
 
   // Neither a round nor its entry comes without the other.
   expect broken_by(before, "ann", db => db.songs.put("s", next)) == rule
-  expect broken_by(State {}, "admin", db => db.songs.put("s", song_at(:rating))) == rule
+  expect broken_by(just_people(), "admin", db => db.songs.put("s", song_at(:rating))) == rule
   expect broken_by(before, "ann", db => db.openings.put(("s", each(1, 2)), opening)) == rule
 
   misdated = broken_by(before, "ann", db => {
@@ -258,7 +288,7 @@ test "a round begins for the reason that the history gives" {
   next = song_at(:rating, 2)
   retitled = Song { ..next, details: Details { title: "Other", artist: "" } }
   beginnings: List<(State, Text, Song, Cause)> = [
-    (State {}, "admin", song_at(:rating), :listed),
+    (just_people(), "admin", song_at(:rating), :listed),
     (state_at(:reviewing), "ann", next, :called("")),
     (state_at(:reviewing), "admin", retitled, amended),
     (state_at(:withdrawn), "admin", next, :reinstated),
