@@ -32,6 +32,7 @@ The agreement:
 13. Every round has an entry in the song's history, which says who opened it, when and why, and never changes.
 14. A writer can only call for another round while a sheet is under review. A round that's being rated is only cut short by a change of writers, or by withdrawing the song.
 15. A song moves on once nobody is awaited: the last ratings put a sheet under review, and the last acceptance makes it final.
+16. No two writers of a song have the same name, ignoring case, spare spaces and invisible characters. A listing or a new name that would break this is refused. A song that already had two can go on.
 
 ## Other rules
 - A rating is a whole number from 0 to 100, and at least one cowriter has to get more than 0.

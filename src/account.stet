@@ -4,6 +4,7 @@ import server/backend { Password, Session, User }
 import ../share/joining { anyone_may_join }
 import ./access
 import ./account_mail
+import ./namesakes
 import ./state { database, State }
 
 pub type UserName = state.UserName
@@ -17,6 +18,7 @@ export query my_name(user: User, db: State) -> Text { name_of(db, user.id) }
 export mutation rename(user: User, edit db: State, change: Edit<UserName>) -> UserName {
   name = change.over(db.names.get(user.id) else panic("every account has a name"))
   db.names.put(user.id, name)
+  namesakes.check_new_name(db, user.id)
   name
 }
 

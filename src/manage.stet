@@ -5,6 +5,7 @@ import server/backend { After, Staff, Tx }
 import ./access
 import ./account
 import ./account_mail
+import ./namesakes
 import ./notices
 import ./rounds
 import ./song { Amendment, Details, Lineup, Song, Stage, Title }
@@ -21,6 +22,7 @@ pub data Position { song_id: Text, round: Int, stage: Stage }
 export mutation add(_: Staff, edit db: State, edit tx: Tx, listing: Listing) -> Text {
   writers = lineup_of(listing.writers)
   check_can_take_part(db, tx, writers)
+  namesakes.check_newcomers(db, writers, writers)
   id = tx.new_id()
   rounds.open_first(edit db, edit tx, id, trimmed(listing.details), writers)
   id
@@ -40,7 +42,9 @@ export mutation amend(
 
   listing = change.over(Listing { details: song.details, writers: song.writers })
   chosen = lineup_of(listing.writers)
-  check_can_take_part(db, tx, not_among(chosen, song.writers))
+  newcomers = not_among(chosen, song.writers)
+  check_can_take_part(db, tx, newcomers)
+  namesakes.check_newcomers(db, newcomers, chosen)
 
   // The same people in another order aren't a change, since that only comes from picking one again.
   writers = if chosen.sorted() == song.writers.sorted() { song.writers } else { chosen }
@@ -91,7 +95,9 @@ Reminder is backend.Change {
     song = access.song_to_manage(db, staff, @id)
     awaited = song.writers.filter(writer => rounds.is_waiting_for(db, @id, song, writer))
     reachable = awaited.filter(writer => tx.members.get(writer)?.disabled == false)
-    if reachable.is_empty() { check_can_take_part(db, tx, awaited) }  // to say why the song is stuck
+
+    // to say why the song is stuck
+    if reachable.is_empty() { check_can_take_part(db, tx, awaited) }
     notices.queue(edit tx, reachable, notices.news_of(song.stage), @id, song)
     reachable.size
   }

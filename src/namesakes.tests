@@ -1,4 +1,5 @@
 import calls { Edit }
+import tasks
 import server/scenarios
 import ./account
 import ./band { Band, listing, player }
@@ -35,5 +36,18 @@ test "an administrator can't give a song two writers of one name" with scenarios
 
     // One Ann can take the other's place.
     band.amend(id, "Tin Roof", writers[1..] + [ed.id])
+  })
+}
+
+test "of two cowriters who choose one name at the same moment, just one gets it" with scenarios {
+  play(() => {
+    band = Band()
+    _ = band.list_song()
+    race = [(band.ann.client, "Ann"), (band.bo.client, "Bo")]
+    statuses = simulate(only: [], () => tasks.map_index(2, i => {
+      race[i].0.post_call(Server.account.rename(Edit.of(race[i].1, "Max"))).status()
+    }))
+
+    expect statuses.sorted() == [200, 400]
   })
 }

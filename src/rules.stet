@@ -19,14 +19,19 @@ pub fn cowriters_have_own_names(before: State, after: State) -> Bool {
   on_joining = after.songs.all_changes(before.songs, (_, old_song, new_song) => {
     song = new_song else return true
     song.writers.all(writer => {
-      (old_song is some(was) and was.writers.has(writer)) or not has_namesake(after, writer, song.writers)
+      (old_song is some(was) and was.writers.has(writer))
+        or not has_namesake(after.names, writer, song.writers)
     })
   })
 
+  // An account is on no song when it's made, or when it's removed.
   on_renaming = after.names.all_changes(before.names, (writer, was, now) => {
-    was is none or now is none or after.songs.all_with_key(it => it.writer, writer).values().all(song => {
-      not has_namesake(after, writer, song.writers)
-    })
+    was is none
+      or now is none
+      or after.songs
+        .all_with_key(it => it.writer, writer)
+        .values()
+        .all(song => { not has_namesake(after.names, writer, song.writers) })
   })
 
   on_joining and on_renaming
