@@ -24,7 +24,7 @@ pub fn final_sheet(db: State, user: User, id: Str) -> SplitSheet? {
   claim if result is some(sheet) {
     access.may_see(db, user, id)
       and sheet.standing is :final
-      and sheet.shows(db, id, sheet.version.round)
+      and sheet.shows(db, user, id, sheet.version.round)
   }
 
   claim if db.is_valid() and access.may_see(db, user, id) and db.songs.row(id)?.stage == :final {

@@ -32,10 +32,21 @@ pub data Progress {
 export query of_song(user: User, db: State, id: Text) -> Progress {
   claim succeeds == access.may_see(db, user, id)
   claim if succeeds and db.songs.row(id) is some(saved) {
-    result.stage == saved.stage and result.round == saved.round
+    result.stage == saved.stage and result.round == saved.round and result.details == saved.details
   }
 
-  claim if succeeds and result.sheet is some(shown) { shown.shows(db, id, result.round) }
+  // The rating form takes its labels from these, so a wrong name would misdirect someone's points.
+  claim if succeeds and db.songs.row(id) is some(saved) {
+    result.writers.size == saved.writers.size
+      and (every place, writer in result.writers {
+        writer.id == saved.writers[place]
+          and writer.name == (db.names.row(writer.id) else "")
+          and writer.is_me == (writer.id == user.id)
+          and writer.is_done != rounds.is_waiting_for(db, id, saved, writer.id)
+      })
+  }
+
+  claim if succeeds and result.sheet is some(shown) { shown.shows(db, user, id, result.round) }
   claim if succeeds and db.is_valid() and result.stage is :final {
     result.sheet is some(shown) and shown.is_agreed(db)
   }

@@ -17,6 +17,18 @@ export query mine(user: User, db: State, id: Text) -> List<Rating>? {
     succeeds and result is some(shown) and cover_cowriters(shown, user.id, saved.writers)
   }
 
+  // Once they've rated in this round, it shows the very points that will be counted.
+  claim if succeeds
+      and result is some(shown)
+      and db.songs.row(id) is some(saved)
+      and saved.round >= 1  // as `rules.rounds_go_forward` makes it
+      and db.ballots.row((id, saved.round, user.id))?.read(private_rows.read_as(user.id))
+        is some(sent) {
+    every rating in shown {
+      if sent.points_for(rating.writer) is some(points) { rating.points == points }
+    }
+  }
+
   song = access.song(db, user, id)
   if access.is_writer(user, song) { latest_ratings(db, user, id, song) } else { none }
 }

@@ -36,7 +36,7 @@ pub data SplitSheet {
 
 export query one(user: User, db: State, id: Text, round: Int) -> SplitSheet {
   claim succeeds == (access.may_see(db, user, id) and db.sheets.row((id, round)) is not none)
-  claim if succeeds { result.shows(db, id, round) }
+  claim if succeeds { result.shows(db, user, id, round) }
   claim if succeeds and db.is_valid() and result.standing is :final { result.is_agreed(db) }
 
   find(db, user, id, access.song(db, user, id), round)
@@ -46,7 +46,7 @@ export query one(user: User, db: State, id: Text, round: Int) -> SplitSheet {
 pub fn find(db: State, user: User, id: Str, song: Song, round: Int) -> SplitSheet? {
   proved require db.songs.row(id) == song
   claim (result is none) == (db.sheets.row((id, round)) is none)
-  claim if result is some(shown) { shown.shows(db, id, round) }
+  claim if result is some(shown) { shown.shows(db, user, id, round) }
   claim if result is some(shown) and db.is_valid() and shown.standing is :final {
     shown.is_agreed(db)
   }
@@ -87,19 +87,23 @@ fn sheet_before(db: State, id: Str, round: Int) -> Sheet? {
 
 // ## What a sheet that's shown has to be
 
-// Whether it has that saved version's shares, its acceptances and its standing.
-pub spec fn SplitSheet.shows(self, db: State, id: Str, round: Int) -> Bool {
+// Whether it has that saved version's shares, its acceptances and its standing. Each line has its
+// own writer's details for payment, and only the user's is called theirs.
+pub spec fn SplitSheet.shows(self, db: State, user: User, id: Str, round: Int) -> Bool {
   (some(song), some(saved)) = (db.songs.row(id), db.sheets.row((id, round))) else return false
   @version.song_id == id
     and @version.round == round
     and (@standing is :final) == (song.round == round and song.stage is :final)
     and (@standing is :under_review) == (song.round == round and song.stage is :reviewing)
     and @details == saved.details
+    and @drawn_at == saved.drawn_at
     and @lines.size == saved.shares.size
     and (every place, line in @lines {
       line.writer == saved.shares[place].writer
         and line.name == saved.shares[place].name
         and line.hundredths == saved.shares[place].hundredths
+        and line.credit == (db.profiles.row(line.writer)?.credit else Credit {})
+        and line.is_me == (line.writer == user.id)
         and line.accepted_at == db.acceptances.row((id, round, line.writer))
     })
 }
