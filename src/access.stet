@@ -27,6 +27,12 @@ pub fn visible_songs(db: State, user: User) -> List<(Text, Song)> {
     db.songs.row(entry.0) == entry.1 and may_see(db, user, entry.0)
   }
 
+  claim every id: Text {
+    if may_see(db, user, id) {
+      any entry in result { entry.0 == id }
+    }
+  }
+
   if is_admin(user) { return db.songs.all().to_list() }
   db.songs.all_with_key(it => it.writer, user.id).to_list()
 }

@@ -29,6 +29,12 @@ export query list(user: User, db: State) -> List<ListedSong> {
     }
   }
 
+  claim every id: Text {
+    if access.may_see(db, user, id) {
+      succeeds and (any listed in result { listed.id == id })
+    }
+  }
+
   access.visible_songs(db, user).map(((id, song)) => ListedSong {
     id,
     title: song.details.title,
@@ -48,11 +54,14 @@ fn present_share(db: State, id: Str, song: Song, writer: Str) -> Int? {
   db.sheets.get((id, song.round))?.share_of(writer)
 }
 
-// Whether it has the song's saved stage, and the user's share of that round's sheet and no other.
+// Whether it has the song's saved title and stage, says if the user is awaited, and has their share
+// of that round's sheet and no other.
 spec fn ListedSong.is_current(self, db: State, user: User) -> Bool {
   song = db.songs.row(@id) else return false
   share = db.sheets.row((@id, song.round))?.share_of(user.id)
-  @stage == song.stage
+  @title == song.details.title
+    and @is_my_turn == rounds.is_waiting_for(db, @id, song, user.id)
+    and @stage == song.stage
     and @round == song.round
     and (if song.stage is :withdrawn { @my_share is none } else { @my_share == share })
 }
