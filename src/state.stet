@@ -197,6 +197,11 @@ pub State is saved_state.Stored {
   // When a new build first starts, this runs with an empty `before`, and tests the rows that
   // earlier builds saved. The proof covers each change from there.
   fn invariants(before: State, after: State, edit checks: saved_state.Checks) {
+    // Without this, the guard below could be deleted and leave every proof standing.
+    claim if before.songs.size() == 0 and not after.is_valid() {
+      saved_state.Checks.guard_rule(holds: false) called
+    }
+
     is_sound = before.songs.size() > 0 or rules.stages_are_supported(after)
     checks.guard_rule("each song has the sheet and the acceptances that its stage needs", is_sound)
 
