@@ -70,6 +70,24 @@ test "an admin can disable another, even the first, but not themselves" with sce
   })
 }
 
+// The request search in access.tests can't follow an invitation's id or its code.
+test "a withdrawn invitation's link stops working, and a used one can't be withdrawn"
+    with scenarios {
+  play(() => {
+    (admin, since) = (signed_in("admin"), checkpoint())
+    (id, code) = (invite_only(admin, "ed", :admin), mailed_code("ed", since))
+    admin.send(Server.people.withdraw(id))
+    expect anonymous().send(Server.reset.set_password(code, "a-password")) fails e
+      and e.code == "bad-link"
+    expect entry_for(admin, "ed") is none
+
+    (ed, new_id) = invited("ed")
+    expect admin.send(Server.people.withdraw(new_id)) fails e and e.code == "in_use"
+    expect admin.send(Server.people.invite_again(new_id)) fails e and e.code == "taken"
+    expect ed.send(Server.account.my_name()) == "ed" and not ed.send(Server.account.is_admin())
+  })
+}
+
 test "inviting someone again mails a new link, and doesn't undo their demotion"
     with scenarios, test_tabs {
   play(() => {
