@@ -1,8 +1,12 @@
 # Notes
 
 ## Open questions
-- **Is it acceptable that rounding can move a writer's own share by 0.01%?** The brief's first line says that nobody's ratings can raise their own share, and its rule says "before rounding". The app follows the rule. A writer's ratings change the others' fractions, so they can change who is rounded up.
+- **Is it acceptable that rounding can move a writer's own share by 0.01%?** The brief's first line says that nobody's ratings can raise their own share, and its rule says "before rounding". The app follows the rule. A writer's ratings change the others' fractions, so they can change who is rounded up. With the same ratings from the others, one writer got 33.33% by giving 50, 50 and 50, and 33.34% by giving 50, 25 and 25.
 - **How much may a sheet give away?** Ratings are never shown, but shares come from them. A share of 0% says that everyone rated that writer 0 or nearly so, two sheets show which way ratings moved, and writers who compare notes can work out the last one's. The app accepts that, and says so on its "How it works" page.
+- **Should writers be shown more of one another than a name?** They aren't shown email addresses, so two cowriters can't have the same name (rule 16), and one of two real namesakes has to add an initial. But a writer can still pick a name that's close to another's, such as "Ann B." or Ann with a Cyrillic А, even during a round. The alternatives are to show cowriters' addresses, or to have an administrator approve new names.
+- **Should an administrator be able to overrule a writer who won't accept?** They can replace that writer, who is mailed but can no longer see the song, and the rest can then make a sheet final. An administrator who cowrote the song can do that too, and can list extra accounts of their own to rate them. The alternatives are to bar administrators from changing their own songs, or to ask for the writers' consent.
+- **Should a final sheet keep the payment details that it was accepted with?** It shows each writer's present society, IPI number and publisher, so two printouts of one final version can differ there. That lets a writer add theirs late.
+- **Is the CSV for a spreadsheet, or for a society's importer?** It's written for a spreadsheet, so the IPI number 00514782390 comes out as '00514782390 to keep its zeros, and a title such as 7-11 gets that mark too. An importer would need them bare.
 - **What if a writer never answers?** The brief has no deadline, so the song waits. Nobody can rate or accept for them. An administrator can withdraw the song, or change its writers.
 - **Can a final sheet be amended?** The brief doesn't say, so it can't. An administrator would list the song again.
 
@@ -38,6 +42,7 @@ The agreement:
 - A rating is a whole number from 0 to 100, and at least one cowriter has to get more than 0.
 - Shares are in hundredths of a percent. Each is rounded down, and the hundredths left over go to those who lost most by that. In a tie, the writer who is listed first gets it.
 - A writer can change their ratings until the last writer's are in. The form starts at what they gave last time, or else at 50.
+- Ratings from an out-of-date form, or that were delayed on the way, are refused if the writer's saved numbers have changed since. So they do replace newer ratings that were sent with the form untouched.
 - A writer who has accepted can still call for another round, until the sheet is final. Everyone sees who called, and their note.
 - A version has the number of the round that made it, so a round that's cut short leaves a gap.
 - A writer who is taken off a song can no longer see it. One who is added sees its earlier sheets.

@@ -12,7 +12,7 @@ It's written in Stet, and its tests and `stet run --watch` need Node 22.15 or la
 Open http://127.0.0.1:8081, sign in, invite four writers under People, and list a song. `stet run` prints each mail, with its link, in place of sending it. The server also starts with no settings, but then has no administrator.
 
     stet prove --thorough             # proves the claims
-    stet test --thorough --scripts    # runs every test, in about seven minutes; one script needs Python 3
+    stet test --thorough --scripts    # runs every test, in about seven minutes; some need Chromium or Python 3
     stet accept                       # records the saved types, after they change
 
 ## What's proved
@@ -30,8 +30,9 @@ About every mutation, by `State.rules`, which also checks each change as it's sa
 - No rating or acceptance leaves its song at the same stage with nobody to wait for.
 - A round's number is never used again, and a round never changes its writers.
 - Only a song's writer can call for another round, and only while a sheet is under review. A round that's being rated is only cut short by a change of writers or a withdrawal.
-- Each round begins with an entry in the history, which never changes. It has who opened the round, when, and whether by listing, calling, amending or reinstating.
+- Each round begins with an entry in the history, which never changes. It has who opened the round, under what name, when, and whether by listing, calling, amending or reinstating.
 - Only an administrator can list a song, change its title, artist or writers, withdraw it or reinstate it.
+- No listing, change of writers or change of name gives a writer the same name as a cowriter. Which spellings count as the same is only tested.
 - Only you can change your society, IPI number or publisher, and only you or an administrator can set your name.
 
 That a song does move on (src/ratings.stet and src/decisions.stet):
@@ -40,7 +41,9 @@ That a song does move on (src/ratings.stet and src/decisions.stet):
 
 About what the server replies, in its four queries about songs and in the sheet that it picks for the CSV:
 - A version has its own saved shares and acceptances. It's called final, or downloaded, only if it lists just the song's writers and they have all accepted that version. A final song always has one.
-- A song is shown to its present writers and to administrators, and to nobody else.
+- Each line of a version has its own writer's society, IPI number and publisher, and only yours is marked as yours.
+- A song is shown to its present writers and to administrators, and to nobody else. It's always in their list of songs, which says whether it's waiting for them.
+- Each of a song's writers comes with their own name, and whether they're awaited. Once you've rated in a round, you're sent the points that you saved.
 - No reply or refusal depends on what's in someone else's saved ratings, other than through the sheets that were drawn from them (src/privacy.stet).
 
 ### Where the proofs stop
@@ -50,14 +53,14 @@ About what the server replies, in its four queries about songs and in the sheet 
 
 ## What's checked as it runs, but not proved
 - A song has four or more different writers, and a rating is from 0 to 100. Their types allow nothing else.
-- When a new build first starts, it refuses saved data in which a song lacks the sheet or the acceptances that its stage needs. The proof about final versions begins there. That check's answer is proved, but that it stops the start was only tried by hand.
+- When a new build first starts, it refuses saved data in which a song lacks the sheet or the acceptances that its stage needs. The proof about final versions begins there. It's proved that the check finds such data and tells the store. That the store then stops was only tried by hand.
 
 ## What's only tested
 - That valid calls don't panic, and that an administrator's changes are taken. src/rounds.tests compares the server with a plain model on generated steps, and then takes each song to a final sheet. test/big_song.py compares a 40-writer sheet from the built server with Python's exact fractions.
 - Races, stale screens, lost replies, restarts and crashes.
 - That no mutation gives ratings away, by its reply or by what it saves. src/access.tests plays scenes twice with different ratings: before any sheet, behind equal sheets, and in a later round. The compiler does check that only the three functions named in src/main.stet can open ratings. They aren't encrypted, so whoever can read the server's disk can read them.
 - That a stranger can't tell whether a song exists, and that a writer who was taken off one can't tell what became of it. No test compares how long replies take.
-- That the list of songs leaves none of yours out, and the names and notes in a song's history.
+- The history as it's shown, and how much a share has changed since the previous version.
 - Everything on the page, the text of the CSV, the mail and the accounts.
 
 ## Reading the code
@@ -69,6 +72,8 @@ About what the server replies, in its four queries about songs and in the sheet 
 The page uses Stet's look, data_table, dialog, toasts, menus, combobox, relative_time, avatar and icons. It leaves out tabs, since a song's sheet, writers and history are meant to be seen together, and tooltips, since every hint is written where a phone can show it. The record is drawn by hand, as Stet has no part for charts here.
 
 Anyone can join, with a code that's mailed to them, but sees nothing until they're listed on a song. Administrators give roles, and can demote or disable each other.
+
+Only Stet's default limits stop one account from flooding the server. They allow it 100,000 saves a day, whose replies can take about 170 MB of memory. src/routes.stet says where to set a lower rate.
 
 ## Putting it online
 Stet's pages are experimental, and `stet doc KNOWN.pages` lists their known bugs.
