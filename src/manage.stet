@@ -96,7 +96,7 @@ Reminder is backend.Change {
     awaited = song.writers.filter(writer => rounds.is_waiting_for(db, @id, song, writer))
     reachable = awaited.filter(writer => tx.members.get(writer)?.disabled == false)
 
-    // to say why the song is stuck
+    // If everyone who is awaited has been disabled, this says so.
     if reachable.is_empty() { check_can_take_part(db, tx, awaited) }
     notices.queue(edit tx, reachable, notices.news_of(song.stage), @id, song)
     reachable.size
