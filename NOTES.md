@@ -1,26 +1,21 @@
 # Notes
 
 ## Open questions
-- **Is it acceptable that rounding can move a writer's own share by 0.01%?** The brief's first line says that nobody's ratings can raise their own share, and its rule says "before rounding". The app follows the rule. A writer's ratings change the others' fractions, so they can change who is rounded up. With the same ratings from the others, one writer got 33.33% by giving 50, 50 and 50, and 33.34% by giving 50, 25 and 25.
-- **How much may a sheet give away?** Ratings are never shown, but shares come from them. A share of 0% says that everyone rated that writer 0 or nearly so, two sheets show which way ratings moved, and writers who compare notes can work out the last one's. The app accepts that, and says so on its "How it works" page.
-- **Should writers be shown more of one another than a name?** They aren't shown email addresses, so two cowriters can't have the same name (rule 16), and one of two real namesakes has to add an initial. But a writer can still pick a name that's close to another's, such as "Ann B." or Ann with a Cyrillic А, even during a round. The alternatives are to show cowriters' addresses, or to have an administrator approve new names.
-- **Should an administrator be able to overrule a writer who won't accept?** They can replace that writer, who is mailed but can no longer see the song, and the rest can then make a sheet final. An administrator who cowrote the song can do that too, and can list extra accounts of their own to rate them. The alternatives are to bar administrators from changing their own songs, or to ask for the writers' consent.
-- **Should a final sheet keep the payment details that it was accepted with?** It shows each writer's present society, IPI number and publisher, so two printouts of one final version can differ there. That lets a writer add theirs late.
 - **Is the CSV for a spreadsheet, or for a society's importer?** It's written for a spreadsheet, so the IPI number 00514782390 comes out as '00514782390 to keep its zeros, and a title such as 7-11 gets that mark too. An importer would need them bare.
-- **What if a writer never answers?** The brief has no deadline, so the song waits. Nobody can rate or accept for them. An administrator can withdraw the song, or change its writers.
-- **Can a final sheet be amended?** The brief doesn't say, so it can't. An administrator would list the song again.
 
 ## Rules that always hold
 Who may see and do what:
-- A visitor can join, sign in and read how the method works.
+- A visitor can sign in and read how the method works. Apart from an administrator who is named in the server's settings, nobody gets a new account without an administrator's invitation.
 - A writer sees only the songs that they're listed on: who has rated, every version of the sheet, and who has accepted it. They rate their cowriters, and accept a sheet or call for another round.
 - An administrator sees every song in the same way, lists, changes and withdraws songs, and manages accounts. They can't rate, accept or call for a round unless they're one of the song's writers.
-- Nobody sees a writer's ratings but that writer, not even an administrator.
+- Administrators are trusted with who is listed. One may change the writers of any song that isn't final, including their own, and its history shows who did.
+- Nobody sees a writer's ratings but that writer, not even an administrator. Shares may hint at ratings, so long as "How it works" says so.
+- Cowriters see one another's names, and not their email addresses.
 
 The split:
 1. A song has four or more different writers.
 2. The song is cut into equal portions, one for each writer. Each writer's ratings divide their portion among the others, in proportion.
-3. Your own ratings never change your own share before rounding.
+3. Your own ratings never change your own share before rounding. Rounding may move it by 0.01%.
 4. The rounded shares total exactly 100%.
 5. Only you can give or change your ratings, and only while their round is open. You rate every cowriter, and not yourself.
 6. There's no sheet until everyone has rated, and then it has the shares that those ratings give.
@@ -30,15 +25,18 @@ The agreement:
 7. A sheet never changes. Another round makes a new version.
 8. Only you can accept for you, and only the version that's under review.
 9. A sheet is final only when every writer has accepted that same version. Accepting an old one counts for nothing.
-10. Once its sheet is final, nothing about a song changes.
+10. Once its sheet is final, nothing about a song changes. A final sheet can't be amended.
 11. Only an administrator lists, changes, withdraws or reinstates a song.
 12. Changing a song's writers starts a new round. So does changing its title or artist while a sheet is under review.
 13. Every round has an entry in the song's history, which says who opened it, when and why, and never changes.
 14. A writer can only call for another round while a sheet is under review. A round that's being rated is only cut short by a change of writers, or by withdrawing the song.
-15. A song moves on once nobody is awaited: the last ratings put a sheet under review, and the last acceptance makes it final.
-16. No two writers of a song have the same name, ignoring case, spare spaces and invisible characters. A listing or a new name that would break this is refused. A song that already had two can go on.
+15. A song moves on once nobody is awaited: the last ratings put a sheet under review, and the last acceptance makes it final. It waits for a writer who never answers, and nobody rates or accepts for them.
+16. No two writers of a song have the same name, ignoring case, spare spaces and invisible characters. A listing or a new name that would break this is refused. A song that already had two can go on. Names that merely look alike are allowed.
 
 ## Other rules
+- The sign-in page tells a visitor to ask an administrator for an invitation. People who once joined by themselves keep their accounts and songs.
+- "How it works" warns that the method pulls uneven splits toward even ones, and that administrators are trusted with who is listed.
+- Beside each cowriter, the rating form says how much of the song you give them, which isn't their whole share.
 - A rating is a whole number from 0 to 100, and at least one cowriter has to get more than 0.
 - Shares are in hundredths of a percent. Each is rounded down, and the hundredths left over go to those who lost most by that. In a tie, the writer who is listed first gets it.
 - A writer can change their ratings until the last writer's are in. The form starts at what they gave last time, or else at 50.
