@@ -1,5 +1,5 @@
-import test_tabs { css }
-import server/scenarios { anonymous, becomes_true }
+import test_tabs { BrowserTab, css }
+import server/scenarios { anonymous, becomes_true, kill, start, wait }
 import ./account { joined }
 import ./band { Band, player }
 import ./main { play }
@@ -59,6 +59,23 @@ test "ratings that arrive late don't replace newer ones" {
     expect band.ann.client.send(delayed) fails e and e.code == "changed_elsewhere"
     expect band.ann.points(id) == [7, 8, 9]
   })
+}
+
+test "late ratings don't replace newer ones that left the numbers as they were" {
+  play(() => {
+    band = Band()
+    id = band.list_song()
+    delayed = band.ann.rating(id, [100, 0, 0])
+    if each(false, true) { band.ann.rate(id, [20, 20, 60]) }
+    band.ann.rate(id, [50, 50, 50])
+    expect band.ann.client.send(delayed) fails e and e.code == "changed_elsewhere"
+    expect shares_once_others_rate(band, id) == [2500, 2500, 2500, 2500]
+  })
+}
+
+fn shares_once_others_rate(band: Band, id: Str) -> List<Int> {
+  for member in band.players()[1..] { member.rate(id, [50, 50, 50]) }
+  band.shares(id, band.progress(id).round)
 }
 
 // ## Through the page
@@ -125,5 +142,88 @@ test "a form that's half filled in when a writer is replaced moves to the new ro
     tab.type("Rate Bo", "20")
     tab.click("Send my ratings")
     expect band.ann.points(id) == [20, 50, 50] and band.done(id) == ["Ann"]
+  })
+}
+
+// ## Ann's form, open in two places
+
+const cowriters: List<Text> = ["Bo", "Cy", "Di"]
+
+fn open_form(band: Band, id: Str) -> BrowserTab { band.ann.client.open_tab("/songs/{id}") }
+
+fn fill_in(tab: BrowserTab, points: [Int]) {
+  for i, given in points { tab.type("Points for {cowriters[i]}", "{given}") }
+}
+
+// With no points, it sends the form untouched. The wait lets her other tabs hear of it.
+fn send_from(tab: BrowserTab, points: [Int] = []) {
+  fill_in(tab, points)
+  tab.click(css("form.card footer button"))
+  wait(2s)
+}
+
+fn is_refused(tab: BrowserTab) -> Bool { tab.screen().contains("and try again.") }
+
+test "a form is refused once its writer has sent another untouched" with test_tabs {
+  play(() => {
+    band = Band()
+    id = band.list_song()
+    (first, second) = (open_form(band, id), open_form(band, id))
+    send_from(second)
+    send_from(first, [100, 0, 0])
+    expect is_refused(first)
+    expect shares_once_others_rate(band, id) == [2500, 2500, 2500, 2500]
+  })
+}
+
+test "a form is refused once its writer has changed their ratings and changed them back"
+    with test_tabs {
+  play(() => {
+    band = Band()
+    id = band.list_song()
+    band.ann.rate(id, [60, 30, 10])
+    (first, second) = (open_form(band, id), open_form(band, id))
+    send_from(second, [20, 20, 60])
+    send_from(second, [60, 30, 10])
+    send_from(first, [100, 0, 0])
+    expect is_refused(first)
+    expect shares_once_others_rate(band, id) == [2500, 3167, 2417, 1916]
+  })
+}
+
+test "a form in a later round is refused after a restart too, and works once it's reloaded"
+    with test_tabs {
+  play(() => {
+    band = Band()
+    id = band.list_song()
+    band.ann.rate(id, [60, 30, 10])
+    _ = shares_once_others_rate(band, id)
+    band.bo.call_another_round(id, 1)
+    (first, second) = (open_form(band, id), open_form(band, id))
+    send_from(second)
+    kill()
+    start([])
+    send_from(first, [100, 0, 0])
+    expect is_refused(first)
+
+    first.reload()
+    expect cowriters.map(name => first.value("Points for {name}")) == ["60", "30", "10"]
+    send_from(first, [100, 0, 0])
+    expect shares_once_others_rate(band, id) == [2500, 4167, 1667, 1666]
+  })
+}
+
+test "neither cowriters' ratings nor its own put a form out of date" with test_tabs {
+  play(() => {
+    band = Band()
+    id = band.list_song()
+    tab = open_form(band, id)
+    for member in [band.bo, band.cy] { member.rate(id, [50, 50, 50]) }
+    wait(2s)
+    send_from(tab, [60, 30, 10])
+    expect band.ann.points(id) == [60, 30, 10]
+    send_from(tab, [20, 20, 60])
+    band.di.rate(id, [50, 50, 50])
+    expect band.shares(id, 1) == [2500, 2167, 2167, 3166]
   })
 }
