@@ -155,6 +155,10 @@ fn fill_in(tab: BrowserTab, points: [Int]) {
   for i, given in points { tab.type("Points for {cowriters[i]}", "{given}") }
 }
 
+fn points_in(tab: BrowserTab) -> List<Int> {
+  cowriters.map(name => tab.value("Points for {name}").to_int() else panic("not a number"))
+}
+
 // With no points, it sends the form untouched. The wait lets her other tabs hear of it.
 fn send_from(tab: BrowserTab, points: [Int] = []) {
   fill_in(tab, points)
@@ -207,7 +211,7 @@ test "a form in a later round is refused after a restart too, and works once it'
     expect is_refused(first)
 
     first.reload()
-    expect cowriters.map(name => first.value("Points for {name}")) == ["60", "30", "10"]
+    expect points_in(first) == [60, 30, 10]
     send_from(first, [100, 0, 0])
     expect shares_once_others_rate(band, id) == [2500, 4167, 1667, 1666]
   })
@@ -226,4 +230,92 @@ test "neither cowriters' ratings nor its own put a form out of date" with test_t
     band.di.rate(id, [50, 50, 50])
     expect band.shares(id, 1) == [2500, 2167, 2167, 3166]
   })
+}
+
+type Device = Int where 0 <= it < 2
+
+// There are few, so that the same numbers often come round again.
+table Entry | points: List<Int> {
+  untouched | []
+  even      | [50, 50, 50]
+  uneven    | [60, 30, 10]
+  one_field | [100]
+}
+
+type Use =
+  | begin(Device, Entry)
+  | send(Device, Entry)
+  | send_and_lose_reply(Device, Entry)
+  | go_offline(Device)  // until it has next been sent or reloaded, so it hears of no change
+  | reload(Device)
+  | cowriter_rates
+
+type Uses = [Use; 12]
+
+test "a form is refused just when its writer has saved elsewhere, and only once" (uses: Uses)
+    with test_tabs {
+  set_time_limit(5m)
+  use_two_forms(uses)
+}
+
+test "a form that was overtaken is refused once, whatever it had typed or heard" with test_tabs {
+  set_time_limit(5m)
+  use_two_forms([
+    :begin(0, each(Entry.untouched, Entry.one_field)),
+    each(Use.cowriter_rates, Use.go_offline(0)),
+    :send(1, each(Entry.untouched, Entry.uneven)),
+    :send(0, :one_field),
+    :send_and_lose_reply(0, :one_field),
+    :send(0, :even),
+  ])
+}
+
+fn use_two_forms(uses: [Use]) {
+  play(() => {
+    band = Band()
+    id = band.list_song()
+    tabs = ["laptop", "phone"].map(name => band.ann.client.open_tab("/songs/{id}", browser: name))
+    var saved: List<Int> = [50, 50, 50], is_out_of_date = [false, false]
+    for use in uses {
+      match use {
+        :begin(device, entry) => fill_in(tabs[device], entry.points)
+        :send(device, entry) | :send_and_lose_reply(device, entry) => {
+          (tab, is_taken) = (tabs[device], not is_out_of_date[device])
+          keep_own_numbers(tab)
+          fill_in(tab, entry.points)
+          if is_taken {
+            saved = points_in(tab)
+            is_out_of_date = [true, true]
+            if use is :send_and_lose_reply(_, _) { tab.set_network(:lost_reply(1)) }
+          }
+
+          send_from(tab)
+          tab.set_network(:ok)
+          wait(10s)
+          expect is_refused(tab) != is_taken
+          is_out_of_date[device] = false
+        }
+        :go_offline(device) => tabs[device].set_network(:offline)
+        :reload(device) => {
+          tabs[device].set_network(:ok)
+          tabs[device].reload()
+          is_out_of_date[device] = false
+        }
+        :cowriter_rates => {
+          band.bo.rate(id, [1, 2, 3])
+          wait(2s)
+        }
+      }
+
+      expect band.ann.points(id) == saved
+    }
+  })
+}
+
+// A form that was refused asks about each number that was changed in both places.
+fn keep_own_numbers(tab: BrowserTab) {
+  for row in 1..=cowriters.size {
+    button = css(".rating:nth-of-type({row}) button", text: "Keep mine")
+    if tab.is_visible(button) { tab.click(button) }
+  }
 }

@@ -1,7 +1,7 @@
 // Takes generated steps on the server and in a plain model of NOTES.md, and compares the two after
 // each. The proofs say nothing of a call that panics, which this would notice. The model has its
 // own arithmetic on purpose.
-import calls { Edit }
+import calls { Edit, ExportCall }
 import server/scenarios { kill, start }
 import ./account
 import ./ballot { Points, Rating }
@@ -21,6 +21,9 @@ type Screen = present | previous
 
 type Step =
   | rate(Person, Opinion, Screen)
+  | rate_untouched(Person)
+  | hold_up(Person, Opinion)  // Their ratings are sent, and wait on the way until `arrive`.
+  | arrive(Person)
   | accept(Person, Screen)
   | call(Person, Screen)
   | rename(Person)
@@ -30,7 +33,13 @@ type Step =
   | reinstate
 
 // Single steps would seldom add up to a sheet, so some moves are many steps.
-type Move = one(Step) | all_rate([Opinion; 5]) | all_accept_but(Person) | restart
+type Move =
+  | one(Step)
+  | all_rate([Opinion; 5])
+  | all_accept_but(Person)
+  | rate_late(Person, Opinion, Step?)  // with no Step, they send their form untouched meanwhile
+  | restart
+
 type Moves = List<Move> where it.size <= 16
 
 test "the server agrees with a plain model, and any song can still be finished" (moves: Moves)
@@ -50,6 +59,20 @@ test "the server agrees with the model when each way to end a review is tried" w
     :one(:accept(3, :present)),
     :one(:call(3, :present)),
   ])
+}
+
+test "the server agrees with the model when ratings are overtaken in each way" with scenarios {
+  meanwhile = each(
+    Step.rate_untouched(0),
+    Step.rate_untouched(1),
+    Step.rate(0, [0, 1, 2, 3, 4], :present),
+    Step.rate(0, [0; 5], :present),
+    Step.add_or_remove(4),
+    Step.retitle,
+  )
+
+  late = Move.rate_late(0, [0, 100, 0, 0, 0], meanwhile)
+  play_to_the_end([late, late, :all_rate([[1; 5]; 5]), :one(:call(1, :present)), late])
 }
 
 fn play_to_the_end(moves: [Move]) {
@@ -73,6 +96,8 @@ type Model {
   stage: Stage = :rating,
   openers: List<Text> = ["Admin"],  // of each round so far
   opinions: Map<Int, Opinion> = Map(),
+  forms: List<Opinion> = List.filled(5, [50; 5]),  // what each person's starts at
+  held_up: Map<Int, Opinion> = Map(),              // only those whose form is still up to date
   accepted: Set<Int> = Set(),
   sheets: Map<Int, List<(Text, Int)>> = Map(),  // by round
 }
@@ -86,10 +111,21 @@ fn Model.step(edit self, step: Step) -> Bool {
     :rate(person, opinion, :present) if @stage is :rating and @writers.has(person) => {
       if @points_given(person, opinion) == 0 { return false }
       @opinions[person] = opinion
+      for other in 0..5 {
+        @forms[person][other] = if @writers.has(other) { opinion[other] } else { 50 }
+      }
+
+      _ = @held_up.swap_remove(person)
       if @opinions.size == @writers.size {
         @sheets[@round()] = @sheet()
         @stage = :reviewing
       }
+    }
+    :rate_untouched(person) => return @step(:rate(person, @forms[person], :present))
+    :hold_up(person, opinion) => @held_up[person] = opinion
+    :arrive(person) => {
+      opinion = @held_up.swap_remove(person) else return false
+      return @step(:rate(person, opinion, :present))
     }
     :accept(person, :present) if @stage is :reviewing and @writers.has(person) => {
       _ = @accepted.add(person)
@@ -118,6 +154,7 @@ fn Model.open(edit self, opener: Str) {
   @openers.push(opener)
   @stage = :rating
   @opinions = Map()
+  @held_up = Map()
   @accepted = Set()
 }
 
@@ -154,7 +191,13 @@ fn Model.sheet(self) -> List<(Text, Int)> {
 
 // ## The server, beside it
 
-type Game { band: Band, people: List<Player>, id: Text, model: Model = Model {} }
+type Game {
+  band: Band,
+  people: List<Player>,
+  id: Text,
+  held_up: Map<Int, ExportCall<List<Rating>>> = Map(),
+  model: Model = Model {},
+}
 
 fn Game.new() -> Game {
   band = Band()
@@ -167,6 +210,11 @@ fn Game.make(edit self, move: Move) {
     :all_rate(opinions) => for person in 0..5 { @step(:rate(person, opinions[person], :present)) }
     :all_accept_but(holdout) => for person in 0..5 {
       if person != holdout { @step(:accept(person, :present)) }
+    }
+    :rate_late(person, opinion, meanwhile) => {
+      @step(:hold_up(person, opinion))
+      @step(meanwhile else :rate_untouched(person))
+      @step(:arrive(person))
     }
     :restart => {
       kill()
@@ -183,18 +231,17 @@ fn Game.step(edit self, step: Step) {
 }
 
 // Returns the reply's status.
-fn Game.send(self, step: Step) -> Int {
+fn Game.send(edit self, step: Step) -> Int {
   admin = @band.admin
   reply = match step {
-    :rate(person, opinion, screen) => {
-      client = @people[person].client
-      shown = (client.send(Server.ratings.mine(@id)) catch _ { none }) else []
-      given = @model.writers.filter(writer => writer != person).map(writer => {
-        Rating { writer: @people[writer].id, points: opinion[writer] }
-      })
-
-      client.post_call(Server.ratings.send(@id, @round_on(screen), Edit.of(shown, given)))
+    :rate(person, opinion, screen) =>
+      @people[person].client.post_call(@rating(person, opinion, screen))
+    :rate_untouched(person) => @people[person].client.post_call(@rating(person, none, :present))
+    :hold_up(person, opinion) => {
+      @held_up[person] = @rating(person, opinion, :present)
+      return 200
     }
+    :arrive(person) => @people[person].client.post_call(@held_up.get(person) else return 400)
     :accept(person, screen) => @people[person].client.post_call(accepting(@id, @round_on(screen)))
     :call(person, screen) => @people[person].client.post_call(calling(@id, @round_on(screen)))
     :rename(person) => {
@@ -209,6 +256,21 @@ fn Game.send(self, step: Step) -> Int {
   }
 
   reply.status()
+}
+
+// The call that their form would make now. With no opinion, it's untouched.
+fn Game.rating(
+  self,
+  person: Person,
+  opinion: Opinion?,
+  screen: Screen,
+) -> ExportCall<List<Rating>> {
+  shown = (@people[person].client.send(Server.ratings.mine(@id)) catch _ { none }) else []
+  given = opinion.map(points => @model.writers.filter(writer => writer != person).map(writer => {
+    Rating { writer: @people[writer].id, points: points[writer] }
+  }))
+
+  Server.ratings.send(@id, @round_on(screen), Edit.of(shown, given else shown))
 }
 
 fn Game.round_on(self, screen: Screen) -> Int {
