@@ -9,7 +9,7 @@ Who may see and do what:
 - A writer sees only the songs that they're listed on: who has rated, every version of the sheet, and who has accepted it. They rate their cowriters, and accept a sheet or call for another round.
 - An administrator sees every song in the same way, lists, changes and withdraws songs, and manages accounts. They can't rate, accept or call for a round unless they're one of the song's writers.
 - Administrators are trusted with who is listed. One may change the writers of any song that isn't final, including their own, and its history shows who did.
-- Nobody sees a writer's ratings but that writer, not even an administrator. Shares may hint at ratings, so long as "How it works" says so.
+- Nobody but a writer, not even an administrator, sees their ratings or learns how often they changed them. Shares may hint at ratings, so long as "How it works" says so.
 - Cowriters see one another's names, and not their email addresses.
 
 The split:
@@ -17,7 +17,7 @@ The split:
 2. The song is cut into equal portions, one for each writer. Each writer's ratings divide their portion among the others, in proportion.
 3. Your own ratings never change your own share before rounding. Rounding may move it by 0.01%.
 4. The rounded shares total exactly 100%.
-5. Only you can give or change your ratings, and only while their round is open. You rate every cowriter, and not yourself.
+5. Only you can give or change your ratings, and only while their round is open. You rate every cowriter, and not yourself. Ratings that you sent earlier never replace ones that you sent later and that were saved.
 6. There's no sheet until everyone has rated, and then it has the shares that those ratings give.
 
 The agreement:
@@ -40,7 +40,7 @@ The agreement:
 - A rating is a whole number from 0 to 100, and at least one cowriter has to get more than 0.
 - Shares are in hundredths of a percent. Each is rounded down, and the hundredths left over go to those who lost most by that. In a tie, the writer who is listed first gets it.
 - A writer can change their ratings until the last writer's are in. The form starts at what they gave last time, or else at 50.
-- Ratings from an out-of-date form, or that were delayed on the way, are refused if the writer's saved numbers have changed since. So they do replace newer ratings that were sent with the form untouched.
+- A form is out of date once its writer has saved ratings for that song from anywhere else, even the same numbers, and even if it has since shown them. Its ratings are refused, nothing is saved, and the writer is told to check and try again, which needs no reload. Neither cowriters' ratings nor a form's own put it out of date.
 - A writer who has accepted can still call for another round, until the sheet is final. Everyone sees who called, and their note.
 - A version has the number of the round that made it, so a round that's cut short leaves a gap.
 - A writer who is taken off a song can no longer see it. One who is added sees its earlier sheets.

@@ -35,6 +35,10 @@ About every mutation, by `State.rules`, which also checks each change as it's sa
 - No listing, change of writers or change of name gives a writer the same name as a cowriter. Which spellings count as the same is only tested.
 - Only you can change your society, IPI number or publisher, and only you or an administrator can set your name.
 
+About ratings that arrive late (src/late_ratings.stet):
+- Ratings from a form are refused once its writer has saved any others for that song since it was read, even the same numbers, whatever ratings anyone else sends meanwhile. So earlier ones never replace later ones.
+- A cowriter's ratings never put your form out of date.
+
 That a song does move on (src/ratings.stet and src/decisions.stet):
 - In an open round, a writer's valid ratings are taken and saved as they were sent, unless their form is out of date. The last writer's put a sheet under review.
 - A writer's acceptance of the version under review is taken, and the last one makes it final. Their call for another round is taken too, and starts one.
@@ -44,7 +48,7 @@ About what the server replies, in its four queries about songs and in the sheet 
 - Each line of a version has its own writer's society, IPI number and publisher, and only yours is marked as yours.
 - A song is shown to its present writers and to administrators, and to nobody else. It's always in their list of songs, which says whether it's waiting for them.
 - Each of a song's writers comes with their own name, and whether they're awaited. Once you've rated in a round, you're sent the points that you saved.
-- No reply or refusal depends on what's in someone else's saved ratings, other than through the sheets that were drawn from them (src/privacy.stet).
+- No reply or refusal depends on what's in someone else's saved ratings, or on how often they changed them, other than through the sheets that were drawn from them (src/privacy.stet).
 
 ### Where the proofs stop
 - They take Stet's store, its sign-in and its big integers on trust.
@@ -57,8 +61,8 @@ About what the server replies, in its four queries about songs and in the sheet 
 
 ## What's only tested
 - That valid calls don't panic, and that an administrator's changes are taken. src/rounds.tests compares the server with a plain model on generated steps, and then takes each song to a final sheet. test/big_song.py compares a 40-writer sheet from the built server with Python's exact fractions.
-- Races, stale screens, lost replies, restarts and crashes.
-- That no mutation gives ratings away, by its reply or by what it saves. src/access.tests plays scenes twice with different ratings: before any sheet, behind equal sheets, and in a later round. The compiler does check that only the three functions named in src/main.stet can open ratings. They aren't encrypted, so whoever can read the server's disk can read them.
+- Races, stale screens, lost replies, restarts and crashes. That includes the rating form's part in refusing late ratings, which is to remember the revision that it began with. src/ratings.tests draws what a writer does in two forms.
+- That no mutation gives ratings away, by its reply or by what it saves. src/access.tests plays scenes twice with different ratings: before any sheet, behind equal sheets, and in a later round. It also plays one with the same ratings sent once and after two changes. The compiler does check that only the three functions named in src/main.stet can open ratings. They aren't encrypted, so whoever can read the server's disk can read them.
 - That a stranger can't tell whether a song exists, and that a writer who was taken off one can't tell what became of it. No test compares how long replies take.
 - The history as it's shown, and how much a share has changed since the previous version.
 - Everything on the page, the text of the CSV, the mail and the accounts.

@@ -87,3 +87,13 @@ pub spec fn latest_row(db: State, id: Str, writer: Str, round: Int) -> Private<B
   stored = db.ballots.row((id, round, writer)) else return latest_row(db, id, writer, round - 1)
   stored
 }
+
+pub proof fn same_latest_row(a: State, b: State, id: Str, writer: Str, round: Int) {
+  require every earlier: Int {
+    identical(a.ballots.row((id, earlier, writer)), b.ballots.row((id, earlier, writer)))
+  }
+
+  claim identical(latest_row(a, id, writer, round), latest_row(b, id, writer, round))
+
+  if round > 0 { same_latest_row(a, b, id, writer, round - 1) }
+}

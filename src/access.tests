@@ -112,6 +112,30 @@ test "nobody can tell whether Ann changed her ratings in a later round" with sce
   })
 }
 
+test "nobody can tell how often Ann sent her ratings" with scenarios {
+  set_time_limit(5m)
+  two_worlds.run(play, worlds => {
+    band = Band()
+    id = band.list_song()
+    outsiders: List<TestClient> = [band.bo.client, band.admin, anonymous()]
+    _ = worlds.secretly_either(
+      owner: band.ann.client,
+      outsiders: outsiders,
+      () => band.ann.client.post_call(band.ann.rating(id, [1, 2, 3])),
+      () => {
+        for _ in 0..2 { band.ann.rate(id, [7, 8, 9]) }
+        band.ann.client.post_call(band.ann.rating(id, [1, 2, 3]))
+      },
+    )
+
+    look_at(id, outsiders)
+    for i in 1..4 { band.players()[i].rate(id, uneven_ratings[i]) }
+    look_at(id, outsiders)
+    band.bo.call_another_round(id, 1)
+    go_on_working(band, id)
+  })
+}
+
 test "a stranger can't tell that a song exists, even if they write with its writers"
     with scenarios {
   set_time_limit(5m)
@@ -169,7 +193,7 @@ fn look_at(id: Str, clients: [TestClient]) {
 
 fn try_to_take_part(id: Str, client: TestClient) {
   for round in 1..=2 {
-    _ = client.post_call(Server.ratings.send(id, round, Edit.of([], [])))
+    _ = client.post_call(Server.ratings.send(id, round, 0, Edit.of([], [])))
     _ = client.post_call(accepting(id, round))
     _ = client.post_call(calling(id, round))
   }

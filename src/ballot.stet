@@ -5,7 +5,9 @@ pub type Points = Int where 0 <= it <= 100, "Enter a whole number from 0 to 100.
 // `writer` is the id of the cowriter who is being rated.
 pub data Rating { key writer: Text, points: Points }
 
-pub data Ballot { ratings: List<Rating> }
+// `revision` goes up by one each time that the writer saves ratings for the song, in any round, so
+// it's as private as they are. Older rows have 0.
+pub data Ballot { ratings: List<Rating>, revision: Int = 0 }
 
 pub fn Ballot.points_for(self, writer: Str) -> Points? {
   claim (result is none) == (every rating in @ratings { rating.writer != writer })

@@ -7,7 +7,7 @@ import ./decisions
 import ./manage { Listing, Position }
 import ./people { invited }
 import ./progress { Progress }
-import ./ratings
+import ./ratings { OwnRatings }
 import ./song { Details }
 import ./versions { Version }
 
@@ -45,18 +45,18 @@ pub fn Band.list_song(self, title: Str = "Tin Roof") -> Text {
 
 pub fn Band.progress(self, id: Str) -> Progress { @admin.send(Server.progress.of_song(id)) }
 
-pub fn Player.ratings(self, id: Str) -> List<Rating> {
+pub fn Player.form(self, id: Str) -> OwnRatings {
   @client.send(Server.ratings.mine(id)) else panic("they aren't one of its writers")
 }
 
-pub fn Player.points(self, id: Str) -> List<Int> { @ratings(id).map(it => Int(it.points)) }
+pub fn Player.points(self, id: Str) -> List<Int> { @form(id).ratings.map(it => Int(it.points)) }
 
 // The call that their screen would make now. `points` are for the other writers, in order.
 pub fn Player.rating(self, id: Str, points: [Points]) -> ExportCall<List<Rating>> {
-  shown = @ratings(id)
-  var changed = copy shown
+  (shown, round) = (@form(id), @client.send(Server.progress.of_song(id)).round)
+  var changed = copy shown.ratings
   for i, given in points { changed[i].points = given }
-  Server.ratings.send(id, @client.send(Server.progress.of_song(id)).round, Edit.of(shown, changed))
+  Server.ratings.send(id, round, shown.revision, Edit.of(shown.ratings, changed))
 }
 
 pub fn Player.rate(self, id: Str, points: [Points]) { _ = @client.send(@rating(id, points)) }

@@ -16,6 +16,7 @@ import ./access
 import ./late_ratings
 import ./people
 import ./privacy
+import ./ratings
 import ./routes
 import ./state { database }
 import ./tally
@@ -26,6 +27,9 @@ claim never uses private_rows.read_as except [
   state.State.rules,
   tally.shares,
 ]
+
+// So late_ratings.stet covers every way to save ratings.
+claim never uses private_rows.Private.new except [ratings.send]
 
 fn main() {
   system.private_file_modes()  // so that this machine's other users can't read what it saves

@@ -51,7 +51,7 @@ pub fn own_form_keeps(secret: Secret, edit db: State, user: User, id: Text) -> P
 
   before = outcome(() => ratings.mine(user, db, id))
   secret.hide_from(user, edit db)
-  proof same_latest_row(old db, db, id, user.id, db.songs.row(id)?.round else 0)
+  proof access.same_latest_row(old db, db, id, user.id, db.songs.row(id)?.round else 0)
   after = outcome(() => ratings.mine(user, db, id))
   proof_only(identical(before, after))
 }
@@ -79,14 +79,4 @@ pub fn download_keeps(secret: Secret, edit db: State, user: User, id: Text) -> P
   secret.hide_from(user, edit db)
   after = download.final_sheet(db, user, id)
   proof_only(identical(before, after))
-}
-
-proof fn same_latest_row(a: State, b: State, id: Str, writer: Str, round: Int) {
-  require every earlier: Int {
-    identical(a.ballots.row((id, earlier, writer)), b.ballots.row((id, earlier, writer)))
-  }
-
-  claim identical(access.latest_row(a, id, writer, round), access.latest_row(b, id, writer, round))
-
-  if round > 0 { same_latest_row(a, b, id, writer, round - 1) }
 }

@@ -1,3 +1,4 @@
+import tasks
 import test_tabs { BrowserTab, css }
 import server/scenarios { anonymous, becomes_true, kill, start, wait }
 import ./account { joined }
@@ -25,7 +26,7 @@ test "ratings have to cover each cowriter once, leave out the rater, and give so
     lineups: List<List<Text>> = [[ann, bo, cy, di], [ann, bo, cy], [bo, cy], [bo, cy, di, di], []]
     for rated in lineups {
       given = rated.map(writer => Rating { writer, points: 9 })
-      sending = Server.ratings.send(id, 1, Edit.of(band.ann.ratings(id), given))
+      sending = Server.ratings.send(id, 1, 0, Edit.of(band.ann.form(id).ratings, given))
       expect band.ann.client.send(sending) fails e
         and e.message == "Rate each of your cowriters once, and not yourself."
     }
@@ -44,8 +45,8 @@ test "only a song's writers can rate, and only in the round that's open" {
     expect joined("mal").send(sending) fails e and e.kind is :not_found
     expect anonymous().send(sending) fails e and e.kind is :signed_out
 
-    given = band.ann.ratings(id)
-    expect band.ann.client.send(Server.ratings.send(id, 2, Edit.of(given, given))) fails e
+    given = band.ann.form(id).ratings
+    expect band.ann.client.send(Server.ratings.send(id, 2, 0, Edit.of(given, given))) fails e
       and e.message == "That round has closed, so these ratings weren't saved."
   })
 }
@@ -70,6 +71,20 @@ test "late ratings don't replace newer ones that left the numbers as they were" 
     band.ann.rate(id, [50, 50, 50])
     expect band.ann.client.send(delayed) fails e and e.code == "changed_elsewhere"
     expect shares_once_others_rate(band, id) == [2500, 2500, 2500, 2500]
+  })
+}
+
+test "of two forms that a writer sends at the same moment, just one is taken" {
+  play(() => {
+    band = Band()
+    id = band.list_song()
+    sendings = [band.ann.rating(id, [50, 50, 50]), band.ann.rating(id, [100, 0, 0])]
+    worked = simulate(only: [], () => {
+      tasks.map_index(2, i => band.ann.client.post_call(sendings[i]).status() == 200)
+    })
+
+    expect worked[0] != worked[1]
+    expect band.ann.points(id) == if worked[0] { [50, 50, 50] } else { [100, 0, 0] }
   })
 }
 
@@ -229,6 +244,59 @@ test "neither cowriters' ratings nor its own put a form out of date" with test_t
     send_from(tab, [20, 20, 60])
     band.di.rate(id, [50, 50, 50])
     expect band.shares(id, 1) == [2500, 2167, 2167, 3166]
+  })
+}
+
+test "a request that's held up is refused once her phone has sent the form untouched"
+    with test_tabs {
+  play(() => {
+    band = Band()
+    id = band.list_song()
+    laptop = open_form(band, id)
+    fill_in(laptop, [100, 0, 0])
+    laptop.set_network(:late_request(5s))
+    laptop.click("Send my ratings")
+    send_from(band.ann.client.open_tab("/songs/{id}", browser: "phone"))
+    wait(10s)
+    expect is_refused(laptop)
+    expect shares_once_others_rate(band, id) == [2500, 2500, 2500, 2500]
+  })
+}
+
+test "a form stays out of date through a press that didn't get as far as saying so" with test_tabs {
+  play(() => {
+    band = Band()
+    id = band.list_song()
+    (first, second) = (open_form(band, id), open_form(band, id))
+    send_from(second)
+    if each(true, false) {
+      send_from(first, [101])
+    } else {
+      first.set_network(:offline)
+      send_from(first, [99])
+      wait(1m)
+      first.set_network(:ok)
+      wait(10s)
+    }
+
+    send_from(first, [100, 0, 0])
+    expect is_refused(first) and band.ann.points(id) == [50, 50, 50]
+  })
+}
+
+test "a form whose every reply was lost is told that it saved, and can then go on" with test_tabs {
+  play(() => {
+    band = Band()
+    id = band.list_song()
+    tab = open_form(band, id)
+    tab.set_network(:lost_reply(1000))
+    send_from(tab)
+    wait(1m)
+    tab.set_network(:ok)
+    send_from(tab, [60, 30, 10])
+    expect tab.has_text(css("form"), "Your earlier try was saved")
+    send_from(tab)
+    expect band.ann.points(id) == [60, 30, 10]
   })
 }
 

@@ -8,7 +8,7 @@ import ./ballot { Points, Rating }
 import ./band { Band, Player, accepting, calling, player }
 import ./main { play }
 import ./manage
-import ./ratings
+import ./ratings { OwnRatings }
 import ./versions { Standing }
 
 type Person = Int where 0 <= it < 5
@@ -265,12 +265,14 @@ fn Game.rating(
   opinion: Opinion?,
   screen: Screen,
 ) -> ExportCall<List<Rating>> {
-  shown = (@people[person].client.send(Server.ratings.mine(@id)) catch _ { none }) else []
+  shown = (@people[person].client.send(Server.ratings.mine(@id)) catch _ { none })
+    else OwnRatings { ratings: [], revision: 0 }
   given = opinion.map(points => @model.writers.filter(writer => writer != person).map(writer => {
     Rating { writer: @people[writer].id, points: points[writer] }
   }))
 
-  Server.ratings.send(@id, @round_on(screen), Edit.of(shown, given else shown))
+  change = Edit.of(shown.ratings, given else shown.ratings)
+  Server.ratings.send(@id, @round_on(screen), shown.revision, change)
 }
 
 fn Game.round_on(self, screen: Screen) -> Int {

@@ -59,8 +59,9 @@ def invite_writers(admin):
 def rate(client, song, rng):
     """Sends random ratings, and returns them by cowriter."""
     shown = client.call("ratings/mine", id=song)
-    given = [{**rating, "points": rng.randint(0, 100)} for rating in shown]
-    client.call("ratings/send", id=song, round=1, change={"was": shown, "now": given})
+    given = [{**rating, "points": rng.randint(0, 100)} for rating in shown["ratings"]]
+    change = {"was": shown["ratings"], "now": given}
+    client.call("ratings/send", id=song, round=1, revision=shown["revision"], change=change)
     return {rating["writer"]: rating["points"] for rating in given}
 
 

@@ -3,13 +3,17 @@ import editing { Draft }
 import icons { Icon }
 import widgets/toasts
 import ../../share/rounding { percent, whole_song }
-import ../../src/ballot { Rating }
 import ../../src/progress { Progress }
-import ../../src/ratings
+import ../../src/ratings { OwnRatings }
 import ./charts { writer_hue }
 
-pub view RatingForm(song: Progress, saved: List<Rating>) {
-  var draft = Draft.of(saved)
+pub view RatingForm(song: Progress, saved: OwnRatings) {
+  var draft = Draft.of(saved.ratings)
+
+  // The numbers follow what's saved from elsewhere, but this doesn't. It only moves with this
+  // form's own saves, or once the writer has been told to check.
+  var revision = saved.revision
+
   live all_points = @draft.sum(rating => rating.points.value() else 0)
   live is_sent = song.writers.any(writer => writer.is_me and writer.is_done)
 
@@ -19,7 +23,22 @@ pub view RatingForm(song: Progress, saved: List<Rating>) {
     edits={edit @draft}
     key={song.round}
     on.submit={
-      await Server.ratings.send(song.id, song.round, form)
+      seen = @revision
+
+      // The draft may stop this press and tell them itself, and then no `catch` runs.
+      if @draft.value() is not none { @revision = saved.revision }
+      await Server.ratings.send(song.id, song.round, seen, form) catch error {
+        @revision = seen
+
+        // `saved` may not have caught up yet with what caused a refusal.
+        if error.kind is :invalid and await Server.ratings.mine(song.id) is some(latest) {
+          @revision = latest.revision
+        }
+
+        fail error
+      }
+
+      @revision = seen + 1
       toasts.show("Your ratings are in.", kind: :success)
     }
   >
