@@ -5,6 +5,8 @@ import ./account { joined }
 import ./band { Band }
 import ./credits { Credit }
 import ./main { play }
+import ./song { Details }
+import ./versions { Line, Version }
 
 test "only a final sheet can be downloaded, and not by a stranger" with scenarios {
   play(() => {
@@ -41,4 +43,38 @@ test "IPI numbers are written bare, and other cells keep their marks" with scena
     sheet = band.ann.client.open_tab("/songs/{id}/sheets/1")
     expect sheet.texts(css("tbody tr > :nth-child(3)"))[..2] == ["00514782390", "123456789"]
   })
+}
+
+type Digit = Int where 0 <= it <= 9
+type Digits = List<Digit> where it.is_empty() or 9 <= it.size <= 11
+
+// A spreadsheet would run each of these, or change it as a number or a date.
+const risky_texts: List<Text> = ["=1+1", "+A1", "-A1", "@SUM(A1)", "\tA1", "7-11", "007", "1E5"]
+
+test "any IPI number is written as it is, and a risky text in any other column is marked" (
+  digits: Digits,
+) {
+  ipi = digits.map(digit => "{digit}").join("")
+  text = risky_texts[each(0..risky_texts.size)]
+  line = Line {
+    writer: "ann",
+    name: text,
+    credit: Credit { society: text, ipi, publisher: text },
+    is_me: false,
+    hundredths: 2500,
+    change: none,
+    accepted_at: Moment.epoch(),
+  }
+
+  var file = rows(SplitSheet {
+    version: Version { song_id: "s", round: 1 },
+    standing: :final,
+    details: Details { title: text, artist: text },
+    drawn_at: Moment.epoch(),
+    lines: [line],
+  })
+
+  marked = "'{text}"
+  expect csv.rows(file.take_text(), ',')[1]
+    == [marked, marked, marked, marked, ipi, marked, "25.00%", "{Moment.epoch()}"]
 }
