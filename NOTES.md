@@ -1,7 +1,7 @@
 # Notes
 
 ## Open questions
-- **Is the CSV for a spreadsheet, or for a society's importer?** It's written for a spreadsheet, so the IPI number 00514782390 comes out as '00514782390 to keep its zeros, and a title such as 7-11 gets that mark too. An importer would need them bare.
+None.
 
 ## Rules that always hold
 Who may see and do what:
@@ -32,6 +32,7 @@ The agreement:
 14. A writer can only call for another round while a sheet is under review. A round that's being rated is only cut short by a change of writers, or by withdrawing the song.
 15. A song moves on once nobody is awaited: the last ratings put a sheet under review, and the last acceptance makes it final. It waits for a writer who never answers, and nobody rates or accepts for them.
 16. No two writers of a song have the same name, ignoring case, spare spaces and invisible characters. A listing or a new name that would break this is refused. A song that already had two can go on. Names that merely look alike are allowed.
+17. An IPI number in the download is exactly the one on the sheet, and no cell runs as a formula.
 
 ## Other rules
 - The sign-in page tells a visitor to ask an administrator for an invitation. People who once joined by themselves keep their accounts and songs.

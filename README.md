@@ -2,7 +2,9 @@
 
 A web app in which four or more cowriters settle a song's royalty split. An administrator lists the song, and each writer privately rates the others. The song is cut into equal portions, and each writer's ratings divide one portion among the rest. Writers then accept the split sheet, or call for another round. A final sheet can be printed or downloaded, and writers are mailed whenever a song needs them.
 
-SPEC.md is the brief. NOTES.md has the open questions, and the rules in full.
+The download is a CSV file for a spreadsheet. An IPI number is written as just its digits, as they were entered, though a spreadsheet may hide its leading zeros. Every other column keeps its protective marks: a ' goes before any text that a spreadsheet would run or change, such as =1+1 or the title 7-11.
+
+SPEC.md is the brief, and NOTES.md has the rules in full.
 
 ## Starting it
 It's written in Stet, and its tests and `stet run --watch` need Node 22.15 or later.

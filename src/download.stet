@@ -38,7 +38,8 @@ pub fn final_sheet(db: State, user: User, id: Str) -> SplitSheet? {
 fn rows(sheet: SplitSheet) -> csv.Writer {
   proved require sheet.standing is :final
 
-  var file = csv.Writer.for_people(',', [:words, :words, :words, :words, :codes, :words])
+  // A society pays by the IPI number, so that column is :general, which never marks plain digits.
+  var file = csv.Writer.for_people(',', [:words, :words, :words, :words, :general, :words])
   file.write_row(["Title", "Artist", "Writer", "Society", "IPI", "Publisher", "Share", "Accepted"])
   for line in sheet.lines {
     accepted_at = line.accepted_at else panic("every writer has accepted a final sheet")
