@@ -52,6 +52,9 @@ About what the server replies, in its four queries about songs and in the sheet 
 - Each of a song's writers comes with their own name, and whether they're awaited. Once you've rated in a round, you're sent the points that you saved.
 - No reply or refusal depends on what's in someone else's saved ratings, or on how often they changed them, other than through the sheets that were drawn from them (src/privacy.stet).
 
+About accounts (src/account.stet):
+- A request to join is always refused, before it reaches Stet's sign-up. That only an administrator can invite is tested.
+
 ### Where the proofs stop
 - They take Stet's store, its sign-in and its big integers on trust.
 - They say nothing about a call that panics, which saves nothing. So "is taken" means that the app doesn't refuse it.
@@ -77,7 +80,7 @@ About what the server replies, in its four queries about songs and in the sheet 
 
 The page uses Stet's look, data_table, dialog, toasts, menus, combobox, relative_time, avatar and icons. It leaves out tabs, since a song's sheet, writers and history are meant to be seen together, and tooltips, since every hint is written where a phone can show it. The record is drawn by hand, as Stet has no part for charts here.
 
-Anyone can join, with a code that's mailed to them, but sees nothing until they're listed on a song. Administrators give roles, and can demote or disable each other.
+Accounts are by invitation only, and people see nothing until they're listed on a song. Administrators give roles, and can demote or disable each other.
 
 Only Stet's default limits stop one account from flooding the server. They allow it 100,000 saves a day, whose replies can take about 170 MB of memory. src/routes.stet says where to set a lower rate.
 

@@ -13,6 +13,7 @@ import server/http
 import server/private_rows
 import server/saved_state
 import ./access
+import ./account
 import ./late_ratings
 import ./people
 import ./privacy
@@ -27,6 +28,10 @@ claim never uses private_rows.read_as except [
   state.State.rules,
   tally.shares,
 ]
+
+// Nobody signs themselves up, since `join` is proved to refuse everyone.
+claim never uses backend.sign_up
+claim never uses backend.sign_up_with_code except [account.join]
 
 // So late_ratings.stet covers every way to save ratings.
 claim never uses private_rows.Private.new except [ratings.send]
