@@ -1,49 +1,12 @@
 #!/usr/bin/env python3
 """Takes a song with 40 writers through the built server, and compares its final sheet with the
 same method worked out in Python's exact fractions."""
-import json
-import os
 import random
-import re
-import subprocess
-import time
-import urllib.request
 from fractions import Fraction
-from pathlib import Path
+
+from built_server import PASSWORD, Client, logged, running, signed_in
 
 WRITER_COUNT = 40
-PASSWORD = "a-password"
-LOG = Path("server.log")
-
-
-class Client:
-    def __init__(self):
-        self.opener = urllib.request.build_opener(
-            urllib.request.ProxyHandler({}), urllib.request.HTTPCookieProcessor()
-        )
-
-    def call(self, export, **arguments):
-        url = os.environ["URL"]
-        headers = {"content-type": "application/json", "origin": url}
-        body = json.dumps(arguments).encode()
-        request = urllib.request.Request(f"{url}/_calls/{export}", body, headers)
-        return json.load(self.opener.open(request, timeout=60))
-
-
-def signed_in(email):
-    client = Client()
-    client.call("account/sign_in", email=email, password=PASSWORD)
-    return client
-
-
-def logged(pattern, count):
-    """Waits until the server's log has that many matches, and returns them."""
-    for _ in range(600):
-        matches = re.findall(pattern, LOG.read_text(errors="replace"))
-        if len(matches) >= count:
-            return matches
-        time.sleep(0.1)
-    raise SystemExit(f"The server didn't log {pattern} {count} times.")
 
 
 def invite_writers(admin):
@@ -95,12 +58,5 @@ def check_big_song():
     assert shares == expected_shares(writers, ballots), shares
 
 
-settings = {"SMTP": "log", "ADMIN_EMAIL": "admin@example.com", "ADMIN_PASSWORD": PASSWORD}
-with LOG.open("w") as log:
-    server = subprocess.Popen(os.environ["PROGRAM"], env=os.environ | settings, stdout=log, stderr=log)
-try:
-    logged(r"ready \d+", 1)
+with running():
     check_big_song()
-finally:
-    server.terminate()
-    server.wait()
