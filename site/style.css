@@ -59,15 +59,15 @@ fieldset[name=code] { display: contents }
 .swatched::before { content: ""; flex: none; border: .4rem solid var(--writer-color); border-radius: 50% }
 
 /* Rating */
-.rating { display: grid; grid-template-columns: 11rem 1fr 4.75rem 8rem; gap: .25rem 1rem; align-items: center }
+.rating { display: grid; grid-template-columns: 11rem 1fr 4.75rem 11.5rem; gap: .25rem 1rem; align-items: center }
 .rating [type=range] { width: 100% }
 .rating .gives { color: var(--muted-foreground); text-align: end; font-variant-numeric: tabular-nums }
 .rating .field-error { order: 1; grid-column: 1 / -1 }
 .with-note { align-items: center }
 .with-note p { flex: 1 1 16rem; margin: 0; max-width: none; display: flex; align-items: center; gap: .5rem; font-size: .875rem }
 
-@media (max-width: 42rem) {
-  .rating { grid-template-columns: 1fr 3rem 4.75rem }
+@media (max-width: 68rem) {
+  .rating { grid-template-columns: 1fr 5.75rem 4.75rem }
   .rating [type=range] { grid-column: 1 / 3 }
   .rating .gives { grid-area: 1 / 2 / 2 / 4 }
 }

@@ -25,3 +25,24 @@ test "with no settings and no data, a visitor can try the method" with scenarios
     expect tab.texts(css(".share")) == ["30.00%", "19.00%", "15.25%", "35.75%"]
   })
 }
+
+test "how it works warns of what writers would misjudge, and its figure is right"
+    with scenarios, test_tabs {
+  play(() => {
+    band = Band()
+    tab = each(open_tab("/"), band.ann.client.open_tab("/how-it-works"))
+    for warning in [
+      "pulls uneven splits toward even ones",
+      "If four writers all rate by 70/10/10/10, the lead gets 58.33%.",
+      "Administrators are trusted with who is listed.",
+      "one can replace a writer, even on a song of their own, and the song's history shows who did.",
+      "Nobody else is shown your ratings, not even an administrator. But the shares come from them",
+    ] {
+      expect tab.has_text(css(".explainer"), warning)
+    }
+
+    id = band.list_song()
+    band.rate_all(id, [[10, 10, 10], [70, 10, 10], [70, 10, 10], [70, 10, 10]])
+    expect band.shares(id, 1) == [5833, 1389, 1389, 1389]
+  })
+}

@@ -105,7 +105,7 @@ test "a writer sees what their ratings give away, and then whom the song waits f
     tab.type("Points for Cy", "40")
     tab.type("Points for Di", "0")
     expect tab.texts(css(".gives"))
-      == ["16.67% of the song", "8.33% of the song", "0.00% of the song"]
+      == ["You give 16.67% of the song", "You give 8.33% of the song", "You give 0.00% of the song"]
 
     tab.click("Send my ratings")
     expect band.bo.points(id) == [80, 40, 0]
@@ -116,6 +116,26 @@ test "a writer sees what their ratings give away, and then whom the song waits f
     tab.type("Rate Di", "5")
     tab.click("Update my ratings")
     expect band.bo.points(id) == [80, 40, 5]
+  })
+}
+
+test "what a writer gives each cowriter can be read on a phone, and leaves room for the sliders" with test_tabs {
+  play(() => {
+    band = Band()
+    tab = open_form(band, band.list_song())
+    width = each(390, 900, 1100)
+    tab.resize(width, 800)
+    fill_in(tab, [60, 30, 10])
+    expect tab.texts(css(".gives"))
+      == ["You give 15.00% of the song", "You give 7.50% of the song", "You give 2.50% of the song"]
+    expect not tab.overflows_horizontally(css("html, .rating, .gives"))
+    expect tab.bounding_boxes(css(".rating [type=range]")).all(slider => slider.width >= 100.0)
+
+    beside = tab.bounding_boxes(css(".rating :is(.swatched, input)"))
+    for line in tab.bounding_boxes(css(".gives")) {
+      expect line.x >= 0.0 and line.x + line.width <= F64(width)
+      expect not beside.any(box => box.overlaps(line))
+    }
   })
 }
 

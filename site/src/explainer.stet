@@ -35,6 +35,14 @@ pub view Explainer() {
         "Not by one writer's ratings. Two writers could agree to favor each other, which is why no sheet counts until you've accepted it too."
       </Point>
     </div>
+    <div class="columns">
+      <Point title="What if one writer did most of it?">
+        "The method pulls uneven splits toward even ones, since you give your own portion away. If four writers all rate by 70/10/10/10, the lead gets 58.33%."
+      </Point>
+      <Point title="Who decides who's listed?">
+        "Administrators are trusted with who is listed. Until a sheet is final, one can replace a writer, even on a song of their own, and the song's history shows who did."
+      </Point>
+    </div>
   </div>
 }
 

@@ -89,5 +89,5 @@ pub view RatingForm(song: Progress, saved: OwnRatings) {
 fn part_of_song(points: Int, all_points: Int, portions: Int) -> Text {
   whole = all_points * portions
   hundredths = if whole == 0 { 0 } else { (whole_song * points + whole / 2) / whole }
-  "{percent(hundredths)} of the song"
+  "You give {percent(hundredths)} of the song"
 }
