@@ -14,7 +14,7 @@ It's written in Stet, and its tests and `stet run --watch` need Node 22.15 or la
 Open http://127.0.0.1:8081, sign in, invite four writers under People, and list a song. `stet run` prints each mail, with its link, in place of sending it. The server also starts with no settings, but then has no administrator.
 
     stet prove --thorough             # proves the claims
-    stet test --thorough --scripts    # runs every test, in about seven minutes; some need Chromium or Python 3
+    stet test --thorough --scripts    # runs every test, in about ten minutes; some need Chromium or Python 3
     stet accept                       # records the saved types, after they change
 
 ## What's proved
@@ -38,7 +38,7 @@ About every mutation, by `State.rules`, which also checks each change as it's sa
 - Only you can change your society, IPI number or publisher, and only you or an administrator can set your name.
 
 About ratings that arrive late (src/late_ratings.stet):
-- Ratings from a form are refused once its writer has saved any others for that song since it was read, even the same numbers, whatever ratings anyone else sends meanwhile. So earlier ones never replace later ones.
+- Ratings from a form are refused once its writer has saved any others for that song since it was read, even the same numbers, whatever ratings anyone else sends meanwhile. So earlier ones never replace later ones. The compiler checks that only `ratings.send` makes a saved ballot.
 - A cowriter's ratings never put your form out of date.
 
 That a song does move on (src/ratings.stet and src/decisions.stet):
@@ -67,8 +67,9 @@ About accounts (src/account.stet):
 ## What's only tested
 - That valid calls don't panic, and that an administrator's changes are taken. src/rounds.tests compares the server with a plain model on generated steps, and then takes each song to a final sheet. test/big_song.py compares a 40-writer sheet from the built server with Python's exact fractions.
 - Races, stale screens, lost replies, restarts and crashes. That includes the rating form's part in refusing late ratings, which is to remember the revision that it began with. src/ratings.tests draws what a writer does in two forms.
-- That no mutation gives ratings away, by its reply or by what it saves. src/access.tests plays scenes twice with different ratings: before any sheet, behind equal sheets, and in a later round. It also plays one with the same ratings sent once and after two changes. The compiler does check that only the three functions named in src/main.stet can open ratings. They aren't encrypted, so whoever can read the server's disk can read them.
+- That no mutation gives ratings away, by its reply or by what it saves. src/access.tests plays scenes twice with different ratings: before any sheet, behind equal sheets, and in a later round. It also plays one with the same ratings sent once and after two changes. The compiler does check that only the three functions named in src/main.stet can open ratings. They aren't encrypted, so whoever can read the server's disk can read them, and its log has a line for each time that someone sends them.
 - That a stranger can't tell whether a song exists, and that a writer who was taken off one can't tell what became of it. No test compares how long replies take.
+- That an earlier release's accounts and ratings still work. test/earlier_data.py starts the built server on data that one saved.
 - The history as it's shown, and how much a share has changed since the previous version.
 - Everything on the page, the text of the CSV, the mail and the accounts.
 

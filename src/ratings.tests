@@ -119,7 +119,8 @@ test "a writer sees what their ratings give away, and then whom the song waits f
   })
 }
 
-test "what a writer gives each cowriter can be read on a phone, and leaves room for the sliders" with test_tabs {
+test "what a writer gives each cowriter can be read on a phone, and leaves room for the sliders"
+    with test_tabs {
   play(() => {
     band = Band()
     tab = open_form(band, band.list_song())
