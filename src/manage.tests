@@ -167,7 +167,7 @@ test "a third round, with a fifth writer, goes on from the second and not the fi
     // Ann's ratings are now 10, 10, 10 and 50, and her portion is 20%.
     tab = band.ann.client.open_tab("/songs/{id}")
     expect tab.texts(css(".gives"))
-      == ["2.50", "2.50", "2.50", "12.50"].map(it => "{it}% of the song")
+      == ["2.50", "2.50", "2.50", "12.50"].map(it => "You give {it}% of the song")
 
     for member in band.players() + [ed] { member.rate(id, [1, 1, 1, 1]) }
     tab.reload()
