@@ -11,35 +11,44 @@ Who may see and do what:
 - Administrators are trusted with who is listed. One may change the writers of any song that isn't final, including their own, and its history shows who did.
 - Nobody but a writer, not even an administrator, sees their ratings or learns how often they changed them. Shares may hint at ratings, so long as "How it works" says so.
 - Cowriters see one another's names, and not their email addresses.
+- An outsider, who holds a fixed share without being a writer, has no account and gets no mail. They don't rate, aren't rated, don't accept, and don't count toward the four writers.
 
 The split:
 1. A song has four or more different writers.
-2. The song is cut into equal portions, one for each writer. Each writer's ratings divide their portion among the others, in proportion.
+2. Fixed shares come off the top. The rest is cut into equal portions, one for each writer. Each writer's ratings divide their portion among the others, in proportion.
 3. Your own ratings never change your own share before rounding. Rounding may move it by 0.01%.
-4. The rounded shares total exactly 100%.
+4. Whatever anyone rates, an outsider gets exactly their fixed share, a writer gets at least theirs, and the rounded shares total exactly 100%.
 5. Only you can give or change your ratings, and only while their round is open. You rate every cowriter, and not yourself. Ratings that you sent earlier never replace ones that you sent later and that were saved.
 6. There's no sheet until everyone has rated, and then it has the shares that those ratings give.
 
 The agreement:
 
-7. A sheet never changes. Another round makes a new version.
+7. A sheet never changes, and keeps the fixed shares that it was drawn up with, including outsiders' payment details. Another round makes a new version.
 8. Only you can accept for you, and only the version that's under review.
-9. A sheet is final only when every writer has accepted that same version. Accepting an old one counts for nothing.
+9. A sheet is final only when every writer has accepted that same version. Accepting an old one counts for nothing. So a final sheet has just the fixed shares that every writer accepted.
 10. Once its sheet is final, nothing about a song changes. A final sheet can't be amended.
 11. Only an administrator lists, changes, withdraws or reinstates a song.
-12. Changing a song's writers starts a new round. So does changing its title or artist while a sheet is under review.
-13. Every round has an entry in the song's history, which says who opened it, when and why, and never changes.
-14. A writer can only call for another round while a sheet is under review. A round that's being rated is only cut short by a change of writers, or by withdrawing the song.
+12. Changing a song's writers starts a new round. So does adding or removing a fixed share, or changing its percentage or its holder. While a sheet is under review, so does changing the title, the artist, a reason or an outsider's payment details. One edit starts one round at most.
+13. Every round has an entry in the song's history, which says who opened it, when and why, and never changes. It gives each holder whose fixed share changed, with the old and new percentages.
+14. A writer can only call for another round while a sheet is under review. A round that's being rated is only cut short by a change of writers, of holders or of percentages, or by withdrawing the song.
 15. A song moves on once nobody is awaited: the last ratings put a sheet under review, and the last acceptance makes it final. It waits for a writer who never answers, and nobody rates or accepts for them.
-16. No two writers of a song have the same name, ignoring case, spare spaces and invisible characters. A listing or a new name that would break this is refused. A song that already had two can go on. Names that merely look alike are allowed.
+16. No two of a song's writers and outsiders have the same name, ignoring case, spare spaces and invisible characters. A listing or a new name that would break this is refused. A song that already had two such writers can go on. Names that merely look alike are allowed.
 17. An IPI number in the download is exactly the one on the sheet, and no cell runs as a formula.
+18. A song has up to ten fixed shares, which total less than 100%. Each is at least 0.01%, in whole hundredths, and has a reason of up to 200 characters. Its holder is one of the song's writers or an outsider, and has only one. So a writer can only be taken off a song by an edit that removes their fixed share too.
 
 ## Other rules
 - The sign-in page tells a visitor to ask an administrator for an invitation. People who once joined by themselves keep their accounts and songs.
+- "How it works" explains fixed shares, as does the footnote of a sheet that has any.
 - "How it works" warns that the method pulls uneven splits toward even ones, and that administrators are trusted with who is listed.
-- Beside each cowriter, the rating form says how much of the song you give them, which isn't their whole share.
+- Beside each cowriter, the rating form says how much of the whole song you give them, which isn't their whole share.
 - A rating is a whole number from 0 to 100, and at least one cowriter has to get more than 0.
-- Shares are in hundredths of a percent. Each is rounded down, and the hundredths left over go to those who lost most by that. In a tie, the writer who is listed first gets it.
+- Shares are in hundredths of a percent. Each is rounded down, and the hundredths left over go to those who lost most by that. In a tie, the writer who is listed first gets it. An outsider never gets one.
+- An outsider has a name, and may have a society, IPI number and publisher, each checked as a writer's is. Spaces around their name, or around a reason, are dropped.
+- Renaming an outsider changes the holder, even if only a capital letter changes. Between versions, outsiders are matched by name, as rule 16 compares names.
+- The same fixed shares in another order are no change, and keep the order that they had.
+- While a song is being rated, everyone who can see it sees each fixed share's holder, percentage and reason, and how much is left to divide.
+- A sheet lists the writers, and then the outsiders in the order entered. Each has one line with their whole share, and a holder's also gives the fixed percentage and its reason. "Your share", the question before accepting and the change since the previous version all use whole shares.
+- The download's last two columns are "Fixed share" and "Reason", which are empty for a writer who holds none. An outsider's row has their name under "Writer", and nothing under "Accepted".
 - A writer can change their ratings until the last writer's are in. The form starts at what they gave last time, or else at 50.
 - A form is out of date once its writer has saved ratings for that song from anywhere else, even the same numbers, and even if it has since shown them. Its ratings are refused, nothing is saved, and the writer is told to check and try again, which needs no reload. Neither cowriters' ratings nor a form's own put it out of date.
 - A writer who has accepted can still call for another round, until the sheet is final. Everyone sees who called, and their note.
