@@ -1,9 +1,9 @@
-// The impartial method. A song is cut into one equal portion for each writer, and each writer's
-// ratings divide their portion among the others, in proportion.
+// The impartial method. A pool, which is all or part of a song, is cut into one equal portion for
+// each writer, and each writer's ratings divide their portion among the others, in proportion.
 //
 // Ratings come as a square table, in which `rows[rater][writer]` is what `rater` gave `writer`.
 import big { Integer }
-import ./rounding { ExactShares, comes_first, total, whole_song }
+import ./rounding { ExactShares, Pool, comes_first, total, whole_song }
 
 // Whether every writer has given out some points, and none to themselves.
 pub fn is_complete(rows: [List<Int>]) -> Bool {
@@ -24,10 +24,10 @@ fn is_fair_row(row: [Int], rater: Int, writer_count: Int) -> Bool {
     and row.sum() > 0
 }
 
-// Returns each writer's share, in hundredths of a percent.
-pub fn split(rows: [List<Int>]) -> List<Int> {
+// Returns each writer's share of the pool, in hundredths of a percent of the song.
+pub fn split(rows: [List<Int>], pool: Pool = whole_song) -> List<Int> {
   require is_complete(rows)
-  claim is_split_of(result, rows)
+  claim is_split_of(result, rows, pool)
   claim every share in result { share >= 0 }
 
   // Rounding never puts a writer behind one whose exact share is smaller.
@@ -37,12 +37,12 @@ pub fn split(rows: [List<Int>]) -> List<Int> {
     }
   }
 
-  exact_shares(rows).rounded()
+  exact_shares(rows).rounded(pool)
 }
 
 pub fn exact_shares(rows: [List<Int>]) -> ExactShares {
   proved require is_complete(rows)
-  claim result.cover_the_song() and result.parts.size == rows.size
+  claim result.cover_the_pool() and result.parts.size == rows.size
   claim result.whole.value() == rows.size * denominator(rows)
   claim every writer, part in result.parts { part.value() == numerator(rows, writer) }
 
@@ -99,25 +99,30 @@ pub spec fn denominator(rows: [List<Int>]) -> Int {
 
 // How far `hundredths` falls short of a writer's exact share, where one hundredth is
 // `rows.size * denominator(rows)`.
-pub spec fn shortfall(rows: [List<Int>], writer: Int, hundredths: Int) -> Int {
-  whole_song * numerator(rows, writer) - hundredths * (rows.size * denominator(rows))
+pub spec fn shortfall(rows: [List<Int>], pool: Int, writer: Int, hundredths: Int) -> Int {
+  pool * numerator(rows, writer) - hundredths * (rows.size * denominator(rows))
 }
 
-// Whether these are the writers' shares, in hundredths of a percent.
-pub spec fn is_split_of(shares: [Int], rows: [List<Int>]) -> Bool {
-  if shares.size != rows.size or shares.sum() != whole_song { return false }
+// Whether these are the writers' shares of the pool, in hundredths of a percent.
+pub spec fn is_split_of(shares: [Int], rows: [List<Int>], pool: Int) -> Bool {
+  if shares.size != rows.size or shares.sum() != pool { return false }
 
   // Each is less than one hundredth away from what the method gives.
   hundredth = rows.size * denominator(rows)
   are_close = every writer, share in shares {
-    -hundredth < shortfall(rows, writer, share) < hundredth
+    -hundredth < shortfall(rows, pool, writer, share) < hundredth
   }
 
   // The spare hundredths go to the largest remainders, and in a tie to whoever is listed first.
   are_in_turn = every up, raised in shares {
     every down, lowered in shares {
-      if shortfall(rows, up, raised) < 0 <= shortfall(rows, down, lowered) {
-        comes_first(up, shortfall(rows, up, raised - 1), down, shortfall(rows, down, lowered))
+      if shortfall(rows, pool, up, raised) < 0 <= shortfall(rows, pool, down, lowered) {
+        comes_first(
+          up,
+          shortfall(rows, pool, up, raised - 1),
+          down,
+          shortfall(rows, pool, down, lowered),
+        )
       }
     }
   }
@@ -125,7 +130,7 @@ pub spec fn is_split_of(shares: [Int], rows: [List<Int>]) -> Bool {
   are_close and are_in_turn
 }
 
-// Whether two tables of one size give a writer the same share before rounding.
+// Whether two tables of one size give a writer the same share of any pool before rounding.
 pub spec fn same_exact_share(a: [List<Int>], b: [List<Int>], writer: Int) -> Bool {
   numerator(a, writer) * denominator(b) == numerator(b, writer) * denominator(a)
 }
@@ -142,13 +147,18 @@ pub proof fn own_ratings_never_change_own_share(a: [List<Int>], b: [List<Int>], 
 }
 
 // So the most that a writer could gain by changing them is one hundredth, from the rounding.
-pub proof fn own_ratings_gain_a_hundredth_at_most(a: [List<Int>], b: [List<Int>], writer: Size) {
+pub proof fn own_ratings_gain_a_hundredth_at_most(
+  a: [List<Int>],
+  b: [List<Int>],
+  pool: Pool,
+  writer: Size,
+) {
   require is_complete(a) and is_complete(b) and a.size == b.size and writer < a.size
   require every rater, row in a { rater == writer or row == b[rater] }
-  claim split(b)[writer] <= split(a)[writer] + 1
+  claim split(b, pool: pool)[writer] <= split(a, pool: pool)[writer] + 1
 
   own_ratings_never_change_own_share(a, b, writer)
-  equal_shares_round_closely(a, split(a), b, split(b), writer)
+  equal_shares_round_closely(a, split(a, pool: pool), b, split(b, pool: pool), pool, writer)
 }
 
 pub proof fn equal_shares_round_closely(
@@ -156,17 +166,18 @@ pub proof fn equal_shares_round_closely(
   a_shares: [Int],
   b: [List<Int>],
   b_shares: [Int],
+  pool: Int,
   writer: Size,
 ) {
-  require is_split_of(a_shares, a) and is_split_of(b_shares, b)
+  require is_split_of(a_shares, a, pool) and is_split_of(b_shares, b, pool)
   require a.size == b.size and writer < a.size and same_exact_share(a, b, writer)
   claim b_shares[writer] <= a_shares[writer] + 1
 
   roundings_are_close(
-    whole_song * numerator(a, writer),
+    pool * numerator(a, writer),
     a.size * denominator(a),
     a_shares[writer],
-    whole_song * numerator(b, writer),
+    pool * numerator(b, writer),
     b.size * denominator(b),
     b_shares[writer],
   )

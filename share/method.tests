@@ -16,6 +16,12 @@ test "equal ratings give equal shares, as nearly as hundredths allow" {
   expect split(rows_of(100, () => 97)) == List.filled(100, 100)
 }
 
+test "a smaller pool is divided in the same way, and rounded once" {
+  rows: List<List<Int>> = [[0, 100, 0, 0], [50, 0, 50, 50], [50, 50, 0, 50], [50, 50, 50, 0]]
+  expect split(rows, pool: 8750) == [2188, 3646, 1458, 1458]  // 2187.5, 3645.83 and 1458.33 twice
+  expect split(rows_of(4, () => 50), pool: 1) == [1, 0, 0, 0]
+}
+
 test "the most that anyone can get is every portion but their own" {
   rows: List<List<Int>> = [[0, 1, 0, 0], [1, 0, 0, 0], [1, 0, 0, 0], [1, 0, 0, 0]]
   expect split(rows) == [7500, 2500, 0, 0]
@@ -33,10 +39,11 @@ test "shares agree with the same sum in floating point" (seed: u64) {
   var rng = random.new(seed)
   count = 4 + rng.below(27)
   rows = rows_of(count, () => 1 + rng.below(100))
-  for writer, share in split(rows) {
+  pool = each(whole_song, 1 + rng.below(whole_song))
+  for writer, share in split(rows, pool: pool) {
     var portions = 0.0
     for row in rows { portions += F64(row[writer]) / F64(row.sum()) }
-    expect (F64(share) - 10_000.0 * portions / F64(count)).abs() < 1.0
+    expect (F64(share) - F64(pool) * portions / F64(count)).abs() < 1.0
   }
 }
 

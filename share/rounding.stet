@@ -4,21 +4,24 @@ import big { Integer }
 // One hundred percent, in hundredths of a percent.
 pub const whole_song = 10_000
 
-// Writer number i has exactly `parts[i] / whole` of the song. The numbers outgrow an Int once a
+// How much of a song the ratings divide, in hundredths of a percent.
+pub type Pool = Int where 0 < it <= whole_song
+
+// Writer number i has exactly `parts[i] / whole` of the pool. The numbers outgrow an Int once a
 // song has about seven writers.
 pub data ExactShares { parts: List<Integer>, whole: Integer }
 
 pub spec fn total(numbers: [Integer]) -> Int { numbers.sum(number => number.value()) }
 
-pub spec fn ExactShares.cover_the_song(self) -> Bool {
+pub spec fn ExactShares.cover_the_pool(self) -> Bool {
   @whole.value() > 0
     and total(@parts) == @whole.value()
     and (every part in @parts { part.value() >= 0 })
 }
 
 // How far `hundredths` falls short of a writer's exact share, where `whole` is one hundredth.
-pub spec fn ExactShares.shortfall(self, writer: Int, hundredths: Int) -> Int {
-  whole_song * @parts[writer].value() - hundredths * @whole.value()
+pub spec fn ExactShares.shortfall(self, pool: Int, writer: Int, hundredths: Int) -> Int {
+  pool * @parts[writer].value() - hundredths * @whole.value()
 }
 
 // Whether a spare hundredth would go to one writer before another, given what each of them loses by
@@ -29,18 +32,25 @@ pub spec fn comes_first(writer: Int, remainder: Int, other: Int, other_remainder
 
 // Rounds each share down, and gives each hundredth that's left to the writer who is furthest short.
 // In a tie, that's the one who comes first.
-pub fn ExactShares.rounded(self) -> List<Int> {
-  proved require @cover_the_song()
-  claim result.size == @parts.size and result.sum() == whole_song
+pub fn ExactShares.rounded(self, pool: Pool) -> List<Int> {
+  proved require @cover_the_pool()
+  claim result.size == @parts.size and result.sum() == pool
 
   // Nobody gains or loses as much as one hundredth.
-  claim every i, share in result { -@whole.value() < @shortfall(i, share) < @whole.value() }
+  claim every i, share in result {
+    -@whole.value() < @shortfall(pool, i, share) < @whole.value()
+  }
 
   // Everyone who is rounded up comes before everyone who isn't.
   claim every up in 0..result.size {
     every down in 0..result.size {
-      if @shortfall(up, result[up]) < 0 <= @shortfall(down, result[down]) {
-        comes_first(up, @shortfall(up, result[up] - 1), down, @shortfall(down, result[down]))
+      if @shortfall(pool, up, result[up]) < 0 <= @shortfall(pool, down, result[down]) {
+        comes_first(
+          up,
+          @shortfall(pool, up, result[up] - 1),
+          down,
+          @shortfall(pool, down, result[down]),
+        )
       }
     }
   }
@@ -49,21 +59,21 @@ pub fn ExactShares.rounded(self) -> List<Int> {
   for done, part in @parts {
     invariant shares.size == done and shortfalls.size == done
     invariant every i, short in shortfalls {
-      short.value() == @shortfall(i, shares[i]) and 0 <= short.value() < @whole.value()
+      short.value() == @shortfall(pool, i, shares[i]) and 0 <= short.value() < @whole.value()
     }
 
-    invariant total(shortfalls)
-      == whole_song * total(@parts[..done]) - shares.sum() * @whole.value()
+    invariant total(shortfalls) == pool * total(@parts[..done]) - shares.sum() * @whole.value()
 
-    division = part.mul_int(whole_song).div_rem_floor(@whole) else panic("the whole isn't 0")
+    division = part.mul_int(pool).div_rem_floor(@whole) else panic("the whole isn't 0")
     shares.push(division.quotient.to_int() else panic("no part is more than the whole"))
     shortfalls.push(division.remainder)
   }
 
-  while shares.sum() < whole_song {
+  while shares.sum() < pool {
     invariant shares.size == @parts.size and shortfalls.size == @parts.size
     invariant every i, short in shortfalls {
-      short.value() == @shortfall(i, shares[i]) and -@whole.value() < short.value() < @whole.value()
+      short.value() == @shortfall(pool, i, shares[i])
+        and -@whole.value() < short.value() < @whole.value()
     }
 
     invariant every up, over in shortfalls {
@@ -74,8 +84,8 @@ pub fn ExactShares.rounded(self) -> List<Int> {
       }
     }
 
-    invariant shares.sum() <= whole_song
-    invariant total(shortfalls) == (whole_song - shares.sum()) * @whole.value()
+    invariant shares.sum() <= pool
+    invariant total(shortfalls) == (pool - shares.sum()) * @whole.value()
 
     neediest = position_of_largest(shortfalls)
     shares[neediest] += 1

@@ -1,5 +1,7 @@
 fn round(parts: [Int]) -> List<Int> {
-  ExactShares { parts: parts.map(Integer.from_int), whole: Integer.from_int(parts.sum()) }.rounded()
+  ExactShares { parts: parts.map(Integer.from_int), whole: Integer.from_int(parts.sum()) }.rounded(
+    whole_song
+  )
 }
 
 test "shares that come out even are left alone" {

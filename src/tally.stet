@@ -2,6 +2,7 @@
 // the shares, and those only once the last ballot is in.
 import server/private_rows { Private }
 import ../share/method
+import ../share/rounding { whole_song }
 import ./account
 import ./ballot { Ballot }
 import ./sheet { Share, Shares }
@@ -17,7 +18,7 @@ pub fn shares(db: State, id: Str, song: Song) -> Shares? {
   spec table = saved_table(db, id, song)
   claim if result is some(drawn) {
     method.is_complete(table)
-      and method.is_split_of(hundredths_of(drawn), table)
+      and method.is_split_of(hundredths_of(drawn), table, whole_song)
       and drawn.size == song.writers.size
       and (every place, share in drawn {
         share.writer == song.writers[place] and share.name == (db.names.row(share.writer) else "")
@@ -97,6 +98,7 @@ pub proof fn own_ballot_never_changes_own_share(
       hundredths_of(first),
       other,
       hundredths_of(second),
+      whole_song,
       place,
     )
   }
