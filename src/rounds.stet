@@ -28,7 +28,8 @@ fn add_to_history(edit db: State, tx: Tx, id: Str, round: Int, cause: Cause) {
 
 pub fn draw_sheet_if_all_rated(edit db: State, edit tx: Tx, id: Str, song: Song) {
   shares = tally.shares(db, id, song) else return
-  db.sheets.insert((id, song.round), Sheet { details: song.details, shares, drawn_at: tx.now })
+  sheet = Sheet { details: song.details, shares, drawn_at: tx.now, fixed_shares: song.fixed_shares }
+  db.sheets.insert((id, song.round), sheet)
   move_to(edit db, edit tx, id, song, :reviewing)
 }
 

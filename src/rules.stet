@@ -71,6 +71,7 @@ pub fn sheets_follow_ballots(before: State, after: State) -> Bool {
     before.songs.get(id) is some(song)
       and song.is_at(:rating, round)
       and sheet.details == song.details
+      and sheet.fixed_shares == song.fixed_shares
       and tally.shares(after, id, song) == sheet.shares
   })
 }

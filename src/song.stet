@@ -1,4 +1,5 @@
 // A song, as it's saved. A form shows the message that follows each `where`.
+import ./fixed_share { FixedShares }
 
 pub type Title = Text
   where not it.is_blank() and it.char_count() <= 200, "Enter a title of up to 200 characters."
@@ -15,7 +16,8 @@ pub type Lineup = List<Text>
 pub type Stage = rating | reviewing | final | withdrawn
 
 // Rounds count from 1, and `since` is when the song reached its stage.
-pub data Song { details: Details, writers: Lineup, round: Int, stage: Stage, since: Moment }
+pub data Song { details: Details, writers: Lineup, round: Int, stage: Stage, since: Moment, fixed_shares: FixedShares = [] }
+  where fixed_share.fit(fixed_shares, writers)
 
 pub fn Song.is_at(self, stage: Stage, round: Int) -> Bool { @stage == stage and @round == round }
 

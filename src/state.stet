@@ -56,8 +56,8 @@ pub spec fn State.is_valid(self) -> Bool {
   }
 }
 
-// A song that's under review has a sheet of its title and its writers. So does one that's final,
-// and each of them has accepted that sheet.
+// A song that's under review has a sheet of its title, its fixed shares and its writers. So does
+// one that's final, and each of them has accepted that sheet.
 pub spec fn State.supports(self, id: Str, song: Song) -> Bool {
   if song.stage is :rating | :withdrawn { return true }
   sheet = @sheets.row((id, song.round)) else return false
@@ -66,6 +66,7 @@ pub spec fn State.supports(self, id: Str, song: Song) -> Bool {
   }
 
   sheet.details == song.details
+    and sheet.fixed_shares == song.fixed_shares
     and sheet.lists(song.writers)
     and (song.stage is :reviewing or is_accepted)
 }

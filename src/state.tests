@@ -1,6 +1,7 @@
 // These tests break each rule in rules.stet on purpose. The mutations never do, so nothing else
 // would notice if a rule were weakened or removed.
 import ./ballot { Points, Rating }
+import ./fixed_share { FixedShare, FixedShares, Outsider, Percentage }
 import ./sheet { Share }
 import ./song { Amendment, Cause, Details, Stage }
 
@@ -174,6 +175,37 @@ test "a sheet can't give the right shares to the wrong writers" {
   expect broken_by(before, "di", db => draw_sheet(edit db, split, writers: band.reversed())) == rule
 }
 
+fn sample(percentage: Percentage, name: Str = "Harbor Music") -> FixedShare {
+  FixedShare { holder: :outsider(Outsider { name }), percentage, reason: "Sample" }
+}
+
+fn production(writer: Str, percentage: Percentage) -> FixedShare {
+  FixedShare { holder: :writer(writer), percentage, reason: "Production" }
+}
+
+test "a sheet has its song's fixed shares, and the ratings divide only the rest" {
+  rule = "a sheet has the shares that everyone's ratings give"
+  song = Song { ..song_at(:rating), fixed_shares: [sample(20), production("bo", 40)] }
+  var before = just_people()
+  before.songs.put("s", song)
+  for rater in band { put_ballot(edit before, rater, cowriters_of(rater)) }
+
+  sheets: List<(List<Size>, FixedShares, Text?)> = [
+    ([1000, 5000, 1000, 1000], song.fixed_shares, none),
+    ([2000, 2000, 2000, 2000], song.fixed_shares, rule),
+    ([1000, 5000, 1000, 1000], [sample(20, name: "Mal"), production("bo", 40)], rule),
+    ([2500, 2500, 2500, 2500], [], rule),
+  ]
+  for (split, fixed_shares, broken) in sheets {
+    shares = List.filled_by(4, i => Share { writer: band[i], name: band[i], hundredths: split[i] })
+    sheet = Sheet { details: song.details, shares, drawn_at: Moment.epoch(), fixed_shares }
+    expect broken == broken_by(before, "di", db => {
+      db.sheets.put(("s", 1), sheet)
+      db.songs.put("s", Song { ..song, stage: :reviewing })
+    })
+  }
+}
+
 fn put_acceptance(edit db: State, writer: Str, round: Int) {
   db.acceptances.put(("s", round, writer), Moment.epoch())
 }
@@ -329,6 +361,11 @@ test "a new build only starts if each song has the sheet and the acceptances tha
   }
 
   expect rules.stages_are_supported(db)
-  _ = db.songs.update("s", song => { song.details.title = "Other" })
+  if each(true, false) {
+    _ = db.songs.update("s", song => { song.details.title = "Other" })
+  } else {
+    db.songs.put("s", Song { ..song_at(:final), fixed_shares: [sample(20)] })
+  }
+
   expect not rules.stages_are_supported(db)
 }

@@ -5,23 +5,35 @@ import ../share/method
 import ../share/rounding { whole_song }
 import ./account
 import ./ballot { Ballot }
-import ./sheet { Share, Shares }
+import ./fixed_share { held_by, held_by_outsiders, pool_after }
+import ./sheet { Share }
 import ./song { Song }
 import ./state { State }
 
-// Returns none until every writer has rated in the song's present round.
-pub fn shares(db: State, id: Str, song: Song) -> Shares? {
+// Returns the writers' whole shares, or none until they've all rated in the song's present round.
+pub fn shares(db: State, id: Str, song: Song) -> List<Share>? {
   claim (result is not none)
     == (every writer in song.writers { db.ballots.row((id, song.round, writer)) is not none })
 
-  // Each writer has their own name, and the share that the method gives them.
+  // Each writer has their own name, and their fixed share on top of what the method gives them.
   spec table = saved_table(db, id, song)
   claim if result is some(drawn) {
     method.is_complete(table)
-      and method.is_split_of(hundredths_of(drawn), table, whole_song)
+      and method.is_split_of(rated_parts(drawn, song), table, pool_after(song.fixed_shares))
       and drawn.size == song.writers.size
       and (every place, share in drawn {
         share.writer == song.writers[place] and share.name == (db.names.row(share.writer) else "")
+      })
+  }
+
+  // Whatever anyone rates, no writer gets less than they were promised, and the writers get all that
+  // wasn't promised to outsiders.
+  claim if result is some(drawn) {
+    drawn.sum(share => share.hundredths) + held_by_outsiders(song.fixed_shares) == whole_song
+      and (every promised in song.fixed_shares {
+        if promised.holder is :writer(id_of_holder) {
+          any share in drawn { share.writer == id_of_holder and share.hundredths >= promised.percentage.units }
+        }
       })
   }
 
@@ -38,11 +50,13 @@ pub fn shares(db: State, id: Str, song: Song) -> Shares? {
   }
 
   prove rows == table
-  split = method.split(rows)
+
+  // Fixed shares are whole hundredths, so adding them after the rounding is the same as before it.
+  split = method.split(rows, pool: pool_after(song.fixed_shares))
   List.filled_by(split.size, i => Share {
     writer: song.writers[i],
     name: account.name_of(db, song.writers[i]),
-    hundredths: split[i],
+    hundredths: split[i] + held_by(song.fixed_shares, song.writers[i]),
   })
 }
 
@@ -66,7 +80,10 @@ spec fn saved_points(row: Private<Ballot>?, writer: Str) -> Int {
   stored.read(private_rows.read_as(stored.owner))?.points_for(writer) else 0
 }
 
-pub spec fn hundredths_of(drawn: [Share]) -> List<Int> { drawn.map(share => Int(share.hundredths)) }
+// What's left of each share without its writer's fixed one.
+pub spec fn rated_parts(drawn: [Share], song: Song) -> List<Int> {
+  drawn.map(share => Int(share.hundredths) - held_by(song.fixed_shares, share.writer))
+}
 
 // If two sets of saved ballots differ only in one writer's, that writer's exact share is the same
 // fraction in both, and their line on the sheet differs by one hundredth at most.
@@ -95,10 +112,10 @@ pub proof fn own_ballot_never_changes_own_share(
     method.own_ratings_never_change_own_share(one, other, place)
     method.equal_shares_round_closely(
       one,
-      hundredths_of(first),
+      rated_parts(first, song),
       other,
-      hundredths_of(second),
-      whole_song,
+      rated_parts(second, song),
+      pool_after(song.fixed_shares),
       place,
     )
   }

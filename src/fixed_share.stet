@@ -1,0 +1,58 @@
+// A part of a song that's promised to someone before anyone rates, as it's saved. A form shows the
+// message that follows each `where`.
+import ../share/rounding { Pool, whole_song }
+import ./credits { Credit }
+import ./state { UserName }
+
+// Its `units` are hundredths of a percent.
+pub type Percentage = Decimal(2)
+  where 0.01 <= it <= 99.99, "Enter a percentage from 0.01 to 99.99, with two decimals at most."
+
+pub type Reason = Text
+  where not it.is_blank() and it.char_count() <= 200, "Enter a reason of up to 200 characters."
+
+// Someone who is paid without being one of the song's writers. They have no account.
+pub data Outsider { name: UserName, credit: Credit = Credit {} }
+
+// A writer is given by their account's id.
+pub type Holder = writer(Text) | outsider(Outsider)
+
+pub data FixedShare { holder: Holder, percentage: Percentage, reason: Reason }
+
+pub const max_fixed_shares = 10
+
+// In the order that they were entered.
+pub type FixedShares = List<FixedShare>
+  where it.size <= max_fixed_shares and total_of(it) < whole_song
+
+pub fn total_of(shares: [FixedShare]) -> Int { shares.sum(share => share.percentage.units) }
+
+// What's left for the ratings to divide.
+pub fn pool_after(shares: FixedShares) -> Pool { whole_song - total_of(shares) }
+
+pub fn FixedShare.is_held_by(self, writer: Str) -> Bool { @holder is :writer(id) and id == writer }
+
+// The hundredths that a writer gets on top of what the ratings give them.
+pub fn held_by(shares: [FixedShare], writer: Str) -> Int {
+  shares.sum(share => if share.is_held_by(writer) { share.percentage.units } else { 0 })
+}
+
+pub fn held_by_outsiders(shares: [FixedShare]) -> Int {
+  shares.sum(share => if share.holder is :outsider(_) { share.percentage.units } else { 0 })
+}
+
+// Whether each holder is one of these writers or an outsider, and has only one.
+pub fn fit(shares: [FixedShare], writers: [Text]) -> Bool {
+  shares.all(share => {
+    (share.holder is not :writer(_) or writers.any(writer => share.is_held_by(writer)))
+      and shares.count(other => other.holder.id() == share.holder.id()) == 1
+  })
+}
+
+// Tells one holder from another, so it leaves out an outsider's details for payment.
+pub fn Holder.id(self) -> Text {
+  match self {
+    :writer(id) => "writer {id}"
+    :outsider(outsider) => "outsider {outsider.name}"
+  }
+}
