@@ -4,6 +4,7 @@ import server/backend { Password, Session, User }
 import ../share/joining { anyone_may_join }
 import ./access
 import ./account_mail
+import ./fixed_share { Holder }
 import ./namesakes
 import ./state { database, State }
 
@@ -12,6 +13,13 @@ pub type UserName = state.UserName
 pub fn name_of(db: State, user_id: Str) -> Text { db.names.get(user_id) else "" }
 
 pub fn names_of(db: State, user_ids: [Text]) -> List<Text> { user_ids.map(id => name_of(db, id)) }
+
+pub fn name_of_holder(db: State, holder: Holder) -> Text {
+  match holder {
+    :writer(id) => name_of(db, id)
+    :outsider(outsider) => outsider.name
+  }
+}
 
 export query my_name(user: User, db: State) -> Text { name_of(db, user.id) }
 

@@ -4,7 +4,8 @@ import server/scenarios { TestClient }
 import ./account { signed_in }
 import ./ballot { Points, Rating }
 import ./decisions
-import ./manage { Listing, Position }
+import ./fixed_share { FixedShare }
+import ./manage { Listing, Position, ShareRow }
 import ./people { invited }
 import ./progress { Progress }
 import ./ratings { OwnRatings }
@@ -34,13 +35,14 @@ pub fn Band.new(suffix: Str = "") -> Band {
 pub fn Band.players(self) -> List<Player> { [@ann, @bo, @cy, @di] }
 pub fn Band.ids(self) -> List<Text> { @players().map(it => copy it.id) }
 
-pub fn listing(title: Str, writers: List<Text>) -> Listing {
-  Listing { details: Details { title, artist: "The Larks" }, writers }
+pub fn listing(title: Str, writers: List<Text>, fixed: [FixedShare] = []) -> Listing {
+  fixed_shares = List.filled_by(fixed.size, i => ShareRow { id: "{i}", share: fixed[i] })
+  Listing { details: Details { title, artist: "The Larks" }, writers, fixed_shares }
 }
 
 // Returns the song's id.
-pub fn Band.list_song(self, title: Str = "Tin Roof") -> Text {
-  @admin.send(Server.manage.add(listing(title, @ids())))
+pub fn Band.list_song(self, title: Str = "Tin Roof", fixed: [FixedShare] = []) -> Text {
+  @admin.send(Server.manage.add(listing(title, @ids(), fixed: fixed)))
 }
 
 pub fn Band.progress(self, id: Str) -> Progress { @admin.send(Server.progress.of_song(id)) }
@@ -74,8 +76,8 @@ pub fn Band.rate_all(self, id: Str, points: [List<Points>]) {
 }
 
 // Returns the id of a song whose first sheet, from `uneven_ratings`, is under review.
-pub fn Band.rated_song(self, title: Str = "Tin Roof") -> Text {
-  id = @list_song(title)
+pub fn Band.rated_song(self, title: Str = "Tin Roof", fixed: [FixedShare] = []) -> Text {
+  id = @list_song(title, fixed: fixed)
   @rate_all(id, uneven_ratings)
   id
 }
@@ -108,18 +110,23 @@ pub fn Band.position(self, id: Str) -> Seen<Position> {
   Seen.of(Position { song_id: id, round: song.round, stage: song.stage })
 }
 
-pub fn Band.amending(self, id: Str, title: Str, writers: List<Text>) -> ExportCall<Listing> {
+pub fn Band.amending(self, id: Str, title: Str, writers: List<Text>, fixed: [FixedShare] = []) -> ExportCall<Listing> {
   song = @progress(id)
-  shown = Listing { details: song.details, writers: song.writers.map(writer => copy writer.id) }
-  Server.manage.amend(@position(id), Edit.of(shown, listing(title, writers)))
+  shown = Listing { details: song.details, writers: song.writers.map(writer => copy writer.id), fixed_shares: song.promises.map(it => ShareRow { id: it.id, share: it.share }) }
+  Server.manage.amend(@position(id), Edit.of(shown, listing(title, writers, fixed: fixed)))
 }
 
 pub fn Band.amend(self, id: Str, title: Str, writers: List<Text>) {
   _ = @admin.send(@amending(id, title, writers))
 }
 
-pub fn Band.final_song(self, title: Str = "Tin Roof") -> Text {
-  id = @rated_song(title)
+// Saves the song with these fixed shares in place of the ones that it has.
+pub fn Band.promise(self, id: Str, fixed: [FixedShare]) {
+  _ = @admin.send(@amending(id, @progress(id).details.title, @ids(), fixed: fixed))
+}
+
+pub fn Band.final_song(self, title: Str = "Tin Roof", fixed: [FixedShare] = []) -> Text {
+  id = @rated_song(title, fixed: fixed)
   for member in @players() { member.accept(id, 1) }
   id
 }

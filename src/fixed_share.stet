@@ -49,6 +49,15 @@ pub fn fit(shares: [FixedShare], writers: [Text]) -> Bool {
   })
 }
 
+// Whether both give the same holders the same percentages, which is what writers rate by.
+pub fn same_promises(a: [FixedShare], b: [FixedShare]) -> Bool {
+  a.all(share => share.is_kept_by(b)) and b.all(share => share.is_kept_by(a))
+}
+
+fn FixedShare.is_kept_by(self, shares: [FixedShare]) -> Bool {
+  shares.any(other => other.holder.id() == @holder.id() and other.percentage == @percentage)
+}
+
 // Tells one holder from another, so it leaves out an outsider's details for payment.
 pub fn Holder.id(self) -> Text {
   match self {

@@ -5,14 +5,18 @@ import server/backend { After, Staff, Tx }
 import ./access
 import ./account
 import ./account_mail
+import ./fixed_share { FixedShare, FixedShares, Reason, max_fixed_shares, same_promises }
 import ./namesakes
 import ./notices
 import ./rounds
 import ./song { Amendment, Details, Lineup, Song, Stage, Title }
-import ./state { State }
+import ./state { State, UserName }
 
 // A song as its form has it. `writers` are accounts' ids.
-pub data Listing { details: Details, writers: List<Text> }
+pub data Listing { details: Details, writers: List<Text>, fixed_shares: List<ShareRow> = [] }
+
+// `id` only tells the form's rows apart, and isn't saved. A saved share's row has its holder's id.
+pub data ShareRow { key id: Text, share: FixedShare }
 
 // Where a song stood when an administrator decided to change it. What a change sets aside depends
 // on that, so it's refused if the song has moved on.
@@ -23,8 +27,9 @@ export mutation add(_: Staff, edit db: State, edit tx: Tx, listing: Listing) -> 
   writers = lineup_of(listing.writers)
   check_can_take_part(db, tx, writers)
   namesakes.check_newcomers(db, writers, writers)
+  fixed_shares = fixed_shares_of(db, listing.fixed_shares, writers)
   id = tx.new_id()
-  rounds.open_first(edit db, edit tx, id, trimmed(listing.details), writers)
+  rounds.open_first(edit db, edit tx, id, trimmed(listing.details), writers, fixed_shares)
   id
 }
 
@@ -40,7 +45,7 @@ export mutation amend(
     fail calls.invalid("Reinstate this song before you change it.")
   }
 
-  listing = change.over(Listing { details: song.details, writers: song.writers })
+  listing = change.over(listing_of(song))
   chosen = lineup_of(listing.writers)
   newcomers = not_among(chosen, song.writers)
   check_can_take_part(db, tx, newcomers)
@@ -48,14 +53,27 @@ export mutation amend(
 
   // The same people in another order aren't a change, since that only comes from picking one again.
   writers = if chosen.sorted() == song.writers.sorted() { song.writers } else { chosen }
-  amended = Song { ..song, details: trimmed(listing.details), writers }
-  if song.stage is :rating and writers == song.writers {
+  entered = fixed_shares_of(db, listing.fixed_shares, writers)
+
+  // Nor are the same fixed shares.
+  is_reordered =
+    entered.size == song.fixed_shares.size and entered.all(share => song.fixed_shares.has(share))
+  fixed_shares = if is_reordered { song.fixed_shares } else { entered }
+  amended = Song { ..song, details: trimmed(listing.details), writers, fixed_shares }
+  if song.stage is :rating
+      and writers == song.writers
+      and same_promises(song.fixed_shares, fixed_shares) {
     db.songs.put(id, amended)
   } else if amended != song {
     start_over(edit db, edit tx, id, song, amended)
   }
 
-  Listing { details: amended.details, writers }
+  listing_of(amended)
+}
+
+fn listing_of(song: Song) -> Listing {
+  fixed_shares = song.fixed_shares.map(share => ShareRow { id: share.holder.id(), share })
+  Listing { details: song.details, writers: song.writers, fixed_shares }
 }
 
 fn start_over(edit db: State, edit tx: Tx, id: Str, was: Song, amended: Song) {
@@ -120,6 +138,31 @@ fn lineup_of(writers: List<Text>) -> Lineup {
   Lineup.of(writers) else fail calls.invalid("Choose four or more different writers.")
 }
 
+fn fixed_shares_of(db: State, rows: [ShareRow], writers: [Text]) -> FixedShares {
+  claim if succeeds { fixed_share.fit(result, writers) }
+
+  if rows.size > max_fixed_shares {
+    fail calls.invalid("A song can have {max_fixed_shares} fixed shares at most.")
+  }
+
+  shares = rows.map(row => trimmed_share(row.share))
+  for share in shares {
+    name = account.name_of_holder(db, share.holder)
+    if share.holder is :writer(id) and not writers.has(id) {
+      who = if name.is_empty() { "Someone" } else { name }
+      fail calls.invalid(
+        "{who} can't hold a writer's fixed share without being one of the song's writers. Remove that share."
+      )
+    }
+
+    if shares.count(other => other.holder.id() == share.holder.id()) != 1 {
+      fail calls.invalid("{name} can only hold one fixed share.")
+    }
+  }
+
+  FixedShares.of(shares) else fail calls.invalid("Fixed shares have to total less than 100%.")
+}
+
 // A song would wait forever for a writer who can't sign in.
 fn check_can_take_part(db: State, tx: Tx, writers: [Text]) {
   for id in writers {
@@ -136,4 +179,14 @@ fn check_can_take_part(db: State, tx: Tx, writers: [Text]) {
 fn trimmed(details: Details) -> Details {
   title = Title.of(unicode.trim(details.title)) else fail calls.invalid("Enter a title.")
   Details { title, artist: unicode.trim(details.artist) }
+}
+
+fn trimmed_share(take share: FixedShare) -> FixedShare {
+  share.reason = Reason.of(unicode.trim(share.reason)) else fail calls.invalid("Enter a reason.")
+  if edit share.holder is :outsider(outsider) {
+    outsider.name =
+      UserName.of(unicode.trim(outsider.name)) else fail calls.invalid("Enter the outsider's name.")
+  }
+
+  share
 }

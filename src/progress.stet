@@ -2,6 +2,7 @@
 import server/backend { User }
 import ./access
 import ./account
+import ./fixed_share { FixedShare }
 import ./rounds
 import ./song { Cause, Details, Stage }
 import ./state { State }
@@ -9,6 +10,9 @@ import ./versions { SplitSheet }
 
 // A writer is done once they've done what the song's stage asks of them.
 pub data Writer { key id: Text, name: Text, is_me: Bool, is_done: Bool }
+
+// A fixed share, with its holder's id and their present name.
+pub data Promise { key id: Text, name: Text, share: FixedShare }
 
 pub data Round {
   key number: Int,
@@ -24,6 +28,8 @@ pub data Progress {
   round: Int,
   stage: Stage,
   writers: List<Writer>,
+  promises: List<Promise>,
+  pool: Int,  // the hundredths of a percent that the promises leave to divide
   sheet: SplitSheet?,
   history: List<Round>,
   may_manage: Bool,
@@ -46,6 +52,18 @@ export query of_song(user: User, db: State, id: Text) -> Progress {
       })
   }
 
+  // Writers rate with these in mind.
+  claim if succeeds and db.songs.row(id) is some(saved) {
+    result.promises.size == saved.fixed_shares.size
+      and result.pool + saved.fixed_shares.sum(share => share.percentage.units) == 10_000
+      and (every place, promise in result.promises {
+        promise.share == saved.fixed_shares[place] and promise.name == match promise.share.holder {
+          :writer(holder) => db.names.row(holder) else ""
+          :outsider(holder) => holder.name
+        }
+      })
+  }
+
   claim if succeeds and result.sheet is some(shown) { shown.shows(db, user, id, result.round) }
   claim if succeeds and db.is_valid() and result.stage is :final {
     result.sheet is some(shown) and shown.is_agreed(db)
@@ -63,6 +81,12 @@ export query of_song(user: User, db: State, id: Text) -> Progress {
       is_me: writer_id == user.id,
       is_done: not rounds.is_waiting_for(db, id, song, writer_id),
     }),
+    promises: song.fixed_shares.map(share => Promise {
+      id: share.holder.id(),
+      name: account.name_of_holder(db, share.holder),
+      share,
+    }),
+    pool: fixed_share.pool_after(song.fixed_shares),
     sheet: versions.find(db, user, id, song, song.round),
     history: history(db, id),
     may_manage: access.is_admin(user) and song.stage != :final,

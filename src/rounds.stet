@@ -1,13 +1,14 @@
 // How a song moves from one stage to the next. The caller has already checked who is asking.
 import server/saved_state { Tx }
+import ./fixed_share { FixedShares }
 import ./notices
 import ./sheet { Sheet }
 import ./song { Cause, Details, Lineup, Opening, Song, Stage }
 import ./state { State }
 import ./tally
 
-pub fn open_first(edit db: State, edit tx: Tx, id: Str, details: Details, writers: Lineup) {
-  song = Song { details, writers, round: 1, stage: :rating, since: tx.now }
+pub fn open_first(edit db: State, edit tx: Tx, id: Str, details: Details, writers: Lineup, fixed_shares: FixedShares) {
+  song = Song { details, writers, round: 1, stage: :rating, since: tx.now, fixed_shares }
   db.songs.insert(id, song)
   add_to_history(edit db, tx, id, 1, :listed)
   notices.queue(edit tx, writers, :time_to_rate, id, song)

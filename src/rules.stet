@@ -2,6 +2,7 @@
 // the saved data from `before` to `after`, keeps its rule.
 import server/private_rows
 import server/saved_state { Tx }
+import ./fixed_share { same_promises }
 import ./namesakes { has_namesake }
 import ./roles { Role }
 import ./rounds
@@ -109,8 +110,9 @@ pub fn rounds_go_forward(before: State, after: State) -> Bool {
     was = old_song else return now.is_at(:rating, 1)
     if now.round != was.round { return now.round > was.round and now.stage == :rating }
     now.writers == was.writers
+      and same_promises(was.fixed_shares, now.fixed_shares)
       and may_follow(was.stage, now.stage)
-      and (now.stage == :rating or now.details == was.details)
+      and (now.stage == :rating or (now.details == was.details and now.fixed_shares == was.fixed_shares))
       and (now.stage != :reviewing or after.sheets.has((id, now.round)))
   })
 }
@@ -144,7 +146,7 @@ fn is_stalled(db: State, id: Str, stage: Stage) -> Bool {
 pub fn ratings_are_kept(before: State, after: State) -> Bool {
   after.songs.all_changes(before.songs, (_, old_song, new_song) => {
     (some(was), some(now)) = (old_song, new_song) else return true
-    was.stage != :rating or now.round == was.round or now.writers != was.writers
+    was.stage != :rating or now.round == was.round or now.writers != was.writers or not same_promises(was.fixed_shares, now.fixed_shares)
   })
 }
 
@@ -176,7 +178,7 @@ pub fn causes_are_true(before: State, after: State, tx: Tx) -> Bool {
 
 fn explains(cause: Cause, before: Song?, now: Song, tx: Tx) -> Bool {
   was = before else return cause is :listed
-  is_amended = now.writers != was.writers or now.details != was.details
+  is_amended = now.writers != was.writers or now.details != was.details or now.fixed_shares != was.fixed_shares
   match cause {
     :listed => false
     :called(_) => was.stage == :reviewing and was.writers.has(tx.user_id) and not is_amended
@@ -235,6 +237,7 @@ fn is_writers_step(before: Song?, after: Song?, tx: Tx) -> Bool {
   was.writers.has(tx.user_id)
     and now.details == was.details
     and now.writers == was.writers
+    and now.fixed_shares == was.fixed_shares
     and was.stage != :withdrawn
     and now.stage != :withdrawn
 }

@@ -171,7 +171,7 @@ pub State is saved_state.Stored {
     proved require moves_on
 
     kept = tx.keeps_rule(
-      "only a change of writers restarts a round that's being rated",
+      "only a change of writers or fixed shares restarts a round that's being rated",
       rules.ratings_are_kept(before, after),
     )
     proved require kept

@@ -1,7 +1,7 @@
 // These tests break each rule in rules.stet on purpose. The mutations never do, so nothing else
 // would notice if a rule were weakened or removed.
 import ./ballot { Points, Rating }
-import ./fixed_share { FixedShare, FixedShares, Outsider, Percentage }
+import ./fixed_share { FixedShare, FixedShares, production, sample }
 import ./sheet { Share }
 import ./song { Amendment, Cause, Details, Stage }
 
@@ -175,14 +175,6 @@ test "a sheet can't give the right shares to the wrong writers" {
   expect broken_by(before, "di", db => draw_sheet(edit db, split, writers: band.reversed())) == rule
 }
 
-fn sample(percentage: Percentage, name: Str = "Harbor Music") -> FixedShare {
-  FixedShare { holder: :outsider(Outsider { name }), percentage, reason: "Sample" }
-}
-
-fn production(writer: Str, percentage: Percentage) -> FixedShare {
-  FixedShare { holder: :writer(writer), percentage, reason: "Production" }
-}
-
 test "a sheet has its song's fixed shares, and the ratings divide only the rest" {
   rule = "a sheet has the shares that everyone's ratings give"
   song = Song { ..song_at(:rating), fixed_shares: [sample(20), production("bo", 40)] }
@@ -304,7 +296,7 @@ test "a round is opened in your own name, and stays in the history" {
   expect broken_by(before, "bo", db => db.songs.put("s", next)) == rule
 }
 
-test "only a change of writers restarts a round that's being rated" {
+test "only a change of writers or fixed shares restarts a round that's being rated" {
   (by, cause) = (each("ann", "admin"), each(Cause.called(""), amended))
   next = Song {
     ..song_at(:rating, 2),
@@ -312,7 +304,46 @@ test "only a change of writers restarts a round that's being rated" {
   }
 
   expect broken_by(state_at(:rating), by, db => open_round(edit db, next, cause, by))
-    == "only a change of writers restarts a round that's being rated"
+    == "only a change of writers or fixed shares restarts a round that's being rated"
+}
+
+test "holders and percentages only change with the round, and only by an administrator" {
+  in_order = "a round goes forward, with the same writers and the same sheet"
+  song = Song { ..song_at(:rating), fixed_shares: [sample(20), production("bo", 10)] }
+  var before = just_people()
+  before.songs.put("s", song)
+
+  changes: List<FixedShares> = [
+    [sample(20)],
+    [sample(25), production("bo", 10)],
+    [sample(20), production("cy", 10)],
+    [sample(20, name: "Mal"), production("bo", 10)],
+    [sample(20), production("bo", 10), production("ann", 1)],
+  ]
+  for fixed_shares in changes {
+    expect broken_by(before, "admin", db => db.songs.put("s", Song { ..song, fixed_shares }))
+      == in_order
+    next = Song { ..song, fixed_shares, round: 2 }
+    expect broken_by(before, "admin", db => open_round(edit db, next, amended, "admin")) is none
+    expect broken_by(before, "ann", db => open_round(edit db, next, amended, "ann"))
+      == "only an administrator lists, changes or withdraws a song"
+  }
+
+  // A new reason neither cuts a round short nor gets in under its sheet.
+  reworded = Song {
+    ..song,
+    fixed_shares: [FixedShare { ..sample(20), reason: "Loop" }, production("bo", 10)],
+  }
+
+  expect broken_by(before, "admin", db => db.songs.put("s", reworded)) is none
+  expect broken_by(
+    before,
+    "admin",
+    db => open_round(edit db, Song { ..reworded, round: 2 }, amended, "admin"),
+  ) == "only a change of writers or fixed shares restarts a round that's being rated"
+  put_sheet(edit before, List.filled(4, Size(2500)))
+  expect broken_by(before, "admin", db => db.songs.put("s", Song { ..reworded, stage: :reviewing }))
+    == in_order
 }
 
 test "a round begins for the reason that the history gives" {

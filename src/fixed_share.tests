@@ -1,0 +1,186 @@
+// Entering fixed shares, and changing them.
+import json
+import tasks
+import server/scenarios
+import ./band { Band, accepting, listing, player, uneven_ratings }
+import ./catalog
+import ./main { play }
+import ./manage
+
+pub fn sample(
+  percentage: Percentage,
+  name: Str = "Harbor Music",
+  ipi: Str = "00123456789",
+) -> FixedShare {
+  outsider = Outsider { name, credit: Credit { ipi } }
+  FixedShare { holder: :outsider(outsider), percentage, reason: "Sample" }
+}
+
+pub fn production(writer: Str, percentage: Percentage) -> FixedShare {
+  FixedShare { holder: :writer(writer), percentage, reason: "Production" }
+}
+
+// Checks that neither a new song nor an edit can have these, and that nothing is saved.
+pub fn expect_refusal(band: Band, id: Str, fixed: [FixedShare], reason: Str) {
+  (song, songs) = (band.progress(id), band.admin.send(Server.catalog.list()))
+  adding = Server.manage.add(listing("Other", band.ids(), fixed: fixed))
+  expect band.admin.send(adding) fails e and e.message == reason
+  expect band.promise(id, fixed) fails e and e.message == reason
+  expect band.progress(id) == song and band.admin.send(Server.catalog.list()) == songs
+}
+
+fn fixed_shares(band: Band, id: Str) -> List<FixedShare> {
+  band.progress(id).promises.map(promise => copy promise.share)
+}
+
+test "fixed shares that don't fit together are refused, with the reason" with scenarios {
+  play(() => {
+    band = Band()
+    (id, bo) = (band.list_song(), band.bo.id)
+    eleven = List.filled_by(11, i => sample(1, name: "Label {i}"))
+    refusals: List<(List<FixedShare>, Text)> = [
+      ([sample(60), production(bo, 40)], "Fixed shares have to total less than 100%."),
+      (eleven, "A song can have 10 fixed shares at most."),
+      ([production(bo, 5), production(bo, 10)], "Bo can only hold one fixed share."),
+      ([sample(5), sample(5, ipi: "")], "Harbor Music can only hold one fixed share."),
+      (
+        [production("nobody", 5)],
+        "Someone can't hold a writer's fixed share without being one of the song's writers. Remove that share.",
+      ),
+    ]
+    for (fixed, reason) in refusals { expect_refusal(band, id, fixed, reason) }
+
+    for fixed in [eleven[..10].list(), [sample(60), production(bo, 39.99)], [sample(0.01)]] {
+      band.promise(id, fixed)
+      expect fixed_shares(band, id) == fixed
+    }
+  })
+}
+
+// The types rule these out, so this writes the request by hand.
+test "a direct request with a field that isn't valid is refused, with the reason" with scenarios {
+  play(() => {
+    band = Band()
+    valid = `{"listing": {"details": {"title": "Tin Roof", "artist": ""}, "writers": `
+      + json.encode(band.ids())
+      + `, "fixed_shares": [{"id": "", "share": {"percentage": 20, "reason": "Sample", `
+      + `"holder": {"outsider": {"name": "Harbor Music", "credit": {"ipi": "123456789"}}}}}]}}`
+    refusals: List<(Text, Text, Text)> = [
+      (": 20", ": 0", "Enter a percentage from 0.01 to 99.99"),
+      (": 20", ": -5", "Enter a percentage from 0.01 to 99.99"),
+      (": 20", ": 100", "Enter a percentage from 0.01 to 99.99"),
+      (": 20", ": 12.345", "at most 2 digits after the point"),
+      ("Sample", " ", "Enter a reason of up to 200 characters."),
+      ("Sample", "é".repeat(201), "Enter a reason of up to 200 characters."),
+      ("Harbor Music", "", "Enter a name of up to 100 characters."),
+      (`"123456789"`, `"12345"`, "An IPI number has 9 to 11 digits."),
+    ]
+    for (good, bad, reason) in refusals {
+      reply = band.admin.post("/_calls/manage/add", valid.replace(good, bad))
+      expect reply.status() == 400 and reply.contains(reason)
+    }
+
+    expect band.admin.send(Server.catalog.list()).is_empty()
+    longest = valid.replace("Sample", "é".repeat(200))
+    expect band.admin.post("/_calls/manage/add", longest).status() == 200
+  })
+}
+
+test "an outsider isn't a fourth writer, and a writer can't give herself a share" with scenarios {
+  play(() => {
+    band = Band()
+    id = band.list_song()
+    adding = Server.manage.add(listing("Trio", band.ids()[..3], fixed: [sample(20)]))
+    expect band.admin.send(adding) fails e and e.message == "Choose four or more different writers."
+
+    grab = band.amending(id, "Tin Roof", band.ids(), fixed: [production(band.ann.id, 10)])
+    expect band.ann.client.send(grab) fails e and e.kind is :forbidden
+    expect fixed_shares(band, id).is_empty() and band.admin.send(Server.catalog.list()).size == 1
+  })
+}
+
+test "details change as a title does, and a new holder cuts a round short" with scenarios {
+  play(() => {
+    band = Band()
+    id = band.list_song(fixed: [sample(20)])
+    for i in 0..2 { band.players()[i].rate(id, uneven_ratings[i]) }
+    corrected = sample(20, ipi: "00987654321")
+    band.promise(id, [corrected])
+    expect band.progress(id).round == 1 and band.done(id) == ["Ann", "Bo"]
+
+    for i in 2..4 { band.players()[i].rate(id, uneven_ratings[i]) }
+    band.promise(id, [corrected])
+    expect (band.progress(id).stage, band.progress(id).round) == (:reviewing, 1)
+
+    reworded = FixedShare { ..corrected, reason: "Drum loop" }
+    band.promise(id, [reworded])
+    expect (band.progress(id).stage, band.progress(id).round) == (:rating, 2)
+
+    band.ann.rate(id, uneven_ratings[0])
+    band.promise(id, [reworded, production(band.bo.id, 10)])
+    expect band.progress(id).round == 3 and band.done(id).is_empty()
+  })
+}
+
+test "the same shares in another order, or with spaces around a text, are no change"
+    with scenarios {
+  play(() => {
+    band = Band()
+    fixed = [sample(20), sample(5, name: "Quay Songs"), production(band.bo.id, 10)]
+    id = each(band.list_song(fixed: fixed), band.rated_song(fixed: fixed))
+    song = band.progress(id)
+    band.promise(id, fixed.reversed())
+    band.promise(
+      id,
+      [FixedShare { ..sample(20, name: " Harbor Music "), reason: "Sample " }] + fixed[1..],
+    )
+    expect band.progress(id) == song
+  })
+}
+
+test "a writer who holds a share is only taken off by an edit that removes it" with scenarios {
+  play(() => {
+    (band, ed) = (Band(), player("Ed"))
+    fixed = [production(band.bo.id, 10)]
+    id = band.list_song(fixed: fixed)
+    (song, recast) = (band.progress(id), Band { ..band, bo: ed })
+    expect recast.promise(id, fixed) fails e and e.message.starts_with("Bo can't hold a writer's")
+    expect band.progress(id) == song
+
+    recast.promise(id, [])
+    expect band.progress(id).round == 2 and fixed_shares(band, id).is_empty()
+  })
+}
+
+test "an edit from a form that hasn't seen another's fixed share doesn't undo it" with scenarios {
+  play(() => {
+    band = Band()
+    id = band.list_song(fixed: [sample(20)])
+    from_old_screen = band.amending(id, "Slate Roof", band.ids(), fixed: [sample(20)])
+    band.promise(id, [sample(20, ipi: "00987654321")])
+    expect band.admin.send(from_old_screen) fails e and e.code == "changed_elsewhere"
+  })
+}
+
+test "of the last acceptance and a new percentage at the same moment, just one counts"
+    with scenarios {
+  play(() => {
+    band = Band()
+    id = band.rated_song(fixed: [sample(20)])
+    for member in band.players()[..3] { member.accept(id, 1) }
+    raising = band.amending(id, "Tin Roof", band.ids(), fixed: [sample(25)])
+    worked = simulate(only: [], () => tasks.map_index(2, i => {
+      reply = if i == 0 {
+        band.di.client.post_call(accepting(id, 1))
+      } else {
+        band.admin.post_call(raising)
+      }
+
+      reply.status() == 200
+    }))
+
+    expect worked[0] != worked[1]
+    expect (band.progress(id).stage, fixed_shares(band, id))
+      == if worked[0] { (:final, [sample(20)]) } else { (:rating, [sample(25)]) }
+  })
+}
