@@ -160,6 +160,7 @@ fn fixed_shares_of(db: State, rows: [ShareRow], writers: [Text]) -> FixedShares 
     }
   }
 
+  namesakes.check_outsiders(db, writers, shares)
   FixedShares.of(shares) else fail calls.invalid("Fixed shares have to total less than 100%.")
 }
 

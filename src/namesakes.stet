@@ -1,8 +1,9 @@
-// Writers know one another only by name, on the rating form and on a sheet.
+// Writers know one another and a song's outsiders only by name, on the rating form and on a sheet.
 import calls
 import unicode
 import server/store
 import ./account
+import ./fixed_share { FixedShare }
 import ./state { State, UserName }
 
 // Call this before adding writers to a song. `lineup` includes them.
@@ -16,6 +17,27 @@ pub fn check_newcomers(db: State, newcomers: [Text], lineup: [Text]) {
 pub fn check_new_name(db: State, writer: Str) {
   for song in db.songs.all_with_key(it => it.writer, writer).values() {
     check_writer(db, writer, song.writers)
+    check_against_outsiders(db, writer, song.fixed_shares)
+  }
+}
+
+// Call this before giving a song these writers and fixed shares.
+pub fn check_outsiders(db: State, lineup: [Text], shares: [FixedShare]) {
+  claim succeeds == outsiders_have_own_names(db.names, lineup, shares)
+
+  for writer in lineup { check_against_outsiders(db, writer, shares) }
+  for share in shares {
+    if share.holder is :outsider(outsider) and count_outsiders(shares, outsider.name) > 1 {
+      fail calls.invalid("Two outsiders of one song can't both be called {outsider.name}.")
+    }
+  }
+}
+
+fn check_against_outsiders(db: State, writer: Str, shares: [FixedShare]) {
+  if has_outside_namesake(db.names, writer, shares) {
+    fail calls.invalid(
+      "A writer and an outsider of one song can't both be called {account.name_of(db, writer)}."
+    )
   }
 }
 
@@ -35,6 +57,40 @@ pub fn has_namesake(names: store.Table<Text, UserName>, writer: Str, lineup: [Te
 
   own = as_read(names.get(writer) else "")
   lineup.any(other => other != writer and as_read(names.get(other) else "") == own)
+}
+
+// Whether no outsider's name reads the same as a writer's or another outsider's.
+pub fn outsiders_have_own_names(
+  names: store.Table<Text, UserName>,
+  lineup: [Text],
+  shares: [FixedShare],
+) -> Bool {
+  lineup.all(writer => not has_outside_namesake(names, writer, shares)) and shares.all(share => {
+    :outsider(outsider) = share.holder else return true
+    count_outsiders(shares, outsider.name) <= 1
+  })
+}
+
+pub fn has_outside_namesake(
+  names: store.Table<Text, UserName>,
+  writer: Str,
+  shares: [FixedShare],
+) -> Bool {
+  claim result == (any share in shares {
+    share.holder is :outsider(outsider)
+      and as_read(outsider.name) == as_read(names.row(writer) else "")
+  })
+
+  name = names.get(writer) else ""
+  shares.any(share => is_outsider_called(share, name))
+}
+
+fn count_outsiders(shares: [FixedShare], name: Str) -> Int {
+  shares.count(share => is_outsider_called(share, name))
+}
+
+pub fn is_outsider_called(share: FixedShare, name: Str) -> Bool {
+  share.holder is :outsider(outsider) and as_read(outsider.name) == as_read(name)
 }
 
 // Leaves out case, spare spaces, invisible characters and the styles that Unicode has for a letter.

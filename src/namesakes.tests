@@ -3,6 +3,7 @@ import tasks
 import server/scenarios
 import ./account
 import ./band { Band, listing, player }
+import ./fixed_share { expect_refusal, sample }
 import ./main { play }
 import ./manage
 import ./people { invite_only }
@@ -49,5 +50,48 @@ test "of two cowriters who choose one name at the same moment, just one gets it"
     }))
 
     expect statuses.sorted() == [200, 400]
+  })
+}
+
+test "an outsider can't have the name of a writer or of another outsider" with scenarios {
+  play(() => {
+    band = Band()
+    id = band.list_song()
+    expect_refusal(
+      band,
+      id,
+      [sample(5, name: " ann ")],
+      "A writer and an outsider of one song can't both be called Ann.",
+    )
+    expect_refusal(
+      band,
+      id,
+      [sample(5), sample(5, name: "harbor  music")],
+      "Two outsiders of one song can't both be called Harbor Music.",
+    )
+  })
+}
+
+test "nobody gets to be a song's writer under the name of one of its outsiders" with scenarios {
+  play(() => {
+    (band, ed) = (Band(), player("Ed"))
+    (writers, fixed) = (band.ids() + [invite_only(band.admin, "Flo")], [sample(20)])
+    id = band.admin.send(Server.manage.add(listing("Tin Roof", writers, fixed: fixed)))
+    _ = ed.client.send(Server.account.rename(Edit.of("Ed", "Harbor Music")))
+
+    replies = [
+      band.ann.client.post_call(Server.account.rename(Edit.of("Ann", "Harbor Music"))),
+      band.admin.post_call(Server.people.invite("Harbor Music", "flo@example.com", :writer)),
+      band.admin.post_call(band.amending(id, "Tin Roof", writers + [ed.id], fixed: fixed)),
+    ]
+    for reply in replies {
+      expect reply.status() == 400 and reply.contains("can't both be called Harbor Music.")
+    }
+
+    expect band.progress(id).writers.map(it => copy it.name) == ["Ann", "Bo", "Cy", "Di", "Flo"]
+
+    // The name is free once the share has gone.
+    band.amend(id, "Tin Roof", writers)
+    _ = band.ann.client.send(Server.account.rename(Edit.of("Ann", "Harbor Music")))
   })
 }

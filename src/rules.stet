@@ -3,7 +3,7 @@
 import server/private_rows
 import server/saved_state { Tx }
 import ./fixed_share { same_promises }
-import ./namesakes { has_namesake }
+import ./namesakes { has_namesake, has_outside_namesake }
 import ./roles { Role }
 import ./rounds
 import ./song { Cause, Song, Stage }
@@ -36,6 +36,25 @@ pub fn cowriters_have_own_names(before: State, after: State) -> Bool {
   })
 
   on_joining and on_renaming
+}
+
+pub fn outsiders_have_own_names(before: State, after: State) -> Bool {
+  on_listing = after.songs.all_changes(before.songs, (_, old_song, new_song) => {
+    song = new_song else return true
+    (old_song is some(was) and was.writers == song.writers and was.fixed_shares == song.fixed_shares)
+      or namesakes.outsiders_have_own_names(after.names, song.writers, song.fixed_shares)
+  })
+
+  on_renaming = after.names.all_changes(before.names, (writer, was, now) => {
+    was is none
+      or now is none
+      or after.songs
+        .all_with_key(it => it.writer, writer)
+        .values()
+        .all(song => not has_outside_namesake(after.names, writer, song.fixed_shares))
+  })
+
+  on_listing and on_renaming
 }
 
 pub fn only_own_profile(before: State, after: State, tx: Tx) -> Bool {

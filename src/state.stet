@@ -109,6 +109,12 @@ pub State is saved_state.Stored {
     )
     proved require told_apart
 
+    outsiders_told_apart = tx.keeps_rule(
+      "an outsider's name is nobody else's on their song",
+      rules.outsiders_have_own_names(before, after),
+    )
+    proved require outsiders_told_apart
+
     complete = tx.keeps_rule(
       "you rate every cowriter, and not yourself",
       rules.ballots_are_complete(before, after),

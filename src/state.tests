@@ -93,6 +93,24 @@ test "no two writers of a song have the same name" {
   expect broken_by(before, "di", db => db.names.put("di", "di")) is none
 }
 
+test "an outsider's name is nobody else's on their song" {
+  rule = "an outsider's name is nobody else's on their song"
+  song = Song { ..song_at(:rating), fixed_shares: [sample(20, name: "Ed")] }
+  var before = just_people()
+  before.songs.put("s", song)
+  expect broken_by(before, "di", db => db.names.put("di", "ED")) == rule
+  expect broken_by(before, "ed", db => db.names.put("ed", "ED")) is none
+
+  next = Song { ..song, round: 2 }
+  for clashing in [
+    Song { ..next, writers: band + ["ed"] },
+    Song { ..next, fixed_shares: [sample(20, name: "Ann")] },
+    Song { ..next, fixed_shares: [sample(20, name: "Ed"), sample(5, name: "ed")] },
+  ] {
+    expect broken_by(before, "admin", db => open_round(edit db, clashing, amended, "admin")) == rule
+  }
+}
+
 fn put_ballot(edit db: State, rater: Str, rated: [Text], round: Int = 1) {
   ballot = Ballot { ratings: rated.map(writer => Rating { writer, points: 1 }) }
   db.ballots.put(("s", round, rater), Private(rater, ballot))
