@@ -49,6 +49,10 @@ pub fn fit(shares: [FixedShare], writers: [Text]) -> Bool {
   })
 }
 
+pub fn share_of(shares: [FixedShare], holder: Holder) -> read FixedShare? {
+  shares.first_where(share => share.holder.id() == holder.id())
+}
+
 // Whether both give the same holders the same percentages, which is what writers rate by.
 pub fn same_promises(a: [FixedShare], b: [FixedShare]) -> Bool {
   a.all(share => share.is_kept_by(b)) and b.all(share => share.is_kept_by(a))

@@ -9,7 +9,7 @@ import ./fixed_share { FixedShare, FixedShares, Reason, max_fixed_shares, same_p
 import ./namesakes
 import ./notices
 import ./rounds
-import ./song { Amendment, Details, Lineup, Song, Stage, Title }
+import ./song { Amendment, Details, Lineup, ShareChange, Song, Stage, Title }
 import ./state { State, UserName }
 
 // A song as its form has it. `writers` are accounts' ids.
@@ -82,10 +82,23 @@ fn start_over(edit db: State, edit tx: Tx, id: Str, was: Song, amended: Song) {
   amendment = Amendment {
     added: account.names_of(db, added),
     removed: account.names_of(db, removed),
+    share_changes: share_changes(db, was.fixed_shares, amended.fixed_shares),
+    is_retitled: amended.details != was.details,
   }
 
   rounds.open_next(edit db, edit tx, id, amended, :amended(amendment))
   notices.queue(edit tx, removed, :removed, id, was)
+}
+
+// One for each holder who is affected, beginning with those who held a share before.
+fn share_changes(db: State, was: [FixedShare], now: [FixedShare]) -> List<ShareChange> {
+  altered = was.filter(share => not now.has(share))
+  added = now.filter(share => fixed_share.share_of(was, share.holder) is none)
+  (altered + added).map(share => ShareChange {
+    holder: account.name_of_holder(db, share.holder),
+    was: fixed_share.share_of(was, share.holder)?.percentage,
+    now: fixed_share.share_of(now, share.holder)?.percentage,
+  })
 }
 
 export mutation withdraw(staff: Staff, edit db: State, edit tx: Tx, seen: Seen<Position>) {

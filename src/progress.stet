@@ -57,10 +57,11 @@ export query of_song(user: User, db: State, id: Text) -> Progress {
     result.promises.size == saved.fixed_shares.size
       and result.pool + saved.fixed_shares.sum(share => share.percentage.units) == 10_000
       and (every place, promise in result.promises {
-        promise.share == saved.fixed_shares[place] and promise.name == match promise.share.holder {
-          :writer(holder) => db.names.row(holder) else ""
-          :outsider(holder) => holder.name
-        }
+        promise.share == saved.fixed_shares[place]
+          and promise.name == match promise.share.holder {
+            :writer(holder) => db.names.row(holder) else ""
+            :outsider(holder) => holder.name
+          }
       })
   }
 

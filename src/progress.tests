@@ -2,6 +2,7 @@ import calls { Edit }
 import test_tabs { css }
 import server/scenarios
 import ./band { Band, player }
+import ./fixed_share { FixedShare, production, sample }
 import ./main { play }
 
 test "a writer who has left can't put their note in another's name" with scenarios, test_tabs {
@@ -16,5 +17,61 @@ test "a writer who has left can't put their note in another's name" with scenari
       "Di called for another round.",
       "Admin listed the song.",
     ]
+  })
+}
+
+test "the history gives each holder who was affected, with the old and new percentages"
+    with scenarios, test_tabs {
+  play(() => {
+    band = Band()
+    (harbor, bo) = (sample(20), production(band.bo.id, 10))
+    edits: List<(Text, List<FixedShare>, List<Text>)> = [
+      ("Tin Roof", [bo, sample(25)], ["changed Harbor Music's fixed share from 20.00% to 25.00%"]),
+      (
+        "Tin Roof",
+        [harbor, production(band.cy.id, 7.5)],
+        ["removed Bo's fixed share of 10.00%", "gave Cy a fixed share of 7.50%"],
+      ),
+      (
+        "Tin Roof",
+        [sample(20, name: "Harbor music"), bo],
+        [
+          "removed Harbor Music's fixed share of 20.00%",
+          "gave Harbor music a fixed share of 20.00%",
+        ],
+      ),
+      (
+        "Tin Roof",
+        [sample(20, ipi: ""), bo],
+        ["changed the reason or the payment details of Harbor Music's fixed share"],
+      ),
+      (
+        "Slate Roof",
+        [harbor],
+        ["changed the title or the artist", "removed Bo's fixed share of 10.00%"],
+      ),
+      ("Slate Roof", [harbor, bo], ["changed the title or the artist"]),
+    ]
+
+    for (title, fixed, deeds) in edits {
+      id = band.rated_song(fixed: [harbor, bo])
+      _ = band.admin.send(band.amending(id, title, band.ids(), fixed: fixed))
+      expect band.ann.client.open_tab("/songs/{id}").texts(css(".history p"))
+        == deeds.map(deed => "Admin {deed}.") + ["Admin listed the song."]
+    }
+  })
+}
+
+test "one entry gives a change of writers and of fixed shares, under the names of the time"
+    with scenarios, test_tabs {
+  play(() => {
+    band = Band()
+    id = band.list_song(fixed: [production(band.bo.id, 10)])
+    Band { ..band, bo: player("Ed") }.promise(id, [])
+    _ = band.bo.client.send(Server.account.rename(Edit.of("Bo", "Max")))
+    tab = band.ann.client.open_tab("/songs/{id}")
+    expect tab.count(css(".history li")) == 2
+    expect tab.texts(css(".history li:first-child p"))
+      == ["Admin added Ed, and removed Bo.", "Admin removed Bo's fixed share of 10.00%."]
   })
 }

@@ -1,5 +1,5 @@
 // A song, as it's saved. A form shows the message that follows each `where`.
-import ./fixed_share { FixedShares }
+import ./fixed_share { FixedShares, Percentage }
 
 pub type Title = Text
   where not it.is_blank() and it.char_count() <= 200, "Enter a title of up to 200 characters."
@@ -23,8 +23,16 @@ pub fn Song.is_at(self, stage: Stage, round: Int) -> Bool { @stage == stage and 
 
 pub type Note = Text where it.char_count() <= 1_000, "Keep your note to 1,000 characters."
 
-// The names of the writers who were added to a song, and of those who were taken off it.
-pub data Amendment { added: List<Text>, removed: List<Text> }
+// `holder` is the name that they had then, and a percentage is none if they held no fixed share. If
+// the two are equal, it was the reason or the details for payment that changed.
+pub data ShareChange { holder: Text, was: Percentage?, now: Percentage? }
+
+pub data Amendment {
+  added: List<Text>,  // the writers' names
+  removed: List<Text>,
+  share_changes: List<ShareChange> = [],
+  is_retitled: Bool? = none,  // whether the title or the artist changed, which older rows don't say
+}
 
 // Why a round began.
 pub type Cause = listed | called(Note) | amended(Amendment) | reinstated

@@ -1,7 +1,7 @@
 // A song's rounds, newest first: why each began, and the sheet that came of it.
 import locale
 import ../../src/progress { Round }
-import ../../src/song { Amendment }
+import ../../src/song { Amendment, ShareChange }
 
 pub view History(song_id: Str, rounds: List<Round>) {
   <div>
@@ -24,7 +24,12 @@ pub view Cause(round: Round) {
   match round.cause {
     :listed => <p>"{round.opened_by} listed the song."</p>
     :reinstated => <p>"{round.opened_by} reinstated the song."</p>
-    :amended(amendment) => <p>"{round.opened_by} {describe(amendment)}."</p>
+    :amended(amendment) => {
+      if describe(amendment) is some(deed) { <p>"{round.opened_by} {deed}."</p> }
+      for i, change in amendment.share_changes key i {
+        <p>"{round.opened_by} {describe_share(change)}."</p>
+      }
+    }
     :called(note) => {
       <p>"{round.opened_by} called for another round."</p>
       if not note.is_empty() { <blockquote class="note">{note}</blockquote> }
@@ -32,12 +37,24 @@ pub view Cause(round: Round) {
   }
 }
 
-fn describe(amendment: Amendment) -> Text {
+// Returns none if only fixed shares changed.
+fn describe(amendment: Amendment) -> Text? {
   (added, removed) = (locale.list(amendment.added), locale.list(amendment.removed))
   match (added.is_empty(), removed.is_empty()) {
+    (true, true) if amendment.is_retitled == false => none
     (true, true) => "changed the title or the artist"
     (false, true) => "added {added}"
     (true, false) => "removed {removed}"
     (false, false) => "added {added}, and removed {removed}"
+  }
+}
+
+fn describe_share(change: ShareChange) -> Text {
+  holder = change.holder
+  match (change.was, change.now) {
+    (none, some(now)) => "gave {holder} a fixed share of {now}%"
+    (some(was), none) => "removed {holder}'s fixed share of {was}%"
+    (some(was), some(now)) if was != now => "changed {holder}'s fixed share from {was}% to {now}%"
+    else => "changed the reason or the payment details of {holder}'s fixed share"
   }
 }
