@@ -39,10 +39,20 @@ fn rows(sheet: SplitSheet) -> csv.Writer {
   proved require sheet.standing is :final
 
   // A society pays by the IPI number, so that column is :general, which never marks plain digits.
-  var file = csv.Writer.for_people(',', [:words, :words, :words, :words, :general, :words])
-  file.write_row(["Title", "Artist", "Writer", "Society", "IPI", "Publisher", "Share", "Accepted"])
+  var file = csv.Writer.for_people(',', [
+    :words, :words, :words, :words, :general, :words, :general, :general, :general, :words,
+  ])
+  file.write_row([
+    "Title", "Artist", "Writer", "Society", "IPI", "Publisher", "Share", "Accepted", "Fixed share",
+    "Reason",
+  ])
   for line in sheet.lines {
-    accepted_at = line.accepted_at else panic("every writer has accepted a final sheet")
+    accepted = if line.writer is none {
+      ""
+    } else {
+      "{line.accepted_at else panic("every writer has accepted a final sheet")}"
+    }
+
     cells: List<Text> = [
       sheet.details.title,
       sheet.details.artist,
@@ -51,7 +61,9 @@ fn rows(sheet: SplitSheet) -> csv.Writer {
       line.credit.ipi,
       line.credit.publisher,
       percent(line.hundredths),
-      "{accepted_at}",
+      accepted,
+      line.fixed.map(part => percent(part.hundredths)) else "",
+      line.fixed?.reason else "",
     ]
     file.write_row(cells)
   }

@@ -4,16 +4,19 @@ import server/scenarios { anonymous }
 import ./account { joined }
 import ./band { Band }
 import ./credits { Credit }
+import ./fixed_share { FixedShare, production, sample }
 import ./main { play }
 import ./song { Details }
-import ./versions { Line, Version }
+import ./versions { FixedPart, Line, Version }
 
 test "only a final sheet can be downloaded, and not by a stranger" with scenarios {
   play(() => {
     band = Band()
     address = "/songs/{band.final_song()}/split-sheet.csv"
     reply = band.ann.client.get(address)
-    expect reply.contains("Title,Artist,Writer,Society,IPI,Publisher,Share,Accepted\r\n")
+    expect reply.contains(
+      "Title,Artist,Writer,Society,IPI,Publisher,Share,Accepted,Fixed share,Reason\r\n"
+    )
     for row in ["Ann,,,,45.00%", "Bo,,,,30.00%", "Cy,,,,15.00%", "Di,,,,10.00%"] {
       expect reply.contains("Tin Roof,The Larks,{row},2027-03-01T")
     }
@@ -45,6 +48,42 @@ test "IPI numbers are written bare, and other cells keep their marks" with scena
   })
 }
 
+fn downloaded(band: Band, id: Str) -> List<List<Text>> {
+  csv.rows(band.ann.client.get("/songs/{id}/split-sheet.csv").body, ',')[1..].list()
+}
+
+test "an outsider has a row after the writers', and a final song keeps it" with scenarios {
+  play(() => {
+    band = Band()
+    id = band.final_song(fixed: [sample(20)])
+    expect band.promise(id, [sample(25)]) fails e and e.kind is :forbidden
+
+    lines = downloaded(band, id)
+    expect lines.map(cells => copy cells[6]) == ["36.00%", "24.00%", "12.00%", "8.00%", "20.00%"]
+    expect lines[0][2] == "Ann" and lines[0][7].starts_with("2027") and lines[0][8..] == ["", ""]
+    expect lines[4] == [
+      "Tin Roof", "The Larks", "Harbor Music", "", "00123456789", "", "20.00%", "", "20.00%",
+      "Sample",
+    ]
+  })
+}
+
+test "a writer's fixed share is on their own row, and names and reasons keep their marks"
+    with scenarios {
+  play(() => {
+    band = Band()
+    risky = FixedShare { ..sample(5, name: "=1+1"), reason: "@home" }
+    lines = downloaded(band, band.final_song(fixed: [risky, production(band.bo.id, 15)]))
+    expect lines.map(cells => [cells[2], cells[6], cells[8], cells[9]].join(" | ")) == [
+      "Ann | 36.00% |  | ",
+      "Bo | 39.00% | 15.00% | Production",
+      "Cy | 12.00% |  | ",
+      "Di | 8.00% |  | ",
+      "'=1+1 | 5.00% | 5.00% | '@home",
+    ]
+  })
+}
+
 type Digit = Int where 0 <= it <= 9
 type Digits = List<Digit> where it.is_empty() or 9 <= it.size <= 11
 
@@ -62,6 +101,7 @@ test "any IPI number is written as it is, and a risky text in any other column i
     credit: Credit { society: text, ipi, publisher: text },
     is_me: false,
     hundredths: 2500,
+    fixed: FixedPart { hundredths: 500, reason: text },
     change: none,
     accepted_at: Moment.epoch(),
   }
@@ -76,5 +116,5 @@ test "any IPI number is written as it is, and a risky text in any other column i
 
   marked = "'{text}"
   expect csv.rows(file.take_text(), ',')[1]
-    == [marked, marked, marked, marked, ipi, marked, "25.00%", "{Moment.epoch()}"]
+    == [marked, marked, marked, marked, ipi, marked, "25.00%", "{Moment.epoch()}", "5.00%", marked]
 }

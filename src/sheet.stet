@@ -1,6 +1,7 @@
 // One version of a split sheet, as it's saved.
 import ../share/rounding { whole_song }
 import ./fixed_share { FixedShares }
+import ./namesakes
 import ./song { Details, Song }
 
 // A writer's whole share, including any fixed share that they hold. `writer` is an account's id,
@@ -19,6 +20,10 @@ pub fn Sheet.share_of(self, writer: Str) -> Int? {
   }
 
   @shares.first_where(share => share.writer == writer)?.hundredths
+}
+
+pub fn Sheet.share_of_outsider(self, name: Str) -> Int? {
+  @fixed_shares.first_where(share => namesakes.is_outsider_called(share, name))?.percentage.units
 }
 
 // Whether it has the song's title, artist, fixed shares and writers.

@@ -7,7 +7,7 @@ const hues = [32, 195, 80, 285, 145, 350, 240, 110]
 // A writer has the same color throughout a song's screen, by their place in its list.
 pub fn writer_hue(place: Size) -> Int { hues[place % hues.size] + 20 * (place / hues.size) }
 
-// A record whose grooves are divided among the writers, clockwise from the top. `figure` and
+// A record whose grooves are divided among a sheet's lines, clockwise from the top. `figure` and
 // `caption` go on its label.
 pub view Record(shares: List<Int>, figure: Str, caption: Str) {
   <svg class="record" viewBox="-100 -100 200 200" role="img" aria-label="{figure} {caption}">
@@ -28,6 +28,8 @@ pub view Record(shares: List<Int>, figure: Str, caption: Str) {
 
 // The outline of a share that begins `start` hundredths of a percent round the record.
 fn wedge(start: Int, share: Int) -> Text {
+  // An arc that ends where it began isn't drawn.
+  if share == whole_song { return "M 0 -96 A 96 96 0 0 1 0 96 A 96 96 0 0 1 0 -96 Z" }
   long_way = if 2 * share > whole_song { 1 } else { 0 }
   "M 0 0 L {rim_point(start)} A 96 96 0 {long_way} 1 {rim_point(start + share)} Z"
 }

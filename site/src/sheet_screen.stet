@@ -5,7 +5,7 @@ import extra/data_table { column }
 import ../../share/rounding { percent }
 import ../../src/versions { Line, Standing }
 import ./layout { Shell }
-import ./sheet_view { Total }
+import ./sheet_view { FixedNote, Total, id_of, writer_count }
 
 view SheetScreen(id: Text, round: Int) at "/songs/{id}/sheets/{round}" in Shell {
   live sheet = await Server.versions.one(id, round)
@@ -37,7 +37,12 @@ view SheetScreen(id: Text, round: Int) at "/songs/{id}/sheets/{round}" in Shell 
       <Total lines={@sheet.lines}/>
     </div>
     <small class="muted">
-      "The song was cut into {@sheet.lines.size} equal portions, and each writer's private ratings divided one portion among the others. Reference: {id}/{round}."
+      if @sheet.lines.any(line => line.fixed is not none) {
+        "Fixed shares were promised before anyone rated, and came off the top. A writer who holds one gets it on top of what the ratings gave them, and a holder who isn't a writer neither rates nor accepts. The rest of the song "
+      } else {
+        "The song "
+      }
+      "was cut into {writer_count(@sheet)} equal portions, and each writer's private ratings divided one portion among the others. Reference: {id}/{round}."
     </small>
   </article>
   if @sheet.lines.any(line => line.is_me and line.credit.ipi.is_empty()) {
@@ -68,17 +73,24 @@ view Signatures(lines: List<Line>) {
     column("hundredths", "Share"),
   ]
   live table =
-    data_table.table(lines, line => line.writer, @columns, @query, on.query: @query = value)
+    data_table.table(lines, line => id_of(line), @columns, @query, on.query: @query = value)
 
   <data_table.Table table={@table} label="Writers and their shares">
     view cell(line, field) {
       match field {
-        "accepted_at" => <span class="accepted">
-          {line.accepted_at.map(moment => locale.moment_date(moment)) else "No"}
-        </span>
+        "name" => {
+          {line.name}
+          <FixedNote line={line}/>
+        }
+        "accepted_at" => <span class="accepted">{acceptance(line)}</span>
         "hundredths" => <strong class="share">{percent(line.hundredths)}</strong>
         else => "{@table.cell_text(line, field)}"
       }
     }
   </data_table.Table>
+}
+
+fn acceptance(line: Line) -> Text {
+  if line.writer is none { return "Not needed" }
+  line.accepted_at.map(moment => locale.moment_date(moment)) else "No"
 }

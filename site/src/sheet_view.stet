@@ -10,7 +10,7 @@ pub view Shares(sheet: SplitSheet) {
   <div class="shares">
     <Record
       shares={sheet.lines.map(line => line.hundredths)}
-      figure={if @mine is some(line) { percent(line.hundredths) } else { "{sheet.lines.size}" }}
+      figure={if @mine is some(line) { percent(line.hundredths) } else { "{writer_count(sheet)}" }}
       caption={if @mine is none { "writers" } else { "your share" }}
     />
     <div>
@@ -18,6 +18,20 @@ pub view Shares(sheet: SplitSheet) {
       <Total lines={sheet.lines}/>
     </div>
   </div>
+}
+
+pub fn writer_count(sheet: SplitSheet) -> Int { sheet.lines.count(line => line.writer is not none) }
+
+// No two of a song's outsiders have the same name.
+pub fn id_of(line: Line) -> Text { line.writer else "outsider {line.name}" }
+
+// Goes under a holder's name.
+pub view FixedNote(line: Line) {
+  part = line.fixed else return
+  <small class="byline fixed-note">
+    if line.writer is none { "Fixed share of " } else { "Includes a fixed share of " }
+    "{percent(part.hundredths)}: {part.reason}"
+  </small>
 }
 
 pub view Total(lines: List<Line>) {
@@ -34,14 +48,15 @@ view ShareTable(lines: List<Line>) {
     column("hundredths", "Share"),
   ]
   live table =
-    data_table.table(lines, line => line.writer, @columns, @query, on.query: @query = value)
+    data_table.table(lines, line => id_of(line), @columns, @query, on.query: @query = value)
 
   <data_table.Table table={@table} label="Shares" cards={false}>
     view cell(line, field) {
       match field {
         "name" => {
-          place = lines.find_where(other => other.writer == line.writer) else return
+          place = lines.find_where(other => id_of(other) == id_of(line)) else return
           <span class="swatched" style.--hue="{writer_hue(place)}">{line.name}</span>
+          <FixedNote line={line}/>
         }
         "change" => <span class="muted change">{change_text(line.change)}</span>
         else => <strong class="share">{percent(line.hundredths)}</strong>
