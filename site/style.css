@@ -59,6 +59,8 @@ fieldset[name=code] { display: contents }
 .swatched::before { content: ""; flex: none; border: .4rem solid var(--writer-color); border-radius: 50% }
 
 /* Rating */
+.promises li > div, .promises small { min-width: 0; white-space: normal }
+.promises .total { padding-bottom: 0; border-top: 1px solid var(--border) }
 .rating { display: grid; grid-template-columns: 11rem 1fr 4.75rem 11.5rem; gap: .25rem 1rem; align-items: center }
 .rating [type=range] { width: 100% }
 .rating .gives { color: var(--muted-foreground); text-align: end; font-variant-numeric: tabular-nums }

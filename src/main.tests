@@ -34,6 +34,7 @@ test "how it works warns of what writers would misjudge, and its figure is right
     for warning in [
       "pulls uneven splits toward even ones",
       "If four writers all rate by 70/10/10/10, the lead gets 58.33%.",
+      "fixed shares, which come off the top",
       "Administrators are trusted with who is listed.",
       "one can replace a writer, even on a song of their own, and the song's history shows who did.",
       "Nobody else is shown your ratings, not even an administrator. But the shares come from them",

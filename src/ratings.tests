@@ -3,6 +3,7 @@ import test_tabs { BrowserTab, css }
 import server/scenarios { anonymous, becomes_true, kill, start, wait }
 import ./account { joined }
 import ./band { Band, player }
+import ./fixed_share { FixedShare, production, sample }
 import ./main { play }
 
 with scenarios
@@ -137,6 +138,38 @@ test "what a writer gives each cowriter can be read on a phone, and leaves room 
       expect line.x >= 0.0 and line.x + line.width <= F64(width)
       expect not beside.any(box => box.overlaps(line))
     }
+  })
+}
+
+test "a writer sees the fixed shares, and what they give is still of the whole song"
+    with test_tabs {
+  play(() => {
+    band = Band()
+    id = band.list_song(fixed: [sample(20)])
+    tab = open_form(band, id)
+    fill_in(tab, [50, 30, 20])
+    expect tab.texts(css(".gives"))
+      == ["10.00", "6.00", "4.00"].map(it => "You give {it}% of the song")
+    expect tab.has_text(css("form"), "one of 4 equal portions of the 80.00% that's left.")
+    for screen in [tab, band.admin.open_tab("/songs/{id}", browser: "office")] {
+      expect screen.has_text(css(".promises li"), "Harbor Music")
+      expect screen.texts(css(".promises :is(small, strong)")) == ["Sample", "20.00%", "80.00%"]
+    }
+
+    band.promise(id, [])
+    expect becomes_true(10s, () => tab.count(css(".promises")) == 0)
+  })
+}
+
+test "the longest fixed shares can be read on a phone" with test_tabs {
+  play(() => {
+    band = Band()
+    longest = FixedShare { ..sample(15, name: "M".repeat(100)), reason: "W".repeat(200) }
+    tab = open_form(band, band.list_song(fixed: [longest, production(band.bo.id, 10)]))
+    tab.resize(390, 800)
+    expect tab.has_text(css(".promises li:last-child"), "Bo")
+    expect tab.texts(css(".promises strong")) == ["15.00%", "10.00%", "75.00%"]
+    expect not tab.overflows_horizontally(css("html, .promises, .promises :is(li, div, small)"))
   })
 }
 

@@ -39,6 +39,9 @@ pub view Explainer() {
       <Point title="What if one writer did most of it?">
         "The method pulls uneven splits toward even ones, since you give your own portion away. If four writers all rate by 70/10/10/10, the lead gets 58.33%."
       </Point>
+      <Point title="What about fixed shares?">
+        "For a sample or a producer's deal, an administrator can give a song fixed shares, which come off the top. The rest is cut into equal portions, so after a 20% sample, four writers' portions are 20% each. A writer who holds one gets it on top of what the ratings give them. An outsider gets exactly theirs, and doesn't rate or accept. If a holder or a percentage changes, everyone rates again."
+      </Point>
       <Point title="Who decides who's listed?">
         "Administrators are trusted with who is listed. Until a sheet is final, one can replace a writer, even on a song of their own, and the song's history shows who did."
       </Point>

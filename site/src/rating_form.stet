@@ -2,7 +2,7 @@
 import editing { Draft }
 import icons { Icon }
 import widgets/toasts
-import ../../share/rounding { percent, whole_song }
+import ../../share/rounding { percent }
 import ../../src/progress { Progress }
 import ../../src/ratings { OwnRatings }
 import ./charts { writer_hue }
@@ -45,7 +45,12 @@ pub view RatingForm(song: Progress, saved: OwnRatings) {
     <hgroup>
       <h2>"How much did each of the others contribute?"</h2>
       <p>
-        "You divide one of this song's {song.writers.size} equal portions. Only the proportions matter, so rating everyone low gains you nothing."
+        if song.promises.is_empty() {
+          "You divide one of this song's {song.writers.size} equal portions. "
+        } else {
+          "You divide one of {song.writers.size} equal portions of the {percent(song.pool)} that's left. "
+        }
+        "Only the proportions matter, so rating everyone low gains you nothing."
       </p>
     </hgroup>
     for i, rating in @draft {
@@ -69,7 +74,7 @@ pub view RatingForm(song: Progress, saved: OwnRatings) {
           required
         />
         <small class="gives">
-          {part_of_song(rating.points.value() else 0, @all_points, song.writers.size)}
+          {part_of_song(rating.points.value() else 0, @all_points, song.writers.size, song.pool)}
         </small>
       </div>
     }
@@ -86,8 +91,8 @@ pub view RatingForm(song: Progress, saved: OwnRatings) {
 }
 
 // How much of the whole song one rating gives away, to the nearest hundredth of a percent.
-fn part_of_song(points: Int, all_points: Int, portions: Int) -> Text {
+fn part_of_song(points: Int, all_points: Int, portions: Int, pool: Int) -> Text {
   whole = all_points * portions
-  hundredths = if whole == 0 { 0 } else { (whole_song * points + whole / 2) / whole }
+  hundredths = if whole == 0 { 0 } else { (pool * points + whole / 2) / whole }
   "You give {percent(hundredths)} of the song"
 }
