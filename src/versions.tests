@@ -160,8 +160,10 @@ test "each holder has one line with their whole share, even on a phone" with tes
       tab.visit(address)
       expect tab.texts(css(".share")) == ["33.75%", "32.50%", "11.25%", "7.50%", "15.00%"]
       expect tab.texts(css(".total strong")) == ["100.00%"]
-      expect tab.texts(css("tr:is(:nth-child(2), :nth-child(5)) .fixed-note"))
-        == ["Includes a fixed share of 10.00%: Production", "Fixed share of 15.00%: Sample"]
+      expect tab.texts(css("tr:is(:nth-child(2), :nth-child(5)) .fixed-note")) == [
+        "Includes a fixed share of 10.00%: Production",
+        "Outsider, with a fixed share of 15.00%: Sample",
+      ]
       boxes = tab.bounding_boxes(css(".share, .fixed-note"))
       expect boxes.size == 7 and boxes.all(box => box.x >= 0.0 and box.x + box.width <= 390.0)
       expect not tab.overflows_horizontally(css("html, div:has(> table), .fixed-note"))
@@ -210,7 +212,7 @@ test "a new percentage voids a sheet, which keeps the old one across a restart" 
     tab = band.di.client.open_tab("/songs/{id}/sheets/1")
     expect tab.has_text(css(".document .alert"), "Void.")
     expect tab.texts(css(".share")) == ["36.00%", "24.00%", "12.00%", "8.00%", "20.00%"]
-    expect tab.texts(css(".fixed-note")) == ["Fixed share of 20.00%: Sample"]
+    expect tab.texts(css(".fixed-note")) == ["Outsider, with a fixed share of 20.00%: Sample"]
 
     band.rate_all(id, uneven_ratings)
     tab.visit("/songs/{id}")
