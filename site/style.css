@@ -110,6 +110,9 @@ fieldset[name=code] { display: contents }
 .short-form { max-width: 42rem }
 form.card { align-content: start }
 .picker { --gap: .4rem }
+.fixed-share { gap: 1rem; min-width: 0; padding: 1rem; border: 1px solid var(--border); border-radius: var(--radius) }
+.fixed-share legend { margin: 0; padding: 0 .4rem; font-weight: 600 }
+.fixed-share .columns { --gap: 1rem; --column-width: 10rem }
 
 /* The first screen */
 .to-do { display: grid; grid-template-columns: repeat(auto-fill, minmax(17rem, 1fr)); gap: 1rem; padding: 0 0 1rem; list-style: none }

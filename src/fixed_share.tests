@@ -1,7 +1,8 @@
 // Entering fixed shares, and changing them.
 import json
 import tasks
-import server/scenarios
+import test_tabs { BrowserTab, css }
+import server/scenarios { wait }
 import ./band { Band, accepting, listing, player, uneven_ratings }
 import ./catalog
 import ./main { play }
@@ -182,5 +183,134 @@ test "of the last acceptance and a new percentage at the same moment, just one c
     expect worked[0] != worked[1]
     expect (band.progress(id).stage, fixed_shares(band, id))
       == if worked[0] { (:final, [sample(20)]) } else { (:rating, [sample(25)]) }
+  })
+}
+
+// ## Through the page
+
+// Adds a row to the form. A holder who isn't one of the band is an outsider.
+fn enter(tab: BrowserTab, band: Band, holder: Str, percentage: Str, reason: Str = "Sample") {
+  tab.click("Add a fixed share")
+  row: Text = ".fixed-share:last-of-type"
+  if ["Ann", "Bo", "Cy", "Di"].find(holder) is some(place) {
+    tab.type(css("{row} select"), "writer")
+    tab.type(css("{row} div + div select"), band.ids()[place])
+  } else {
+    tab.type(css("{row} select"), "outsider")
+    tab.type(css("{row} .columns:nth-of-type(1) input"), holder)
+  }
+
+  tab.type(css("{row} [inputmode=decimal]"), percentage)
+  tab.type(css("{row} .columns:nth-of-type(2) div + div input"), reason)
+}
+
+test "an administrator lists a song with fixed shares, and then edits them"
+    with scenarios, test_tabs {
+  play(() => {
+    band = Band()
+    tab = band.admin.open_tab("/songs/new")
+    tab.type("Title", "Tin Roof")
+    for name in ["Ann", "Bo", "Cy", "Di"] {
+      tab.type("Cowriters", "{name}@")
+      tab.click(css("[role=option]"))
+    }
+
+    enter(tab, band, "Harbor Music", "12.5")
+    tab.type("IPI number, if any", "00123456789")
+    enter(tab, band, "Cy", "1")
+    enter(tab, band, "Bo", "10", reason: "Production")
+    tab.click("Remove fixed share 2")
+    tab.click("Start the first round")
+    id = band.admin.send(Server.catalog.list())[0].id
+    expect fixed_shares(band, id) == [sample(12.5), production(band.bo.id, 10)]
+
+    tab.click("Edit")
+    tab.click("Save")
+    expect tab.address() == "/songs/{id}" and band.progress(id).round == 1
+
+    tab.click("Edit")
+    tab.click("Remove fixed share 2")
+    expect tab.value("Percentage") == "12.50"
+    tab.type("Percentage", "25")
+    tab.type("Society, if any", "PRS")
+    tab.type("Publisher, if any", "Harbor Ltd")
+    tab.click("Save")
+    credit = Credit { society: "PRS", ipi: "00123456789", publisher: "Harbor Ltd" }
+    holder = Holder.outsider(Outsider { name: "Harbor Music", credit })
+    expect fixed_shares(band, id) == [FixedShare { ..sample(25), holder }]
+    expect tab.address() == "/songs/{id}" and band.progress(id).round == 2
+  })
+}
+
+test "the form explains each share that's refused, and saves nothing" with scenarios, test_tabs {
+  play(() => {
+    band = Band()
+    id = band.list_song()
+    song = band.progress(id)
+    out_of_range = "Enter a percentage from 0.01 to 99.99"
+    refusals: List<(List<(Text, Text)>, Text)> = [
+      ([("Bo", "0")], out_of_range),
+      ([("Bo", "-5")], out_of_range),
+      ([("Bo", "12.345")], "at most 2 decimal places"),
+      ([("Harbor Music", "60"), ("Bo", "40")], "Fixed shares have to total less than 100%."),
+      (List.filled_by(11, i => ("Label {i}", "1")), "10 fixed shares at most."),
+      ([("Bo", "5"), ("Bo", "10")], "Bo can only hold one fixed share."),
+      ([(" ann ", "5")], "can't both be called Ann."),
+      ([("Harbor Music", "5"), ("harbor  music", "5")], "can't both be called Harbor Music."),
+    ]
+    for i, (rows, reason) in refusals {
+      tab = band.admin.open_tab("/songs/{id}/edit", browser: "office {i}")
+      for (holder, percentage) in rows { enter(tab, band, holder, percentage) }
+      tab.click("Save")
+      expect tab.has_text(css(".field-error, .form-error"), reason)
+    }
+
+    tab = band.admin.open_tab("/songs/{id}/edit")
+    enter(tab, band, "Harbor Music", "5", reason: " ")
+    tab.type("IPI number, if any", "12345")
+    tab.click("Save")
+    expect tab.is_visible("Enter a reason of up to 200 characters.")
+    expect tab.is_visible("An IPI number has 9 to 11 digits.")
+    expect band.progress(id) == song
+  })
+}
+
+test "the form keeps a replaced writer's share until it's removed too" with scenarios, test_tabs {
+  play(() => {
+    (band, _) = (Band(), player("Ed"))
+    id = band.list_song(fixed: [production(band.bo.id, 10)])
+    (song, tab) = (band.progress(id), band.admin.open_tab("/songs/{id}/edit"))
+    tab.click("Remove: Bo (bo@example.com)")
+    tab.type("Cowriters", "ed@")
+    tab.click(css("[role=option]"))
+    tab.click("Save")
+    expect tab.has_text(css(".form-error"), "Bo can't hold a writer's fixed share")
+    expect band.progress(id) == song
+
+    tab.click("Remove fixed share 1")
+    tab.click("Save")
+    expect tab.texts(css(".why p"))
+      == ["Admin added Ed, and removed Bo.", "Admin removed Bo's fixed share of 10.00%."]
+  })
+}
+
+test "two administrators' changes to different shares are both kept" with scenarios, test_tabs {
+  play(() => {
+    band = Band()
+    id = band.list_song(fixed: [sample(20)])
+    tab = band.admin.open_tab("/songs/{id}/edit")
+    enter(tab, band, "Bo", "10", reason: "Production")
+    band.promise(id, [sample(25)])
+    wait(5s)
+
+    // It's stopped once because the shares have changed, and once because the round has.
+    for _ in 0..2 {
+      tab.click("Save")
+      expect tab.has_text(css(".form-error"), "has changed")
+        and fixed_shares(band, id) == [sample(25)]
+    }
+
+    tab.click("Save")
+    expect fixed_shares(band, id) == [sample(25), production(band.bo.id, 10)]
   })
 }

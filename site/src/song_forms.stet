@@ -4,11 +4,12 @@ import editing { Draft }
 import router
 import text_search
 import widgets/combobox { MultiSelect, Option }
-import ../../src/manage { Listing }
+import ../../src/manage { Listing, ShareRow }
 import ../../src/people { Person }
 import ../../src/progress
 import ./admin_tools { position_of }
 import ./layout { Field, Shell }
+import ./share_fields { FixedShareFields }
 
 view NewSongScreen() at "/songs/new" in Shell {
   live everyone = await Server.people.list()
@@ -40,8 +41,11 @@ view EditSongScreen(id: Text) at "/songs/{id}/edit" in Shell {
   live everyone = await Server.people.list()
   live song = await Server.progress.of_song(id)
   live decision = calls.deciding_on(position_of(@song))
-  var draft =
-    Draft.of(Listing { details: @song.details, writers: @song.writers.map(it => copy it.id) })
+  var draft = Draft.of(Listing {
+    details: @song.details,
+    writers: @song.writers.map(it => copy it.id),
+    fixed_shares: @song.promises.map(it => ShareRow { id: it.id, share: it.share }),
+  })
 
   <title>"Edit a song · Fair Measure"</title>
   <h1>"Edit “{@song.details.title}”"</h1>
@@ -57,7 +61,7 @@ view EditSongScreen(id: Text) at "/songs/{id}/edit" in Shell {
     <SongFields listing={edit @draft} everyone={@everyone}/>
     <p class="alert warning">
       match @song.stage {
-        :rating => "If you change the writers, a new round begins and everyone rates again."
+        :rating => "If you change the writers, or who holds what fixed percentage, a new round begins and everyone rates again."
         :reviewing => "A sheet is under review. Any change sets it aside, and everyone rates again."
         :final => "This song's sheet is final, so it can't be changed."
         :withdrawn => "Reinstate this song before you change it."
@@ -96,6 +100,7 @@ view SongFields(edit listing: Draft<Listing>, everyone: List<Person>) {
       "."
     </small>
   </div>
+  <FixedShareFields listing={edit @listing} everyone={everyone}/>
 }
 
 // The address tells apart two people who have the same name.
