@@ -110,9 +110,20 @@ pub fn Band.position(self, id: Str) -> Seen<Position> {
   Seen.of(Position { song_id: id, round: song.round, stage: song.stage })
 }
 
-pub fn Band.amending(self, id: Str, title: Str, writers: List<Text>, fixed: [FixedShare] = []) -> ExportCall<Listing> {
+pub fn Band.amending(
+  self,
+  id: Str,
+  title: Str,
+  writers: List<Text>,
+  fixed: [FixedShare] = [],
+) -> ExportCall<Listing> {
   song = @progress(id)
-  shown = Listing { details: song.details, writers: song.writers.map(writer => copy writer.id), fixed_shares: song.promises.map(it => ShareRow { id: it.id, share: it.share }) }
+  shown = Listing {
+    details: song.details,
+    writers: song.writers.map(writer => copy writer.id),
+    fixed_shares: song.promises.map(it => ShareRow { id: it.id, share: it.share }),
+  }
+
   Server.manage.amend(@position(id), Edit.of(shown, listing(title, writers, fixed: fixed)))
 }
 

@@ -7,7 +7,14 @@ import ./song { Cause, Details, Lineup, Opening, Song, Stage }
 import ./state { State }
 import ./tally
 
-pub fn open_first(edit db: State, edit tx: Tx, id: Str, details: Details, writers: Lineup, fixed_shares: FixedShares) {
+pub fn open_first(
+  edit db: State,
+  edit tx: Tx,
+  id: Str,
+  details: Details,
+  writers: Lineup,
+  fixed_shares: FixedShares,
+) {
   song = Song { details, writers, round: 1, stage: :rating, since: tx.now, fixed_shares }
   db.songs.insert(id, song)
   add_to_history(edit db, tx, id, 1, :listed)

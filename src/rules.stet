@@ -41,7 +41,9 @@ pub fn cowriters_have_own_names(before: State, after: State) -> Bool {
 pub fn outsiders_have_own_names(before: State, after: State) -> Bool {
   on_listing = after.songs.all_changes(before.songs, (_, old_song, new_song) => {
     song = new_song else return true
-    (old_song is some(was) and was.writers == song.writers and was.fixed_shares == song.fixed_shares)
+    (old_song is some(was)
+        and was.writers == song.writers
+        and was.fixed_shares == song.fixed_shares)
       or namesakes.outsiders_have_own_names(after.names, song.writers, song.fixed_shares)
   })
 
@@ -131,7 +133,8 @@ pub fn rounds_go_forward(before: State, after: State) -> Bool {
     now.writers == was.writers
       and same_promises(was.fixed_shares, now.fixed_shares)
       and may_follow(was.stage, now.stage)
-      and (now.stage == :rating or (now.details == was.details and now.fixed_shares == was.fixed_shares))
+      and (now.stage == :rating
+        or (now.details == was.details and now.fixed_shares == was.fixed_shares))
       and (now.stage != :reviewing or after.sheets.has((id, now.round)))
   })
 }
@@ -165,7 +168,10 @@ fn is_stalled(db: State, id: Str, stage: Stage) -> Bool {
 pub fn ratings_are_kept(before: State, after: State) -> Bool {
   after.songs.all_changes(before.songs, (_, old_song, new_song) => {
     (some(was), some(now)) = (old_song, new_song) else return true
-    was.stage != :rating or now.round == was.round or now.writers != was.writers or not same_promises(was.fixed_shares, now.fixed_shares)
+    was.stage != :rating
+      or now.round == was.round
+      or now.writers != was.writers
+      or not same_promises(was.fixed_shares, now.fixed_shares)
   })
 }
 
@@ -197,7 +203,8 @@ pub fn causes_are_true(before: State, after: State, tx: Tx) -> Bool {
 
 fn explains(cause: Cause, before: Song?, now: Song, tx: Tx) -> Bool {
   was = before else return cause is :listed
-  is_amended = now.writers != was.writers or now.details != was.details or now.fixed_shares != was.fixed_shares
+  is_amended =
+    now.writers != was.writers or now.details != was.details or now.fixed_shares != was.fixed_shares
   match cause {
     :listed => false
     :called(_) => was.stage == :reviewing and was.writers.has(tx.user_id) and not is_amended

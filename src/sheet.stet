@@ -10,8 +10,14 @@ pub data Share { writer: Text, name: Text, hundredths: Size }
 
 // A sheet keeps the title, the artist, the names and the fixed shares that it was drawn up with,
 // since those can change. An outsider's whole share is their fixed one.
-pub data Sheet { details: Details, shares: List<Share>, drawn_at: Moment, fixed_shares: FixedShares = [] }
-  where shares.sum(share => share.hundredths) + fixed_share.held_by_outsiders(fixed_shares) == whole_song
+pub data Sheet {
+  details: Details,
+  shares: List<Share>,
+  drawn_at: Moment,
+  fixed_shares: FixedShares = [],
+}
+  where shares.sum(share => share.hundredths) + fixed_share.held_by_outsiders(fixed_shares)
+    == whole_song
 
 pub fn Sheet.share_of(self, writer: Str) -> Int? {
   claim (result is none) == (every share in @shares { share.writer != writer })
@@ -28,7 +34,8 @@ pub fn Sheet.share_of_outsider(self, name: Str) -> Int? {
 
 // Whether it has the song's title, artist, fixed shares and writers.
 pub fn Sheet.is_for(self, song: Song) -> Bool {
-  claim result == (@details == song.details and @fixed_shares == song.fixed_shares and @lists(song.writers))
+  claim result
+    == (@details == song.details and @fixed_shares == song.fixed_shares and @lists(song.writers))
 
   if @details != song.details or @fixed_shares != song.fixed_shares { return false }
   if @shares.size != song.writers.size { return false }

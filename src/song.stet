@@ -16,8 +16,14 @@ pub type Lineup = List<Text>
 pub type Stage = rating | reviewing | final | withdrawn
 
 // Rounds count from 1, and `since` is when the song reached its stage.
-pub data Song { details: Details, writers: Lineup, round: Int, stage: Stage, since: Moment, fixed_shares: FixedShares = [] }
-  where fixed_share.fit(fixed_shares, writers)
+pub data Song {
+  details: Details,
+  writers: Lineup,
+  round: Int,
+  stage: Stage,
+  since: Moment,
+  fixed_shares: FixedShares = [],
+} where fixed_share.fit(fixed_shares, writers)
 
 pub fn Song.is_at(self, stage: Stage, round: Int) -> Bool { @stage == stage and @round == round }
 

@@ -18,9 +18,18 @@ pub view FixedShareFields(edit listing: Draft<Listing>, everyone: List<Person>) 
   for i, row in @listing.fixed_shares {
     <fieldset class="fixed-share">
       <legend>"Fixed share {i + 1}"</legend>
-      <ShareFields share={edit @listing.fixed_shares[i].share} writers={@writers} everyone={everyone}/>
+      <ShareFields
+        share={edit @listing.fixed_shares[i].share}
+        writers={@writers}
+        everyone={everyone}
+      />
       <div>
-        <button type="button" class="ghost" aria-label="Remove fixed share {i + 1}" on.click={_ = @listing.fixed_shares.remove(i)}>
+        <button
+          type="button"
+          class="ghost"
+          aria-label="Remove fixed share {i + 1}"
+          on.click={_ = @listing.fixed_shares.remove(i)}
+        >
           <Icon name={icons.x}/>"Remove"
         </button>
       </div>
@@ -63,17 +72,32 @@ view ShareFields(edit share: Draft<FixedShare>, writers: List<Text>, everyone: L
       </div>
     }
     if @share.holder.outsider.is_on() {
-      <Field label="Outsider's name" value={edit @share.holder.outsider.name} required autocomplete="off"/>
+      <Field
+        label="Outsider's name"
+        value={edit @share.holder.outsider.name}
+        required
+        autocomplete="off"
+      />
     }
   </div>
   <div class="columns">
-    <Field label="Percentage" value={edit @share.percentage} required inputmode="decimal" autocomplete="off"/>
+    <Field
+      label="Percentage"
+      value={edit @share.percentage}
+      required
+      inputmode="decimal"
+      autocomplete="off"
+    />
     <Field label="Reason" value={edit @share.reason} required autocomplete="off"/>
   </div>
   if @share.holder.outsider.is_on() {
     <div class="columns">
       <Field label="Society, if any" value={edit @share.holder.outsider.credit.society}/>
-      <Field label="IPI number, if any" value={edit @share.holder.outsider.credit.ipi} inputmode="numeric"/>
+      <Field
+        label="IPI number, if any"
+        value={edit @share.holder.outsider.credit.ipi}
+        inputmode="numeric"
+      />
       <Field label="Publisher, if any" value={edit @share.holder.outsider.credit.publisher}/>
     </div>
   }

@@ -28,8 +28,13 @@ pub fn id_of(line: Line) -> Text { line.writer else "outsider {line.name}" }
 // Goes under a holder's name.
 pub view FixedNote(line: Line) {
   part = line.fixed else return
+
   <small class="byline fixed-note">
-    if line.writer is none { "Outsider, with a fixed share of " } else { "Includes a fixed share of " }
+    if line.writer is none {
+      "Outsider, with a fixed share of "
+    } else {
+      "Includes a fixed share of "
+    }
     "{percent(part.hundredths)}: {part.reason}"
   </small>
 }
