@@ -84,7 +84,7 @@ pub fn ExactShares.rounded(self, pool: Pool) -> List<Int> {
       }
     }
 
-    invariant shares.sum() <= pool
+    invariant shares.sum() <= pool and (every share in shares { share >= 0 })
     invariant total(shortfalls) == (pool - shares.sum()) * @whole.value()
 
     neediest = position_of_largest(shortfalls)

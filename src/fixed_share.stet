@@ -34,6 +34,10 @@ pub fn FixedShare.is_held_by(self, writer: Str) -> Bool { @holder is :writer(id)
 
 // The hundredths that a writer gets on top of what the ratings give them.
 pub fn held_by(shares: [FixedShare], writer: Str) -> Int {
+  claim every share in shares {
+    if share.is_held_by(writer) { result >= share.percentage.units }
+  }
+
   shares.sum(share => if share.is_held_by(writer) { share.percentage.units } else { 0 })
 }
 
@@ -59,6 +63,14 @@ pub fn same_promises(a: [FixedShare], b: [FixedShare]) -> Bool {
 }
 
 fn FixedShare.is_kept_by(self, shares: [FixedShare]) -> Bool {
+  claim result == (any other in shares {
+    other.percentage == @percentage and match (@holder, other.holder) {
+      (:writer(id), :writer(other_id)) => id == other_id
+      (:outsider(one), :outsider(another)) => one.name == another.name
+      else => false
+    }
+  })
+
   shares.any(other => other.holder.id() == @holder.id() and other.percentage == @percentage)
 }
 
@@ -67,5 +79,31 @@ pub fn Holder.id(self) -> Text {
   match self {
     :writer(id) => "writer {id}"
     :outsider(outsider) => "outsider {outsider.name}"
+  }
+}
+
+// Each fixed share is paid once, to a writer or to an outsider.
+pub proof fn all_are_paid(shares: [FixedShare], writers: [Text]) {
+  require writers.all_distinct(writer => writer)
+  require every share in shares {
+    if share.holder is :writer(id) { writers.has(id) }
+  }
+
+  claim writers.sum(writer => held_by(shares, writer)) + held_by_outsiders(shares)
+    == total_of(shares)
+
+  if shares.last() is some(last) {
+    rest = shares[..shares.size - 1]
+    all_are_paid(rest, writers)
+    if last.holder is :writer(id) and writers.find(id) is some(place) {
+      sum_differs_at(
+        writers,
+        place,
+        writer => held_by(shares, writer),
+        writer => held_by(rest, writer),
+      )
+    } else {
+      sum_same(writers, writer => held_by(shares, writer), writer => held_by(rest, writer))
+    }
   }
 }

@@ -28,6 +28,7 @@ export mutation add(_: Staff, edit db: State, edit tx: Tx, listing: Listing) -> 
   check_can_take_part(db, tx, writers)
   namesakes.check_newcomers(db, writers, writers)
   fixed_shares = fixed_shares_of(db, listing.fixed_shares, writers)
+  namesakes.check_outsiders(db, writers, fixed_shares)
   id = tx.new_id()
   rounds.open_first(edit db, edit tx, id, trimmed(listing.details), writers, fixed_shares)
   id
@@ -59,6 +60,8 @@ export mutation amend(
   is_reordered =
     entered.size == song.fixed_shares.size and entered.all(share => song.fixed_shares.has(share))
   fixed_shares = if is_reordered { song.fixed_shares } else { entered }
+  namesakes.check_outsiders(db, writers, fixed_shares)
+
   amended = Song { ..song, details: trimmed(listing.details), writers, fixed_shares }
   if song.stage is :rating
       and writers == song.writers
@@ -173,7 +176,6 @@ fn fixed_shares_of(db: State, rows: [ShareRow], writers: [Text]) -> FixedShares 
     }
   }
 
-  namesakes.check_outsiders(db, writers, shares)
   FixedShares.of(shares) else fail calls.invalid("Fixed shares have to total less than 100%.")
 }
 

@@ -27,8 +27,9 @@ pub fn check_outsiders(db: State, lineup: [Text], shares: [FixedShare]) {
 
   for writer in lineup { check_against_outsiders(db, writer, shares) }
   for share in shares {
-    if share.holder is :outsider(outsider) and count_outsiders(shares, outsider.name) > 1 {
-      fail calls.invalid("Two outsiders of one song can't both be called {outsider.name}.")
+    if is_named_twice(share, shares) {
+      name = account.name_of_holder(db, share.holder)
+      fail calls.invalid("Two outsiders of one song can't both be called {name}.")
     }
   }
 }
@@ -65,10 +66,12 @@ pub fn outsiders_have_own_names(
   lineup: [Text],
   shares: [FixedShare],
 ) -> Bool {
-  lineup.all(writer => not has_outside_namesake(names, writer, shares)) and shares.all(share => {
-    :outsider(outsider) = share.holder else return true
-    count_outsiders(shares, outsider.name) <= 1
-  })
+  claim result
+    == ((every writer in lineup { not has_outside_namesake(names, writer, shares) })
+      and (every share in shares { not is_named_twice(share, shares) }))
+
+  not lineup.any(writer => has_outside_namesake(names, writer, shares))
+    and not shares.any(share => is_named_twice(share, shares))
 }
 
 pub fn has_outside_namesake(
@@ -85,8 +88,9 @@ pub fn has_outside_namesake(
   shares.any(share => is_outsider_called(share, name))
 }
 
-fn count_outsiders(shares: [FixedShare], name: Str) -> Int {
-  shares.count(share => is_outsider_called(share, name))
+fn is_named_twice(share: FixedShare, shares: [FixedShare]) -> Bool {
+  :outsider(outsider) = share.holder else return false
+  shares.count(other => is_outsider_called(other, outsider.name)) > 1
 }
 
 pub fn is_outsider_called(share: FixedShare, name: Str) -> Bool {

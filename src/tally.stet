@@ -26,13 +26,16 @@ pub fn shares(db: State, id: Str, song: Song) -> List<Share>? {
       })
   }
 
-  // Whatever anyone rates, no writer gets less than they were promised, and the writers get all that
-  // wasn't promised to outsiders.
+  // Whatever anyone rates, no writer gets less than they were promised, and the writers get all
+  // that wasn't promised to outsiders.
   claim if result is some(drawn) {
     drawn.sum(share => share.hundredths) + held_by_outsiders(song.fixed_shares) == whole_song
       and (every promised in song.fixed_shares {
-        if promised.holder is :writer(id_of_holder) {
-          any share in drawn { share.writer == id_of_holder and share.hundredths >= promised.percentage.units }
+        if promised.holder is :writer(holder) {
+          song.writers.has(holder)
+            and (every share in drawn {
+              share.writer != holder or share.hundredths >= promised.percentage.units
+            })
         }
       })
   }
@@ -53,6 +56,7 @@ pub fn shares(db: State, id: Str, song: Song) -> List<Share>? {
 
   // Fixed shares are whole hundredths, so adding them after the rounding is the same as before it.
   split = method.split(rows, pool: pool_after(song.fixed_shares))
+  proof fixed_share.all_are_paid(song.fixed_shares, song.writers)
   List.filled_by(split.size, i => Share {
     writer: song.writers[i],
     name: account.name_of(db, song.writers[i]),

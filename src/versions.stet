@@ -76,6 +76,8 @@ pub fn find(db: State, user: User, id: Str, song: Song, round: Int) -> SplitShee
   outsiders = sheet.fixed_shares
     .filter(share => share.holder is :outsider(_))
     .map(share => outsider_line(share, previous))
+  prove writers.sum(line => line.hundredths) == sheet.shares.sum(share => share.hundredths)
+  prove outsiders.sum(line => line.hundredths) == fixed_share.held_by_outsiders(sheet.fixed_shares)
   SplitSheet {
     version: Version { song_id: id, round },
     standing: standing(round == song.round, song.stage),
