@@ -6,6 +6,7 @@ import server/two_worlds
 import ./account { joined, signed_in }
 import ./band { Band, accepting, calling, listing, player, uneven_ratings }
 import ./credits { Credit }
+import ./fixed_share { production, sample }
 import ./main { play }
 import ./people { id_of, invite_only, invited }
 import ./manage
@@ -239,12 +240,14 @@ fn set_up_users(name: Str) -> Customer {
 fn add_songs_at_every_stage(band: Band, name: Str) {
   id = band.list_song("Sketch of {name}")
   band.amend(id, "Song of {name}", band.ids())
+  band.promise(id, [sample(5, name: "Sampled by {name}")])
   band.admin.send(Server.manage.withdraw(band.position(id)))
   band.admin.send(Server.manage.reinstate(band.position(id)))
   band.ann.rate(id, [1, 2, 3])
   band.ann.accept(band.rated_song("Ballad of {name}"), 1)
   band.ann.call_another_round(band.rated_song("Hymn of {name}"), 1)
-  _ = band.final_song("Anthem of {name}")
+  fixed = [sample(20, name: "Label of {name}"), production(band.bo.id, 10)]
+  _ = band.final_song("Anthem of {name}", fixed: fixed)
 }
 
 fn invite_by_mistake(admin: TestClient, name: Str) {

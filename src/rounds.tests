@@ -6,6 +6,7 @@ import server/scenarios { kill, start }
 import ./account
 import ./ballot { Points, Rating }
 import ./band { Band, Player, accepting, calling, player }
+import ./fixed_share { FixedShare, Outsider, Percentage }
 import ./main { play }
 import ./manage
 import ./ratings { OwnRatings }
@@ -15,6 +16,12 @@ type Person = Int where 0 <= it < 5
 
 // What someone would give each of the five, if they were all that person's cowriters.
 type Opinion = [Points; 5]
+
+// One of the five, or one of two outsiders.
+type Payee = Int where 0 <= it < 7
+
+// A fixed share, which two or three of can add up to the whole song. With 0, it's removed.
+type Hundredths = Int where 0 <= it <= 6_000
 
 // Which round the caller's screen shows.
 type Screen = present | previous
@@ -29,6 +36,9 @@ type Step =
   | rename(Person)
   | add_or_remove(Person)
   | retitle
+  | promise(Payee, Hundredths)
+  | reword(Payee)
+  | reorder
   | withdraw
   | reinstate
 
@@ -49,7 +59,13 @@ test "the server agrees with a plain model, and any song can still be finished" 
 }
 
 test "the server agrees with the model when each way to end a review is tried" with scenarios {
-  ending = each(Step.call(1, :present), Step.add_or_remove(4), Step.retitle, Step.withdraw)
+  ending = each(
+    Step.call(1, :present),
+    Step.add_or_remove(4),
+    Step.retitle,
+    Step.promise(5, 1),
+    Step.withdraw,
+  )
   play_to_the_end([
     :all_rate([[1, 1, 1, 4, 0]; 5]),  // Three writers tie for two spare hundredths.
     :all_accept_but(3),
@@ -69,10 +85,29 @@ test "the server agrees with the model when ratings are overtaken in each way" w
     Step.rate(0, [0; 5], :present),
     Step.add_or_remove(4),
     Step.retitle,
+    Step.promise(0, 1_000),
   )
 
   late = Move.rate_late(0, [0, 100, 0, 0, 0], meanwhile)
   play_to_the_end([late, late, :all_rate([[1; 5]; 5]), :one(:call(1, :present)), late])
+}
+
+test "the server agrees with the model when fixed shares are changed in each way" with scenarios {
+  set_time_limit(5m)
+  before = each(Move.one(:rate_untouched(0)), Move.all_rate([[1, 1, 1, 4, 0]; 5]))
+  change = each(
+    Step.promise(5, 0),
+    Step.promise(5, 1_251),
+    Step.promise(5, 1_250),
+    Step.promise(2, 5_417),  // That would make 100%.
+    Step.promise(2, 5_416),
+    Step.promise(4, 1),
+    Step.reword(5),
+    Step.reorder,
+    Step.add_or_remove(4),
+  )
+
+  play_to_the_end([:one(:promise(5, 1_250)), :one(:promise(1, 3_333)), before, :one(change)])
 }
 
 fn play_to_the_end(moves: [Move]) {
@@ -89,10 +124,13 @@ fn play_to_the_end(moves: [Move]) {
 
 // ## The model
 
+type Deal { payee: Int, hundredths: Int, reason: Text }
+
 type Model {
   title: Text = "Tin Roof",
-  names: List<Text> = ["Ann", "Bo", "Cy", "Di", "Ed"],
+  names: List<Text> = ["Ann", "Bo", "Cy", "Di", "Ed", "Harbor", "Quay"],
   writers: List<Int> = [0, 1, 2, 3],
+  deals: List<Deal> = [],
   stage: Stage = :rating,
   openers: List<Text> = ["Admin"],  // of each round so far
   opinions: Map<Int, Opinion> = Map(),
@@ -135,6 +173,7 @@ fn Model.step(edit self, step: Step) -> Bool {
       @open(copy @names[person])
     :rename(person) => @names[person] += "!"
     :add_or_remove(person) if is_live and @with_or_without(person).size >= 4 => {
+      if @fixed(person) > 0 { return false }
       @writers = @with_or_without(person)
       @open("Admin")
     }
@@ -142,6 +181,18 @@ fn Model.step(edit self, step: Step) -> Bool {
       @title += "!"
       if @stage is :reviewing { @open("Admin") }
     }
+    :promise(payee, hundredths) if is_live => {
+      deals = @deals_after(step)
+      if deals.sum(deal => deal.hundredths) >= 10_000 { return false }
+      if hundredths > 0 and payee < 5 and not @writers.has(payee) { return false }
+      if hundredths != @fixed(payee) { @open("Admin") }
+      @deals = deals
+    }
+    :reword(payee) if is_live => {
+      @deals = @deals_after(step)
+      if @fixed(payee) > 0 and @stage is :reviewing { @open("Admin") }
+    }
+    :reorder if is_live => {}
     :withdraw if is_live => @stage = :withdrawn
     :reinstate if @stage is :withdrawn => @open("Admin")
     else => return false
@@ -162,6 +213,30 @@ fn Model.with_or_without(self, person: Int) -> List<Int> {
   if @writers.has(person) { @writers.filter(it => it != person) } else { @writers + [person] }
 }
 
+fn Model.fixed(self, payee: Int) -> Int {
+  @deals.first_where(deal => deal.payee == payee)?.hundredths else 0
+}
+
+// The fixed shares that an administrator's form would send for this step.
+fn Model.deals_after(self, step: Step) -> List<Deal> {
+  var deals = copy @deals
+  match step {
+    :promise(payee, hundredths) => {
+      if @fixed(payee) == 0 { deals.push(Deal { payee, hundredths, reason: "Deal" }) }
+      for edit deal in deals {
+        if deal.payee == payee { deal.hundredths = hundredths }
+      }
+    }
+    :reword(payee) => for edit deal in deals {
+      if deal.payee == payee { deal.reason += "!" }
+    }
+    :reorder => deals.reverse()
+    else => {}
+  }
+
+  deals.filter(deal => deal.hundredths > 0)
+}
+
 fn Model.points_given(self, rater: Int, opinion: Opinion) -> Int {
   @writers.filter(writer => writer != rater).sum(writer => Int(opinion[writer]))
 }
@@ -171,22 +246,26 @@ fn Model.sheet(self) -> List<(Text, Int)> {
   var portion = 1
   for rater, opinion in @opinions { portion *= @points_given(rater, opinion) }
 
-  var exact = List.filled(5, 0)
+  (whole, rest) = (portion * @writers.size, 10_000 - @deals.sum(deal => deal.hundredths))
+  var exact = List.filled_by(5, writer => @fixed(writer) * whole)
   for rater, opinion in @opinions {
     for writer in @writers.filter(it => it != rater) {
-      exact[writer] += portion / @points_given(rater, opinion) * opinion[writer] * 10_000
+      exact[writer] += portion / @points_given(rater, opinion) * opinion[writer] * rest
     }
   }
 
-  whole = portion * @writers.size
-  spare = 10_000 - @writers.sum(writer => exact[writer] / whole)
+  outsiders =
+    @deals.filter(deal => deal.payee >= 5).map(deal => (copy @names[deal.payee], deal.hundredths))
+  spare = 10_000 - outsiders.sum(line => line.1) - @writers.sum(writer => exact[writer] / whole)
   in_line = @writers.sorted_by(writer => -(exact[writer] % whole))
-  @writers.map(writer => {
+  lines = @writers.map(writer => {
     (
       copy @names[writer],
       exact[writer] / whole + (if in_line[..spare].has(writer) { 1 } else { 0 }),
     )
   })
+
+  lines + outsiders
 }
 
 // ## The server, beside it
@@ -232,7 +311,7 @@ fn Game.step(edit self, step: Step) {
 
 // Returns the reply's status.
 fn Game.send(edit self, step: Step) -> Int {
-  admin = @band.admin
+  (admin, fixed) = (@band.admin, @fixed_shares(@model.deals_after(step)))
   reply = match step {
     :rate(person, opinion, screen) =>
       @people[person].client.post_call(@rating(person, opinion, screen))
@@ -248,9 +327,13 @@ fn Game.send(edit self, step: Step) -> Int {
       name = @model.names[person]
       @people[person].client.post_call(Server.account.rename(Edit.of(name, "{name}!")))
     }
-    :add_or_remove(person) =>
-      admin.post_call(@band.amending(@id, @model.title, @ids(@model.with_or_without(person))))
-    :retitle => admin.post_call(@band.amending(@id, "{@model.title}!", @ids(@model.writers)))
+    :add_or_remove(person) => admin.post_call(
+      @band.amending(@id, @model.title, @ids(@model.with_or_without(person)), fixed: fixed)
+    )
+    :retitle =>
+      admin.post_call(@band.amending(@id, "{@model.title}!", @ids(@model.writers), fixed: fixed))
+    :promise(_, _) | :reword(_) | :reorder =>
+      admin.post_call(@band.amending(@id, @model.title, @ids(@model.writers), fixed: fixed))
     :withdraw => admin.post_call(Server.manage.withdraw(@band.position(@id)))
     :reinstate => admin.post_call(Server.manage.reinstate(@band.position(@id)))
   }
@@ -281,11 +364,24 @@ fn Game.round_on(self, screen: Screen) -> Int {
 
 fn Game.ids(self, writers: [Int]) -> List<Text> { writers.map(writer => copy @people[writer].id) }
 
+fn Game.fixed_shares(self, deals: [Deal]) -> List<FixedShare> {
+  deals.map(deal => FixedShare {
+    holder: if deal.payee < 5 {
+      :writer(@people[deal.payee].id)
+    } else {
+      :outsider(Outsider { name: @model.names[deal.payee] })
+    },
+    percentage: Percentage.units(deal.hundredths),
+    reason: deal.reason,
+  })
+}
+
 fn Game.compare(self) {
   song = @band.progress(@id)
   expect (song.stage, song.round) == (@model.stage, @model.round())
   expect song.details.title == @model.title
   expect song.writers.map(writer => copy writer.id) == @ids(@model.writers)
+  expect song.promises.map(promise => copy promise.share) == @fixed_shares(@model.deals)
   expect song.history.map(round => copy round.opened_by) == @model.openers
   expect song.history.all(round => round.has_sheet == @model.sheets.has(round.number))
   for place, writer in @model.writers {
