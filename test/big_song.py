@@ -1,6 +1,6 @@
 #!/usr/bin/env python3
-"""Takes a song with 40 writers through the built server, and compares its final sheet with the
-same method worked out in Python's exact fractions."""
+"""Takes two songs with 40 writers through the built server, one of them with ten fixed shares, and
+compares each final sheet with the same method worked out in Python's exact fractions."""
 import random
 from fractions import Fraction
 
@@ -28,23 +28,34 @@ def rate(client, song, rng):
     return {rating["writer"]: rating["points"] for rating in given}
 
 
-def expected_shares(writers, ballots):
-    portion = Fraction(10_000, len(writers))
+def expected_shares(writers, ballots, fixed):
+    """`fixed` has each holder's hundredths, by a writer's id or an outsider's name."""
+    portion = Fraction(10_000 - sum(fixed.values()), len(writers))
     exact = [
-        sum(portion * ballot.get(writer, 0) / sum(ballot.values()) for ballot in ballots)
+        fixed.get(writer, 0)
+        + sum(portion * ballot.get(writer, 0) / sum(ballot.values()) for ballot in ballots)
         for writer in writers
     ]
     shares = [int(share) for share in exact]
+    shares += [hundredths for holder, hundredths in fixed.items() if holder not in writers]
     by_remainder = sorted(range(len(writers)), key=lambda i: shares[i] - exact[i])
     for i in by_remainder[: 10_000 - sum(shares)]:
         shares[i] += 1
     return shares
 
 
-def check_big_song():
-    admin = signed_in("admin@example.com")
-    writers = invite_writers(admin)
-    listing = {"details": {"title": "Posse Cut", "artist": ""}, "writers": list(writers)}
+def share_row(writers, name, hundredths):
+    holder = {"writer": name} if name in writers else {"outsider": {"name": name}}
+    share = {"holder": holder, "percentage": f"{hundredths / 100:.2f}", "reason": "é" * 200}
+    return {"id": name, "share": share}
+
+
+def check_big_song(admin, writers, fixed):
+    listing = {
+        "details": {"title": "Posse Cut", "artist": ""},
+        "writers": list(writers),
+        "fixed_shares": [share_row(writers, *share) for share in fixed.items()],
+    }
     song = admin.call("manage/add", listing=listing)
 
     rng = random.Random(1)
@@ -55,8 +66,14 @@ def check_big_song():
     sheet = admin.call("versions/one", id=song, round=1)
     assert sheet["standing"] == "final", sheet
     shares = [line["hundredths"] for line in sheet["lines"]]
-    assert shares == expected_shares(writers, ballots), shares
+    assert shares == expected_shares(writers, ballots, fixed), shares
+    assert [row[6] for row in admin.download(song)[1:]] == [f"{it / 100:.2f}%" for it in shares]
 
 
 with running():
-    check_big_song()
+    admin = signed_in("admin@example.com")
+    writers = invite_writers(admin)
+    check_big_song(admin, writers, {})
+
+    holders = [name for n in range(5) for name in [f"Label {9 - n}", list(writers)[7 * n]]]
+    check_big_song(admin, writers, {name: 1 + 137 * n for n, name in enumerate(holders)})

@@ -1,5 +1,7 @@
 """What the scripts share: starting the built server, and calling it as the page would."""
 import contextlib
+import csv
+import io
 import json
 import os
 import re
@@ -24,6 +26,11 @@ class Client:
         body = json.dumps(arguments).encode()
         request = urllib.request.Request(f"{url}/_calls/{export}", body, headers)
         return json.load(self.opener.open(request, timeout=60))
+
+    def download(self, song):
+        """Returns the rows of a final song's CSV file."""
+        reply = self.opener.open(f"{os.environ['URL']}/songs/{song}/split-sheet.csv", timeout=60)
+        return list(csv.reader(io.StringIO(reply.read().decode("utf-8-sig"))))
 
 
 def signed_in(email):
