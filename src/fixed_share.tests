@@ -112,6 +112,7 @@ test "details change as a title does, and a new holder cuts a round short" with 
     for i in 2..4 { band.players()[i].rate(id, uneven_ratings[i]) }
     band.promise(id, [corrected])
     expect (band.progress(id).stage, band.progress(id).round) == (:reviewing, 1)
+    expect band.progress(id).sheet?.lines.last()?.credit.ipi == "00987654321"
 
     reworded = FixedShare { ..corrected, reason: "Drum loop" }
     band.promise(id, [reworded])
