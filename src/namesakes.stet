@@ -89,6 +89,12 @@ pub fn has_outside_namesake(
 }
 
 fn is_named_twice(share: FixedShare, shares: [FixedShare]) -> Bool {
+  claim result
+    == (share.holder is :outsider(own)
+      and shares.count(other => {
+        other.holder is :outsider(theirs) and as_read(theirs.name) == as_read(own.name)
+      }) > 1)
+
   :outsider(outsider) = share.holder else return false
   shares.count(other => is_outsider_called(other, outsider.name)) > 1
 }
