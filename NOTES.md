@@ -8,7 +8,7 @@ Who may see and do what:
 - A visitor can sign in and read how the method works. Apart from an administrator who is named in the server's settings, nobody gets a new account without an administrator's invitation.
 - A writer sees only the songs that they're listed on: who has rated, every version of the sheet, and who has accepted it. They rate their cowriters, and accept a sheet or call for another round.
 - An administrator sees every song in the same way, lists, changes and withdraws songs, and manages accounts. They can't rate, accept or call for a round unless they're one of the song's writers.
-- Administrators are trusted with who is listed. One may change the writers of any song that isn't final, including their own, and its history shows who did.
+- Administrators are trusted with who is listed. One may change the writers and the fixed shares of any song that isn't final, including their own, and its history shows who did.
 - Nobody but a writer, not even an administrator, sees their ratings or learns how often they changed them. Shares may hint at ratings, so long as "How it works" says so.
 - Cowriters see one another's names, and not their email addresses.
 - An outsider, who holds a fixed share without being a writer, has no account and gets no mail. They don't rate, aren't rated, don't accept, and don't count toward the four writers.

@@ -1,6 +1,6 @@
 # Fair Measure
 
-A web app in which four or more cowriters settle a song's royalty split. An administrator lists the song, and each writer privately rates the others. The song is cut into equal portions, and each writer's ratings divide one portion among the rest. Writers then accept the split sheet, or call for another round. A final sheet can be printed or downloaded, and writers are mailed whenever a song needs them.
+A web app in which four or more cowriters settle a song's royalty split. An administrator lists the song, and each writer privately rates the others. Any fixed shares, as for a sample or a producer's deal, come off the top. What's left is cut into equal portions, and each writer's ratings divide one portion among the others. Writers then accept the split sheet, or call for another round. A final sheet can be printed or downloaded, and writers are mailed whenever a song needs them.
 
 The download is a CSV file for a spreadsheet. An IPI number is written as just its digits, as they were entered, though a spreadsheet may hide its leading zeros. Every other column keeps its protective marks: a ' goes before any text that a spreadsheet would run or change, such as =1+1 or the title 7-11.
 
@@ -18,23 +18,24 @@ Open http://127.0.0.1:8081, sign in, invite four writers under People, and list 
     stet accept                       # records the saved types, after they change
 
 ## What's proved
-About a sheet's shares, for any number of writers and any ratings (share/ and src/tally.stet):
+About a sheet's shares, for any number of writers, any ratings and any fixed shares (share/ and src/tally.stet):
 - Each saved rating counts from the writer who gave it to the writer who was given it, and each share goes beside the right writer and their name.
+- The ratings divide just what the fixed shares leave. A writer who holds one gets it on top, so never gets less.
 - A writer's own ratings never change their own share before rounding, and can gain them 0.01% at most on the sheet.
-- The rounded shares total exactly 100%, none is negative, and each is less than 0.01% from its exact value.
-- The spare hundredths go to the largest remainders, and in a tie to whoever is listed first. Rounding never puts a writer behind one whose exact share is smaller.
+- The writers' rounded shares and the outsiders' fixed ones total exactly 100%. None is negative, and each is less than 0.01% from its exact value.
+- The spare hundredths go to the largest remainders, and in a tie to whoever is listed first. Leaving fixed shares aside, rounding never puts a writer behind one whose exact share is smaller.
 
 About every mutation, by `State.rules`, which also checks each change as it's saved:
 - Only you can give or change your ratings, and only while their round is open. They cover every cowriter, leave you out, and aren't all 0.
-- A new sheet has those shares of everyone's ratings in its round, and ends the rating. It never changes.
+- A new sheet has those shares of everyone's ratings in its round, has its song's fixed shares, and ends the rating. It never changes.
 - Only you can accept for you, and only the version that's under review.
 - A song becomes final only when every one of its writers has accepted that same version, and it never changes afterward.
 - No rating or acceptance leaves its song at the same stage with nobody to wait for.
-- A round's number is never used again, and a round never changes its writers.
-- Only a song's writer can call for another round, and only while a sheet is under review. A round that's being rated is only cut short by a change of writers or a withdrawal.
+- A round's number is never used again, and a round never changes its writers, its holders of fixed shares or their percentages. Once it has a sheet, their reasons and payment details don't change either.
+- Only a song's writer can call for another round, and only while a sheet is under review. A round that's being rated is only cut short by a change of writers, holders or percentages, or by a withdrawal.
 - Each round begins with an entry in the history, which never changes. It has who opened the round, under what name, when, and whether by listing, calling, amending or reinstating.
-- Only an administrator can list a song, change its title, artist or writers, withdraw it or reinstate it.
-- No listing, change of writers or change of name gives a writer the same name as a cowriter. Which spellings count as the same is only tested.
+- Only an administrator can list a song, change its title, artist, writers or fixed shares, withdraw it or reinstate it.
+- No listing, edit or change of name gives two of a song's writers and outsiders the same name. Which spellings count as the same is only tested.
 - Only you can change your society, IPI number or publisher, and only you or an administrator can set your name.
 
 About ratings that arrive late (src/late_ratings.stet):
@@ -46,10 +47,12 @@ That a song does move on (src/ratings.stet and src/decisions.stet):
 - A writer's acceptance of the version under review is taken, and the last one makes it final. Their call for another round is taken too, and starts one.
 
 About what the server replies, in its four queries about songs and in the sheet that it picks for the CSV:
-- A version has its own saved shares and acceptances. It's called final, or downloaded, only if it lists just the song's writers and they have all accepted that version. A final song always has one.
-- Each line of a version has its own writer's society, IPI number and publisher, and only yours is marked as yours.
+- A version has its own saved shares and acceptances. It lists the writers and then the outsiders, who get exactly their fixed shares, and it totals 100%. Each holder's line has the percentage and the reason that the version was drawn up with.
+- A version is called final, or downloaded, only if it has just the song's writers and fixed shares, and every writer has accepted that version. A final song always has one.
+- Each line of a version has its own writer's society, IPI number and publisher, or those that it saved for its outsider, and only yours is marked as yours.
 - A song is shown to its present writers and to administrators, and to nobody else. It's always in their list of songs, which says whether it's waiting for them.
 - Each of a song's writers comes with their own name, and whether they're awaited. Once you've rated in a round, you're sent the points that you saved.
+- A song comes with each of its fixed shares, under its holder's name, and with how much they leave to divide.
 - No reply or refusal depends on what's in someone else's saved ratings, or on how often they changed them, other than through the sheets that were drawn from them (src/privacy.stet).
 
 About accounts (src/account.stet):
@@ -62,24 +65,27 @@ About accounts (src/account.stet):
 
 ## What's checked as it runs, but not proved
 - A song has four or more different writers, and a rating is from 0 to 100. Their types allow nothing else.
+- A song has ten fixed shares at most, which total less than 100%. Each is at least 0.01%, has a reason, and is the only one of a writer of that song or of an outsider. The saved types allow nothing else.
 - When a new build first starts, it refuses saved data in which a song lacks the sheet or the acceptances that its stage needs. The proof about final versions begins there. It's proved that the check finds such data and tells the store. That the store then stops was only tried by hand.
 
 ## What's only tested
-- That valid calls don't panic, and that an administrator's changes are taken. src/rounds.tests compares the server with a plain model on generated steps, and then takes each song to a final sheet. test/big_song.py compares a 40-writer sheet from the built server with Python's exact fractions.
+- That valid calls don't panic, and that an administrator's changes are taken. src/rounds.tests compares the server with a plain model on generated steps, and then takes each song to a final sheet. test/big_song.py compares 40-writer sheets from the built server, with no fixed shares and with ten, against Python's exact fractions.
 - Races, stale screens, lost replies, restarts and crashes. That includes the rating form's part in refusing late ratings, which is to remember the revision that it began with. src/ratings.tests draws what a writer does in two forms.
 - That no mutation gives ratings away, by its reply or by what it saves. src/access.tests plays scenes twice with different ratings: before any sheet, behind equal sheets, and in a later round. It also plays one with the same ratings sent once and after two changes. The compiler does check that only the three functions named in src/main.stet can open ratings. They aren't encrypted, so whoever can read the server's disk can read them, and its log has a line for each time that someone sends them.
 - That a stranger can't tell whether a song exists, and that a writer who was taken off one can't tell what became of it. No test compares how long replies take.
-- That an earlier release's accounts and ratings still work. test/earlier_data.py starts the built server on data that one saved.
-- The history as it's shown, and how much a share has changed since the previous version.
+- That an earlier release's accounts, ratings, sheets and acceptances still work. test/earlier_data.py and test/before_fixed_shares.py start the built server on data that one saved.
+- That fixed shares are saved as they were entered, that a refusal explains itself, and that the same shares in another order are no change.
+- The history as it's shown, including the holders and percentages that it gives, and how much a share has changed since the previous version.
 - Everything on the page, the text of the CSV, the mail and the accounts.
 
 ## Reading the code
 - share/method.stet and share/rounding.stet are the method. The server and the page's example both run it.
+- src/fixed_share.stet says what a fixed share is, and src/tally.stet adds them to what the method gives.
 - src/state.stet has the saved data and names its rules, which src/rules.stet defines. src/access.stet says who may see and do what.
 - src/rounds.stet moves a song between its stages. The mutations that lead there are in manage, ratings and decisions, and the queries are in catalog, progress and versions.
 - site/src/app.stet starts the page. package.stet limits what it and the server can reach.
 
-The page uses Stet's look, data_table, dialog, toasts, menus, combobox, relative_time, avatar and icons. It leaves out tabs, since a song's sheet, writers and history are meant to be seen together, and tooltips, since every hint is written where a phone can show it. The record is drawn by hand, as Stet has no part for charts here.
+The page uses Stet's look, data_table, dialog, toasts, menus, combobox, relative_time, avatar and icons. It leaves out tabs, since a song's sheet, writers and history are meant to be seen together, and tooltips, since every hint is written where a phone can show it. It leaves out sortable too, since the order of fixed shares is just the one that they were entered in. The record is drawn by hand, as Stet has no part for charts here.
 
 Accounts are by invitation only, and people see nothing until they're listed on a song. Administrators give roles, and can demote or disable each other.
 
