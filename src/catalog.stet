@@ -3,6 +3,7 @@ import fields
 import server/backend { User }
 import ./access
 import ./account
+import ./activity
 import ./rounds
 import ./song { Song, Stage }
 import ./state { State }
@@ -15,6 +16,7 @@ pub data ListedSong {
   stage: Stage,
   round: Int,
   since: Moment,
+  last_activity: Moment,
   awaited_count: Int,
   is_my_turn: Bool,
   my_share: Int?,  // on the sheet that's under review or final
@@ -43,6 +45,7 @@ export query list(user: User, db: State) -> List<ListedSong> {
     stage: song.stage,
     round: song.round,
     since: song.since,
+    last_activity: activity.last(db, id, song),
     awaited_count: song.writers.count(writer => rounds.is_waiting_for(db, id, song, writer)),
     is_my_turn: rounds.is_waiting_for(db, id, song, user.id),
     my_share: present_share(db, id, song, user.id),

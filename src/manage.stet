@@ -62,12 +62,15 @@ export mutation amend(
   fixed_shares = if is_reordered { song.fixed_shares } else { entered }
   namesakes.check_outsiders(db, writers, fixed_shares)
 
-  amended = Song { ..song, details: trimmed(listing.details), writers, fixed_shares }
+  var amended = Song { ..song, details: trimmed(listing.details), writers, fixed_shares }
+  if amended == song { return listing_of(song) }
+
+  amended.edited_at = tx.now
   if song.stage is :rating
       and writers == song.writers
       and same_promises(song.fixed_shares, fixed_shares) {
     db.songs.put(id, amended)
-  } else if amended != song {
+  } else {
     start_over(edit db, edit tx, id, song, amended)
   }
 

@@ -2,6 +2,7 @@
 import server/backend { User }
 import ./access
 import ./account
+import ./activity
 import ./fixed_share { FixedShare }
 import ./rounds
 import ./song { Cause, Details, Stage }
@@ -9,7 +10,7 @@ import ./state { State }
 import ./versions { SplitSheet }
 
 // A writer is done once they've done what the song's stage asks of them.
-pub data Writer { key id: Text, name: Text, is_me: Bool, is_done: Bool }
+pub data Writer { key id: Text, name: Text, is_me: Bool, is_done: Bool, done_at: Moment? }
 
 // A fixed share, with its holder's id and their present name.
 pub data Promise { key id: Text, name: Text, share: FixedShare }
@@ -27,6 +28,7 @@ pub data Progress {
   details: Details,
   round: Int,
   stage: Stage,
+  last_activity: Moment,
   writers: List<Writer>,
   promises: List<Promise>,
   pool: Int,  // the hundredths of a percent that the promises leave to divide
@@ -76,11 +78,13 @@ export query of_song(user: User, db: State, id: Text) -> Progress {
     details: song.details,
     round: song.round,
     stage: song.stage,
+    last_activity: activity.last(db, id, song),
     writers: song.writers.map(writer_id => Writer {
       id: writer_id,
       name: account.name_of(db, writer_id),
       is_me: writer_id == user.id,
       is_done: not rounds.is_waiting_for(db, id, song, writer_id),
+      done_at: activity.done_at(db, id, song, writer_id),
     }),
     promises: song.fixed_shares.map(share => Promise {
       id: share.holder.id(),

@@ -116,7 +116,9 @@ export mutation send(
     fail calls.invalid("Give at least one cowriter more than 0.")
   }
 
-  db.ballots.put((id, round, user.id), Private(user.id, ballot))
+  turn = (id, round, user.id)
+  if not db.ballots.has(turn) { db.rating_times.put(turn, tx.now) }
+  db.ballots.put(turn, Private(user.id, ballot))
   rounds.draw_sheet_if_all_rated(edit db, edit tx, id, song)
   ballot.ratings
 }

@@ -15,7 +15,8 @@ pub type Lineup = List<Text>
 
 pub type Stage = rating | reviewing | final | withdrawn
 
-// Rounds count from 1, and `since` is when the song reached its stage.
+// Rounds count from 1, and `since` is when the song reached its stage. `edited_at` is when an edit
+// last changed something, which older rows don't say.
 pub data Song {
   details: Details,
   writers: Lineup,
@@ -23,6 +24,7 @@ pub data Song {
   stage: Stage,
   since: Moment,
   fixed_shares: FixedShares = [],
+  edited_at: Moment? = none,
 } where fixed_share.fit(fixed_shares, writers)
 
 pub fn Song.is_at(self, stage: Stage, round: Int) -> Bool { @stage == stage and @round == round }

@@ -39,6 +39,8 @@ pub type State {
   pub songs: store.Table<Text, Song, store.InMemory, SongIndexes> = store.Table(),  // by id
   pub openings: store.Table<(Text, Int), Opening> = store.Table(),  // by song and round
   pub ballots: store.Table<Turn, Private<Ballot>> = store.Table(),
+  // When each ballot was first sent. A time that moved would tell others that it had been changed.
+  pub rating_times: store.Table<Turn, Moment> = store.Table(),
   pub sheets: store.Table<(Text, Int), Sheet> = store.Table(),  // by song and round
   pub acceptances: store.Table<Turn, Moment> = store.Table(),
 }
@@ -94,7 +96,7 @@ pub State is saved_state.Stored {
   // nothing is saved. Each `proved require` also shows that no mutation can break its rule.
   fn rules(before: State, after: State, edit tx: saved_state.Tx) {
     // A new table won't compile until it's listed here, as a reminder to give it rules.
-    State { names: _, profiles: _, songs: _, openings: _, ballots: _, sheets: _, acceptances: _ } =
+    State { names: _, profiles: _, songs: _, openings: _, ballots: _, rating_times: _, sheets: _, acceptances: _ } =
       after
 
     own_name = tx.keeps_rule(
