@@ -1,5 +1,5 @@
 import test_tabs { css, open_tab }
-import server/scenarios
+import server/scenarios { wait }
 import ./account { join_by_form }
 import ./band { Band }
 import ./main { play }
@@ -41,5 +41,51 @@ test "the first screen has what waits for a writer, and their share of each song
 
     office = band.admin.open_tab("/")
     expect office.count(css("td .song-title")) == 7 and office.count(css(".to-do")) == 0
+  })
+}
+
+// Three songs are listed a day apart. A day later Ann rates the first, and then three hours pass.
+fn band_with_three_songs() -> Band {
+  band = Band()
+  ids = ["Tin Roof", "Low Tide", "Neon"].map(title => {
+    id = band.list_song(title)
+    wait(24h)
+    id
+  })
+
+  band.ann.rate(ids[0], [1, 2, 3])
+  wait(3h + 5m)
+  band
+}
+
+test "the list starts with the most recently active song, and sorts either way"
+    with scenarios, test_tabs {
+  play(() => {
+    band = band_with_three_songs()
+    for client in [band.bo.client, band.admin] {
+      tab = client.open_tab("/")
+      expect tab.texts(css("td .song-title")) == ["Tin Roof", "Neon", "Low Tide"]
+      expect tab.texts(css("td.wide-only time")) == ["3 days ago", "1 day ago", "2 days ago"]
+      expect tab.texts(css("td:not(.wide-only) time")) == ["3 hours ago", "1 day ago", "2 days ago"]
+
+      tab.click(css("th button", text: "Last activity"))
+      expect tab.texts(css("td .song-title")) == ["Low Tide", "Neon", "Tin Roof"]
+      tab.click(css("th button", text: "Last activity"))
+      expect tab.texts(css("td .song-title")) == ["Tin Roof", "Neon", "Low Tide"]
+    }
+
+    expect band.bo.client.open_tab("/").texts(css(".to-do .song-title"))
+      == ["Tin Roof", "Low Tide", "Neon"]
+  })
+}
+
+test "each song's last activity can be read on a phone" with scenarios, test_tabs {
+  play(() => {
+    tab = band_with_three_songs().bo.client.open_tab("/")
+    tab.resize(390, 800)
+    times = tab.bounding_boxes(css("td time"))
+    expect times.size == 3 and times.all(box => box.width > 0.0 and box.x + box.width <= 390.0)
+    expect tab.texts(css("td time")) == ["3 hours ago", "1 day ago", "2 days ago"]
+    expect not tab.overflows_horizontally(css("html"))
   })
 }

@@ -78,6 +78,7 @@ view SongTable(songs: List<ListedSong>) {
     column("writers", "Writers", sortable: false, cell_class: "wrap"),
     column("stage", "Stage", filter: true, cell_class: "card-top"),
     column("since", "Since", cell_class: "wide-only"),
+    column("last_activity", "Last activity", searchable: false),
     column(
       "my_share",
       "Your share",
@@ -85,7 +86,7 @@ view SongTable(songs: List<ListedSong>) {
       searchable: false,
     ),
   ]
-  live table = data_table.table(songs, song => song.id, @columns, default_sort: "-since")
+  live table = data_table.table(songs, song => song.id, @columns, default_sort: "-last_activity")
 
   <DataTable table={@table} label="Songs">
     view cell(song, field) {
@@ -101,6 +102,7 @@ view SongTable(songs: List<ListedSong>) {
         }
         "my_share" => <strong class="share">{song.my_share.map(percent) else "–"}</strong>
         "since" => <RelativeTime at={song.since} is_past={true}/>
+        "last_activity" => <RelativeTime at={song.last_activity} is_past={true}/>
         else => "{@table.cell_text(song, field)}"
       }
     }
