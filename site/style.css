@@ -43,6 +43,8 @@ fieldset[name=code] { display: contents }
 .writers li { align-items: center }
 .writers .avatar { background: oklch(.88 .07 var(--hue)); color: oklch(.35 .08 var(--hue)) }
 .writers li > div { min-width: 0; overflow-wrap: anywhere }
+.standing { display: grid; flex: none; justify-items: end }
+.standing time { font-size: .8rem }
 
 .steps { display: grid; grid-template-columns: repeat(3, 1fr); gap: .5rem; padding: 0; list-style: none }
 .steps li { margin: 0; padding-top: .5rem; border-top: 4px solid var(--border); color: var(--muted-foreground) }

@@ -1,6 +1,6 @@
 import calls { Edit }
 import test_tabs { css }
-import server/scenarios
+import server/scenarios { becomes_true, wait }
 import ./band { Band, player }
 import ./fixed_share { FixedShare, production, sample }
 import ./main { play }
@@ -73,5 +73,39 @@ test "one entry gives a change of writers and of fixed shares, under the names o
     expect tab.count(css(".history li")) == 2
     expect tab.texts(css(".history li:first-child p"))
       == ["Admin added Ed, and removed Bo.", "Admin removed Bo's fixed share of 10.00%."]
+  })
+}
+
+test "a song's screen says when it was last active, and when each writer rated or accepted"
+    with scenarios, test_tabs {
+  play(() => {
+    band = Band()
+    id = band.list_song()
+    wait(24h)
+    band.ann.rate(id, [1, 2, 3])
+    wait(48h)
+    band.bo.rate(id, [1, 2, 3])
+    wait(3h + 5m)
+    for client in [band.cy.client, band.admin] {
+      tab = client.open_tab("/songs/{id}")
+      expect tab.texts(css(".last-activity")) == ["Last activity: 3 hours ago"]
+      expect tab.texts(css(".standing > *"))
+        == ["Rated", "2 days ago", "Rated", "3 hours ago", "Waiting", "Waiting"]
+      tab.close()
+    }
+
+    for member in [band.cy, band.di] { member.rate(id, [1, 2, 3]) }
+    wait(1h)
+    band.di.accept(id, 1)
+    wait(2h + 5m)
+    tab = band.cy.client.open_tab("/songs/{id}")
+    expect tab.texts(css(".last-activity")) == ["Last activity: 2 hours ago"]
+    expect tab.texts(css(".standing > *"))
+      == ["Waiting", "Waiting", "Waiting", "Accepted", "2 hours ago"]
+
+    // A screen that's open follows what the others do.
+    band.bo.call_another_round(id, 1)
+    expect becomes_true(10s, () => tab.has_text(css(".last-activity"), "Last activity: now"))
+    expect tab.texts(css(".standing > *")) == ["Waiting", "Waiting", "Waiting", "Waiting"]
   })
 }

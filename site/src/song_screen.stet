@@ -1,6 +1,7 @@
 // One song: what there is to do now, with its writers beside that.
 import avatar { Avatar }
 import locale
+import widgets/relative_time { RelativeTime }
 import ../../src/progress { Progress }
 import ../../src/ratings
 import ../../src/song { Stage }
@@ -25,6 +26,9 @@ view SongScreen(id: Text) at "/songs/{id}" in Shell {
         if not @song.details.artist.is_empty() { "{@song.details.artist} · " }
         "Round {@song.round} "
         <StageBadge stage={@song.stage}/>
+      </p>
+      <p class="last-activity">
+        "Last activity: " <RelativeTime at={@song.last_activity} is_past={true}/>
       </p>
     </hgroup>
     if @song.may_manage { <AdminTools song={@song}/> }
@@ -84,7 +88,12 @@ view Writers(song: Progress) {
             {writer.name} if writer.is_me { <span class="muted">" (you)"</span> }
           </div>
           if standing(song.stage, writer.is_done) is some(word) {
-            <span class="status" class.success={writer.is_done}>{word}</span>
+            <span class="standing">
+              <span class="status" class.success={writer.is_done}>{word}</span>
+              if writer.done_at is some(moment) {
+                <RelativeTime class="muted" at={moment} is_past={true}/>
+              }
+            </span>
           }
         </li>
       }
