@@ -1,7 +1,7 @@
 import calls { Edit }
 import server/access_test { Customer }
 import server/request_search
-import server/scenarios { TestClient, anonymous }
+import server/scenarios { TestClient, anonymous, wait }
 import server/two_worlds
 import ./account { joined, signed_in }
 import ./band { Band, accepting, calling, listing, player, uneven_ratings }
@@ -133,6 +133,27 @@ test "nobody can tell how often Ann sent her ratings" with scenarios {
     for i in 1..4 { band.players()[i].rate(id, uneven_ratings[i]) }
     look_at(id, outsiders)
     band.bo.call_another_round(id, 1)
+    go_on_working(band, id)
+  })
+}
+
+test "no time shows whether Ann came back and changed her ratings" with scenarios {
+  set_time_limit(5m)
+  two_worlds.run(play, worlds => {
+    band = Band()
+    id = band.list_song()
+    band.ann.rate(id, [1, 2, 3])
+    _ = band.list_song("Next")
+    wait(5m)
+    outsiders: List<TestClient> = [band.bo.client, band.admin]
+    _ = worlds.secretly_either(
+      owner: band.ann.client,
+      outsiders: outsiders,
+      () => band.ann.client.post_call(band.ann.rating(id, [7, 8, 9])),
+      () => band.ann.client.post_call(Server.ratings.mine(id)),
+    )
+
+    look_at(id, outsiders)
     go_on_working(band, id)
   })
 }

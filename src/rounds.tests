@@ -2,7 +2,7 @@
 // each. The proofs say nothing of a call that panics, which this would notice. The model has its
 // own arithmetic on purpose.
 import calls { Edit, ExportCall }
-import server/scenarios { kill, start }
+import server/scenarios { checkpoint, kill, start, wait }
 import ./account
 import ./ballot { Points, Rating }
 import ./band { Band, Player, accepting, calling, player }
@@ -138,6 +138,9 @@ type Model {
   held_up: Map<Int, Opinion> = Map(),              // only those whose form is still up to date
   accepted: Set<Int> = Set(),
   sheets: Map<Int, List<(Text, Int)>> = Map(),  // by round
+  now: Int = 0,  // Time is counted in steps, and the song was listed at 0.
+  last_activity: Int = 0,
+  done_at: Map<Int, Int> = Map(),  // when each writer rated or accepted, at this stage
 }
 
 fn Model.round(self) -> Int { @openers.size }
@@ -149,6 +152,7 @@ fn Model.step(edit self, step: Step) -> Bool {
     :rate(person, opinion, :present) if @stage is :rating and @writers.has(person) => {
       if @points_given(person, opinion) == 0 { return false }
       @opinions[person] = opinion
+      @note_done(person)
       for other in 0..5 {
         @forms[person][other] = if @writers.has(other) { opinion[other] } else { 50 }
       }
@@ -157,6 +161,7 @@ fn Model.step(edit self, step: Step) -> Bool {
       if @opinions.size == @writers.size {
         @sheets[@round()] = @sheet()
         @stage = :reviewing
+        @done_at = Map()
       }
     }
     :rate_untouched(person) => return @step(:rate(person, @forms[person], :present))
@@ -167,6 +172,7 @@ fn Model.step(edit self, step: Step) -> Bool {
     }
     :accept(person, :present) if @stage is :reviewing and @writers.has(person) => {
       _ = @accepted.add(person)
+      @note_done(person)
       if @accepted.size == @writers.size { @stage = :final }
     }
     :call(person, :present) if @stage is :reviewing and @writers.has(person) =>
@@ -179,6 +185,7 @@ fn Model.step(edit self, step: Step) -> Bool {
     }
     :retitle if is_live => {
       @title += "!"
+      @last_activity = @now
       if @stage is :reviewing { @open("Admin") }
     }
     :promise(payee, hundredths) if is_live => {
@@ -190,10 +197,15 @@ fn Model.step(edit self, step: Step) -> Bool {
     }
     :reword(payee) if is_live => {
       @deals = @deals_after(step)
+      if @fixed(payee) > 0 { @last_activity = @now }
       if @fixed(payee) > 0 and @stage is :reviewing { @open("Admin") }
     }
     :reorder if is_live => {}
-    :withdraw if is_live => @stage = :withdrawn
+    :withdraw if is_live => {
+      @stage = :withdrawn
+      @last_activity = @now
+      @done_at = Map()
+    }
     :reinstate if @stage is :withdrawn => @open("Admin")
     else => return false
   }
@@ -207,6 +219,15 @@ fn Model.open(edit self, opener: Str) {
   @opinions = Map()
   @held_up = Map()
   @accepted = Set()
+  @last_activity = @now
+  @done_at = Map()
+}
+
+// Rating or accepting again counts for nothing.
+fn Model.note_done(edit self, person: Int) {
+  if @done_at.has(person) { return }
+  @done_at[person] = @now
+  @last_activity = @now
 }
 
 fn Model.with_or_without(self, person: Int) -> List<Int> {
@@ -275,6 +296,7 @@ type Game {
   people: List<Player>,
   id: Text,
   held_up: Map<Int, ExportCall<List<Rating>>> = Map(),
+  step_starts: List<Int> = [],  // by the server's clock, in milliseconds
   model: Model = Model {},
 }
 
@@ -303,6 +325,9 @@ fn Game.make(edit self, move: Move) {
 }
 
 fn Game.step(edit self, step: Step) {
+  wait(1ms)
+  @step_starts.push(checkpoint().at)
+  @model.now += 1
   status = @send(step)
   is_allowed = @model.step(step)
   expect if is_allowed { status == 200 } else { 400 <= status < 500 }
@@ -376,6 +401,8 @@ fn Game.fixed_shares(self, deals: [Deal]) -> List<FixedShare> {
   })
 }
 
+fn Game.step_at(self, at: Moment) -> Int { @step_starts.count(began => began <= at.ms()) }
+
 fn Game.compare(self) {
   song = @band.progress(@id)
   expect (song.stage, song.round) == (@model.stage, @model.round())
@@ -384,7 +411,9 @@ fn Game.compare(self) {
   expect song.promises.map(promise => copy promise.share) == @fixed_shares(@model.deals)
   expect song.history.map(round => copy round.opened_by) == @model.openers
   expect song.history.all(round => round.has_sheet == @model.sheets.has(round.number))
+  expect @step_at(song.last_activity) == @model.last_activity
   for place, writer in @model.writers {
+    expect song.writers[place].done_at.map(at => @step_at(at)) == @model.done_at.get(writer)
     if @model.stage is :rating {
       expect song.writers[place].is_done == @model.opinions.has(writer)
     }
