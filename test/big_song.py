@@ -67,6 +67,10 @@ def check_big_song(admin, writers, fixed):
     assert sheet["standing"] == "final", sheet
     shares = [line["hundredths"] for line in sheet["lines"]]
     assert shares == expected_shares(writers, ballots, fixed), shares
+    progress = admin.call("progress/of_song", id=song)
+    accepted = [line["accepted_at"] for line in sheet["lines"][:WRITER_COUNT]]
+    assert [writer["done_at"] for writer in progress["writers"]] == accepted, progress
+    assert progress["last_activity"] == accepted[-1], progress
     assert [row[6] for row in admin.download(song)[1:]] == [f"{it / 100:.2f}%" for it in shares]
 
 
