@@ -203,8 +203,7 @@ pub fn causes_are_true(before: State, after: State, tx: Tx) -> Bool {
 
 fn explains(cause: Cause, before: Song?, now: Song, tx: Tx) -> Bool {
   was = before else return cause is :listed
-  is_amended =
-    now.writers != was.writers or now.details != was.details or now.fixed_shares != was.fixed_shares
+  is_amended = is_edit(was, now)
   match cause {
     :listed => false
     :called(_) => was.stage == :reviewing and was.writers.has(tx.user_id) and not is_amended
@@ -222,6 +221,34 @@ pub fn only_admins_manage(before: State, after: State, tx: Tx) -> Bool {
 
 pub fn final_songs_are_fixed(before: State, after: State) -> Bool {
   after.songs.all_old_rows(before.songs, song => song.stage != :final)
+}
+
+// ## Times
+
+// A song's times move when it reaches a stage or is edited, and at no other change.
+pub fn songs_are_dated(before: State, after: State, tx: Tx) -> Bool {
+  after.songs.all_changes(before.songs, (_, old_song, new_song) => {
+    song = new_song else return true
+    was = old_song else return song.since == tx.now and (song.edited_at else tx.now) == tx.now
+    (if song.is_at(was.stage, was.round) { song.since == was.since } else { song.since == tx.now })
+      and (if is_edit(was, song) { song.edited_at == tx.now } else { song.edited_at == was.edited_at })
+  })
+}
+
+// Ratings that are sent again get no time, even if the first had none, since others could count
+// the changes by it.
+pub fn first_ratings_are_dated(before: State, after: State, tx: Tx) -> Bool {
+  are_dated = after.ballots.all_changes(before.ballots, (turn, was, _) => {
+    was is not none or after.rating_times.get(turn) == tx.now
+  })
+
+  are_dated and after.rating_times.all_changes(before.rating_times, (turn, _, _) => {
+    after.ballots.has(turn) and not before.ballots.has(turn)
+  })
+}
+
+pub fn acceptances_are_dated(before: State, after: State, tx: Tx) -> Bool {
+  after.acceptances.all_changes(before.acceptances, (_, _, at) => at == tx.now)
 }
 
 // ## All the rows
@@ -253,6 +280,10 @@ fn is_own_turn(db: State, tx: Tx, turn: Turn, stage: Stage) -> Bool {
   (id, round, writer) = turn
   song = db.songs.get(id) else return false
   writer == tx.user_id and song.writers.has(writer) and song.stage == stage and song.round == round
+}
+
+fn is_edit(was: Song, now: Song) -> Bool {
+  now.writers != was.writers or now.details != was.details or now.fixed_shares != was.fixed_shares
 }
 
 fn is_by_admin(tx: Tx) -> Bool { tx.role >= Role.admin.rank() }

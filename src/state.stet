@@ -96,8 +96,16 @@ pub State is saved_state.Stored {
   // nothing is saved. Each `proved require` also shows that no mutation can break its rule.
   fn rules(before: State, after: State, edit tx: saved_state.Tx) {
     // A new table won't compile until it's listed here, as a reminder to give it rules.
-    State { names: _, profiles: _, songs: _, openings: _, ballots: _, rating_times: _, sheets: _, acceptances: _ } =
-      after
+    State {
+      names: _,
+      profiles: _,
+      songs: _,
+      openings: _,
+      ballots: _,
+      rating_times: _,
+      sheets: _,
+      acceptances: _,
+    } = after
 
     own_name = tx.keeps_rule(
       "only an administrator can set someone else's name",
@@ -201,6 +209,24 @@ pub State is saved_state.Stored {
       rules.only_admins_manage(before, after, tx),
     )
     proved require admins_manage
+
+    songs_dated = tx.keeps_rule(
+      "a song has the times when it reached its stage and was last edited",
+      rules.songs_are_dated(before, after, tx),
+    )
+    proved require songs_dated
+
+    ratings_dated = tx.keeps_rule(
+      "ratings have the time when they were first sent in their round",
+      rules.first_ratings_are_dated(before, after, tx),
+    )
+    proved require ratings_dated
+
+    acceptances_dated = tx.keeps_rule(
+      "an acceptance has the time when it was given",
+      rules.acceptances_are_dated(before, after, tx),
+    )
+    proved require acceptances_dated
   }
 
   // When a new build first starts, this runs with an empty `before`, and tests the rows that

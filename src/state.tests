@@ -7,9 +7,10 @@ import ./song { Amendment, Cause, Details, Stage }
 
 const band: List<Text> = ["ann", "bo", "cy", "di"]
 
+// Its times are those of every change in these tests, so it can stand for an edited song too.
 fn song_at(stage: Stage, round: Int = 1) -> Song {
   details = Details { title: "Tin Roof", artist: "" }
-  Song { details, writers: band, round, stage, since: Moment.epoch() }
+  Song { details, writers: band, round, stage, since: Moment.epoch(), edited_at: Moment.epoch() }
 }
 
 // Returns a State with no songs, in which each person's name is their id.
@@ -114,6 +115,7 @@ test "an outsider's name is nobody else's on their song" {
 fn put_ballot(edit db: State, rater: Str, rated: [Text], round: Int = 1) {
   ballot = Ballot { ratings: rated.map(writer => Rating { writer, points: 1 }) }
   db.ballots.put(("s", round, rater), Private(rater, ballot))
+  db.rating_times.put(("s", round, rater), Moment.epoch())
 }
 
 fn cowriters_of(rater: Str) -> List<Text> { band.filter(writer => writer != rater) }
@@ -139,6 +141,7 @@ fn put_points(edit db: State, rater: Str, points: [Points]) {
   others = cowriters_of(rater)
   ratings = List.filled_by(3, i => Rating { writer: others[i], points: points[i] })
   db.ballots.put(("s", 1, rater), Private(rater, Ballot { ratings }))
+  db.rating_times.put(("s", 1, rater), Moment.epoch())
 }
 
 test "ratings that are all 0 don't count as rating your cowriters" {
@@ -390,6 +393,61 @@ test "only you can change your details for payment" {
   profile = Profile { credit: Credit { publisher: "Mal Music" } }
   expect broken_by(State {}, each("mal", "admin"), db => db.profiles.put("ann", profile))
     == "only you can change your details for payment"
+}
+
+const another_time = Moment.epoch() + 1h
+
+test "a song has the times when it reached its stage and was last edited" {
+  rule = "a song has the times when it reached its stage and was last edited"
+  song = Song { ..song_at(:rating), since: another_time, edited_at: none }
+  var before = just_people()
+  before.songs.put("s", song)
+
+  (now, details) = (Moment.epoch(), Details { title: "Other", artist: "" })
+  changes: List<(Song, Text?)> = [
+    (Song { ..song, details, edited_at: now }, none),
+    (Song { ..song, details }, rule),
+    (Song { ..song, details, edited_at: another_time }, rule),
+    (Song { ..song, details, edited_at: now, since: now }, rule),
+    (Song { ..song, edited_at: now }, rule),
+    (Song { ..song, stage: :withdrawn, since: now }, none),
+    (Song { ..song, stage: :withdrawn }, rule),
+  ]
+  for (changed, broken) in changes {
+    expect broken_by(before, "admin", db => db.songs.put("s", changed)) == broken
+  }
+
+  misdated = each(copy song, Song { ..song, since: now, edited_at: another_time })
+  expect broken_by(just_people(), "admin", db => open_round(edit db, misdated, :listed, "admin"))
+    == rule
+}
+
+test "ratings have the time when they were first sent in their round" {
+  rule = "ratings have the time when they were first sent in their round"
+  var before = state_at(:rating)
+  expect broken_by(before, "ann", db => db.rating_times.put(("s", 1, "ann"), Moment.epoch()))
+    == rule
+
+  first_time: Moment? = each(none, some(another_time))
+  expect rule == broken_by(before, "ann", db => put_dated_points(edit db, [1, 2, 3], first_time))
+
+  put_dated_points(edit before, [1, 2, 3], first_time)
+  expect broken_by(before, "ann", db => put_dated_points(edit db, [3, 2, 1], first_time)) is none
+  expect broken_by(before, "ann", db => put_points(edit db, "ann", [3, 2, 1])) == rule
+}
+
+fn put_dated_points(edit db: State, points: [Points], time: Moment?) {
+  put_points(edit db, "ann", points)
+  db.rating_times.remove(("s", 1, "ann"))
+  if time is some(at) { db.rating_times.put(("s", 1, "ann"), at) }
+}
+
+test "an acceptance has the time when it was given" {
+  expect broken_by(
+    state_at(:reviewing),
+    "ann",
+    db => db.acceptances.put(("s", 1, "ann"), another_time),
+  ) == "an acceptance has the time when it was given"
 }
 
 test "a new build only starts if each song has the sheet and the acceptances that its stage needs" {
