@@ -57,8 +57,8 @@ fn present_share(db: State, id: Str, song: Song, writer: Str) -> Int? {
   db.sheets.get((id, song.round))?.share_of(writer)
 }
 
-// Whether it has the song's saved title and stage, says if the user is awaited, and has their share
-// of that round's sheet and no other.
+// Whether it has the song's saved title, stage and times, says if the user is awaited, and has
+// their share of that round's sheet and no other.
 spec fn ListedSong.is_current(self, db: State, user: User) -> Bool {
   song = db.songs.row(@id) else return false
   share = db.sheets.row((@id, song.round))?.share_of(user.id)
@@ -66,5 +66,7 @@ spec fn ListedSong.is_current(self, db: State, user: User) -> Bool {
     and @is_my_turn == rounds.is_waiting_for(db, @id, song, user.id)
     and @stage == song.stage
     and @round == song.round
+    and @since == song.since
+    and activity.is_last(db, @id, song, @last_activity)
     and (if song.stage is :withdrawn { @my_share is none } else { @my_share == share })
 }

@@ -54,6 +54,13 @@ export query of_song(user: User, db: State, id: Text) -> Progress {
       })
   }
 
+  claim if succeeds and db.songs.row(id) is some(saved) {
+    activity.is_last(db, id, saved, result.last_activity)
+      and (every writer in result.writers {
+        writer.done_at == activity.saved_time(db, id, saved, writer.id)
+      })
+  }
+
   // Writers rate with these in mind.
   claim if succeeds and db.songs.row(id) is some(saved) {
     result.promises.size == saved.fixed_shares.size

@@ -95,6 +95,13 @@ export mutation send(
     }
   }
 
+  // Sending them again, while someone is awaited, saves nothing that anyone else could see.
+  claim if (old db).ballots.row((id, round, user.id)) is not none
+      and (old db).songs.row(id) is some(was)
+      and (any writer in was.writers { (old db).ballots.row((id, round, writer)) is none }) {
+    identical(db, State { ..old db, ballots: db.ballots })
+  }
+
   song = access.own_song(db, user, id)
   if not song.is_at(:rating, round) {
     fail calls.invalid("That round has closed, so these ratings weren't saved.")

@@ -231,7 +231,11 @@ pub fn songs_are_dated(before: State, after: State, tx: Tx) -> Bool {
     song = new_song else return true
     was = old_song else return song.since == tx.now and (song.edited_at else tx.now) == tx.now
     (if song.is_at(was.stage, was.round) { song.since == was.since } else { song.since == tx.now })
-      and (if is_edit(was, song) { song.edited_at == tx.now } else { song.edited_at == was.edited_at })
+      and (if is_edit(was, song) {
+        song.edited_at == tx.now
+      } else {
+        song.edited_at == was.edited_at
+      })
   })
 }
 
