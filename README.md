@@ -1,6 +1,6 @@
 # Fair Measure
 
-A web app in which four or more cowriters settle a song's royalty split. An administrator lists the song, and each writer privately rates the others. Any fixed shares, as for a sample or a producer's deal, come off the top. What's left is cut into equal portions, and each writer's ratings divide one portion among the others. Writers then accept the split sheet, or call for another round. A final sheet can be printed or downloaded, and writers are mailed whenever a song needs them.
+A web app in which four or more cowriters settle a song's royalty split. An administrator lists the song, and each writer privately rates the others. Any fixed shares, as for a sample or a producer's deal, come off the top. What's left is cut into equal portions, and each writer's ratings divide one portion among the others. Writers then accept the split sheet, or call for another round. A final sheet can be printed or downloaded, and writers are mailed whenever a song needs them. Each song shows its last activity, and when each writer rated or accepted.
 
 The download is a CSV file for a spreadsheet. An IPI number is written as just its digits, as they were entered, though a spreadsheet may hide its leading zeros. Every other column keeps its protective marks: a ' goes before any text that a spreadsheet would run or change, such as =1+1 or the title 7-11.
 
@@ -34,6 +34,7 @@ About every mutation, by `State.rules`, which also checks each change as it's sa
 - A round's number is never used again, and a round never changes its writers, its holders of fixed shares or their percentages. Once it has a sheet, their reasons and payment details don't change either.
 - Only a song's writer can call for another round, and only while a sheet is under review. A round that's being rated is only cut short by a change of writers, holders or percentages, or by a withdrawal.
 - Each round begins with an entry in the history, which never changes. It has who opened the round, under what name, when, and whether by listing, calling, amending or reinstating.
+- A time is saved when a song reaches a stage or a round, when an edit changes it, when a writer first rates in a round, and when they accept. It's the server's time for that change, and no other change moves it.
 - Only an administrator can list a song, change its title, artist, writers or fixed shares, withdraw it or reinstate it.
 - No listing, edit or change of name gives two of a song's writers and outsiders the same name. Which spellings count as the same is only tested.
 - Only you can change your society, IPI number or publisher, and only you or an administrator can set your name.
@@ -52,14 +53,15 @@ About what the server replies, in its four queries about songs and in the sheet 
 - Each line of a version has its own writer's society, IPI number and publisher, or those that it saved for its outsider, and only yours is marked as yours.
 - A song is shown to its present writers and to administrators, and to nobody else. It's always in their list of songs, which says whether it's waiting for them.
 - Each of a song's writers comes with their own name, and whether they're awaited. Once you've rated in a round, you're sent the points that you saved.
+- Each writer also comes with the saved time of their own ratings or acceptance in this round, whichever the stage asks for. A song's last activity, in the list and on its own, is the latest of those, of when it reached its stage, and of its last edit.
 - A song comes with each of its fixed shares, under its holder's name, and with how much they leave to divide.
-- No reply or refusal depends on what's in someone else's saved ratings, or on how often they changed them, other than through the sheets that were drawn from them (src/privacy.stet).
+- No reply or refusal depends on what's in someone else's saved ratings, or on how often they changed them, other than through the sheets that were drawn from them (src/privacy.stet). Sending ratings again while someone is awaited changes nothing else in the app's tables, so no time gives it away.
 
 About accounts (src/account.stet):
 - A request to join is always refused, before it reaches Stet's sign-up. That only an administrator can invite is tested.
 
 ### Where the proofs stop
-- They take Stet's store, its sign-in and its big integers on trust.
+- They take Stet's store, its sign-in, its big integers and the server's clock on trust.
 - They say nothing about a call that panics, which saves nothing. So "is taken" means that the app doesn't refuse it.
 - They end at the value that a query returns, and don't reach the page or the text of the CSV. A new query isn't covered until it's given claims, and a function in src/privacy.stet.
 
@@ -71,10 +73,11 @@ About accounts (src/account.stet):
 ## What's only tested
 - That valid calls don't panic, and that an administrator's changes are taken. src/rounds.tests compares the server with a plain model on generated steps, and then takes each song to a final sheet. test/big_song.py compares 40-writer sheets from the built server, with no fixed shares and with ten, against Python's exact fractions.
 - Races, stale screens, lost replies, restarts and crashes. That includes the rating form's part in refusing late ratings, which is to remember the revision that it began with. src/ratings.tests draws what a writer does in two forms.
-- That no mutation gives ratings away, by its reply or by what it saves. src/access.tests plays scenes twice with different ratings: before any sheet, behind equal sheets, and in a later round. It also plays one with the same ratings sent once and after two changes. The compiler does check that only the three functions named in src/main.stet can open ratings. They aren't encrypted, so whoever can read the server's disk can read them, and its log has a line for each time that someone sends them.
+- That no mutation gives ratings away, by its reply or by what it saves. src/access.tests plays scenes twice with different ratings: before any sheet, behind equal sheets, and in a later round. It also plays one with the same ratings sent once and after two changes, and one in which they may be changed later. The compiler does check that only the three functions named in src/main.stet can open ratings. They aren't encrypted, so whoever can read the server's disk can read them, and its log has a line for each time that someone sends them.
 - That a stranger can't tell whether a song exists, and that a writer who was taken off one can't tell what became of it. No test compares how long replies take.
-- That an earlier release's accounts, ratings, sheets and acceptances still work. test/earlier_data.py and test/before_fixed_shares.py start the built server on data that one saved.
+- That an earlier release's accounts, ratings, sheets and acceptances still work. test/earlier_data.py, test/before_fixed_shares.py and test/before_activity.py start the built server on data that one saved.
 - That fixed shares are saved as they were entered, that a refusal explains itself, and that the same shares in another order are no change.
+- That the last activity misses nothing that was done at an earlier stage, that a writer who is awaited has no time, and that a restart keeps the times.
 - The history as it's shown, including the holders and percentages that it gives, and how much a share has changed since the previous version.
 - Everything on the page, the text of the CSV, the mail and the accounts.
 
@@ -82,7 +85,7 @@ About accounts (src/account.stet):
 - share/method.stet and share/rounding.stet are the method. The server and the page's example both run it.
 - src/fixed_share.stet says what a fixed share is, and src/tally.stet adds them to what the method gives.
 - src/state.stet has the saved data and names its rules, which src/rules.stet defines. src/access.stet says who may see and do what.
-- src/rounds.stet moves a song between its stages. The mutations that lead there are in manage, ratings and decisions, and the queries are in catalog, progress and versions.
+- src/rounds.stet moves a song between its stages. The mutations that lead there are in manage, ratings and decisions, and the queries are in catalog, progress and versions. src/activity.stet works out the times that they show.
 - site/src/app.stet starts the page. package.stet limits what it and the server can reach.
 
 The page uses Stet's look, data_table, dialog, toasts, menus, combobox, relative_time, avatar and icons. It leaves out tabs, since a song's sheet, writers and history are meant to be seen together, and tooltips, since every hint is written where a phone can show it. It leaves out sortable too, since the order of fixed shares is just the one that they were entered in. The record is drawn by hand, as Stet has no part for charts here.
