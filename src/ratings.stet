@@ -127,6 +127,7 @@ export mutation send(
   if not db.ballots.has(turn) { db.rating_times.put(turn, tx.now) }
   db.ballots.put(turn, Private(user.id, ballot))
   rounds.draw_sheet_if_all_rated(edit db, edit tx, id, song)
+  prove db.ballots.row(turn)?.read(private_rows.read_as(user.id))?.ratings == ballot.ratings
   ballot.ratings
 }
 
