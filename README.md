@@ -21,49 +21,53 @@ Open http://127.0.0.1:8081, sign in, invite four writers under People, and list 
 About a sheet's shares, for any number of writers, any ratings and any fixed shares (share/ and src/tally.stet):
 - Each saved rating counts from the writer who gave it to the writer who was given it, and each share goes beside the right writer and their name.
 - The ratings divide just what the fixed shares leave. A writer who holds one gets it on top, so never gets less.
-- A writer's own ratings never change their own share before rounding, and can gain them 0.01% at most on the sheet.
+- A writer's own ratings never change their own share before rounding. Rounding can gain them 0.01% at most.
 - The writers' rounded shares and the outsiders' fixed ones total exactly 100%. None is negative, and each is less than 0.01% from its exact value.
 - The spare hundredths go to the largest remainders, and in a tie to whoever is listed first. Leaving fixed shares aside, rounding never puts a writer behind one whose exact share is smaller.
 
-About every mutation, by `State.rules`, which also checks each change as it's saved:
+About every change to the saved data (`State.rules`, which also checks each one as it's saved):
 - Only you can give or change your ratings, and only while their round is open. They cover every cowriter, leave you out, and aren't all 0.
-- A new sheet has those shares of everyone's ratings in its round, has its song's fixed shares, and ends the rating. It never changes.
+- A new sheet has the shares that everyone's ratings in its round give, and its song's fixed shares. It ends that round's rating, and its names and shares never change.
 - Only you can accept for you, and only the version that's under review.
 - A song becomes final only when every one of its writers has accepted that same version, and it never changes afterward.
-- No rating or acceptance leaves its song at the same stage with nobody to wait for.
-- A round's number is never used again, and a round never changes its writers, its holders of fixed shares or their percentages. Once it has a sheet, their reasons and payment details don't change either.
+- After a rating or an acceptance, a song has either moved on or still has someone to wait for.
+- A round's number is never used again, and a round never changes its writers, its holders of fixed shares or their percentages. Once it has a sheet, the reasons and the outsiders' payment details don't change either.
 - Only a song's writer can call for another round, and only while a sheet is under review. A round that's being rated is only cut short by a change of writers, holders or percentages, or by a withdrawal.
 - Each round begins with an entry in the history, which never changes. It has who opened the round, under what name, when, and whether by listing, calling, amending or reinstating.
 - A time is saved when a song reaches a stage or a round, when an edit changes it, when a writer first rates in a round, and when they accept. It's the server's time for that change, and no other change moves it.
 - Only an administrator can list a song, change its title, artist, writers or fixed shares, withdraw it or reinstate it.
-- No listing, edit or change of name gives two of a song's writers and outsiders the same name. Which spellings count as the same is only tested.
-- Only you can change your society, IPI number or publisher, and only you or an administrator can set your name.
+- No listing, edit or change of name gives two of a song's writers and outsiders the same name. Which spellings count as the same is only tested, and two names can still look identical (see REVIEWS.md).
+- Only you can change your society, IPI number or publisher. They aren't part of what's accepted, so changing them changes what every sheet of yours shows, even a final one.
+- Only you or an administrator can set your name.
 
 About ratings that arrive late (src/late_ratings.stet):
-- Ratings from a form are refused once its writer has saved any others for that song since it was read, even the same numbers, whatever ratings anyone else sends meanwhile. So earlier ones never replace later ones. The compiler checks that only `ratings.send` makes a saved ballot.
+- Your earlier ratings never replace your later ones. If you've saved ratings for a song from elsewhere, even the same numbers, a form that you opened before then is out of date, and the server refuses it. That the form tells the server what it began with is only tested.
 - A cowriter's ratings never put your form out of date.
 
-That a song does move on (src/ratings.stet and src/decisions.stet):
+About a song moving on (src/ratings.stet and src/decisions.stet):
 - In an open round, a writer's valid ratings are taken and saved as they were sent, unless their form is out of date. The last writer's put a sheet under review.
 - A writer's acceptance of the version under review is taken, and the last one makes it final. Their call for another round is taken too, and starts one.
 
-About what the server replies, in its four queries about songs and in the sheet that it picks for the CSV:
+About what the server sends for the list of songs, a song's screen, the rating form, a version of a sheet and the download:
 - A version has its own saved shares and acceptances. It lists the writers and then the outsiders, who get exactly their fixed shares, and it totals 100%. Each holder's line has the percentage and the reason that the version was drawn up with.
 - A version is called final, or downloaded, only if it has just the song's writers and fixed shares, and every writer has accepted that version. A final song always has one.
-- Each line of a version has its own writer's society, IPI number and publisher, or those that it saved for its outsider, and only yours is marked as yours.
-- A song is shown to its present writers and to administrators, and to nobody else. It's always in their list of songs, which says whether it's waiting for them.
-- Each of a song's writers comes with their own name, and whether they're awaited. Once you've rated in a round, you're sent the points that you saved.
-- Each writer also comes with the saved time of their own ratings or acceptance in this round, whichever the stage asks for. A song's last activity, in the list and on its own, is the latest of those, of when it reached its stage, and of its last edit.
-- A song comes with each of its fixed shares, under its holder's name, and with how much they leave to divide.
-- No reply or refusal depends on what's in someone else's saved ratings, or on how often they changed them, other than through the sheets that were drawn from them (src/privacy.stet). Sending ratings again while someone is awaited changes nothing else in the app's tables, so no time gives it away.
+- A writer's line has their present society, IPI number and publisher, and an outsider's has those that the version was drawn up with. Only your line is marked as yours.
+- A song is shown to its present writers and to administrators, and to nobody else. It's always in their list of songs, with its title, its stage, their share and whether it's waiting for them.
+- A song's screen gets each writer's own name, and whether they're awaited. The names in the list of songs, and its counts such as "2 of 4 rated", aren't proved.
+- That screen gets each fixed share, under its holder's name, and how much they leave to divide.
+- While a song is being rated, its screen gets the time of each writer's first ratings in this round. Once there's a sheet, it gets the time of each acceptance instead.
+- A song's last activity, on its screen and in the list, is the latest of those times, the time that it reached its stage, and its last edit.
+- Once you've rated in a round, your form gets the points that you saved.
+- None of these replies, nor a refusal of one, depends on someone else's ratings or on how often they changed them, except through a sheet's shares (src/privacy.stet). Those can give ratings away: a share of 0% shows that everyone gave that writer next to nothing.
+- Sending ratings again while someone is awaited changes nothing else in the app's tables, so no time gives it away.
 
 About accounts (src/account.stet):
-- A request to join is always refused, before it reaches Stet's sign-up. That only an administrator can invite is tested.
+- A request to join is always refused. That only an administrator can invite people, give roles or disable accounts is only tested.
 
 ### Where the proofs stop
 - They take Stet's store, its sign-in, its big integers and the server's clock on trust.
 - They say nothing about a call that panics, which saves nothing. So "is taken" means that the app doesn't refuse it.
-- They end at the value that a query returns, and don't reach the page or the text of the CSV. A new query isn't covered until it's given claims, and a function in src/privacy.stet.
+- They cover the server's side. What the page shows and sends, such as which version your Accept is for, is only tested, as is the text of the CSV. A new query isn't covered until it's given claims, and a function in src/privacy.stet.
 
 ## What's checked as it runs, but not proved
 - A song has four or more different writers, and a rating is from 0 to 100. Their types allow nothing else.
@@ -76,7 +80,7 @@ About accounts (src/account.stet):
 - That no mutation gives ratings away, by its reply or by what it saves. src/access.tests plays scenes twice with different ratings: before any sheet, behind equal sheets, and in a later round. It also plays one with the same ratings sent once and after two changes, and one in which they may be changed later. The compiler does check that only the three functions named in src/main.stet can open ratings. They aren't encrypted, so whoever can read the server's disk can read them, and its log has a line for each time that someone sends them.
 - That a stranger can't tell whether a song exists, and that a writer who was taken off one can't tell what became of it. No test compares how long replies take.
 - That an earlier release's accounts, ratings, sheets and acceptances still work. test/earlier_data.py, test/before_fixed_shares.py and test/before_activity.py start the built server on data that one saved.
-- That fixed shares are saved as they were entered, that a refusal explains itself, and that the same shares in another order are no change.
+- That titles, writers, fixed shares, payment details and notes are saved as they were entered, that a refusal explains itself, and that the same shares in another order are no change.
 - That the last activity misses nothing that was done at an earlier stage, that a writer who is awaited has no time, and that a restart keeps the times.
 - The history as it's shown, including the holders and percentages that it gives, and how much a share has changed since the previous version.
 - Everything on the page, the text of the CSV, the mail and the accounts.
