@@ -39,3 +39,33 @@ I saw each of these. README.md or NOTES.md already allows the first six.
 - A mail relay that defers one address and refuses another, and a kill while the relay was down. The other mail arrived once.
 - Titles with formulas, line breaks, slashes and 200 emoji, in the download and its file name.
 - On the page: a form or a question left open through a new round, a removal or a disabled account; two administrators editing at once; a listing whose replies were lost; a second person signing in on the same browser; odd percentages in English and German; a sheet of 37 lines; a phone; and print.
+
+## 2027-01-08, second review, of bb1e166
+The code is as it was in the review above, so its four bugs stand. I looked where it didn't, and found one more small bug, in the song form.
+
+### Bugs
+1. **Enter on a mistyped cowriter saves the song without them.**
+   - Input: in Chromium, an administrator opens "List a song" and enters a title. Under Cowriters they type Ann, Bo, Cy and Di, and press Enter after each, which picks that writer. For the fifth, Ed, they type "Edd" and press Enter.
+   - Right: the form stays open, with nothing saved. Enter has been picking writers in that box, and it still holds a name that wasn't found. A listing can't be undone, since it's mailed at once and no song is ever deleted.
+   - Seen: "No matches" shows, but Enter lists the song with four writers, and mails each of them "Rate your cowriters". Nothing says that "Edd" was dropped. Any ratings that they send are set aside when Ed is added.
+   - The edit form does the same. With a five-writer sheet under review, I took Ed off, typed "Flow" for Flo, and pressed Enter. Round 2 began with four writers, and the history has "Admin removed Ed." for good.
+
+### For the owner to decide
+I saw each of these, and no rule forbids them.
+- **The last writer to rate isn't warned that their ratings can't be changed.** Di's form said "You can change them until everyone has rated" when only she was left. She typed 90 for Ann and pressed Enter. That sent 90, 50, 50 and drew up the sheet, so only another round could correct it.
+- **Nothing tells an administrator that an invitation has stopped working.** After eight days, Flo was still "Invited" under People and "Waiting" on her song, and a reminder counted her. She couldn't get in, and "Forgot your password?" mailed her nothing. Disabling and then enabling an invited person also ends their link. "Invite again" renews an expired one.
+- **An administrator's invitations outlast them.** Eve invited another address as an administrator, and was then disabled. That link still worked, and gave an administrator's account.
+- **The search matches inside a stage's name.** "Tin" finds "Tin Roof", and also every other song that's at "Rating". The search and the order are also lost on opening a song and going Back.
+- **A sheet and its download can give different days for one acceptance.** In Auckland the sheet says "Jan 9, 2027", with no time zone, and the CSV says 2027-01-08T14:44:50.294Z.
+- **The times on the page go by the device's clock.** With the browser's clock three days fast, a song that had just been listed said "3 days ago".
+- **A note can make a song's screen very long, for good.** A call for another round with 700 line breaks made it about 19,000 pixels tall on a phone.
+
+### Tried, with no fault
+- Whether a cowriter's open page can tell that ratings were changed. Ann changed hers eleven times, and Bo's page kept asking at the same 25-second intervals. A reply's headers and the ids showed no count of changes either.
+- A song with 300 writers, whose shares matched Python's exact fractions, and whose sheet had all 300 lines on the page. A song with 500 rounds, a writer with 5,000 songs who changes their name, and a restart after those. None was slow.
+- Saved data that was cut short, had a bit changed, or was missing. The server refused to start, and said why. It read the data through a link.
+- Mail as a relay gets it, with control characters, emoji and 200 characters in the title, an international domain, and a SITE_URL that ends in a slash or a path.
+- An address in other capitals, and a reset link and a second session after a change of password.
+- In Chromium: Back and Forward between two songs' forms and between versions; removing, swapping and changing fixed shares' holders; a fixed share of 99.99%; an unchanged save under review; an edit or a withdrawal that's overtaken by the sheet; odd numbers in the rating form; the list from 320 to 1,024 pixels wide; printing in dark mode; and an open page while the server or the tab is frozen.
+
+I didn't try the release build, the Dockerfile or out/backup.
