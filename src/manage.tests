@@ -1,5 +1,5 @@
-import test_tabs { css }
-import server/scenarios
+import test_tabs { BrowserTab, css }
+import server/scenarios { checkpoint, wait }
 import ./account { joined }
 import ./band { Band, listing, player, uneven_ratings }
 import ./catalog
@@ -23,6 +23,49 @@ test "an administrator lists a song, once it has four writers" with test_tabs {
     tab.click("Start the first round")
     expect tab.texts(css("h1")) == ["Tin Roof"]
     expect tab.texts(css(".writers li > div")) == ["Di", "Ann", "Cy", "Bo"]
+  })
+}
+
+fn enter_cowriter(tab: BrowserTab, text: Str) {
+  tab.type("Cowriters", text)
+  tab.press("enter")
+}
+
+test "Enter on a mistyped cowriter, or on none, doesn't list the song" with test_tabs {
+  play(() => {
+    (band, _) = (Band(), player("Ed"))
+    (tab, since) = (band.admin.open_tab("/songs/new"), checkpoint())
+    tab.type("Title", "Tin Roof")
+    for name in ["ann", "bo", "cy", "di"] { enter_cowriter(tab, "{name}@example.com") }
+    tab.press("enter")
+    expect tab.address() == "/songs/new"
+    enter_cowriter(tab, "Edd")
+    wait(10s)
+    expect tab.value("Title") == "Tin Roof" and tab.has_text(css(".picker"), "4 chosen")
+    expect band.admin.send(Server.catalog.list()).is_empty()
+    expect since.outgoing_calls("MAIL").is_empty()
+
+    enter_cowriter(tab, "ed@example.com")
+    tab.click("Start the first round")
+    expect tab.texts(css(".writers li > div")) == ["Ann", "Bo", "Cy", "Di", "Ed"]
+  })
+}
+
+test "Enter on a mistyped cowriter doesn't save an edit" with test_tabs {
+  play(() => {
+    (band, ed, _) = (Band(), player("Ed"), player("Flo"))
+    id = band.admin.send(Server.manage.add(listing("Tin Roof", band.ids() + [ed.id])))
+    for member in band.players() + [ed] { member.rate(id, []) }
+    (song, tab) = (band.progress(id), band.admin.open_tab("/songs/{id}/edit"))
+    tab.click("Remove: Ed (ed@example.com)")
+    enter_cowriter(tab, "Flow")
+    expect tab.address() == "/songs/{id}/edit"
+    expect band.progress(id) == song and song.stage is :reviewing
+
+    enter_cowriter(tab, "Flo")
+    tab.click("Save")
+    expect band.progress(id).round == 2
+    expect tab.texts(css(".why")) == ["Admin added Flo, and removed Ed."]
   })
 }
 
