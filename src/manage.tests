@@ -69,6 +69,47 @@ test "Enter on a mistyped cowriter doesn't save an edit" with test_tabs {
   })
 }
 
+type Typing = nothing | one_match | many_matches | no_match | already_chosen
+
+table Typing.text(self) -> Str {
+  :nothing        => ""
+  :one_match      => "ed@"
+  :many_matches   => "example"
+  :no_match       => "Edd"
+  :already_chosen => "ann@"
+}
+
+type Key = enter | shift_enter | down | escape
+
+// What's typed in the box, and the key that's then pressed before Enter.
+type Attempt { typing: Typing, key: Key }
+
+type Attempts = List<Attempt> where 1 <= it.size <= 4
+
+test "no keys in the Cowriters box save a form that's ready to be saved" (attempts: Attempts)
+    with test_tabs {
+  set_time_limit(5m)
+  play(() => {
+    (band, _) = (Band(), player("Ed"))
+    id = band.rated_song()
+    songs = band.admin.send(Server.catalog.list())
+    for address in ["/songs/new", "/songs/{id}/edit"] {
+      tab = band.admin.open_tab(address)
+      tab.type("Title", "Slate Roof")
+      if address == "/songs/new" {
+        for name in ["ann", "bo", "cy", "di"] { enter_cowriter(tab, "{name}@") }
+      }
+
+      for attempt in attempts {
+        tab.type("Cowriters", attempt.typing.text())
+        tab.press(attempt.key.name.replace("_", "+"))
+        tab.press("enter")
+        expect tab.address() == address and band.admin.send(Server.catalog.list()) == songs
+      }
+    }
+  })
+}
+
 test "a song can't have a writer twice, or one who can't sign in" {
   play(() => {
     band = Band()
