@@ -58,6 +58,7 @@ The times:
 - A writer who has accepted can still call for another round, until the sheet is final. Everyone sees who called, and their note.
 - A version has the number of the round that made it, so a round that's cut short leaves a gap.
 - A writer who is taken off a song can no longer see it. One who is added sees its earlier sheets.
+- In a song's form, Enter in the Cowriters box only ever picks a writer. It never saves, even when the box is empty.
 - Withdrawing a song ends its round, and reinstating it starts a new one. No song is ever deleted.
 - Someone who has been invited can be listed at once, and the invitation can't then be withdrawn. Someone whose account is disabled can't be added to a song.
 - Any version can be printed, and says whether it's final, not final or void. Only a final one can be downloaded.

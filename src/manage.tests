@@ -69,6 +69,17 @@ test "Enter on a mistyped cowriter doesn't save an edit" with test_tabs {
   })
 }
 
+test "Enter still presses the form's buttons, including a writer's Remove" with test_tabs {
+  play(() => {
+    (band, _) = (Band(), player("Ed"))
+    tab = band.admin.open_tab("/songs/{band.list_song()}/edit")
+    tab.press_in("Remove: Di (di@example.com)", "enter")
+    enter_cowriter(tab, "ed@")
+    tab.press_in("Save", "enter")
+    expect tab.texts(css(".why")) == ["Admin added Ed, and removed Di."]
+  })
+}
+
 type Typing = nothing | one_match | many_matches | no_match | already_chosen
 
 table Typing.text(self) -> Str {

@@ -84,7 +84,12 @@ view SongFields(edit listing: Draft<Listing>, everyone: List<Person>) {
 
   <Field label="Title" value={edit @listing.details.title} required autocomplete="off"/>
   <Field label="Artist, if there is one" value={edit @listing.details.artist} autocomplete="off"/>
-  <div class="stack picker">
+
+  // If the list has no use for Enter, the browser would send the form, even with Shift held.
+  <div
+    class="stack picker"
+    on.keydown={if event.key == "Enter" and event.in_text_field { event.prevent_default() }}
+  >
     <label for="writers">"Cowriters"</label>
     <MultiSelect
       id="writers"
