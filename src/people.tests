@@ -1,7 +1,9 @@
-import test_tabs { open_tab }
+import test_tabs { css, open_tab }
 import server/scenarios { TestClient, anonymous, checkpoint, wait }
 import ./account { mailed_code, signed_in }
+import ./band { Band, listing }
 import ./main { play }
+import ./manage
 import ./people
 import ./reset
 import ./roles { Role }
@@ -102,6 +104,39 @@ test "inviting someone again mails a new link, and doesn't undo their demotion"
 
     anonymous().send(Server.reset.set_password(mailed_code("ed", since), "a-password"))
     expect not signed_in("ed").send(Server.account.is_admin())
+  })
+}
+
+test "an address that's already invited is refused, until that invitation is withdrawn"
+    with scenarios, test_tabs {
+  play(() => {
+    (band, start) = (Band(), checkpoint())
+    (admin, flo) = (band.admin, invite_only(band.admin, "Flo"))
+    code = mailed_code("flo", start)
+    id = admin.send(Server.manage.add(listing("Tin Roof", band.ids() + [flo])))
+    wait(10s)
+    (everyone, song, since) = (admin.send(Server.people.list()), band.progress(id), checkpoint())
+
+    refusal = "Flo has already been invited at that address."
+    expect admin.send(Server.people.invite("Gus", "FLO@example.com", :admin)) fails e
+      and e.message == refusal
+    office = admin.open_tab("/people")
+    office.click("Invite someone")
+    office.type("Their name", "Gus")
+    office.type("Their email", "FLO@example.com")
+    office.type("Their role", "admin")
+    office.click("Invite")
+    expect office.texts(css(".field-error")) == [refusal]
+
+    wait(10s)
+    expect since.outgoing_calls("MAIL").is_empty()
+    expect admin.send(Server.people.list()) == everyone and band.progress(id) == song
+    anonymous().send(Server.reset.set_password(code, "a-password"))
+    expect signed_in("flo").send(Server.account.my_name()) == "Flo"
+
+    admin.send(Server.people.withdraw(invite_only(admin, "Hal")))
+    admin.send(Server.people.invite("Ivy", "hal@example.com", :writer))
+    expect entry_for(admin, "hal")?.name == "Ivy"
   })
 }
 
