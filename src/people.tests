@@ -1,4 +1,6 @@
+import tasks
 import test_tabs { css, open_tab }
+import unicode
 import server/scenarios { TestClient, anonymous, checkpoint, wait }
 import ./account { mailed_code, signed_in }
 import ./band { Band, listing }
@@ -137,6 +139,56 @@ test "an address that's already invited is refused, until that invitation is wit
     admin.send(Server.people.withdraw(invite_only(admin, "Hal")))
     admin.send(Server.people.invite("Ivy", "hal@example.com", :writer))
     expect entry_for(admin, "hal")?.name == "Ivy"
+  })
+}
+
+type Standing = waiting | expired | disabled | joined
+
+test "no invitation changes someone who is already there, however their address is written" (
+  roles: [Role; 2],
+  is_same_name: Bool,
+  capitals: [Bool; 16],
+) with scenarios {
+  set_time_limit(5m)
+  play(() => {
+    (admin, start) = (signed_in("admin"), checkpoint())
+    id = invite_only(admin, "Zoë", roles[0])
+    standing = Standing.all[each(0..Standing.all.size)]
+    match standing {
+      :waiting => {}
+      :expired => wait(200h)
+      :disabled => admin.send(Server.people.set_disabled(id, true))
+      :joined =>
+        anonymous().send(Server.reset.set_password(mailed_code("Zoë", start), "a-password"))
+    }
+
+    var address = ""
+    for i, char in each("zoë@example.com", "zoe\u{308}@example.com").char_list() {
+      address.push_char(if capitals[i] { unicode.upper_char(char) } else { char })
+    }
+
+    wait(10s)
+    (everyone, since) = (admin.send(Server.people.list()), checkpoint())
+    name = if is_same_name { "Zoë" } else { "Gus" }
+    expect admin.send(Server.people.invite(name, address, roles[1])) fails e
+      and (if standing is :joined { e.code == "taken" } else { e.message.starts_with("Zoë has") })
+    wait(10s)
+    expect admin.send(Server.people.list()) == everyone and since.outgoing_calls("MAIL").is_empty()
+  })
+}
+
+test "of two invitations to one address at the same moment, just one is taken" with scenarios {
+  play(() => {
+    admins = [signed_in("admin"), invited("ann", :admin).0]
+    invitees: List<(Text, Role)> = [("Flo", :writer), ("Gus", :admin)]
+    statuses = simulate(only: [], () => tasks.map_index(2, i => {
+      (name, role) = invitees[i]
+      admins[i].post_call(Server.people.invite(name, "flo@example.com", role)).status()
+    }))
+
+    expect statuses.sorted() == [200, 400]
+    saved = entry_for(admins[0], "flo") else never
+    expect (saved.name, saved.role) == invitees[statuses.find(200) else never]
   })
 }
 

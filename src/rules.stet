@@ -10,8 +10,11 @@ import ./song { Cause, Song, Stage }
 import ./state { State, Turn }
 import ./tally
 
+// An administrator names an account as they invite it, and drops the name if they withdraw that.
 pub fn only_own_name(before: State, after: State, tx: Tx) -> Bool {
-  is_by_admin(tx) or after.names.all_changes(before.names, (id, _, _) => id == tx.user_id)
+  after.names.all_changes(before.names, (id, was, now) => {
+    id == tx.user_id or (is_by_admin(tx) and (was is none or now is none))
+  })
 }
 
 // This looks at each writer who joins a song or gets a new name, so namesakes that were saved

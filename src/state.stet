@@ -108,7 +108,7 @@ pub State is saved_state.Stored {
     } = after
 
     own_name = tx.keeps_rule(
-      "only an administrator can set someone else's name",
+      "only you can change the name that you were invited under",
       rules.only_own_name(before, after, tx),
     )
     proved require own_name
