@@ -6,6 +6,7 @@
 ## Rules that always hold
 Who may see and do what:
 - A visitor can sign in and read how the method works. Apart from an administrator who is named in the server's settings, nobody gets a new account without an administrator's invitation.
+- An invitation never changes the name, role or songs of someone who is already invited.
 - A writer sees only the songs that they're listed on: who has rated, every version of the sheet, and who has accepted it. They rate their cowriters, and accept a sheet or call for another round.
 - An administrator sees every song in the same way, lists, changes and withdraws songs, and manages accounts. They can't rate, accept or call for a round unless they're one of the song's writers.
 - Administrators are trusted with who is listed. One may change the writers and the fixed shares of any song that isn't final, including their own, and its history shows who did.
@@ -61,6 +62,7 @@ The times:
 - In a song's form, Enter in the Cowriters box only ever picks a writer. It never saves, even when the box is empty.
 - Withdrawing a song ends its round, and reinstating it starts a new one. No song is ever deleted.
 - Someone who has been invited can be listed at once, and the invitation can't then be withdrawn. Someone whose account is disabled can't be added to a song.
+- An invitation to an address that's already invited, in any capitals, is refused, and says who has it, even if their link has expired or they've been disabled. Nothing is changed or mailed. Withdrawing an invitation frees its address.
 - Any version can be printed, and says whether it's final, not final or void. Only a final one can be downloaded.
 - A writer's society, IPI number and publisher aren't part of what's accepted. Only that writer can change them, and every sheet shows the present ones, even a final sheet.
 - Writers are mailed whenever their song reaches a new stage or round, and if they're taken off it. An administrator can remind those who are awaited, and is told how many get that mail. A disabled account gets none. No mail has a share or a rating in it.

@@ -38,7 +38,7 @@ About every change to the saved data (`State.rules`, which also checks each one 
 - Only an administrator can list a song, change its title, artist, writers or fixed shares, withdraw it or reinstate it.
 - No listing, edit or change of name gives two of a song's writers and outsiders the same name. Which spellings count as the same is only tested, and two names can still look identical (see REVIEWS.md).
 - Only you can change your society, IPI number or publisher. They aren't part of what's accepted, so changing them changes what every sheet of yours shows, even a final one.
-- Only you or an administrator can set your name.
+- An administrator gives an account its first name, and only you can change it. So no invitation renames anyone. That it leaves their role and their link alone is only tested.
 
 About ratings that arrive late (src/late_ratings.stet):
 - Your earlier ratings never replace your later ones. If you've saved ratings for a song from elsewhere, even the same numbers, a form that you opened before then is out of date, and the server refuses it. That the form tells the server what it began with is only tested.

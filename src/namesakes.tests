@@ -29,11 +29,13 @@ test "an administrator can't give a song two writers of one name" with scenarios
     replies = [
       band.admin.post_call(Server.manage.add(listing("Other", writers + [ed.id]))),
       band.admin.post_call(band.amending(id, "Tin Roof", writers + [ed.id])),
-      band.admin.post_call(Server.people.invite("Ann", "flo@example.com", :writer)),
     ]
     for reply in replies {
       expect reply.status() == 400 and reply.contains("can't both be called Ann.")
     }
+
+    expect band.admin.send(Server.people.invite("Ann", "flo@example.com", :writer)) fails e
+      and e.message == "Flo has already been invited at that address."
 
     // One Ann can take the other's place.
     band.amend(id, "Tin Roof", writers[1..] + [ed.id])
@@ -81,13 +83,14 @@ test "nobody gets to be a song's writer under the name of one of its outsiders" 
 
     replies = [
       band.ann.client.post_call(Server.account.rename(Edit.of("Ann", "Harbor Music"))),
-      band.admin.post_call(Server.people.invite("Harbor Music", "flo@example.com", :writer)),
       band.admin.post_call(band.amending(id, "Tin Roof", writers + [ed.id], fixed: fixed)),
     ]
     for reply in replies {
       expect reply.status() == 400 and reply.contains("can't both be called Harbor Music.")
     }
 
+    expect band.admin.send(Server.people.invite("Harbor Music", "flo@example.com", :writer)) fails e
+      and e.message == "Flo has already been invited at that address."
     expect band.progress(id).writers.map(it => copy it.name) == ["Ann", "Bo", "Cy", "Di", "Flo"]
 
     // The name is free once the share has gone.

@@ -11,7 +11,6 @@ import server/password_reset
 import ./account
 import ./account { UserName }
 import ./account_mail
-import ./namesakes
 import ./roles
 import ./roles { Role }
 import ./state { database, State }
@@ -52,7 +51,7 @@ export query list(staff: Staff) -> List<Person> {
   })
 }
 
-// Adds a member, and mails them a link. Until they've used it, inviting them again sends a new one.
+// Adds a member, and mails them a link.
 // Checking the mail settings needs a port, which a transaction can't use. So this returns `After`,
 // and Invitation's `save` is the transaction.
 export mutation invite(_: Staff, name: UserName, email: Text, role: Role) -> After<Invitation, ()> {
@@ -64,10 +63,15 @@ data Invitation { name: UserName, email: Text, role: Role }
 
 Invitation is backend.Change {
   fn save(self, staff: Staff, edit db: State, edit tx: Tx) {
+    // The library would hand back that person's account.
+    if tx.members.by_name(@email) is some(holder) and holder.invited {
+      name = account.name_of(db, holder.id)
+      fail calls.invalid("{name} has already been invited at that address.", field: "email")
+    }
+
     member = password_reset.invite(edit tx, @email, members.as_staff(staff), database)
     members.set_role(edit tx, member.id, @role.rank(), members.as_staff(staff), database)
-    db.names.put(member.id, @name)
-    namesakes.check_new_name(db, member.id)
+    db.names.insert(member.id, @name)
   }
 }
 

@@ -1,7 +1,7 @@
 import tasks
 import test_tabs { css, open_tab }
 import unicode
-import server/scenarios { TestClient, anonymous, checkpoint, wait }
+import server/scenarios { TestClient, anonymous, becomes_true, checkpoint, wait }
 import ./account { mailed_code, signed_in }
 import ./band { Band, listing }
 import ./main { play }
@@ -142,6 +142,18 @@ test "an address that's already invited is refused, until that invitation is wit
   })
 }
 
+test "an invitation whose reply is lost isn't refused as a second one" with scenarios, test_tabs {
+  play(() => {
+    office = signed_in("admin").open_tab("/people")
+    office.click("Invite someone")
+    office.type("Their name", "Flo")
+    office.type("Their email", "flo@example.com")
+    office.set_network(:lost_reply(1))
+    office.click("Invite")
+    expect becomes_true(30s, () => office.is_visible("The invitation is on its way."))
+  })
+}
+
 type Standing = waiting | expired | disabled | joined
 
 test "no invitation changes someone who is already there, however their address is written" (
@@ -211,14 +223,13 @@ test "a late choice in a person's menu does just what it says, whatever was done
     office.click("Manage ed@example.com")
     office.set_network(:late_request(5s))
     office.click(choice.label())
-    other.send(
-      each(
-        Server.people.set_role(id, :writer),
-        Server.people.set_disabled(id, true),
-        Server.people.invite("Edward", "ed@example.com", :admin),
-        Server.people.withdraw(id),
-      )
+    (call, status) = each(
+      (Server.people.set_role(id, :writer), 200),
+      (Server.people.set_disabled(id, true), 200),
+      (Server.people.invite("Edward", "ed@example.com", :admin), 400),
+      (Server.people.withdraw(id), 200),
     )
+    expect other.post_call(call).status() == status
 
     meanwhile = entry_for(other, "ed")
     expected: Person? = match choice {
