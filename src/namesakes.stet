@@ -107,12 +107,14 @@ pub fn is_outsider_called(share: FixedShare, name: Str) -> Bool {
 fn as_read(name: Str) -> Text {
   var visible = ""
   for char in name.chars {
-    if char.is_space() or (unicode.is_printable(char) and not unicode.is_default_ignorable(char)) {
-      visible.push_char(char)
-    }
+    if char.is_space() or is_visible(char) { visible.push_char(char) }
   }
 
   unicode.name_key(unicode.words(unicode.nfkc(visible)).join(" "))
+}
+
+pub fn is_visible(char: Char) -> Bool {
+  unicode.is_printable(char) and not char.is_space() and not unicode.is_default_ignorable(char)
 }
 
 expect as_read("Zoë Li")

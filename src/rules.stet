@@ -3,6 +3,7 @@
 import server/private_rows
 import server/saved_state { Tx }
 import ./fixed_share { same_promises }
+import ./hidden_text { first_new, of_name, of_shares }
 import ./namesakes { has_namesake, has_outside_namesake }
 import ./roles { Role }
 import ./rounds
@@ -60,6 +61,18 @@ pub fn outsiders_have_own_names(before: State, after: State) -> Bool {
   })
 
   on_listing and on_renaming
+}
+
+pub fn new_text_hides_nothing(before: State, after: State) -> Bool {
+  in_names = after.names.all_changes(before.names, (_, was, now) => {
+    first_new(of_name(was), of_name(now)) is none
+  })
+
+  in_songs = after.songs.all_changes(before.songs, (_, was, now) => {
+    first_new(of_shares(was?.fixed_shares else []), of_shares(now?.fixed_shares else [])) is none
+  })
+
+  in_names and in_songs
 }
 
 pub fn only_own_profile(before: State, after: State, tx: Tx) -> Bool {

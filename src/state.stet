@@ -125,6 +125,12 @@ pub State is saved_state.Stored {
     )
     proved require outsiders_told_apart
 
+    nothing_hidden = tx.keeps_rule(
+      "new or changed text has no hidden character",
+      rules.new_text_hides_nothing(before, after),
+    )
+    proved require nothing_hidden
+
     complete = tx.keeps_rule(
       "you rate every cowriter, and not yourself",
       rules.ballots_are_complete(before, after),

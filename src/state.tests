@@ -114,6 +114,21 @@ test "an outsider's name is nobody else's on their song" {
   }
 }
 
+test "a new or changed name has no hidden character" {
+  (rule, name) = ("new or changed text has no hidden character", each("Flo\u{2800}", "\u{3164}"))
+  expect broken_by(just_people(), "di", db => db.names.put("di", name)) == rule
+  expect broken_by(just_people(), "admin", db => db.names.put("flo", name)) == rule
+  song = Song { ..song_at(:rating), fixed_shares: [sample(20, name: name)] }
+  expect broken_by(just_people(), "admin", db => open_round(edit db, song, :listed, "admin"))
+    == rule
+
+  // One that's already saved doesn't hold up its song.
+  var before = just_people()
+  before.songs.put("s", song)
+  raised = Song { ..song, round: 2, fixed_shares: [sample(25, name: name)] }
+  expect broken_by(before, "admin", db => open_round(edit db, raised, amended, "admin")) is none
+}
+
 fn put_ballot(edit db: State, rater: Str, rated: [Text], round: Int = 1) {
   ballot = Ballot { ratings: rated.map(writer => Rating { writer, points: 1 }) }
   db.ballots.put(("s", round, rater), Private(rater, ballot))
