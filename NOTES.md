@@ -41,6 +41,10 @@ The times:
 
 19. Each time that's shown is when that thing was really done to that song, and a restart doesn't change it.
 
+The text:
+
+20. A writer's or an outsider's name has something visible, and none of the blanks U+2800, U+FFFC and U+1D159. Only new or changed text is refused for that. What's already saved stays, and its songs go on.
+
 ## Other rules
 - The sign-in page tells a visitor to ask an administrator for an invitation. People who once joined by themselves keep their accounts and songs.
 - "How it works" explains fixed shares, as does the footnote of a sheet that has any.

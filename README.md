@@ -4,6 +4,8 @@ A web app in which four or more cowriters settle a song's royalty split. An admi
 
 The download is a CSV file for a spreadsheet. An IPI number is written as just its digits, as they were entered, though a spreadsheet may hide its leading zeros. Every other column keeps its protective marks: a ' goes before any text that a spreadsheet would run or change, such as =1+1 or the title 7-11.
 
+A name is refused if it has nothing visible, or has one of three known blanks: U+2800, U+FFFC or U+1D159. No list can cover every font, so some other character may still show as nothing, and names that merely look alike are allowed.
+
 SPEC.md is the brief, and NOTES.md has the rules in full.
 
 ## Starting it
@@ -36,7 +38,7 @@ About every change to the saved data (`State.rules`, which also checks each one 
 - Each round begins with an entry in the history, which never changes. It has who opened the round, under what name, when, and whether by listing, calling, amending or reinstating.
 - A time is saved when a song reaches a stage or a round, when an edit changes it, when a writer first rates in a round, and when they accept. It's the server's time for that change, and no other change moves it.
 - Only an administrator can list a song, change its title, artist, writers or fixed shares, withdraw it or reinstate it.
-- No listing, edit or change of name gives two of a song's writers and outsiders the same name. Which spellings count as the same is only tested, and two names can still look identical (see REVIEWS.md).
+- No listing, edit or change of name gives two of a song's writers and outsiders the same name. Which spellings count as the same is only tested, and two names can still look identical.
 - Only you can change your society, IPI number or publisher. They aren't part of what's accepted, so changing them changes what every sheet of yours shows, even a final one.
 - An administrator gives an account its first name, and only you can change it. So no invitation renames anyone. That it leaves their role and their link alone is only tested.
 

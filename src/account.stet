@@ -1,10 +1,12 @@
 // Joining, signing in, and a user's own account.
 import calls { Edit }
+import error
 import server/backend { Password, Session, User }
 import ../share/joining { anyone_may_join }
 import ./access
 import ./account_mail
 import ./fixed_share { Holder }
+import ./hidden_text { of_name }
 import ./namesakes
 import ./state { database, State }
 
@@ -25,6 +27,7 @@ export query my_name(user: User, db: State) -> Text { name_of(db, user.id) }
 
 export mutation rename(user: User, edit db: State, change: Edit<UserName>) -> UserName {
   name = change.over(db.names.get(user.id) else panic("every account has a name"))
+  hidden_text.check(of_name(db.names.get(user.id)), of_name(name))
   db.names.put(user.id, name)
   namesakes.check_new_name(db, user.id)
   name
@@ -50,6 +53,7 @@ export mutation join(
   if not anyone_may_join { fail calls.forbidden("You need an invitation to join.") }
   account_mail.check_can_send()
   backend.sign_up_with_code(edit session, email, password, code, database, (draft, user) => {
+    hidden_text.check([], of_name(name)) catch _ { fail error.bad_request("a hidden character") }
     draft.state.names.insert(user.id, name)
   })
 }

@@ -1,5 +1,6 @@
 // Refuses text that has a hidden character. The saved types can't, since earlier releases saved
 // such text, which stays until someone changes it.
+import calls
 import ./fixed_share { FixedShare }
 import ./namesakes
 
@@ -18,7 +19,16 @@ pub fn first_new(was: [Text], now: [Text]) -> Text? {
   })
 }
 
-pub fn of_name(name: Text?) -> List<Text> { if name is some(text) { [text] } else { [] } }
+pub fn check(was: [Text], now: [Text]) {
+  claim succeeds == (first_new(was, now) is none)
+
+  name = first_new(was, now) else return
+  fail calls.invalid("The name “{name}” has a hidden character. Please retype it.")
+}
+
+pub fn of_name(name: Text?) -> List<Text> {
+  if name is some(text) { [text] } else { [] }
+}
 
 pub fn of_shares(shares: [FixedShare]) -> List<Text> {
   shares.filter_map(share => if share.holder is :outsider(it) { some(copy it.name) } else { none })

@@ -6,6 +6,7 @@ import ./access
 import ./account
 import ./account_mail
 import ./fixed_share { FixedShare, FixedShares, Reason, max_fixed_shares, same_promises }
+import ./hidden_text { of_shares }
 import ./namesakes
 import ./notices
 import ./rounds
@@ -28,6 +29,7 @@ export mutation add(_: Staff, edit db: State, edit tx: Tx, listing: Listing) -> 
   check_can_take_part(db, tx, writers)
   namesakes.check_newcomers(db, writers, writers)
   fixed_shares = fixed_shares_of(db, listing.fixed_shares, writers)
+  hidden_text.check([], of_shares(fixed_shares))
   namesakes.check_outsiders(db, writers, fixed_shares)
   id = tx.new_id()
   rounds.open_first(edit db, edit tx, id, trimmed(listing.details), writers, fixed_shares)
@@ -60,6 +62,7 @@ export mutation amend(
   is_reordered =
     entered.size == song.fixed_shares.size and entered.all(share => song.fixed_shares.has(share))
   fixed_shares = if is_reordered { song.fixed_shares } else { entered }
+  hidden_text.check(of_shares(song.fixed_shares), of_shares(fixed_shares))
   namesakes.check_outsiders(db, writers, fixed_shares)
 
   var amended = Song { ..song, details: trimmed(listing.details), writers, fixed_shares }

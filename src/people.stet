@@ -11,6 +11,7 @@ import server/password_reset
 import ./account
 import ./account { UserName }
 import ./account_mail
+import ./hidden_text { of_name }
 import ./roles
 import ./roles { Role }
 import ./state { database, State }
@@ -63,6 +64,8 @@ data Invitation { name: UserName, email: Text, role: Role }
 
 Invitation is backend.Change {
   fn save(self, staff: Staff, edit db: State, edit tx: Tx) {
+    hidden_text.check([], of_name(@name))
+
     // The library would hand back that person's account.
     if tx.members.by_name(@email) is some(holder) and holder.invited {
       name = account.name_of(db, holder.id)
