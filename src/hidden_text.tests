@@ -2,12 +2,15 @@ import calls { Edit }
 import test_tabs { css }
 import server/scenarios
 import ./account
-import ./band { Band, listing }
+import ./band { Band, listing, version }
 import ./catalog
-import ./fixed_share { sample }
+import ./credits { Credit }
+import ./decisions
+import ./fixed_share { FixedShare, Outsider, sample }
 import ./main { play }
-import ./manage
+import ./manage { Listing, ShareRow }
 import ./people
+import ./song { Details }
 
 const advice = "has a hidden character. Please retype it."
 
@@ -50,5 +53,82 @@ test "Hebrew, Persian and emoji are taken as a name, with their joiners" with sc
     name = each("שרה", "علی\u{200c}رضا", "Di \u{1f469}\u{200d}\u{1f3a4}")
     _ = band.di.client.send(Server.account.rename(Edit.of("Di", name)))
     expect band.progress(id).writers[3].name == name
+  })
+}
+
+test "a name can't turn what follows it backward" with scenarios {
+  play(() => {
+    band = Band()
+    expect_name_refused(band, band.list_song(), each("Di\u{202e}", "\u{202e}nnA", "Ann\u{202e}"))
+  })
+}
+
+type SongField = title | artist | reason | name | society | publisher
+
+// The band's song, with an outsider, and with this text in one of its fields.
+fn listing_with(band: Band, field: SongField, text: Str) -> Listing {
+  var details = Details { title: "Tin Roof", artist: "" }
+  var outsider = Outsider { name: "Harbor Music" }, reason = "Sample"
+  match field {
+    :title => details.title = text
+    :artist => details.artist = text
+    :reason => reason = text
+    :name => outsider.name = text
+    :society => outsider.credit.society = text
+    :publisher => outsider.credit.publisher = text
+  }
+
+  share = FixedShare { holder: :outsider(outsider), percentage: 10, reason }
+  fixed_shares: List<ShareRow> = [ShareRow { id: share.holder.id(), share }]
+  Listing { details, writers: band.ids(), fixed_shares }
+}
+
+test "no one-line field takes a control character or a change of direction" with scenarios {
+  play(() => {
+    band = Band()
+    hidden = each("\u{0}", "\t", "\n", "\u{2028}", "\u{202e}", "\u{2067}")
+    saved = listing_with(band, :title, "Tin Roof")
+    id = band.admin.send(Server.manage.add(saved))
+    song = band.progress(id)
+    for text in ["a{hidden}b", "{hidden}a", "a{hidden}"] {
+      for field in SongField.all {
+        entered = listing_with(band, field, text)
+        expect band.admin.send(Server.manage.add(entered)) fails e and e.message.ends_with(advice)
+        amending = Server.manage.amend(band.position(id), Edit.of(saved, entered))
+        expect band.admin.send(amending) fails e and e.message.ends_with(advice)
+      }
+
+      for credit in [Credit { society: text }, Credit { publisher: text }] {
+        expect band.di.client.send(Server.credits.update(Edit.of(Credit {}, credit))) fails e
+          and e.message.ends_with(advice)
+      }
+    }
+
+    expect band.progress(id) == song and band.admin.send(Server.catalog.list()).size == 1
+    expect band.di.client.send(Server.credits.mine()) == Credit {}
+  })
+}
+
+test "Hebrew, Persian and emoji are taken in each of a song's fields" with scenarios {
+  play(() => {
+    band = Band()
+    text = "שרה\u{200f} علی\u{200c}رضا \u{1f469}\u{200d}\u{1f3a4}"
+    for field in SongField.all {
+      entered = listing_with(band, field, text)
+      song = band.progress(band.admin.send(Server.manage.add(entered)))
+      expect song.details == entered.details
+      expect song.promises[0].share == entered.fixed_shares[0].share
+    }
+  })
+}
+
+test "a note can still have two lines" with scenarios, test_tabs {
+  play(() => {
+    band = Band()
+    (id, note) = (band.rated_song(), "I wrote the bridge.\nAnd the hook.")
+    band.di.client.send(Server.decisions.call_another_round(version(id, 1), note))
+    expect band.progress(id).history[1].cause == :called(note)
+    expect band.bo.client.open_tab("/songs/{id}").texts(css(".why .note"))
+      == ["I wrote the bridge. And the hook."]
   })
 }
