@@ -1,35 +1,60 @@
 // Refuses text that has a hidden character. The saved types can't, since earlier releases saved
 // such text, which stays until someone changes it.
 import calls
+import ../share/typed_text { is_control }
+import ./credits { Credit }
 import ./fixed_share { FixedShare }
 import ./namesakes
+import ./song { Details }
+
+pub type Kind = name | title | artist | reason | society | publisher
+
+// One field's text.
+pub data Entry { kind: Kind, text: Text }
 
 // Unicode calls these symbols, but fonts draw nothing for them.
 fn is_blank_symbol(char: Char) -> Bool { char is '\u{2800}' | '\u{fffc}' | '\u{1d159}' }
 
-fn has_hidden(name: Str) -> Bool {
-  chars = name.char_list()
-  chars.any(is_blank_symbol) or not chars.any(namesakes.is_visible)
+fn Entry.has_hidden(self) -> Bool {
+  chars = @text.char_list()
+  chars.any(is_control)
+    or (@kind is :name and (chars.any(is_blank_symbol) or not chars.any(namesakes.is_visible)))
 }
 
-// Returns a name that has a hidden character and wasn't there before. Another copy counts as new.
-pub fn first_new(was: [Text], now: [Text]) -> Text? {
-  now.first_where(name => {
-    has_hidden(name) and now.count(it => it == name) > was.count(it => it == name)
+// Returns an entry that has a hidden character and wasn't there before. Another copy counts as new.
+pub fn first_new(was: [Entry], now: [Entry]) -> Entry? {
+  now.first_where(entry => {
+    entry.has_hidden() and now.count(it => it == entry) > was.count(it => it == entry)
   })
 }
 
-pub fn check(was: [Text], now: [Text]) {
+pub fn check(was: [Entry], now: [Entry]) {
   claim succeeds == (first_new(was, now) is none)
 
-  name = first_new(was, now) else return
-  fail calls.invalid("The name “{name}” has a hidden character. Please retype it.")
+  entry = first_new(was, now) else return
+  fail calls.invalid(
+    "The {entry.kind.name} “{entry.text}” has a hidden character. Please retype it."
+  )
 }
 
-pub fn of_name(name: Text?) -> List<Text> {
-  if name is some(text) { [text] } else { [] }
+pub fn of_name(name: Text?) -> List<Entry> {
+  if name is some(text) { [Entry { kind: :name, text }] } else { [] }
 }
 
-pub fn of_shares(shares: [FixedShare]) -> List<Text> {
-  shares.filter_map(share => if share.holder is :outsider(it) { some(copy it.name) } else { none })
+pub fn of_credit(credit: Credit) -> List<Entry> {
+  Credit { society, ipi: _, publisher } = credit
+  [Entry { kind: :society, text: society }, Entry { kind: :publisher, text: publisher }]
+}
+
+pub fn of_song(details: Details, shares: [FixedShare]) -> List<Entry> {
+  Details { title, artist } = details
+  [Entry { kind: :title, text: title }, Entry { kind: :artist, text: artist }] + of_shares(shares)
+}
+
+pub fn of_shares(shares: [FixedShare]) -> List<Entry> {
+  shares.flat_map(share => {
+    reason: List<Entry> = [Entry { kind: :reason, text: share.reason }]
+    :outsider(outsider) = share.holder else return reason
+    of_name(outsider.name) + reason + of_credit(outsider.credit)
+  })
 }

@@ -1,16 +1,15 @@
 import calls { Edit }
 import test_tabs { css }
+import unicode
 import server/scenarios
 import ./account
 import ./band { Band, listing, version }
 import ./catalog
-import ./credits { Credit }
 import ./decisions
-import ./fixed_share { FixedShare, Outsider, sample }
+import ./fixed_share { Outsider, sample }
 import ./main { play }
 import ./manage { Listing, ShareRow }
 import ./people
-import ./song { Details }
 
 const advice = "has a hidden character. Please retype it."
 
@@ -63,10 +62,8 @@ test "a name can't turn what follows it backward" with scenarios {
   })
 }
 
-type SongField = title | artist | reason | name | society | publisher
-
 // The band's song, with an outsider, and with this text in one of its fields.
-fn listing_with(band: Band, field: SongField, text: Str) -> Listing {
+fn listing_with(band: Band, field: Kind, text: Str) -> Listing {
   var details = Details { title: "Tin Roof", artist: "" }
   var outsider = Outsider { name: "Harbor Music" }, reason = "Sample"
   match field {
@@ -91,7 +88,7 @@ test "no one-line field takes a control character or a change of direction" with
     id = band.admin.send(Server.manage.add(saved))
     song = band.progress(id)
     for text in ["a{hidden}b", "{hidden}a", "a{hidden}"] {
-      for field in SongField.all {
+      for field in Kind.all {
         entered = listing_with(band, field, text)
         expect band.admin.send(Server.manage.add(entered)) fails e and e.message.ends_with(advice)
         amending = Server.manage.amend(band.position(id), Edit.of(saved, entered))
@@ -113,7 +110,7 @@ test "Hebrew, Persian and emoji are taken in each of a song's fields" with scena
   play(() => {
     band = Band()
     text = "שרה\u{200f} علی\u{200c}رضا \u{1f469}\u{200d}\u{1f3a4}"
-    for field in SongField.all {
+    for field in Kind.all {
       entered = listing_with(band, field, text)
       song = band.progress(band.admin.send(Server.manage.add(entered)))
       expect song.details == entered.details
@@ -131,4 +128,24 @@ test "a note can still have two lines" with scenarios, test_tabs {
     expect band.bo.client.open_tab("/songs/{id}").texts(css(".why .note"))
       == ["I wrote the bridge. And the hook."]
   })
+}
+
+test "of all the characters that there are, just the listed ones are refused" {
+  set_time_limit(2m)
+  for code in u32(0)..=0x10ffff {
+    char = Char.of(code) else continue
+    is_listed = unicode.category(char) is :control
+      or code is 0x2028 | 0x2029 | 0x202a..=0x202e | 0x2066..=0x2069
+    expect Entry { kind: :title, text: "a{char}" }.has_hidden() == is_listed
+    expect Entry { kind: :name, text: "a{char}" }.has_hidden()
+      == (is_listed or code is 0x2800 | 0xfffc | 0x1d159)
+  }
+}
+
+test "saved text can stay, but can't be changed or copied and keep its hidden character" {
+  (saved, changed) = (Entry { kind: :reason, text: "a\nb" }, Entry { kind: :reason, text: "a\nbc" })
+  expect first_new([saved], [saved]) is none
+  expect first_new([saved], [changed]) == changed
+  expect first_new([saved], [saved, saved]) == saved
+  expect first_new([saved], [Entry { ..saved, kind: :title }]) is not none
 }

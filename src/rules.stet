@@ -2,8 +2,9 @@
 // the saved data from `before` to `after`, keeps its rule.
 import server/private_rows
 import server/saved_state { Tx }
+import ./credits { Credit }
 import ./fixed_share { same_promises }
-import ./hidden_text { first_new, of_name, of_shares }
+import ./hidden_text { first_new, of_credit, of_name, of_song }
 import ./namesakes { has_namesake, has_outside_namesake }
 import ./roles { Role }
 import ./rounds
@@ -68,11 +69,18 @@ pub fn new_text_hides_nothing(before: State, after: State) -> Bool {
     first_new(of_name(was), of_name(now)) is none
   })
 
-  in_songs = after.songs.all_changes(before.songs, (_, was, now) => {
-    first_new(of_shares(was?.fixed_shares else []), of_shares(now?.fixed_shares else [])) is none
+  in_profiles = after.profiles.all_changes(before.profiles, (_, was, now) => {
+    profile = now else return true
+    first_new(of_credit(was?.credit else Credit {}), of_credit(profile.credit)) is none
   })
 
-  in_names and in_songs
+  in_songs = after.songs.all_changes(before.songs, (_, old_song, new_song) => {
+    song = new_song else return true
+    saved = if old_song is some(was) { of_song(was.details, was.fixed_shares) } else { [] }
+    first_new(saved, of_song(song.details, song.fixed_shares)) is none
+  })
+
+  in_names and in_profiles and in_songs
 }
 
 pub fn only_own_profile(before: State, after: State, tx: Tx) -> Bool {

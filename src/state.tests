@@ -1,7 +1,7 @@
 // These tests break each rule in rules.stet on purpose. The mutations never do, so nothing else
 // would notice if a rule were weakened or removed.
 import ./ballot { Points, Rating }
-import ./fixed_share { FixedShare, FixedShares, production, sample }
+import ./fixed_share { FixedShare, FixedShares, Holder, Outsider, production, sample }
 import ./sheet { Share }
 import ./song { Amendment, Cause, Details, Stage }
 
@@ -127,6 +127,28 @@ test "a new or changed name has no hidden character" {
   before.songs.put("s", song)
   raised = Song { ..song, round: 2, fixed_shares: [sample(25, name: name)] }
   expect broken_by(before, "admin", db => open_round(edit db, raised, amended, "admin")) is none
+}
+
+test "nor has other text, but a song goes on with what it already had" {
+  (rule, text) = ("new or changed text has no hidden character", "a\u{202e}b")
+  credit = each(Credit { society: text }, Credit { publisher: text })
+  expect broken_by(just_people(), "di", db => db.profiles.put("di", Profile { credit })) == rule
+
+  plain = Song { ..song_at(:rating), fixed_shares: [sample(20)] }
+  holder = Holder.outsider(Outsider { name: "Harbor Music", credit })
+  for song in [
+    Song { ..plain, details: Details { title: text, artist: "" } },
+    Song { ..plain, details: Details { title: "Tin Roof", artist: text } },
+    Song { ..plain, fixed_shares: [FixedShare { ..sample(20), reason: text }] },
+    Song { ..plain, fixed_shares: [FixedShare { ..sample(20), holder }] },
+  ] {
+    var before = just_people()
+    before.songs.put("s", plain)
+    expect broken_by(before, "admin", db => db.songs.put("s", song)) == rule
+    before.songs.put("s", song)
+    recast = Song { ..song, round: 2, writers: band + ["ed"] }
+    expect broken_by(before, "admin", db => open_round(edit db, recast, amended, "admin")) is none
+  }
 }
 
 fn put_ballot(edit db: State, rater: Str, rated: [Text], round: Int = 1) {
