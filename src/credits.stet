@@ -1,6 +1,7 @@
 // What a collecting society needs in order to pay a writer. It's shown beside their name on sheets.
 import calls { Edit }
 import server/backend { User }
+import ./hidden_text { of_credit }
 import ./state { State }
 
 pub type Organization = Text where it.char_count() <= 100, "Keep this to 100 characters."
@@ -21,6 +22,7 @@ export query mine(user: User, db: State) -> Credit { credit_of(db, user.id) }
 
 export mutation update(user: User, edit db: State, change: Edit<Credit>) -> Credit {
   credit = change.over(credit_of(db, user.id))
+  hidden_text.check(of_credit(credit_of(db, user.id)), of_credit(credit))
   db.profiles.put(user.id, state.Profile { credit })
   credit
 }

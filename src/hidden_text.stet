@@ -1,7 +1,8 @@
 // Refuses text that has a hidden character. The saved types can't, since earlier releases saved
 // such text, which stays until someone changes it.
 import calls
-import ../share/typed_text { is_control }
+import unicode
+import ../share/typed_text { is_control, without_controls }
 import ./credits { Credit }
 import ./fixed_share { FixedShare }
 import ./namesakes
@@ -33,8 +34,13 @@ pub fn check(was: [Entry], now: [Entry]) {
 
   entry = first_new(was, now) else return
   fail calls.invalid(
-    "The {entry.kind.name} “{entry.text}” has a hidden character. Please retype it."
+    "The {entry.kind.name} “{without_controls(entry.text)}” has a hidden character. Please retype it."
   )
+}
+
+// Like `unicode.trim`, but leaves a tab or a line break for `check` to refuse.
+pub fn trim(text: Str) -> Str {
+  unicode.trim_where(text, char => (char.is_space() or char == '\u{feff}') and not is_control(char))
 }
 
 pub fn of_name(name: Text?) -> List<Entry> {
@@ -51,7 +57,7 @@ pub fn of_song(details: Details, shares: [FixedShare]) -> List<Entry> {
   [Entry { kind: :title, text: title }, Entry { kind: :artist, text: artist }] + of_shares(shares)
 }
 
-pub fn of_shares(shares: [FixedShare]) -> List<Entry> {
+fn of_shares(shares: [FixedShare]) -> List<Entry> {
   shares.flat_map(share => {
     reason: List<Entry> = [Entry { kind: :reason, text: share.reason }]
     :outsider(outsider) = share.holder else return reason

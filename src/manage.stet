@@ -1,12 +1,11 @@
 // What an administrator does to songs.
 import calls { Edit, Seen }
-import unicode
 import server/backend { After, Staff, Tx }
 import ./access
 import ./account
 import ./account_mail
 import ./fixed_share { FixedShare, FixedShares, Reason, max_fixed_shares, same_promises }
-import ./hidden_text { of_shares }
+import ./hidden_text { of_song, trim }
 import ./namesakes
 import ./notices
 import ./rounds
@@ -29,10 +28,11 @@ export mutation add(_: Staff, edit db: State, edit tx: Tx, listing: Listing) -> 
   check_can_take_part(db, tx, writers)
   namesakes.check_newcomers(db, writers, writers)
   fixed_shares = fixed_shares_of(db, listing.fixed_shares, writers)
-  hidden_text.check([], of_shares(fixed_shares))
+  details = trimmed(listing.details)
+  hidden_text.check([], of_song(details, fixed_shares))
   namesakes.check_outsiders(db, writers, fixed_shares)
   id = tx.new_id()
-  rounds.open_first(edit db, edit tx, id, trimmed(listing.details), writers, fixed_shares)
+  rounds.open_first(edit db, edit tx, id, details, writers, fixed_shares)
   id
 }
 
@@ -62,10 +62,11 @@ export mutation amend(
   is_reordered =
     entered.size == song.fixed_shares.size and entered.all(share => song.fixed_shares.has(share))
   fixed_shares = if is_reordered { song.fixed_shares } else { entered }
-  hidden_text.check(of_shares(song.fixed_shares), of_shares(fixed_shares))
+  details = trimmed(listing.details)
+  hidden_text.check(of_song(song.details, song.fixed_shares), of_song(details, fixed_shares))
   namesakes.check_outsiders(db, writers, fixed_shares)
 
-  var amended = Song { ..song, details: trimmed(listing.details), writers, fixed_shares }
+  var amended = Song { ..song, details, writers, fixed_shares }
   if amended == song { return listing_of(song) }
 
   amended.edited_at = tx.now
@@ -199,15 +200,15 @@ fn check_can_take_part(db: State, tx: Tx, writers: [Text]) {
 }
 
 fn trimmed(details: Details) -> Details {
-  title = Title.of(unicode.trim(details.title)) else fail calls.invalid("Enter a title.")
-  Details { title, artist: unicode.trim(details.artist) }
+  title = Title.of(trim(details.title)) else fail calls.invalid("Enter a title.")
+  Details { title, artist: trim(details.artist) }
 }
 
 fn trimmed_share(take share: FixedShare) -> FixedShare {
-  share.reason = Reason.of(unicode.trim(share.reason)) else fail calls.invalid("Enter a reason.")
+  share.reason = Reason.of(trim(share.reason)) else fail calls.invalid("Enter a reason.")
   if edit share.holder is :outsider(outsider) {
     outsider.name =
-      UserName.of(unicode.trim(outsider.name)) else fail calls.invalid("Enter the outsider's name.")
+      UserName.of(trim(outsider.name)) else fail calls.invalid("Enter the outsider's name.")
   }
 
   share

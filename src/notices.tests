@@ -1,6 +1,6 @@
 import test_tabs { css }
 import server/scenarios { Checkpoint, checkpoint, last_as_reply, start, wait }
-import ./band { Band, player, uneven_ratings }
+import ./band { Band, listing, player, uneven_ratings }
 import ./main { play }
 import ./manage
 import ./people
@@ -130,10 +130,12 @@ test "a writer whose account is disabled gets no mail" {
   })
 }
 
-test "a title with a line break in it is still mailed" {
+// test/before_hidden_text.py has such a title that's already saved, and is still mailed.
+test "a title with a line break in it is refused, and nothing is mailed" {
   play(() => {
     band = Band()
-    expect mail_to("bo", () => { _ = band.list_song("Tin\r\nBcc: mal@example.com") }) is not none
+    adding = Server.manage.add(listing("Tin\r\nBcc: mal@example.com", band.ids()))
+    expect mail_to("bo", () => { expect band.admin.post_call(adding).status() == 400 }) is none
   })
 }
 
