@@ -12,10 +12,10 @@ from built_server import PASSWORD
 
 # Gives each line on the page that has an ASCII character out of its place, as it's drawn from left
 # to right. The app's own words and figures are ASCII. A list's options and the tab's title can't
-# be measured, so they're copied onto the page.
-LINES_OUT_OF_ORDER = r"""(() => {
-  const copies = [...document.querySelectorAll("option, title")].map(it =>
-    document.body.appendChild(Object.assign(document.createElement("p"), {textContent: it.text})));
+# be measured, so they're copied onto the page, as are any `messages`.
+LINES_OUT_OF_ORDER = r"""(messages => {
+  const copies = [...document.querySelectorAll("option, title")].map(it => it.text).concat(messages)
+    .map(textContent => document.body.appendChild(Object.assign(document.createElement("p"), {textContent})));
   const blocks = new Map(), range = new Range();
   const walk = document.createTreeWalker(document.body, NodeFilter.SHOW_TEXT);
   while (walk.nextNode()) {
@@ -38,7 +38,7 @@ LINES_OUT_OF_ORDER = r"""(() => {
     if (!first) return [];
     return chars.filter(it => shareLine(it, first)).sort((a, b) => a.x - b.x).map(it => it.text).join("");
   });
-})()"""
+})"""
 
 
 class Tab:
@@ -93,8 +93,8 @@ class Tab:
     def texts(self, selector):
         return self.run(f"[...document.querySelectorAll({json.dumps(selector)})].map(it => it.textContent)")
 
-    def lines_out_of_order(self):
-        return self.run(LINES_OUT_OF_ORDER)
+    def lines_out_of_order(self, messages=()):
+        return self.run(f"{LINES_OUT_OF_ORDER}({json.dumps(messages)})")
 
     def sign_in(self, email):
         self.send("Network.clearBrowserCookies")
