@@ -45,6 +45,7 @@ The text:
 
 20. A name, title, artist, reason, society or publisher has no control character, and none of U+2028, U+2029, U+202A to U+202E and U+2066 to U+2069. A writer's or an outsider's name also has something visible, and none of the blanks U+2800, U+FFFC and U+1D159. Hebrew, Arabic, Persian and emoji are taken, with their joiners.
 21. Only new or changed text is refused for that. What's already saved stays, and every saved account, song, sheet and acceptance still works, with the same shares.
+22. Nothing that someone types can make the app's own words or percentages read backward on the page.
 
 ## Other rules
 - The sign-in page tells a visitor to ask an administrator for an invitation. People who once joined by themselves keep their accounts and songs.
@@ -55,6 +56,7 @@ The text:
 - Shares are in hundredths of a percent. Each is rounded down, and the hundredths left over go to those who lost most by that. In a tie, the writer who is listed first gets it. An outsider never gets one.
 - An outsider has a name, and may have a society, IPI number and publisher, each checked as a writer's is. Spaces around their name, or around a reason, are dropped.
 - A refusal for a hidden character quotes the text, and asks for it to be retyped. A tab or a line break is refused even at either end, where a space would be dropped. A name of nothing but spaces, zero-width ones included, counts as left blank. The note on a call for another round may have any character.
+- Saved text is shown without its control characters, on the page and in a mail's body, with a space for each tab or line break. Forms and the download have it as it was saved.
 - Renaming an outsider changes the holder, even if only a capital letter changes. Between versions, outsiders are matched by name, as rule 16 compares names.
 - The same fixed shares in another order are no change, and keep the order that they had.
 - While a song is being rated, everyone who can see it sees each fixed share's holder, percentage and reason, and how much is left to divide.

@@ -15,3 +15,17 @@ pub fn without_controls(text: Str) -> Text {
 
   plain
 }
+
+// Makes typed text safe to put among other words. Right-to-left letters would draw in the figures
+// and the punctuation beside them, so text that has any goes between isolating marks. In markup,
+// use layout.Typed, which adds no marks for someone to copy by accident.
+pub fn isolated(text: Str) -> Text {
+  plain = without_controls(text)
+  if plain.char_list().any(may_run_leftward) { "\u{2068}{plain}\u{2069}" } else { plain }
+}
+
+// The right-to-left mark, and the blocks that Unicode keeps for such scripts.
+fn may_run_leftward(char: Char) -> Bool {
+  char is '\u{590}'..='\u{8ff}' | '\u{200f}' | '\u{fb1d}'..='\u{fdff}' | '\u{fe70}'..='\u{fefc}'
+    | '\u{10800}'..='\u{10fff}' | '\u{1e800}'..='\u{1efff}'
+}

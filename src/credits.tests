@@ -62,3 +62,14 @@ test "a society's long name doesn't push the shares off a printed sheet" with sc
     expect tab.count(css(".share")) == 4 and not tab.overflows_horizontally(css("html"))
   })
 }
+
+test "on a phone, a sheet leaves out the details that weren't given" with scenarios, test_tabs {
+  play(() => {
+    band = Band()
+    _ = band.ann.client.send(Server.credits.update(Edit.of(Credit {}, Credit { society: "BMI" })))
+    tab = band.bo.client.open_tab("/songs/{band.final_song()}/sheets/1")
+    tab.resize(390, 800)
+    rows = tab.bounding_boxes(css("tbody tr"))
+    expect rows[0].height > rows[1].height + 10.0
+  })
+}

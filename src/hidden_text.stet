@@ -2,7 +2,7 @@
 // such text, which stays until someone changes it.
 import calls
 import unicode
-import ../share/typed_text { is_control, without_controls }
+import ../share/typed_text { is_control, isolated }
 import ./credits { Credit }
 import ./fixed_share { FixedShare }
 import ./namesakes
@@ -34,7 +34,7 @@ pub fn check(was: [Entry], now: [Entry]) {
 
   entry = first_new(was, now) else return
   fail calls.invalid(
-    "The {entry.kind.name} “{without_controls(entry.text)}” has a hidden character. Please retype it."
+    "The {entry.kind.name} “{isolated(entry.text)}” has a hidden character. Please retype it."
   )
 }
 

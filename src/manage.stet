@@ -1,6 +1,7 @@
 // What an administrator does to songs.
 import calls { Edit, Seen }
 import server/backend { After, Staff, Tx }
+import ../share/typed_text { isolated }
 import ./access
 import ./account
 import ./account_mail
@@ -170,7 +171,7 @@ fn fixed_shares_of(db: State, rows: [ShareRow], writers: [Text]) -> FixedShares 
 
   shares = rows.map(row => trimmed_share(row.share))
   for share in shares {
-    name = account.name_of_holder(db, share.holder)
+    name = isolated(account.name_of_holder(db, share.holder))
     if share.holder is :writer(id) and not writers.has(id) {
       who = if name.is_empty() { "Someone" } else { name }
       fail calls.invalid(
@@ -193,7 +194,7 @@ fn check_can_take_part(db: State, tx: Tx, writers: [Text]) {
       tx.members.get(id) else fail calls.invalid("One of those writers no longer has an account.")
     if member.disabled {
       fail calls.invalid(
-        "{account.name_of(db, id)}'s account is disabled, so they can't take part."
+        "{isolated(account.name_of(db, id))}'s account is disabled, so they can't take part."
       )
     }
   }

@@ -2,6 +2,7 @@
 import calls
 import unicode
 import server/store
+import ../share/typed_text { isolated }
 import ./account
 import ./fixed_share { FixedShare }
 import ./state { State, UserName }
@@ -28,7 +29,7 @@ pub fn check_outsiders(db: State, lineup: [Text], shares: [FixedShare]) {
   for writer in lineup { check_against_outsiders(db, writer, shares) }
   for share in shares {
     if is_named_twice(share, shares) {
-      name = account.name_of_holder(db, share.holder)
+      name = isolated(account.name_of_holder(db, share.holder))
       fail calls.invalid("Two outsiders of one song can't both be called {name}.")
     }
   }
@@ -36,17 +37,15 @@ pub fn check_outsiders(db: State, lineup: [Text], shares: [FixedShare]) {
 
 fn check_against_outsiders(db: State, writer: Str, shares: [FixedShare]) {
   if has_outside_namesake(db.names, writer, shares) {
-    fail calls.invalid(
-      "A writer and an outsider of one song can't both be called {account.name_of(db, writer)}."
-    )
+    name = isolated(account.name_of(db, writer))
+    fail calls.invalid("A writer and an outsider of one song can't both be called {name}.")
   }
 }
 
 fn check_writer(db: State, writer: Str, lineup: [Text]) {
   if has_namesake(db.names, writer, lineup) {
-    fail calls.invalid(
-      "Two writers of one song can't both be called {account.name_of(db, writer)}."
-    )
+    name = isolated(account.name_of(db, writer))
+    fail calls.invalid("Two writers of one song can't both be called {name}.")
   }
 }
 

@@ -5,6 +5,7 @@ import smtp
 import server/jobs
 import server/mail
 import server/saved_state { Tx }
+import ../share/typed_text { isolated }
 import ./mail_settings { Mailer }
 import ./rounds
 import ./song { Song, Stage }
@@ -83,7 +84,7 @@ table headline(news: News) -> Str {
 
 // No mail has a share or a rating in it.
 fn body(notice: Notice, link: Href) -> Text {
-  (title, round) = ("“{notice.title}”", notice.round)
+  (title, round) = ("“{isolated(notice.title)}”", notice.round)
   match notice.news {
     :time_to_rate => "Round {round} of {title} is waiting for your ratings.\n\n{link}\n"
     :time_to_review =>

@@ -159,3 +159,15 @@ test "a notice that has waited is dropped if it's no longer true" {
   expect not is_still_true(db, Notice { ..notice, writer: each("bo", "ed") })
   expect not is_still_true(db, Notice { ..notice, news: each(:time_to_rate, :withdrawn, :removed) })
 }
+
+test "a saved title can't turn a mail's words backward" {
+  notice = Notice {
+    news: :time_to_rate,
+    writer: "",
+    song_id: "",
+    title: "a\u{202e}\r\nb",
+    round: 2,
+  }
+
+  expect body(notice, "/").lines()[0] == "Round 2 of “a  b” is waiting for your ratings."
+}

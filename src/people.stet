@@ -8,6 +8,7 @@ import fields
 import server/backend { After, Staff, Tx }
 import server/members
 import server/password_reset
+import ../share/typed_text { isolated }
 import ./account
 import ./account { UserName }
 import ./account_mail
@@ -68,7 +69,7 @@ Invitation is backend.Change {
 
     // The library would hand back that person's account.
     if tx.members.by_name(@email) is some(holder) and holder.invited {
-      name = account.name_of(db, holder.id)
+      name = isolated(account.name_of(db, holder.id))
       fail calls.invalid("{name} has already been invited at that address.", field: "email")
     }
 
@@ -96,7 +97,8 @@ NewLink is backend.Change {
 // Removes someone who hasn't accepted, which ends their link and frees their address.
 export mutation withdraw(staff: Staff, edit db: State, edit tx: Tx, id: Text) {
   if db.songs.count_by(it => it.writer, id) > 0 {
-    fail calls.invalid("{account.name_of(db, id)} is listed on a song. Take them off it first.")
+    name = isolated(account.name_of(db, id))
+    fail calls.invalid("{name} is listed on a song. Take them off it first.")
   }
 
   members.withdraw_invitation(edit tx, id, members.as_staff(staff), database)

@@ -70,9 +70,9 @@ class Tab:
         self.send("Emulation.setDeviceMetricsOverride", width=width, height=900, deviceScaleFactor=1, mobile=False)
 
     def wait_for(self, selector, text=""):
-        """Waits for an element that shows the text, and returns a script that finds it."""
+        """Waits for an element that shows the text and is enabled, and returns a script that finds it."""
         found = f"""[...document.querySelectorAll({json.dumps(selector)})]
-            .find(it => it.checkVisibility() && it.textContent.includes({json.dumps(text)}))"""
+            .find(it => it.checkVisibility() && !it.disabled && it.textContent.includes({json.dumps(text)}))"""
         for _ in range(600):
             if self.run(f"!!{found}"):
                 return found

@@ -3,6 +3,7 @@ import calls
 import icons { Icon }
 import widgets/dialog
 import widgets/toasts
+import ../../share/typed_text { isolated }
 import ../../src/manage { Position }
 import ../../src/progress { Progress }
 
@@ -20,7 +21,7 @@ pub view AdminTools(song: Progress) {
 
   fn ask_and_withdraw() {
     is_sure = await dialog.confirm(
-      "Withdraw “{song.details.title}”?",
+      "Withdraw “{isolated(song.details.title)}”?",
       detail: "This round ends. If you reinstate the song, everyone rates again.",
       accept: "Withdraw the song",
       is_destructive: true,

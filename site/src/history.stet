@@ -1,5 +1,6 @@
 // A song's rounds, newest first: why each began, and the sheet that came of it.
 import locale
+import ../../share/typed_text { isolated }
 import ../../src/progress { Round }
 import ../../src/song { Amendment, ShareChange }
 
@@ -21,17 +22,19 @@ pub view History(song_id: Str, rounds: List<Round>) {
 }
 
 pub view Cause(round: Round) {
+  opener = isolated(round.opened_by)
+
   match round.cause {
-    :listed => <p>"{round.opened_by} listed the song."</p>
-    :reinstated => <p>"{round.opened_by} reinstated the song."</p>
+    :listed => <p>"{opener} listed the song."</p>
+    :reinstated => <p>"{opener} reinstated the song."</p>
     :amended(amendment) => {
-      if describe(amendment) is some(deed) { <p>"{round.opened_by} {deed}."</p> }
+      if describe(amendment) is some(deed) { <p>"{opener} {deed}."</p> }
       for i, change in amendment.share_changes key i {
-        <p>"{round.opened_by} {describe_share(change)}."</p>
+        <p>"{opener} {describe_share(change)}."</p>
       }
     }
     :called(note) => {
-      <p>"{round.opened_by} called for another round."</p>
+      <p>"{opener} called for another round."</p>
       if not note.is_empty() { <blockquote class="note">{note}</blockquote> }
     }
   }
@@ -39,7 +42,7 @@ pub view Cause(round: Round) {
 
 // Returns none if only fixed shares changed.
 fn describe(amendment: Amendment) -> Text? {
-  (added, removed) = (locale.list(amendment.added), locale.list(amendment.removed))
+  (added, removed) = (names_in_words(amendment.added), names_in_words(amendment.removed))
   match (added.is_empty(), removed.is_empty()) {
     (true, true) if amendment.is_retitled == false => none
     (true, true) => "changed the title or the artist"
@@ -49,8 +52,10 @@ fn describe(amendment: Amendment) -> Text? {
   }
 }
 
+fn names_in_words(names: [Text]) -> Text { locale.list(names.map(name => isolated(name))) }
+
 fn describe_share(change: ShareChange) -> Text {
-  holder = change.holder
+  holder = isolated(change.holder)
   match (change.was, change.now) {
     (none, some(now)) => "gave {holder} a fixed share of {now}%"
     (some(was), none) => "removed {holder}'s fixed share of {was}%"

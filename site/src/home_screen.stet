@@ -3,9 +3,10 @@ import icons { Icon }
 import extra/data_table { DataTable, column }
 import widgets/relative_time { RelativeTime }
 import ../../share/rounding { percent }
+import ../../share/typed_text { isolated }
 import ../../src/account
 import ../../src/catalog { ListedSong }
-import ./layout { Shell }
+import ./layout { Shell, Typed }
 import ./stage { StageBadge }
 
 view HomeScreen() at "/" in Shell {
@@ -34,7 +35,7 @@ view HomeScreen() at "/" in Shell {
 view ToDoCard(song: ListedSong) {
   <li>
     <a class="card" href="/songs/{song.id}">
-      <span class="song-title">{song.title}</span>
+      <span class="song-title"><Typed text={song.title}/></span>
       <small class="muted">"Round {song.round} · {headcount(song)}"</small>
       <strong class="next-step">
         if song.my_share is some(share) {
@@ -92,10 +93,12 @@ view SongTable(songs: List<ListedSong>) {
     view cell(song, field) {
       match field {
         "title" => {
-          <a class="row-link song-title" href="/songs/{song.id}">{song.title}</a>
-          <small class="byline">{song.artist}</small>
+          <a class="row-link song-title" href="/songs/{song.id}"><Typed text={song.title}/></a>
+          <small class="byline"><Typed text={song.artist}/></small>
         }
-        "writers" => <span class="muted">{song.writers.join(", ")}</span>
+        "writers" => <span class="muted">
+          {song.writers.map(name => isolated(name)).join(", ")}
+        </span>
         "stage" => {
           <StageBadge stage={song.stage}/>
           <small class="muted wide-only">{headcount(song)}</small>

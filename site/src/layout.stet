@@ -4,6 +4,7 @@ import icons { Icon }
 import router
 import widgets/dialog
 import widgets/toasts
+import ../../share/typed_text { without_controls }
 import ../../src/account
 import ./sign_in { SignInAgain }
 
@@ -46,7 +47,7 @@ pub view Shell(children: view()) in Layout {
       </nav>
       <div class="row">
         <a class="account-link" href="/account" aria-label="Your account">
-          <Avatar name={@name}/><span class="wide-only">{@name}</span>
+          <Avatar name={@name}/><span class="wide-only"><Typed text={@name}/></span>
         </a>
         <button class="ghost small" on.click={Server.sign_out("/")}>"Sign out"</button>
       </div>
@@ -69,3 +70,10 @@ pub view Brand() {
 // An input and its label. If what's typed is refused, Stet puts the reason after the label, inside
 // the div.
 pub view Field(label: Str, ...input) {<div><label>{label} <input .../></label></div>}
+
+// Shows a name, a title or other one-line text that someone typed, so that it can't turn the words
+// around it backward. Inside a string, use `typed_text.isolated`.
+pub view Typed(text: Str) {
+  // On a phone, a table leaves out a cell only if there's no element in it.
+  if not text.is_empty() { <bdi>{without_controls(text)}</bdi> }
+}

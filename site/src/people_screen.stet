@@ -6,7 +6,7 @@ import widgets/menus { Menu, MenuItem }
 import widgets/toasts
 import ../../src/people { Person }
 import ../../src/roles { Role }
-import ./layout { Field, Shell }
+import ./layout { Field, Shell, Typed }
 
 view PeopleScreen() at "/people" in Shell {
   live everyone = await Server.people.list()
@@ -33,7 +33,7 @@ view PeopleScreen() at "/people" in Shell {
     view cell(person, field) {
       match field {
         "name" => {
-          <strong>{person.name}</strong>
+          <strong><Typed text={person.name}/></strong>
           <small class="byline">{person.email}</small>
         }
         "status" => <AccountStatus person={person}/>

@@ -1,6 +1,7 @@
 // A song's fixed shares, for its writers to bear in mind as they rate.
 import ../../share/rounding { percent }
 import ../../src/progress { Progress }
+import ./layout { Typed }
 
 pub view Promises(song: Progress) {
   <div class="card stack promises">
@@ -12,7 +13,9 @@ pub view Promises(song: Progress) {
       <ul class="list">
         for promise in song.promises {
           <li>
-            <div class="wrap">{promise.name} <small>{promise.share.reason}</small></div>
+            <div class="wrap">
+              <Typed text={promise.name}/> <small><Typed text={promise.share.reason}/></small>
+            </div>
             <strong>{percent(promise.share.percentage.units)}</strong>
           </li>
         }

@@ -6,6 +6,7 @@ import ../../share/rounding { percent }
 import ../../src/progress { Progress }
 import ../../src/ratings { OwnRatings }
 import ./charts { writer_hue }
+import ./layout { Typed }
 
 pub view RatingForm(song: Progress, saved: OwnRatings) {
   var draft = Draft.of(saved.ratings)
@@ -57,7 +58,7 @@ pub view RatingForm(song: Progress, saved: OwnRatings) {
       place = song.writers.find_where(writer => rating.writer.value() == writer.id) else continue
       name = song.writers[place].name
       <div class="rating" style.--hue="{writer_hue(place)}">
-        <span class="swatched">{name}</span>
+        <span class="swatched"><Typed text={name}/></span>
         <input
           type="range"
           min="0"

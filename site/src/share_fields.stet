@@ -1,6 +1,7 @@
 // The part of a song's form where an administrator enters its fixed shares.
 import editing { Draft }
 import icons { Icon }
+import ../../share/typed_text { isolated }
 import ../../src/fixed_share { FixedShare }
 import ../../src/manage { Listing }
 import ../../src/people { Person }
@@ -104,5 +105,5 @@ view ShareFields(edit share: Draft<FixedShare>, writers: List<Text>, everyone: L
 }
 
 fn name_of(id: Str, everyone: [Person]) -> Text {
-  everyone.first_where(person => person.id == id)?.name else "No account"
+  isolated(everyone.first_where(person => person.id == id)?.name else "No account")
 }

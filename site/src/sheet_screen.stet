@@ -3,14 +3,15 @@ import icons { Icon }
 import locale
 import extra/data_table { column }
 import ../../share/rounding { percent }
+import ../../share/typed_text { isolated }
 import ../../src/versions { Line, Standing }
-import ./layout { Shell }
+import ./layout { Shell, Typed }
 import ./sheet_view { FixedNote, Total, id_of, writer_count }
 
 view SheetScreen(id: Text, round: Int) at "/songs/{id}/sheets/{round}" in Shell {
   live sheet = await Server.versions.one(id, round)
 
-  <title>"{@sheet.details.title}, split sheet version {round}"</title>
+  <title>"{isolated(@sheet.details.title)}, split sheet version {round}"</title>
   <div class="row off-paper">
     <a class="button ghost" href="/songs/{id}"><Icon name={icons.arrow_left}/>"Back to the song"</a>
     <div class="row end">
@@ -25,9 +26,9 @@ view SheetScreen(id: Text, round: Int) at "/songs/{id}/sheets/{round}" in Shell 
   <article class="card stack document">
     <hgroup>
       <p class="eyebrow">"Songwriter split sheet · Version {round}"</p>
-      <h1>{@sheet.details.title}</h1>
+      <h1><Typed text={@sheet.details.title}/></h1>
       <p>
-        if not @sheet.details.artist.is_empty() { "{@sheet.details.artist} · " }
+        if not @sheet.details.artist.is_empty() { <Typed text={@sheet.details.artist}/> " · " }
         "Drawn up on {locale.moment_date(@sheet.drawn_at, :long)}"
       </p>
     </hgroup>
@@ -79,12 +80,12 @@ view Signatures(lines: List<Line>) {
     view cell(line, field) {
       match field {
         "name" => {
-          {line.name}
+          <Typed text={line.name}/>
           <FixedNote line={line}/>
         }
         "accepted_at" => <span class="accepted">{acceptance(line)}</span>
         "hundredths" => <strong class="share">{percent(line.hundredths)}</strong>
-        else => "{@table.cell_text(line, field)}"
+        else => <Typed text={@table.cell_text(line, field)}/>
       }
     }
   </data_table.Table>

@@ -3,6 +3,7 @@ import extra/data_table { column }
 import ../../share/rounding { percent }
 import ../../src/versions { Line, SplitSheet }
 import ./charts { Record, writer_hue }
+import ./layout { Typed }
 
 pub view Shares(sheet: SplitSheet) {
   live mine = sheet.lines.first_where(line => line.is_me)
@@ -35,7 +36,7 @@ pub view FixedNote(line: Line) {
     } else {
       "Includes a fixed share of "
     }
-    "{percent(part.hundredths)}: {part.reason}"
+    "{percent(part.hundredths)}: " <Typed text={part.reason}/>
   </small>
 }
 
@@ -60,7 +61,7 @@ view ShareTable(lines: List<Line>) {
       match field {
         "name" => {
           place = lines.find_where(other => id_of(other) == id_of(line)) else return
-          <span class="swatched" style.--hue="{writer_hue(place)}">{line.name}</span>
+          <span class="swatched" style.--hue="{writer_hue(place)}"><Typed text={line.name}/></span>
           <FixedNote line={line}/>
         }
         "change" => <span class="muted change">{change_text(line.change)}</span>

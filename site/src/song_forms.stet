@@ -4,11 +4,12 @@ import editing { Draft }
 import router
 import text_search
 import widgets/combobox { MultiSelect, Option }
+import ../../share/typed_text { isolated }
 import ../../src/manage { Listing, ShareRow }
 import ../../src/people { Person }
 import ../../src/progress
 import ./admin_tools { position_of }
-import ./layout { Field, Shell }
+import ./layout { Field, Shell, Typed }
 import ./share_fields { FixedShareFields }
 
 view NewSongScreen() at "/songs/new" in Shell {
@@ -48,7 +49,7 @@ view EditSongScreen(id: Text) at "/songs/{id}/edit" in Shell {
   })
 
   <title>"Edit a song · Fair Measure"</title>
-  <h1>"Edit “{@song.details.title}”"</h1>
+  <h1>"Edit “" <Typed text={@song.details.title}/> "”"</h1>
   <form
     class="card short-form"
     edits={edit @draft}
@@ -109,7 +110,7 @@ view SongFields(edit listing: Draft<Listing>, everyone: List<Person>) {
 }
 
 // The address tells apart two people who have the same name.
-fn label_of(person: Person) -> Text { "{person.name} ({person.email})" }
+fn label_of(person: Person) -> Text { "{isolated(person.name)} ({person.email})" }
 
 fn option_for(id: Str, everyone: [Person]) -> Option {
   person = everyone.first_where(it => it.id == id)

@@ -2,13 +2,14 @@
 import avatar { Avatar }
 import locale
 import widgets/relative_time { RelativeTime }
+import ../../share/typed_text { isolated }
 import ../../src/progress { Progress }
 import ../../src/ratings
 import ../../src/song { Stage }
 import ./admin_tools { AdminTools }
 import ./charts { writer_hue }
 import ./history { Cause, History }
-import ./layout { Shell }
+import ./layout { Shell, Typed }
 import ./promises { Promises }
 import ./rating_form { RatingForm }
 import ./review { Review }
@@ -18,12 +19,12 @@ view SongScreen(id: Text) at "/songs/{id}" in Shell {
   live song = await Server.progress.of_song(id)
   live my_ratings = await Server.ratings.mine(id)
 
-  <title>"{@song.details.title} · Fair Measure"</title>
+  <title>"{isolated(@song.details.title)} · Fair Measure"</title>
   <header>
     <hgroup>
-      <h1>{@song.details.title}</h1>
+      <h1><Typed text={@song.details.title}/></h1>
       <p>
-        if not @song.details.artist.is_empty() { "{@song.details.artist} · " }
+        if not @song.details.artist.is_empty() { <Typed text={@song.details.artist}/> " · " }
         "Round {@song.round} "
         <StageBadge stage={@song.stage}/>
       </p>
@@ -66,7 +67,7 @@ view WaitingNotice(song: Progress) {
   live awaited = song.writers.filter(writer => not writer.is_done)
 
   if song.stage is :rating | :reviewing and not @awaited.any(writer => writer.is_me) {
-    names = locale.list(@awaited.map(writer => copy writer.name))
+    names = locale.list(@awaited.map(writer => isolated(writer.name)))
     <p class="alert" role="status">
       if song.stage is :rating {
         "Waiting for {names} to rate. The sheet appears once everyone has."
@@ -85,7 +86,7 @@ view Writers(song: Progress) {
         <li style.--hue="{writer_hue(place)}">
           <Avatar name={writer.name}/>
           <div>
-            {writer.name} if writer.is_me { <span class="muted">" (you)"</span> }
+            <Typed text={writer.name}/> if writer.is_me { <span class="muted">" (you)"</span> }
           </div>
           if standing(song.stage, writer.is_done) is some(word) {
             <span class="standing">
