@@ -1,6 +1,6 @@
 import calls { Edit }
 import test_tabs { css }
-import server/scenarios { becomes_true, wait }
+import server/scenarios { becomes_true, kill, start, wait }
 import ./band { Band, player }
 import ./fixed_share { FixedShare, production, sample }
 import ./main { play }
@@ -73,6 +73,39 @@ test "one entry gives a change of writers and of fixed shares, under the names o
     expect tab.count(css(".history li")) == 2
     expect tab.texts(css(".history li:first-child p"))
       == ["Admin added Ed, and removed Bo.", "Admin removed Bo's fixed share of 10.00%."]
+  })
+}
+
+test "an entry gives every part of its edit, above the rating form and after a restart"
+    with scenarios, test_tabs {
+  play(() => {
+    (band, ed) = (Band(), player("Ed"))
+    (id, writers) = (band.rated_song(fixed: [sample(10)]), band.ids() + [ed.id])
+    _ = band.admin.send(band.amending(id, "Other Song", writers, fixed: [
+      sample(15, ipi: "987654321"),
+    ]))
+    expect band.progress(id).round == 2
+    for _ in 0..2 {
+      tab = band.bo.client.open_tab("/songs/{id}")
+      for place in [".why p", ".history li:first-child p"] {
+        expect tab.texts(css(place)) == [
+          "Admin added Ed.",
+          "Admin changed the title or the artist.",
+          "Admin changed Harbor Music's fixed share from 10.00% to 15.00%.",
+          "Admin changed the reason or the payment details of Harbor Music's fixed share.",
+        ]
+      }
+
+      tab.close()
+      kill()
+      start([])
+    }
+
+    _ = band.admin.send(band.amending(id, "Other Song", writers, fixed: [
+      sample(20, ipi: "987654321"),
+    ]))
+    expect band.bo.client.open_tab("/songs/{id}").texts(css(".why p"))
+      == ["Admin changed Harbor Music's fixed share from 15.00% to 20.00%."]
   })
 }
 
