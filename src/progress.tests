@@ -2,8 +2,10 @@ import calls { Edit }
 import test_tabs { css }
 import server/scenarios { becomes_true, kill, start, wait }
 import ./band { Band, player }
-import ./fixed_share { FixedShare, production, sample }
+import ./credits { Credit }
+import ./fixed_share { FixedShare, Outsider, production, sample }
 import ./main { play }
+import ./manage { Listing, ShareRow }
 
 test "a writer who has left can't put their note in another's name" with scenarios, test_tabs {
   play(() => {
@@ -106,6 +108,92 @@ test "an entry gives every part of its edit, above the rating form and after a r
     ]))
     expect band.bo.client.open_tab("/songs/{id}").texts(css(".why p"))
       == ["Admin changed Harbor Music's fixed share from 15.00% to 20.00%."]
+  })
+}
+
+// One of the things that an edit can change. The song begins with shares for Harbor, Bo and Cy.
+type Part =
+  | add_writer
+  | remove_writer
+  | title
+  | artist
+  | harbors_percentage
+  | harbors_reason
+  | harbors_society
+  | harbors_ipi
+  | harbors_publisher
+  | bos_percentage
+  | bos_reason
+  | remove_share
+  | add_share
+
+fn Part.words(self) -> Str {
+  match self {
+    :add_writer => "added Flo"
+    :remove_writer => "removed Ed"
+    :title | :artist => "changed the title or the artist"
+    :harbors_percentage => "changed Harbor's fixed share from 10.00% to 15.00%"
+    :harbors_reason | :harbors_society | :harbors_ipi | :harbors_publisher =>
+      "changed the reason or the payment details of Harbor's fixed share"
+    :bos_percentage => "changed Bo's fixed share from 5.00% to 6.00%"
+    :bos_reason => "changed the reason or the payment details of Bo's fixed share"
+    :remove_share => "removed Cy's fixed share of 1.00%"
+    :add_share => "gave Ann a fixed share of 2.00%"
+  }
+}
+
+fn listing_after(parts: [Part], band: Band, ed: Str, flo: Str) -> Listing {
+  var details = Details { title: "Tin Roof", artist: "" }, credit = Credit {}
+  var writers = band.ids() + [ed]
+  var harbor = sample(10), bo = production(band.bo.id, 5)
+  var others: List<FixedShare> = [production(band.cy.id, 1)]
+  for part in Set.of(parts) {
+    match part {
+      :add_writer => writers.push(flo)
+      :remove_writer => writers.retain(id => id != ed)
+      :title => details.title = "Other Song"
+      :artist => details.artist = "The Larks"
+      :harbors_percentage => harbor.percentage = 15
+      :harbors_reason => harbor.reason = "Loop"
+      :harbors_society => credit.society = "PRS"
+      :harbors_ipi => credit.ipi = "987654321"
+      :harbors_publisher => credit.publisher = "Harbor Ltd"
+      :bos_percentage => bo.percentage = 6
+      :bos_reason => bo.reason = "Mixing"
+      :remove_share => others.retain(share => not share.is_held_by(band.cy.id))
+      :add_share => others.push(production(band.ann.id, 2))
+    }
+  }
+
+  harbor.holder = :outsider(Outsider { name: "Harbor", credit })
+  fixed_shares = ([harbor, bo] + others).map(share => ShareRow { id: share.holder.id(), share })
+  Listing { details, writers, fixed_shares }
+}
+
+type Parts = List<Part> where it.size >= 1
+
+test "an entry gives each kind of change that its edit made, and no other" (drawn: Parts)
+    with scenarios, test_tabs {
+  set_time_limit(5m)
+  play(() => {
+    (band, ed, flo) = (Band(), player("Ed"), player("Flo"))
+    saved = listing_after([], band, ed.id, flo.id)
+
+    // Few parts tend to be drawn, so a second edit makes all the rest.
+    for parts in [drawn.list(), Part.all.filter(part => not drawn.has(part) or part == drawn[0])] {
+      id = band.admin.send(Server.manage.add(saved))
+      for member in band.players() + [ed] { member.rate(id, []) }
+      change = Edit.of(saved, listing_after(parts, band, ed.id, flo.id))
+      _ = band.admin.send(Server.manage.amend(band.position(id), change))
+
+      tab = band.bo.client.open_tab("/songs/{id}")
+      entry = tab.texts(css(".history li:first-child p"))
+      expect tab.texts(css(".why p")) == entry and tab.count(css(".history li")) == 2
+      for part in Part.all {
+        is_made = parts.any(made => made.words() == part.words())
+        expect entry.count(line => line.contains(part.words())) == (if is_made { 1 } else { 0 })
+      }
+    }
   })
 }
 
