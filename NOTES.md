@@ -30,7 +30,7 @@ The agreement:
 10. Once its sheet is final, nothing about a song changes. A final sheet can't be amended.
 11. Only an administrator lists, changes, withdraws or reinstates a song.
 12. Changing a song's writers starts a new round. So does adding or removing a fixed share, or changing its percentage or its holder. While a sheet is under review, so does changing the title, the artist, a reason or an outsider's payment details. One edit starts one round at most.
-13. Every round has an entry in the song's history, which says who opened it, when and why, and never changes. It gives each holder whose fixed share changed, with the old and new percentages.
+13. Every round has an entry in the song's history, which says who opened it, when and why, and never changes. It gives every kind of change that its edit made: writers added or removed, the title or the artist, each holder's old and new percentages, and each holder's reason or payment details. An older entry says no more than was recorded then.
 14. A writer can only call for another round while a sheet is under review. A round that's being rated is only cut short by a change of writers, of holders or of percentages, or by withdrawing the song.
 15. A song moves on once nobody is awaited: the last ratings put a sheet under review, and the last acceptance makes it final. It waits for a writer who never answers, and nobody rates or accepts for them.
 16. No two of a song's writers and outsiders have the same name, ignoring case, spare spaces and invisible characters. A listing or a new name that would break this is refused. A song that already had two such writers can go on. Names that merely look alike are allowed.

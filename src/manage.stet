@@ -105,10 +105,17 @@ fn start_over(edit db: State, edit tx: Tx, id: Str, was: Song, amended: Song) {
 fn share_changes(db: State, was: [FixedShare], now: [FixedShare]) -> List<ShareChange> {
   altered = was.filter(share => not now.has(share))
   added = now.filter(share => fixed_share.share_of(was, share.holder) is none)
-  (altered + added).map(share => ShareChange {
-    holder: account.name_of_holder(db, share.holder),
-    was: fixed_share.share_of(was, share.holder)?.percentage,
-    now: fixed_share.share_of(now, share.holder)?.percentage,
+  (altered + added).map(share => {
+    before = fixed_share.share_of(was, share.holder)
+    after = fixed_share.share_of(now, share.holder)
+    ShareChange {
+      holder: account.name_of_holder(db, share.holder),
+      was: before?.percentage,
+      now: after?.percentage,
+      is_reworded: after is some(kept)
+        and before is some(earlier)
+        and (kept.reason != earlier.reason or kept.holder != earlier.holder),
+    }
   })
 }
 

@@ -31,9 +31,14 @@ pub fn Song.is_at(self, stage: Stage, round: Int) -> Bool { @stage == stage and 
 
 pub type Note = Text where it.char_count() <= 1_000, "Keep your note to 1,000 characters."
 
-// `holder` is the name that they had then, and a percentage is none if they held no fixed share. If
-// the two are equal, it was the reason or the details for payment that changed.
-pub data ShareChange { holder: Text, was: Percentage?, now: Percentage? }
+// `holder` is the name that they had then, and a percentage is none if they held no fixed share.
+pub data ShareChange {
+  holder: Text,
+  was: Percentage?,
+  now: Percentage?,
+  // Whether the reason or the details for payment changed, which older rows don't say.
+  is_reworded: Bool? = none,
+}
 
 pub data Amendment {
   added: List<Text>,  // the writers' names

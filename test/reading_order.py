@@ -29,6 +29,19 @@ def check_dis_history(tab, song):
     bo_reads("Admin changed Di's fixed share from 12.50% to 21.00%.")
 
 
+def check_older_entries(tab, song):
+    """The song's latest edit changed the IPI number too, which wasn't recorded then."""
+    tab.visit(f"/songs/{song}")
+    assert tab.texts(".history li:nth-child(1) p") == [
+        "Admin added Ed.",
+        "Admin changed the title or the artist.",
+        "Admin changed Harbor Music's fixed share from 10.00% to 15.00%.",
+    ]
+    assert tab.texts(".history li:nth-child(2) p") == [
+        "Admin changed the reason or the payment details of Harbor Music's fixed share."
+    ]
+
+
 def sweep(tab, admin, songs):
     """Yields a name for each screen, list and question that shows typed text, while it's showing."""
     for email in ["override@example.com", "sarah@example.com", "escape@example.com"]:
@@ -111,3 +124,4 @@ with running(), open_tab() as tab:
     songs = {it["title"]: it for it in admin.call("catalog/list")}
     check_every_screen(tab, admin, songs.values())
     check_dis_history(tab, songs["Tin\nRoof"]["id"])
+    check_older_entries(tab, songs["High Tide"]["id"])

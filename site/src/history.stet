@@ -27,12 +27,7 @@ pub view Cause(round: Round) {
   match round.cause {
     :listed => <p>"{opener} listed the song."</p>
     :reinstated => <p>"{opener} reinstated the song."</p>
-    :amended(amendment) => {
-      if describe(amendment) is some(deed) { <p>"{opener} {deed}."</p> }
-      for i, change in amendment.share_changes key i {
-        <p>"{opener} {describe_share(change)}."</p>
-      }
-    }
+    :amended(amendment) => for i, deed in describe(amendment) key i { <p>"{opener} {deed}."</p> }
     :called(note) => {
       <p>"{opener} called for another round."</p>
       if not note.is_empty() { <blockquote class="note">{note}</blockquote> }
@@ -40,12 +35,27 @@ pub view Cause(round: Round) {
   }
 }
 
-// Returns none if only fixed shares changed.
-fn describe(amendment: Amendment) -> Text? {
+// Gives each kind of change that the edit made. An older entry may not say whether the title or a
+// share's reason changed. That's then only known if nothing else explains the entry.
+fn describe(amendment: Amendment) -> List<Text> {
+  var deeds = List<Text>()
+  if describe_writers(amendment) is some(deed) { deeds.push(deed) }
+  if amendment.is_retitled else deeds.is_empty() { deeds.push("changed the title or the artist") }
+  for change in amendment.share_changes {
+    holder = isolated(change.holder)
+    if describe_percentage(holder, change) is some(deed) { deeds.push(deed) }
+    if change.is_reworded else (change.was == change.now) {
+      deeds.push("changed the reason or the payment details of {holder}'s fixed share")
+    }
+  }
+
+  deeds
+}
+
+fn describe_writers(amendment: Amendment) -> Text? {
   (added, removed) = (names_in_words(amendment.added), names_in_words(amendment.removed))
-  match (added.is_empty(), removed.is_empty()) {
-    (true, true) if amendment.is_retitled == false => none
-    (true, true) => "changed the title or the artist"
+  match (amendment.added.is_empty(), amendment.removed.is_empty()) {
+    (true, true) => none
     (false, true) => "added {added}"
     (true, false) => "removed {removed}"
     (false, false) => "added {added}, and removed {removed}"
@@ -54,12 +64,11 @@ fn describe(amendment: Amendment) -> Text? {
 
 fn names_in_words(names: [Text]) -> Text { locale.list(names.map(name => isolated(name))) }
 
-fn describe_share(change: ShareChange) -> Text {
-  holder = isolated(change.holder)
+fn describe_percentage(holder: Str, change: ShareChange) -> Text? {
   match (change.was, change.now) {
     (none, some(now)) => "gave {holder} a fixed share of {now}%"
     (some(was), none) => "removed {holder}'s fixed share of {was}%"
     (some(was), some(now)) if was != now => "changed {holder}'s fixed share from {was}% to {now}%"
-    else => "changed the reason or the payment details of {holder}'s fixed share"
+    else => none
   }
 }
