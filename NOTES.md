@@ -1,7 +1,7 @@
 # Notes
 
 ## Open questions
-- Should sending ratings again in the same round count as activity? The request for "Last activity" counts "sent ratings", but a time that moved would tell cowriters and administrators how often a writer changed theirs, which nobody may learn. So only a writer's first ratings in each round count, and a song on which people have only changed their ratings looks quiet. Counting the rest would mean giving up that rule.
+- Should a name that was saved with a blank, such as "Ann" followed by U+2800, count as "Ann" under rule 16? Only new or changed text is to be refused, so for now it counts as a different name that looks alike. Its holder can still be listed beside Ann, until they retype it.
 
 ## Rules that always hold
 Who may see and do what:
@@ -75,7 +75,7 @@ The text:
 - A writer's society, IPI number and publisher aren't part of what's accepted. Only that writer can change them, and every sheet shows the present ones, even a final sheet.
 - Writers are mailed whenever their song reaches a new stage or round, and if they're taken off it. An administrator can remind those who are awaited, and is told how many get that mail. A disabled account gets none. No mail has a share or a rating in it.
 - People can change their own names. A sheet keeps the names that it was drawn up with, and so does each entry in the history. The lists of a song's writers show their present names, as does an old entry that was saved without one.
-- A song's last activity is the latest time that someone listed it, saved an edit that changed something, withdrew or reinstated it, sent their first ratings of a round, accepted a sheet or called for another round. Everyone sees the same time. Nothing else counts, including ratings that are sent again and a second acceptance of the same version.
+- A song's last activity is the latest time that someone listed it, saved an edit that changed something, withdrew or reinstated it, sent their first ratings of a round, accepted a sheet or called for another round. Everyone sees the same time. Nothing else counts, including a second acceptance of the same version. Nor do ratings that are sent again, since nobody may learn how often a writer changed theirs.
 - The list of songs gives each one's last activity, on a phone too, and starts with the most recently active. It can be sorted either way by that, but the search doesn't look at it. "Since" is when a song reached its stage, and "Waiting for you" starts with the earliest of those.
 - A song's screen gives its last activity. "Rated" says when that writer first sent ratings in this round, "Accepted" says when they accepted this version, and "Waiting" has no time. All of these are written as "Since" is, such as "3 weeks ago".
 - Ratings that were saved before their times were kept just say "Rated", even once they're sent again in that round. Until something more happens to a song from then, its last activity is the later of "Since" and its latest acceptance.

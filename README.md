@@ -2,9 +2,9 @@
 
 A web app in which four or more cowriters settle a song's royalty split. An administrator lists the song, and each writer privately rates the others. Any fixed shares, as for a sample or a producer's deal, come off the top. What's left is cut into equal portions, and each writer's ratings divide one portion among the others. Writers then accept the split sheet, or call for another round. A final sheet can be printed or downloaded, and writers are mailed whenever a song needs them. Each song shows its last activity, and when each writer rated or accepted.
 
-The download is a CSV file for a spreadsheet. An IPI number is written as just its digits, as they were entered, though a spreadsheet may hide its leading zeros. Every other column keeps its protective marks: a ' goes before any text that a spreadsheet would run or change, such as =1+1 or the title 7-11.
+The download is a CSV file for a spreadsheet. An IPI number is written as just its digits, as they were entered, though a spreadsheet may hide its leading zeros. Every other column keeps its protective marks: a ' goes before text that a spreadsheet would run or change, such as =1+1 or the title 7-11. A date or a time in words, such as May 13 or 3 AM, gets none.
 
-A name is refused if it has nothing visible, or has one of three known blanks: U+2800, U+FFFC or U+1D159. No list can cover every font, so some other character may still show as nothing, and names that merely look alike are allowed.
+A one-line field refuses control characters, and those that change the direction of what follows. A name is also refused if it has nothing visible, or has one of three known blanks: U+2800, U+FFFC or U+1D159. No list can cover every font, so some other character may still show as nothing, and names that merely look alike are allowed. Text that's already saved stays.
 
 SPEC.md is the brief, and NOTES.md has the rules in full.
 
@@ -40,7 +40,8 @@ About every change to the saved data (`State.rules`, which also checks each one 
 - Only an administrator can list a song, change its title, artist, writers or fixed shares, withdraw it or reinstate it.
 - No listing, edit or change of name gives two of a song's writers and outsiders the same name. Which spellings count as the same is only tested, and two names can still look identical.
 - Only you can change your society, IPI number or publisher. They aren't part of what's accepted, so changing them changes what every sheet of yours shows, even a final one.
-- An administrator gives an account its first name, and only you can change it. So no invitation renames anyone. That it leaves their role and their link alone is only tested.
+- Nobody but you can change your name, so no invitation renames anyone. That it leaves an earlier invitee's role and link alone is only tested.
+- No change saves a new name, title, artist, reason, society or publisher that the check for hidden characters would refuse. Which characters it refuses, and that it takes text which was already saved, are only tested.
 
 About ratings that arrive late (src/late_ratings.stet):
 - Your earlier ratings never replace your later ones. If you've saved ratings for a song from elsewhere, even the same numbers, a form that you opened before then is out of date, and the server refuses it. That the form tells the server what it began with is only tested.
@@ -81,10 +82,12 @@ About accounts (src/account.stet):
 - Races, stale screens, lost replies, restarts and crashes. That includes the rating form's part in refusing late ratings, which is to remember the revision that it began with. src/ratings.tests draws what a writer does in two forms.
 - That no mutation gives ratings away, by its reply or by what it saves. src/access.tests plays scenes twice with different ratings: before any sheet, behind equal sheets, and in a later round. It also plays one with the same ratings sent once and after two changes, and one in which they may be changed later. The compiler does check that only the three functions named in src/main.stet can open ratings. They aren't encrypted, so whoever can read the server's disk can read them, and its log has a line for each time that someone sends them.
 - That a stranger can't tell whether a song exists, and that a writer who was taken off one can't tell what became of it. No test compares how long replies take.
-- That an earlier release's accounts, ratings, sheets and acceptances still work. test/earlier_data.py, test/before_fixed_shares.py and test/before_activity.py start the built server on data that one saved.
+- That an earlier release's accounts, ratings, sheets and acceptances still work. test/earlier_data.py and the scripts test/before_*.py start the built server on data that one saved.
 - That titles, writers, fixed shares, payment details and notes are saved as they were entered, that a refusal explains itself, and that the same shares in another order are no change.
 - That the last activity misses nothing that was done at an earlier stage, that a writer who is awaited has no time, and that a restart keeps the times.
-- The history as it's shown, including the holders and percentages that it gives, and how much a share has changed since the previous version.
+- The history as it's shown, including the holders and percentages that it gives, and how much a share has changed since the previous version. src/progress.tests draws edits, and checks that each entry gives just the changes that were made.
+- That typed text can't turn the app's words backward. test/reading_order.py measures where Chromium draws each character, on the screens that show such text and in the server's refusals.
+- That Enter in the Cowriters box never saves a song.
 - Everything on the page, the text of the CSV, the mail and the accounts.
 
 ## Reading the code
@@ -92,6 +95,7 @@ About accounts (src/account.stet):
 - src/fixed_share.stet says what a fixed share is, and src/tally.stet adds them to what the method gives.
 - src/state.stet has the saved data and names its rules, which src/rules.stet defines. src/access.stet says who may see and do what.
 - src/rounds.stet moves a song between its stages. The mutations that lead there are in manage, ratings and decisions, and the queries are in catalog, progress and versions. src/activity.stet works out the times that they show.
+- src/hidden_text.stet refuses hidden characters, and share/typed_text.stet makes typed text safe to show among other words.
 - site/src/app.stet starts the page. package.stet limits what it and the server can reach.
 
 The page uses Stet's look, data_table, dialog, toasts, menus, combobox, relative_time, avatar and icons. It leaves out tabs, since a song's sheet, writers and history are meant to be seen together, and tooltips, since every hint is written where a phone can show it. It leaves out sortable too, since the order of fixed shares is just the one that they were entered in. The record is drawn by hand, as Stet has no part for charts here.
