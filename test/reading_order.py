@@ -29,6 +29,14 @@ def check_dis_history(tab, song):
     bo_reads("Admin changed Di's fixed share from 12.50% to 21.00%.")
 
 
+def check_note(tab, song):
+    """A note may still have any character."""
+    seen = {"song_id": song, "round": 4}
+    signed_in("bo@example.com").call("decisions/call_another_round", seen=seen, note="ρ\nσ\u2069\u202e")
+    tab.visit(f"/songs/{song}")
+    assert tab.texts(".why .note") == ["ρ\nσ\u2069\u202e"] and tab.lines_out_of_order() == []
+
+
 def check_older_entries(tab, song):
     """The song's latest edit changed the IPI number too, which wasn't recorded then."""
     tab.visit(f"/songs/{song}")
@@ -125,3 +133,4 @@ with running(), open_tab() as tab:
     check_every_screen(tab, admin, songs.values())
     check_dis_history(tab, songs["Tin\nRoof"]["id"])
     check_older_entries(tab, songs["High Tide"]["id"])
+    check_note(tab, songs["ο\u2067"]["id"])
