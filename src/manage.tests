@@ -92,13 +92,7 @@ table Typing.text(self) -> Str {
 
 type Key = enter | shift_enter | down | escape
 
-// What's typed in the box, and the key that's then pressed before Enter.
-type Attempt { typing: Typing, key: Key }
-
-type Attempts = List<Attempt> where 1 <= it.size <= 4
-
-test "no keys in the Cowriters box save a form that's ready to be saved" (attempts: Attempts)
-    with test_tabs {
+test "no keys in the Cowriters box save a form that's ready to be saved" with test_tabs {
   set_time_limit(5m)
   play(() => {
     (band, _) = (Band(), player("Ed"))
@@ -111,11 +105,18 @@ test "no keys in the Cowriters box save a form that's ready to be saved" (attemp
         for name in ["ann", "bo", "cy", "di"] { enter_cowriter(tab, "{name}@") }
       }
 
-      for attempt in attempts {
-        tab.type("Cowriters", attempt.typing.text())
-        tab.press(attempt.key.name.replace("_", "+"))
-        tab.press("enter")
-        expect tab.address() == address and band.admin.send(Server.catalog.list()) == songs
+      for typing in Typing.all {
+        for key in Key.all {
+          tab.type("Cowriters", typing.text())
+          tab.press(key.name.replace("_", "+"))
+          tab.press("enter")
+          expect tab.address() == address and band.admin.send(Server.catalog.list()) == songs
+
+          // So that the next try has the same matches.
+          for added in ["Remove: Ed (ed@example.com)", "Remove: Admin (admin@example.com)"] {
+            if tab.is_visible(added) { tab.press_in(added, "enter") }
+          }
+        }
       }
     }
   })
