@@ -1,8 +1,5 @@
 # Notes
 
-## Open questions
-- Should a name that was saved with a blank, such as "Ann" followed by U+2800, count as "Ann" under rule 16? Only new or changed text is to be refused, so for now it counts as a different name that looks alike. Its holder can still be listed beside Ann, until they retype it.
-
 ## Rules that always hold
 Who may see and do what:
 - A visitor can sign in and read how the method works. Apart from an administrator who is named in the server's settings, nobody gets a new account without an administrator's invitation.
@@ -33,7 +30,7 @@ The agreement:
 13. Every round has an entry in the song's history, which says who opened it, when and why, and never changes. It gives every kind of change that its edit made: writers added or removed, the title or the artist, each holder's old and new percentages, and each holder's reason or payment details. An older entry says no more than was recorded then.
 14. A writer can only call for another round while a sheet is under review. A round that's being rated is only cut short by a change of writers, of holders or of percentages, or by withdrawing the song.
 15. A song moves on once nobody is awaited: the last ratings put a sheet under review, and the last acceptance makes it final. It waits for a writer who never answers, and nobody rates or accepts for them.
-16. No two of a song's writers and outsiders have the same name, ignoring case, spare spaces and invisible characters. A listing or a new name that would break this is refused. A song that already had two such writers can go on. Names that merely look alike are allowed.
+16. No two of a song's writers and outsiders have the same name, ignoring case, spare spaces and invisible characters. A listing or a new name that would break this is refused. A song that already had two such writers can go on. Names that merely look alike are allowed. A name that was already saved with a blank counts as a different name until it's retyped.
 17. An IPI number in the download is exactly the one on the sheet, and no cell runs as a formula.
 18. A song has up to ten fixed shares, which total less than 100%. Each is at least 0.01%, in whole hundredths, and has a reason of up to 200 characters. Its holder is one of the song's writers or an outsider, and has only one. So a writer can only be taken off a song by an edit that removes their fixed share too.
 
