@@ -82,6 +82,26 @@ test "nobody joins without the code that was mailed to their address" with scena
   })
 }
 
+test "a request to join is refused, whoever sends it and whatever its address" with scenarios {
+  play(() => {
+    (ann, admin) = (joined("ann"), signed_in("admin"))
+    wait(10s)
+    (everyone, since) = (admin.send(Server.people.list()), checkpoint())
+    for client in [anonymous(), ann, admin] {
+      for address in ["bo@example.com", "ann@example.com"] {
+        for code in [none, some(Text("")), some(Text("123456"))] {
+          reply = client.post_call(Server.account.join("Bo", address, "a-password", code))
+          expect reply.status() == 403 and reply.contains("You need an invitation to join.")
+        }
+      }
+    }
+
+    wait(1m)
+    expect admin.send(Server.people.list()) == everyone and since.outgoing_calls("MAIL").is_empty()
+    expect anonymous().send(Server.account.sign_in("bo@example.com", "a-password")) fails _
+  })
+}
+
 test "a visitor is told to ask for an invitation, and can only get in by one"
     with scenarios, test_tabs {
   play(() => {

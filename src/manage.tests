@@ -3,8 +3,10 @@ import server/scenarios { checkpoint, wait }
 import ./account { joined }
 import ./band { Band, listing, player, uneven_ratings }
 import ./catalog
+import ./fixed_share { Percentage, production, sample }
 import ./main { play }
 import ./people
+import ./progress
 
 with scenarios
 
@@ -77,6 +79,17 @@ test "Enter still presses the form's buttons, including a writer's Remove" with 
     enter_cowriter(tab, "ed@")
     tab.press_in("Save", "enter")
     expect tab.texts(css(".why")) == ["Admin added Ed, and removed Di."]
+  })
+}
+
+test "Enter in the Title field lists the song" with test_tabs {
+  play(() => {
+    tab = Band().admin.open_tab("/songs/new")
+    tab.type("Title", "Tin Roof")
+    for name in ["ann", "bo", "cy", "di"] { enter_cowriter(tab, "{name}@") }
+    tab.press_in("Title", "enter")
+    expect tab.texts(css("h1")) == ["Tin Roof"]
+    expect tab.texts(css(".writers li > div")) == ["Ann", "Bo", "Cy", "Di"]
   })
 }
 
@@ -282,5 +295,66 @@ test "a change can't leave a song with three writers, or add one who can't sign 
       and e.message.contains("four or more")
     expect band.amend(id, "Tin Roof", band.ids() + [ed.id]) fails e
       and e.message.contains("disabled")
+  })
+}
+
+test "a new song and an edit get the same refusal, for the first of several faults" {
+  play(() => {
+    (band, ed) = (Band(), player("Ed"))
+    id = band.list_song()
+    band.admin.send(Server.people.set_disabled(ed.id, true))
+    (song, songs) = (band.progress(id), band.admin.send(Server.catalog.list()))
+    (four, five) = (band.ids(), band.ids() + [ed.id])
+    refusals: List<(Text, List<Text>, Percentage, Text)> = [
+      ("a\tb", five, 40, "Ed's account is disabled, so they can't take part."),
+      ("a\tb", four, 40, "Fixed shares have to total less than 100%."),
+      ("a\tb", four, 10, "The title “a b” has a hidden character. Please retype it."),
+      ("Tin Roof", four, 10, "A writer and an outsider of one song can't both be called Ann."),
+    ]
+    for (title, writers, for_bo, reason) in refusals {
+      fixed = [sample(60, name: "Ann"), production(band.bo.id, for_bo)]
+      adding = Server.manage.add(listing(title, writers, fixed: fixed))
+      expect band.admin.send(adding) fails e and e.message == reason
+      expect band.admin.send(band.amending(id, title, writers, fixed: fixed)) fails e
+        and e.message == reason
+    }
+
+    expect band.progress(id) == song and band.admin.send(Server.catalog.list()) == songs
+  })
+}
+
+test "a writer whose account is disabled doesn't hold up an edit, but can't be on a new song" {
+  play(() => {
+    band = Band()
+    id = band.list_song()
+    band.ann.rate(id, uneven_ratings[0])
+    band.admin.send(Server.people.set_disabled(band.di.id, true))
+    band.amend(id, "Slate Roof", band.ids())
+    song = band.progress(id)
+    expect song.details.title == "Slate Roof" and song.round == 1
+    expect song.writers.map(writer => copy writer.id) == band.ids() and band.done(id) == ["Ann"]
+    expect band.list_song("Other") fails e
+      and e.message == "Di's account is disabled, so they can't take part."
+  })
+}
+
+test "a writer who is replaced and then put back finds her ratings as she left them"
+    with test_tabs {
+  play(() => {
+    (band, ed) = (Band(), player("Ed"))
+    id = band.rated_song()
+    band.amend(id, "Tin Roof", band.ids()[..3] + [ed.id])
+    expect band.di.client.send(Server.progress.of_song(id)) fails e and e.kind is :not_found
+
+    band.amend(id, "Tin Roof", band.ids())
+    expect band.progress(id).round == 3
+    expect band.di.points(id) == [70, 20, 10] and band.ann.points(id) == [50, 30, 20]
+    for member in band.players() { member.rate(id, []) }
+
+    tab = band.di.client.open_tab("/songs/{id}")
+    expect tab.texts(css(".share")) == ["45.00%", "30.00%", "15.00%", "10.00%"]
+    expect tab.texts(css(".change")) == ["Same", "Same", "Same", "Same"]
+    expect tab.texts(css(".history a")) == ["See version 3", "See version 1"]
+    expect band.shares(id, 2) fails e and e.kind is :not_found
   })
 }

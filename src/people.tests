@@ -109,6 +109,28 @@ test "inviting someone again mails a new link, and doesn't undo their demotion"
   })
 }
 
+test "an invitation expires but still shows, and inviting again renews it"
+    with scenarios, test_tabs {
+  play(() => {
+    start = checkpoint()
+    _ = invite_only(signed_in("admin"), "Flo")
+    code = mailed_code("flo", start)
+    wait(8 * 24h)
+    tab = open_tab("/reset#{code}", browser: "home")
+    tab.type("Password", "a-password")
+    tab.click("Set password")
+    expect tab.is_visible("This link has been used or has expired.")
+
+    (office, since) = (signed_in("admin").open_tab("/people"), checkpoint())
+    expect office.texts(css("td .status")) == ["Active", "Invited"]
+    office.click("Manage flo@example.com")
+    office.click("Invite again")
+    anonymous().send(Server.reset.set_password(mailed_code("flo", since), "a-password"))
+    office.reload()
+    expect office.texts(css("td .status")) == ["Active", "Active"]
+  })
+}
+
 test "an address that's already invited is refused, until that invitation is withdrawn"
     with scenarios, test_tabs {
   play(() => {

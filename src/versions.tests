@@ -3,7 +3,7 @@ import tasks
 import test_tabs { css }
 import server/scenarios { becomes_true, kill, start, wait }
 import ./account
-import ./band { Band, uneven_ratings }
+import ./band { Band, player, uneven_ratings }
 import ./fixed_share { FixedShare, Outsider, production, sample }
 import ./main { play }
 import ./manage { Listing, ShareRow }
@@ -14,9 +14,9 @@ test "the last writer's ratings draw up the sheet, and close the round" {
   play(() => {
     band = Band()
     id = band.list_song()
-    for i, player in band.players() {
+    for i, member in band.players() {
       expect band.shares(id, 1) fails e and e.kind is :not_found
-      player.rate(id, uneven_ratings[i])
+      member.rate(id, uneven_ratings[i])
     }
 
     expect band.shares(id, 1) == [4500, 3000, 1500, 1000]
@@ -54,7 +54,7 @@ test "the last ratings and their sheet are saved once, even if the server crashe
   play(() => {
     band = Band()
     id = band.list_song()
-    for i, player in band.players()[..3] { player.rate(id, uneven_ratings[i]) }
+    for i, member in band.players()[..3] { member.rate(id, uneven_ratings[i]) }
     (di, sending) =
       (band.di.client.with_header("idempotency-key", "k"), band.di.rating(id, uneven_ratings[3]))
     _ = simulate(() => di.post_call(sending))
@@ -98,7 +98,7 @@ test "the last to rate is shown the sheet, as figures and as a picture" with tes
   play(() => {
     band = Band()
     id = band.list_song()
-    for i, player in band.players()[..3] { player.rate(id, uneven_ratings[i]) }
+    for i, member in band.players()[..3] { member.rate(id, uneven_ratings[i]) }
     tab = band.di.client.open_tab("/songs/{id}")
     for (name, points) in [("Ann", "70"), ("Bo", "20"), ("Cy", "10")] {
       tab.type("Rate {name}", points)
@@ -142,7 +142,7 @@ test "each version says whether it counts, and who accepted that one" with test_
       and not tab.is_visible("Download CSV")
     expect tab.texts(css(".accepted")) == ["No", "No", "Mar 3, 2027", "No"]
 
-    for player in band.players() { player.accept(id, 2) }
+    for member in band.players() { member.accept(id, 2) }
     expect becomes_true(10s, () => tab.is_visible("Download CSV"))
     tab.visit("/songs/{id}/sheets/1")
     expect tab.has_text(css(".document .alert"), "Void.")
@@ -221,6 +221,28 @@ test "a new percentage voids a sheet, which keeps the old one across a restart" 
     expect tab.texts(css(".share")) == ["33.75%", "22.50%", "11.25%", "7.50%", "25.00%"]
     expect tab.texts(css(".change")) == ["−2.25%", "−1.50%", "−0.75%", "−0.50%", "+5.00%"]
     expect band.progress(id).round == 2 and band.done(id).is_empty()
+  })
+}
+
+test "a writer isn't taken for the outsider whose name and fixed share he gets" with test_tabs {
+  play(() => {
+    (band, ed) = (Band(), player("Ed"))
+    id = band.list_song(fixed: [sample(10, name: "Ed")])
+    for member in band.players() { member.rate(id, []) }
+    expect band.shares(id, 1) == [2250, 2250, 2250, 2250, 1000]
+
+    writers = band.ids() + [ed.id]
+    _ = band.admin.send(band.amending(id, "Tin Roof", writers, fixed: [production(ed.id, 10)]))
+    for member in band.players() + [ed] { member.rate(id, []) }
+    tab = ed.client.open_tab("/songs/{id}")
+    expect tab.texts(css(".history li:first-child p")) == [
+      "Admin added Ed.",
+      "Admin removed Ed's fixed share of 10.00%.",
+      "Admin gave Ed a fixed share of 10.00%.",
+    ]
+    expect tab.is_visible("Split sheet, version 2")
+    expect tab.texts(css(".share")) == ["18.00%", "18.00%", "18.00%", "18.00%", "28.00%"]
+    expect tab.texts(css(".change")) == ["−4.50%", "−4.50%", "−4.50%", "−4.50%", "New"]
   })
 }
 
