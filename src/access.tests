@@ -3,7 +3,7 @@ import server/access_test { Customer }
 import server/request_search
 import server/scenarios { TestClient, anonymous, wait }
 import server/two_worlds
-import ./account { joined, signed_in }
+import ./account { signed_in }
 import ./band { Band, accepting, calling, listing, player, uneven_ratings }
 import ./credits { Credit }
 import ./fixed_share { production, sample }
@@ -241,7 +241,7 @@ fn go_on_working(band: Band, id: Str) {
 // This is called for each of two users, on one server. If the test can't make an export work, it
 // prints a line to add here, and a release waits for that.
 fn set_up_users(name: Str) -> Customer {
-  (band, signed_out, admin) = (Band("-{name}"), joined("old-{name}"), signed_in("admin"))
+  (band, signed_out, admin) = (Band("-{name}"), player("old-{name}").client, signed_in("admin"))
   expect signed_out.post("/_calls/sign_out", "").status() == 204
   (leaver, leaver_id) = invited("left-{name}", :admin)
   credit = Credit { ipi: "514782390", publisher: "{name} Music" }

@@ -1,10 +1,7 @@
-// Joining, signing in, and a user's own account.
+// Signing in, and a user's own account.
 import calls { Edit }
-import error
 import server/backend { Password, Session, User }
-import ../share/joining { anyone_may_join }
 import ./access
-import ./account_mail
 import ./fixed_share { Holder }
 import ./hidden_text { of_name }
 import ./namesakes
@@ -35,12 +32,10 @@ export mutation rename(user: User, edit db: State, change: Edit<UserName>) -> Us
 
 export query is_admin(user: User) -> Bool { access.is_admin(user) }
 
-// The page calls this twice: the first call mails a code, and the second brings it. Without that, a
-// stranger could take someone's address, and be listed on their songs in their place. The
-// function that's passed last runs in the transaction that adds the user. It can refuse them or
-// save rows.
+// People could once join by themselves. The page no longer calls this, and it only remains to tell
+// a direct request why it's refused.
 export mutation join(
-  edit session: Session,
+  edit _session: Session,
   name: UserName,
   email: Text,
   password: Password,
@@ -48,14 +43,10 @@ export mutation join(
 ) by anyone {
   safe to repeat
 
-  claim fails and backend.sign_up_with_code never called  // Accounts are by invitation only.
+  claim fails and backend.sign_up_with_code never called
 
-  if not anyone_may_join { fail calls.forbidden("You need an invitation to join.") }
-  account_mail.check_can_send()
-  backend.sign_up_with_code(edit session, email, password, code, database, (draft, user) => {
-    hidden_text.check([], of_name(name)) catch _ { fail error.bad_request("a hidden character") }
-    draft.state.names.insert(user.id, name)
-  })
+  _ = (name, email, password, code)  // These name the request's fields, so they can't be `_`.
+  fail calls.forbidden("You need an invitation to join.")
 }
 
 export mutation sign_in(edit session: Session, email: Text, password: Password) by anyone {

@@ -1,14 +1,14 @@
 import test_tabs { css, open_tab }
 import server/scenarios { wait }
-import ./account { join_by_form }
-import ./band { Band }
+import ./account { sign_in_by_form }
+import ./band { Band, player }
 import ./main { play }
 import ./manage
 
 test "a newcomer has no songs, and a sign-out clears every tab" with scenarios, test_tabs {
   play(() => {
-    tab = open_tab("/")
-    join_by_form(tab, "ann")
+    (_, tab) = (player("ann"), open_tab("/"))
+    sign_in_by_form(tab, "ann", "a-password")
     expect tab.is_visible("No songs yet")
     open_tab("/").click("Sign out")
     expect tab.is_visible("Sign in") and not tab.is_visible("No songs yet")

@@ -1,8 +1,7 @@
 import tasks
 import test_tabs { css }
 import server/scenarios { anonymous, becomes_true, kill, start, wait }
-import ./account { joined }
-import ./band { Band, accepting, calling, uneven_ratings }
+import ./band { Band, accepting, calling, player, uneven_ratings }
 import ./main { play }
 
 with scenarios
@@ -11,9 +10,9 @@ test "a sheet is final when the last writer accepts it, even across a restart" {
   play(() => {
     band = Band()
     id = band.rated_song()
-    for player in band.players() {
+    for member in band.players() {
       expect band.progress(id).stage is :reviewing
-      player.accept(id, 1)
+      member.accept(id, 1)
       kill()
       start([])
     }
@@ -36,7 +35,7 @@ test "only a writer can accept, and only a sheet that exists" {
     band = Band()
     (id, unrated) = (band.rated_song(), band.list_song("Unrated"))
     expect band.admin.send(accepting(id, 1)) fails e and e.kind is :forbidden
-    expect joined("mal").send(accepting(id, 1)) fails e and e.kind is :not_found
+    expect player("mal").client.send(accepting(id, 1)) fails e and e.kind is :not_found
     expect anonymous().send(accepting(id, 1)) fails e and e.kind is :signed_out
     expect band.ann.accept(id, 2) fails e and e.code == "changed_elsewhere"
     expect band.ann.accept(unrated, 1) fails e
@@ -48,7 +47,7 @@ test "accepting an old version counts for nothing, even if the new one has the s
   play(() => {
     band = Band()
     id = band.rated_song()
-    for player in [band.ann, band.bo, band.cy] { player.accept(id, 1) }
+    for member in [band.ann, band.bo, band.cy] { member.accept(id, 1) }
     band.ann.call_another_round(id, 1)
     band.rate_all(id, uneven_ratings)
     expect band.shares(id, 2) == band.shares(id, 1)
@@ -70,7 +69,7 @@ test "only a writer can call for another round, once for each sheet, and not whe
     expect band.bo.call_another_round(id, 2) fails e and e.message.contains("no sheet until")
 
     band.rate_all(id, uneven_ratings)
-    for player in band.players() { player.accept(id, 2) }
+    for member in band.players() { member.accept(id, 2) }
     expect band.bo.call_another_round(id, 2) fails e
       and e.message == "Everyone has accepted this sheet, so it's final."
   })
@@ -80,7 +79,7 @@ test "of the last acceptance and a call for another round at the same moment, ju
   play(() => {
     band = Band()
     id = band.rated_song()
-    for player in [band.ann, band.bo, band.cy] { player.accept(id, 1) }
+    for member in [band.ann, band.bo, band.cy] { member.accept(id, 1) }
     race = [(band.di.client, accepting(id, 1)), (band.ann.client, calling(id, 1))]
     worked = simulate(only: [], () => {
       tasks.map_index(2, i => race[i].0.post_call(race[i].1).status() == 200)
@@ -113,7 +112,7 @@ test "a writer accepts, though the reply is lost, and sees the sheet become fina
     expect tab.texts(css(".writers .status")) == ["Waiting", "Waiting", "Accepted", "Waiting"]
     expect not band.admin.open_tab("/songs/{id}").is_visible("Accept this split")
 
-    for player in [band.ann, band.bo, band.di] { player.accept(id, 1) }
+    for member in [band.ann, band.bo, band.di] { member.accept(id, 1) }
     expect becomes_true(10s, () => tab.has_text(css(".review"), "so it's final"))
   })
 }

@@ -1,8 +1,7 @@
 import calls { Edit }
 import test_tabs { css }
 import server/scenarios { anonymous }
-import ./account { joined }
-import ./band { Band }
+import ./band { Band, player }
 import ./credits { Credit }
 import ./fixed_share { FixedShare, production, sample }
 import ./main { play }
@@ -21,7 +20,8 @@ test "only a final sheet can be downloaded, and not by a stranger" with scenario
       expect reply.contains("Tin Roof,The Larks,{row},2027-03-01T")
     }
 
-    expect joined("mal").get(address).status() == 404 and anonymous().get(address).status() == 401
+    expect player("mal").client.get(address).status() == 404
+      and anonymous().get(address).status() == 401
     expect band.ann.client.get("/songs/{band.rated_song()}/split-sheet.csv").status() == 404
   })
 }

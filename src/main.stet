@@ -13,7 +13,6 @@ import server/http
 import server/private_rows
 import server/saved_state
 import ./access
-import ./account
 import ./late_ratings
 import ./people
 import ./privacy
@@ -29,9 +28,9 @@ claim never uses private_rows.read_as except [
   tally.shares,
 ]
 
-// Nobody signs themselves up, since `join` is proved to refuse everyone.
+// Nobody signs themselves up.
 claim never uses backend.sign_up
-claim never uses backend.sign_up_with_code except [account.join]
+claim never uses backend.sign_up_with_code
 
 // So late_ratings.stet covers every way to save ratings.
 claim never uses private_rows.Private.new except [ratings.send]

@@ -1,6 +1,5 @@
 import test_tabs { BrowserTab, css }
 import server/scenarios { checkpoint, wait }
-import ./account { joined }
 import ./band { Band, listing, player, uneven_ratings }
 import ./catalog
 import ./fixed_share { Percentage, production, sample }
@@ -153,7 +152,7 @@ test "a song can't have a writer twice, or one who can't sign in" {
 
 test "a writer can't list a song, and a stranger can't see one" with test_tabs {
   play(() => {
-    (band, stranger) = (Band(), joined("mal"))
+    (band, stranger) = (Band(), player("mal").client)
     id = band.list_song()
     expect band.ann.client.send(Server.manage.add(listing("Mine", band.ids()))) fails e
       and e.kind is :forbidden

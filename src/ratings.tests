@@ -1,7 +1,6 @@
 import tasks
 import test_tabs { BrowserTab, css }
 import server/scenarios { anonymous, becomes_true, kill, start, wait }
-import ./account { joined }
 import ./band { Band, player }
 import ./fixed_share { FixedShare, production, sample }
 import ./main { play }
@@ -43,7 +42,7 @@ test "only a song's writers can rate, and only in the round that's open" {
     id = band.list_song()
     sending = band.ann.rating(id, [1, 2, 3])
     expect band.admin.send(sending) fails e and e.message == "Only this song's writers can do that."
-    expect joined("mal").send(sending) fails e and e.kind is :not_found
+    expect player("mal").client.send(sending) fails e and e.kind is :not_found
     expect anonymous().send(sending) fails e and e.kind is :signed_out
 
     given = band.ann.form(id).ratings
