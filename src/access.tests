@@ -3,12 +3,14 @@ import server/access_test { Customer }
 import server/request_search
 import server/scenarios { TestClient, anonymous, wait }
 import server/two_worlds
-import ./account { signed_in }
-import ./band { Band, accepting, calling, listing, player, uneven_ratings }
+import ./account
+import ./band {
+  Band, accepting, calling, id_of, invite_only, listing, player, production, sample, signed_in,
+  uneven_ratings,
+}
 import ./credits { Credit }
-import ./fixed_share { production, sample }
 import ./main { play }
-import ./people { id_of, invite_only, invited }
+import ./people
 import ./manage
 import ./progress
 import ./catalog
@@ -243,7 +245,7 @@ fn go_on_working(band: Band, id: Str) {
 fn set_up_users(name: Str) -> Customer {
   (band, signed_out, admin) = (Band("-{name}"), player("old-{name}").client, signed_in("admin"))
   expect signed_out.post("/_calls/sign_out", "").status() == 204
-  (leaver, leaver_id) = invited("left-{name}", :admin)
+  leaver = player("left-{name}", :admin)
   credit = Credit { ipi: "514782390", publisher: "{name} Music" }
   _ = band.ann.client.send(Server.credits.update(Edit.of(Credit {}, credit)))
   add_songs_at_every_stage(band, name)
@@ -254,7 +256,7 @@ fn set_up_users(name: Str) -> Customer {
     staff: [copy admin],  // They may see every user's data.
     staff_only: ["/_calls/people/*", "/_calls/manage/*"],
     refused: [(signed_out, "/_calls/account/my_name")],
-    leavers: [(leaver, admin.new_call(Server.people.set_disabled(leaver_id, true)))],
+    leavers: [(leaver.client, admin.new_call(Server.people.set_disabled(leaver.id, true)))],
   }
 }
 

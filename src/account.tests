@@ -2,33 +2,14 @@ import test_tabs { BrowserTab, css, open_tab }
 import server/scenarios {
   Checkpoint, TestClient, anonymous, as_user, becomes_true, checkpoint, last_as_reply, wait,
 }
+import ./band { mailed_code, player, sign_in_by_form, signed_in }
 import ./main { play }
-import ./people { invited }
+import ./people
 import ./reset
-
-// Returns the code at the end of the link that starts the newest mail to them.
-pub fn mailed_code(name: Str, since: Checkpoint) -> Text {
-  to_them: Text = "MAIL {name.lower_ascii()}@example.com"
-  expect becomes_true(20s, () => not since.outgoing_calls(to_them).is_empty())
-  line = copy last_as_reply(since.outgoing_calls(to_them)).body.lines()[0]
-  Text(line.cut('#').1 else panic("that mail has no link"))
-}
-
-// The settings in `play` add an admin, who is `signed_in("admin")`.
-pub fn signed_in(name: Str) -> TestClient {
-  signing_in = Server.account.sign_in("{name}@example.com", "a-password")
-  as_user(name).with_login(anonymous().post_call(signing_in))
-}
-
-pub fn sign_in_by_form(tab: BrowserTab, name: Str, password: Str) {
-  tab.type("Email", "{name}@example.com")
-  tab.type("Password", password)
-  tab.click("Sign in")
-}
 
 test "signing in takes the right password, which its owner can change" with scenarios, test_tabs {
   play(() => {
-    (_, tab) = (invited("ann"), open_tab("/"))
+    (_, tab) = (player("ann"), open_tab("/"))
     sign_in_by_form(tab, "ann", "a-wrong-one")
     expect tab.is_visible("Those details don't match an account.")
     sign_in_by_form(tab, "ann", "a-password")
@@ -42,7 +23,7 @@ test "signing in takes the right password, which its owner can change" with scen
 
 test "a request to join is refused, whoever sends it and whatever its address" with scenarios {
   play(() => {
-    (ann, admin) = (invited("ann").0, signed_in("admin"))
+    (ann, admin) = (player("ann").client, signed_in("admin"))
     wait(10s)
     (everyone, since) = (admin.send(Server.people.list()), checkpoint())
     for client in [anonymous(), ann, admin] {

@@ -2,10 +2,10 @@ import calls { Edit }
 import tasks
 import server/scenarios { TestClient, checkpoint, kill, start, wait }
 import ./account
-import ./band { Band, player, uneven_ratings }
+import ./band { Band, player, production, sample, uneven_ratings }
 import ./catalog
 import ./credits { Credit }
-import ./fixed_share { FixedShare, production, sample }
+import ./fixed_share { FixedShare }
 import ./main { play }
 import ./manage
 import ./progress

@@ -1,25 +1,75 @@
-// The people whom most scenes need, and the steps that they take.
+// The helpers that scenes share: the people whom they need, and the steps that those take.
+//
+// `Server.FILE.NAME(…)` makes the call that the page would. A client's `send` sends it and returns
+// the result, or fails as it would on the page. `post_call` returns the whole reply. A helper such
+// as `accepting` returns the call, and one such as `accept` sends it.
 import calls { Edit, ExportCall, Seen }
-import server/scenarios { TestClient }
-import ./account { signed_in }
+import test_tabs { BrowserTab }
+import server/scenarios {
+  Checkpoint, TestClient, anonymous, as_user, becomes_true, checkpoint, last_as_reply,
+}
+import ./account
 import ./ballot { Points, Rating }
+import ./catalog
+import ./credits { Credit }
 import ./decisions
-import ./fixed_share { FixedShare }
+import ./fixed_share { FixedShare, Outsider, Percentage }
 import ./manage { Listing, Position, ShareRow }
-import ./people { invited }
+import ./people { Person }
 import ./progress { Progress }
 import ./ratings { OwnRatings }
+import ./reset
+import ./roles { Role }
 import ./song { Details }
 import ./versions { Version }
 
+// ## People
+
 pub data Player { client: TestClient, id: Text }
 
-pub data Band { admin: TestClient, ann: Player, bo: Player, cy: Player, di: Player }
-
-pub fn player(name: Str) -> Player {
-  (client, id) = invited(name)
-  Player { client, id }
+// Returns someone whom the admin has invited, and who has chosen a password and signed in.
+pub fn player(name: Str, role: Role = :writer) -> Player {
+  (admin, since) = (signed_in("admin"), checkpoint())
+  id = invite_only(admin, name, role)
+  anonymous().send(Server.reset.set_password(mailed_code(name, since), "a-password"))
+  Player { client: signed_in(name), id }
 }
+
+// Returns the id of someone who has yet to accept.
+pub fn invite_only(admin: TestClient, name: Str, role: Role = :writer) -> Text {
+  admin.send(Server.people.invite(name, "{name.lower_ascii()}@example.com", role))
+  id_of(admin, name)
+}
+
+pub fn id_of(staff: TestClient, name: Str) -> Text {
+  entry_for(staff, name)?.id else panic("not listed")
+}
+
+pub fn entry_for(staff: TestClient, name: Str) -> Person? {
+  staff.send(Server.people.list()).first_where(it => it.email == "{name.lower_ascii()}@example.com")
+}
+
+// Returns the code at the end of the link that starts the newest mail to them.
+pub fn mailed_code(name: Str, since: Checkpoint) -> Text {
+  to_them: Text = "MAIL {name.lower_ascii()}@example.com"
+  expect becomes_true(20s, () => not since.outgoing_calls(to_them).is_empty())
+  line = copy last_as_reply(since.outgoing_calls(to_them)).body.lines()[0]
+  Text(line.cut('#').1 else panic("that mail has no link"))
+}
+
+// The settings in `play` add an admin, who is `signed_in("admin")`.
+pub fn signed_in(name: Str) -> TestClient {
+  signing_in = Server.account.sign_in("{name}@example.com", "a-password")
+  as_user(name).with_login(anonymous().post_call(signing_in))
+}
+
+pub fn sign_in_by_form(tab: BrowserTab, name: Str, password: Str) {
+  tab.type("Email", "{name}@example.com")
+  tab.type("Password", password)
+  tab.click("Sign in")
+}
+
+pub data Band { admin: TestClient, ann: Player, bo: Player, cy: Player, di: Player }
 
 // `suffix` follows each name, for a scene that has two bands.
 pub fn Band.new(suffix: Str = "") -> Band {
@@ -35,6 +85,21 @@ pub fn Band.new(suffix: Str = "") -> Band {
 pub fn Band.players(self) -> List<Player> { [@ann, @bo, @cy, @di] }
 pub fn Band.ids(self) -> List<Text> { @players().map(it => copy it.id) }
 
+// ## Listing a song
+
+pub fn sample(
+  percentage: Percentage,
+  name: Str = "Harbor Music",
+  ipi: Str = "00123456789",
+) -> FixedShare {
+  outsider = Outsider { name, credit: Credit { ipi } }
+  FixedShare { holder: :outsider(outsider), percentage, reason: "Sample" }
+}
+
+pub fn production(writer: Str, percentage: Percentage) -> FixedShare {
+  FixedShare { holder: :writer(writer), percentage, reason: "Production" }
+}
+
 pub fn listing(title: Str, writers: List<Text>, fixed: [FixedShare] = []) -> Listing {
   fixed_shares = List.filled_by(fixed.size, i => ShareRow { id: "{i}", share: fixed[i] })
   Listing { details: Details { title, artist: "The Larks" }, writers, fixed_shares }
@@ -46,6 +111,13 @@ pub fn Band.list_song(self, title: Str = "Tin Roof", fixed: [FixedShare] = []) -
 }
 
 pub fn Band.progress(self, id: Str) -> Progress { @admin.send(Server.progress.of_song(id)) }
+
+// The names of the writers whom the song isn't waiting for.
+pub fn Band.done(self, id: Str) -> List<Text> {
+  @progress(id).writers.filter(writer => writer.is_done).map(writer => copy writer.name)
+}
+
+// ## Rating
 
 pub fn Player.form(self, id: Str) -> OwnRatings {
   @client.send(Server.ratings.mine(id)) else panic("they aren't one of its writers")
@@ -82,6 +154,8 @@ pub fn Band.rated_song(self, title: Str = "Tin Roof", fixed: [FixedShare] = []) 
   id
 }
 
+// ## Sheets
+
 pub fn Band.shares(self, id: Str, round: Int) -> List<Int> {
   @admin.send(Server.versions.one(id, round)).lines.map(line => line.hundredths)
 }
@@ -94,16 +168,19 @@ pub fn accepting(id: Str, round: Int) -> ExportCall<()> {
 
 pub fn Player.accept(self, id: Str, round: Int) { @client.send(accepting(id, round)) }
 
-// The names of the writers whom the song isn't waiting for.
-pub fn Band.done(self, id: Str) -> List<Text> {
-  @progress(id).writers.filter(writer => writer.is_done).map(writer => copy writer.name)
-}
-
 pub fn calling(id: Str, round: Int) -> ExportCall<()> {
   Server.decisions.call_another_round(version(id, round), "I wrote the bridge.")
 }
 
 pub fn Player.call_another_round(self, id: Str, round: Int) { @client.send(calling(id, round)) }
+
+pub fn Band.final_song(self, title: Str = "Tin Roof", fixed: [FixedShare] = []) -> Text {
+  id = @rated_song(title, fixed: fixed)
+  for member in @players() { member.accept(id, 1) }
+  id
+}
+
+// ## Changing a song
 
 pub fn Band.position(self, id: Str) -> Seen<Position> {
   song = @progress(id)
@@ -136,8 +213,11 @@ pub fn Band.promise(self, id: Str, fixed: [FixedShare]) {
   _ = @admin.send(@amending(id, @progress(id).details.title, @ids(), fixed: fixed))
 }
 
-pub fn Band.final_song(self, title: Str = "Tin Roof", fixed: [FixedShare] = []) -> Text {
-  id = @rated_song(title, fixed: fixed)
-  for member in @players() { member.accept(id, 1) }
-  id
+// Checks that neither a new song nor an edit can have these, and that nothing is saved.
+pub fn Band.expect_refusal(self, id: Str, fixed: [FixedShare], reason: Str) {
+  (song, songs) = (@progress(id), @admin.send(Server.catalog.list()))
+  adding = Server.manage.add(listing("Other", @ids(), fixed: fixed))
+  expect @admin.send(adding) fails e and e.message == reason
+  expect @promise(id, fixed) fails e and e.message == reason
+  expect @progress(id) == song and @admin.send(Server.catalog.list()) == songs
 }

@@ -1,7 +1,6 @@
 import test_tabs { css, open_tab }
 import server/scenarios { wait }
-import ./account { sign_in_by_form }
-import ./band { Band, player }
+import ./band { Band, player, sign_in_by_form }
 import ./main { play }
 import ./manage
 

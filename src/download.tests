@@ -1,9 +1,9 @@
 import calls { Edit }
 import test_tabs { css }
 import server/scenarios { anonymous }
-import ./band { Band, player }
+import ./band { Band, player, production, sample }
 import ./credits { Credit }
-import ./fixed_share { FixedShare, production, sample }
+import ./fixed_share { FixedShare }
 import ./main { play }
 import ./song { Details }
 import ./versions { FixedPart, Line, Version }

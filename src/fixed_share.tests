@@ -3,32 +3,10 @@ import json
 import tasks
 import test_tabs { BrowserTab, css }
 import server/scenarios { wait }
-import ./band { Band, accepting, listing, player, uneven_ratings }
+import ./band { Band, accepting, listing, player, production, sample, uneven_ratings }
 import ./catalog
 import ./main { play }
 import ./manage
-
-pub fn sample(
-  percentage: Percentage,
-  name: Str = "Harbor Music",
-  ipi: Str = "00123456789",
-) -> FixedShare {
-  outsider = Outsider { name, credit: Credit { ipi } }
-  FixedShare { holder: :outsider(outsider), percentage, reason: "Sample" }
-}
-
-pub fn production(writer: Str, percentage: Percentage) -> FixedShare {
-  FixedShare { holder: :writer(writer), percentage, reason: "Production" }
-}
-
-// Checks that neither a new song nor an edit can have these, and that nothing is saved.
-pub fn expect_refusal(band: Band, id: Str, fixed: [FixedShare], reason: Str) {
-  (song, songs) = (band.progress(id), band.admin.send(Server.catalog.list()))
-  adding = Server.manage.add(listing("Other", band.ids(), fixed: fixed))
-  expect band.admin.send(adding) fails e and e.message == reason
-  expect band.promise(id, fixed) fails e and e.message == reason
-  expect band.progress(id) == song and band.admin.send(Server.catalog.list()) == songs
-}
 
 fn fixed_shares(band: Band, id: Str) -> List<FixedShare> {
   band.progress(id).promises.map(promise => copy promise.share)
@@ -49,7 +27,7 @@ test "fixed shares that don't fit together are refused, with the reason" with sc
         "Someone can't hold a writer's fixed share without being one of the song's writers. Remove that share.",
       ),
     ]
-    for (fixed, reason) in refusals { expect_refusal(band, id, fixed, reason) }
+    for (fixed, reason) in refusals { band.expect_refusal(id, fixed, reason) }
 
     for fixed in [eleven[..10].list(), [sample(60), production(bo, 39.99)], [sample(0.01)]] {
       band.promise(id, fixed)

@@ -3,10 +3,10 @@ import test_tabs { css }
 import unicode
 import server/scenarios
 import ./account
-import ./band { Band, listing, version }
+import ./band { Band, listing, sample, version }
 import ./catalog
 import ./decisions
-import ./fixed_share { Outsider, sample }
+import ./fixed_share { Outsider }
 import ./main { play }
 import ./manage { Listing, ShareRow }
 import ./people

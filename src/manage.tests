@@ -1,8 +1,8 @@
 import test_tabs { BrowserTab, css }
 import server/scenarios { checkpoint, wait }
-import ./band { Band, listing, player, uneven_ratings }
+import ./band { Band, listing, player, production, sample, uneven_ratings }
 import ./catalog
-import ./fixed_share { Percentage, production, sample }
+import ./fixed_share { Percentage }
 import ./main { play }
 import ./people
 import ./progress

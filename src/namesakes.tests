@@ -2,11 +2,10 @@ import calls { Edit }
 import tasks
 import server/scenarios
 import ./account
-import ./band { Band, listing, player }
-import ./fixed_share { expect_refusal, sample }
+import ./band { Band, invite_only, listing, player, sample }
 import ./main { play }
 import ./manage
-import ./people { invite_only }
+import ./people
 
 test "a writer can't take a cowriter's name, but can take anyone else's" with scenarios {
   play(() => {
@@ -59,14 +58,12 @@ test "an outsider can't have the name of a writer or of another outsider" with s
   play(() => {
     band = Band()
     id = band.list_song()
-    expect_refusal(
-      band,
+    band.expect_refusal(
       id,
       [sample(5, name: " ann ")],
       "A writer and an outsider of one song can't both be called Ann.",
     )
-    expect_refusal(
-      band,
+    band.expect_refusal(
       id,
       [sample(5), sample(5, name: "harbor  music")],
       "Two outsiders of one song can't both be called Harbor Music.",

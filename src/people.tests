@@ -2,35 +2,15 @@ import tasks
 import test_tabs { css, open_tab }
 import unicode
 import server/scenarios { TestClient, anonymous, becomes_true, checkpoint, wait }
-import ./account { mailed_code, signed_in }
-import ./band { Band, listing }
+import ./account
+import ./band {
+  Band, Player, entry_for, id_of, invite_only, listing, mailed_code, player, signed_in,
+}
 import ./main { play }
 import ./manage
 import ./people
 import ./reset
 import ./roles { Role }
-
-// Returns someone whom the admin has invited, and their account's id.
-pub fn invited(name: Str, role: Role = :writer) -> (TestClient, Text) {
-  (admin, since) = (signed_in("admin"), checkpoint())
-  admin.send(Server.people.invite(name, "{name.lower_ascii()}@example.com", role))
-  anonymous().send(Server.reset.set_password(mailed_code(name, since), "a-password"))
-  (signed_in(name), id_of(admin, name))
-}
-
-// Returns the id of someone who has yet to accept.
-pub fn invite_only(admin: TestClient, name: Str, role: Role = :writer) -> Text {
-  admin.send(Server.people.invite(name, "{name.lower_ascii()}@example.com", role))
-  id_of(admin, name)
-}
-
-pub fn id_of(staff: TestClient, name: Str) -> Text {
-  entry_for(staff, name)?.id else panic("not listed")
-}
-
-fn entry_for(staff: TestClient, name: Str) -> Person? {
-  staff.send(Server.people.list()).first_where(it => it.email == "{name.lower_ascii()}@example.com")
-}
 
 test "an admin invites another, demotes them, and disables them" with scenarios, test_tabs {
   play(() => {
@@ -56,7 +36,7 @@ test "an admin invites another, demotes them, and disables them" with scenarios,
 
 test "a writer can't invite anyone, give a role or disable an account" with scenarios {
   play(() => {
-    (ann, ann_id) = invited("ann")
+    Player { client: ann, id: ann_id } = player("ann")
     admin_id = id_of(signed_in("admin"), "admin")
     inviting = Server.people.invite("cy", "cy@example.com", :writer)
     expect ann.send(inviting) fails e and e.kind is :forbidden
@@ -67,10 +47,11 @@ test "a writer can't invite anyone, give a role or disable an account" with scen
 
 test "an admin can disable another, even the first, but not themselves" with scenarios {
   play(() => {
-    ((ann, ann_id), first) = (invited("ann", :admin), signed_in("admin"))
-    ann.send(Server.people.set_disabled(id_of(ann, "admin"), true))
+    (ann, first) = (player("ann", :admin), signed_in("admin"))
+    ann.client.send(Server.people.set_disabled(id_of(ann.client, "admin"), true))
     expect first.send(Server.people.list()) fails e and e.kind is :signed_out
-    expect ann.send(Server.people.set_disabled(ann_id, true)) fails e and e.kind is :forbidden
+    expect ann.client.send(Server.people.set_disabled(ann.id, true)) fails e
+      and e.kind is :forbidden
   })
 }
 
@@ -85,7 +66,7 @@ test "a withdrawn invitation's link stops working, and a used one can't be withd
       and e.code == "bad-link"
     expect entry_for(admin, "ed") is none
 
-    (ed, new_id) = invited("ed")
+    Player { client: ed, id: new_id } = player("ed")
     expect admin.send(Server.people.withdraw(new_id)) fails e and e.code == "in_use"
     expect admin.send(Server.people.invite_again(new_id)) fails e and e.code == "taken"
     expect ed.send(Server.account.my_name()) == "ed" and not ed.send(Server.account.is_admin())
@@ -95,7 +76,7 @@ test "a withdrawn invitation's link stops working, and a used one can't be withd
 test "inviting someone again mails a new link, and doesn't undo their demotion"
     with scenarios, test_tabs {
   play(() => {
-    (admin, (other, _)) = (signed_in("admin"), invited("flo", :admin))
+    (admin, other) = (signed_in("admin"), player("flo", :admin).client)
     admin.send(Server.people.invite("ed", "ed@example.com", :admin))
     wait(10s)
     (office, since) = (admin.open_tab("/people"), checkpoint())
@@ -213,7 +194,7 @@ test "no invitation changes someone who is already there, however their address 
 
 test "of two invitations to one address at the same moment, just one is taken" with scenarios {
   play(() => {
-    admins = [signed_in("admin"), invited("ann", :admin).0]
+    admins = [signed_in("admin"), player("ann", :admin).client]
     invitees: List<(Text, Role)> = [("Flo", :writer), ("Gus", :admin)]
     statuses = simulate(only: [], () => tasks.map_index(2, i => {
       (name, role) = invitees[i]
@@ -238,7 +219,7 @@ table Choice.label(self) -> Str {
 test "a late choice in a person's menu does just what it says, whatever was done meanwhile"
     with scenarios, test_tabs {
   play(() => {
-    (admin, (other, _)) = (signed_in("admin"), invited("flo", :admin))
+    (admin, other) = (signed_in("admin"), player("flo", :admin).client)
     id = invite_only(admin, "ed", :admin)
     office = admin.open_tab("/people")
     choice = Choice.all[each(0..Choice.all.size)]

@@ -1,9 +1,9 @@
 import calls { Edit }
 import test_tabs { css }
 import server/scenarios { becomes_true, kill, start, wait }
-import ./band { Band, player }
+import ./band { Band, player, production, sample }
 import ./credits { Credit }
-import ./fixed_share { FixedShare, Outsider, production, sample }
+import ./fixed_share { FixedShare, Outsider }
 import ./main { play }
 import ./manage { Listing, ShareRow }
 

@@ -1,8 +1,8 @@
 import tasks
 import test_tabs { BrowserTab, css }
 import server/scenarios { anonymous, becomes_true, kill, start, wait }
-import ./band { Band, player }
-import ./fixed_share { FixedShare, production, sample }
+import ./band { Band, player, production, sample }
+import ./fixed_share { FixedShare }
 import ./main { play }
 
 with scenarios

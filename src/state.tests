@@ -1,22 +1,23 @@
 // These tests break each rule in rules.stet on purpose. The mutations never do, so nothing else
 // would notice if a rule were weakened or removed.
 import ./ballot { Points, Rating }
-import ./fixed_share { FixedShare, FixedShares, Holder, Outsider, production, sample }
+import ./band { production, sample }
+import ./fixed_share { FixedShare, FixedShares, Holder, Outsider }
 import ./sheet { Share }
 import ./song { Amendment, Cause, Details, Stage }
 
-const band: List<Text> = ["ann", "bo", "cy", "di"]
+const lineup: List<Text> = ["ann", "bo", "cy", "di"]
 
 // Its times are those of every change in these tests, so it can stand for an edited song too.
 fn song_at(stage: Stage, round: Int = 1) -> Song {
   details = Details { title: "Tin Roof", artist: "" }
-  Song { details, writers: band, round, stage, since: Moment.epoch(), edited_at: Moment.epoch() }
+  Song { details, writers: lineup, round, stage, since: Moment.epoch(), edited_at: Moment.epoch() }
 }
 
 // Returns a State with no songs, in which each person's name is their id.
 fn just_people() -> State {
   var db = State {}
-  for id in band + ["ed"] { db.names.put(id, id) }
+  for id in lineup + ["ed"] { db.names.put(id, id) }
   db
 }
 
@@ -106,7 +107,7 @@ test "an outsider's name is nobody else's on their song" {
 
   next = Song { ..song, round: 2 }
   for clashing in [
-    Song { ..next, writers: band + ["ed"] },
+    Song { ..next, writers: lineup + ["ed"] },
     Song { ..next, fixed_shares: [sample(20, name: "Ann")] },
     Song { ..next, fixed_shares: [sample(20, name: "Ed"), sample(5, name: "ed")] },
   ] {
@@ -146,7 +147,7 @@ test "nor has other text, but a song goes on with what it already had" {
     before.songs.put("s", plain)
     expect broken_by(before, "admin", db => db.songs.put("s", song)) == rule
     before.songs.put("s", song)
-    recast = Song { ..song, round: 2, writers: band + ["ed"] }
+    recast = Song { ..song, round: 2, writers: lineup + ["ed"] }
     expect broken_by(before, "admin", db => open_round(edit db, recast, amended, "admin")) is none
   }
 }
@@ -157,20 +158,20 @@ fn put_ballot(edit db: State, rater: Str, rated: [Text], round: Int = 1) {
   db.rating_times.put(("s", round, rater), Moment.epoch())
 }
 
-fn cowriters_of(rater: Str) -> List<Text> { band.filter(writer => writer != rater) }
+fn cowriters_of(rater: Str) -> List<Text> { lineup.filter(writer => writer != rater) }
 
 test "only you can give your ratings, while their round is open" {
   rule = "only you can give your ratings, while their round is open"
   (open, others) = (state_at(:rating), cowriters_of("ann"))
   expect broken_by(open, "ann", db => put_ballot(edit db, "ann", others)) is none
   expect broken_by(open, each("bo", "admin"), db => put_ballot(edit db, "ann", others)) == rule
-  expect broken_by(open, "mal", db => put_ballot(edit db, "mal", band)) == rule
+  expect broken_by(open, "mal", db => put_ballot(edit db, "mal", lineup)) == rule
   expect broken_by(open, "ann", db => put_ballot(edit db, "ann", others, round: 2)) == rule
   expect broken_by(state_at(:reviewing), "ann", db => put_ballot(edit db, "ann", others)) == rule
 }
 
 test "you rate every cowriter, and not yourself" {
-  rated = each(copy band, band[2..].list())
+  rated = each(copy lineup, lineup[2..].list())
   expect broken_by(state_at(:rating), "ann", db => put_ballot(edit db, "ann", rated))
     == "you rate every cowriter, and not yourself"
 }
@@ -189,7 +190,7 @@ test "ratings that are all 0 don't count as rating your cowriters" {
     == "you rate every cowriter, and not yourself"
 }
 
-fn put_sheet(edit db: State, split: [Size], writers: [Text] = band) {
+fn put_sheet(edit db: State, split: [Size], writers: [Text] = lineup) {
   shares =
     List.filled_by(4, i => Share { writer: writers[i], name: writers[i], hundredths: split[i] })
   db.sheets.put(("s", 1), Sheet {
@@ -199,7 +200,7 @@ fn put_sheet(edit db: State, split: [Size], writers: [Text] = band) {
   })
 }
 
-fn draw_sheet(edit db: State, split: [Size], writers: [Text] = band) {
+fn draw_sheet(edit db: State, split: [Size], writers: [Text] = lineup) {
   put_sheet(edit db, split, writers: writers)
   db.songs.put("s", song_at(:reviewing))
 }
@@ -207,7 +208,7 @@ fn draw_sheet(edit db: State, split: [Size], writers: [Text] = band) {
 test "a sheet has the shares that everyone's ratings give, and never changes" {
   (rule, even) = ("a sheet has the shares that everyone's ratings give", List.filled(4, Size(2500)))
   var before = state_at(:rating)
-  for rater in band {
+  for rater in lineup {
     expect broken_by(before, "ann", db => draw_sheet(edit db, even)) == rule
     put_ballot(edit before, rater, cowriters_of(rater))
   }
@@ -232,7 +233,8 @@ test "a sheet can't give the right shares to the wrong writers" {
   split: List<Size> = [4500, 3000, 1500, 1000]
   expect broken_by(before, "di", db => draw_sheet(edit db, split)) is none
   expect broken_by(before, "di", db => draw_sheet(edit db, split.reversed())) == rule
-  expect broken_by(before, "di", db => draw_sheet(edit db, split, writers: band.reversed())) == rule
+  expect broken_by(before, "di", db => draw_sheet(edit db, split, writers: lineup.reversed()))
+    == rule
 }
 
 test "a sheet has its song's fixed shares, and the ratings divide only the rest" {
@@ -240,7 +242,7 @@ test "a sheet has its song's fixed shares, and the ratings divide only the rest"
   song = Song { ..song_at(:rating), fixed_shares: [sample(20), production("bo", 40)] }
   var before = just_people()
   before.songs.put("s", song)
-  for rater in band { put_ballot(edit before, rater, cowriters_of(rater)) }
+  for rater in lineup { put_ballot(edit before, rater, cowriters_of(rater)) }
 
   sheets: List<(List<Size>, FixedShares, Text?)> = [
     ([1000, 5000, 1000, 1000], song.fixed_shares, none),
@@ -249,7 +251,8 @@ test "a sheet has its song's fixed shares, and the ratings divide only the rest"
     ([2500, 2500, 2500, 2500], [], rule),
   ]
   for (split, fixed_shares, broken) in sheets {
-    shares = List.filled_by(4, i => Share { writer: band[i], name: band[i], hundredths: split[i] })
+    shares =
+      List.filled_by(4, i => Share { writer: lineup[i], name: lineup[i], hundredths: split[i] })
     sheet = Sheet { details: song.details, shares, drawn_at: Moment.epoch(), fixed_shares }
     expect broken == broken_by(before, "di", db => {
       db.sheets.put(("s", 1), sheet)
@@ -278,7 +281,7 @@ test "only you can accept for you, and only the version that's under review" {
 test "a sheet is final only when every writer has accepted that version" {
   var before = State {}
   before.songs.put("s", song_at(:reviewing, 2))
-  for writer in band {
+  for writer in lineup {
     put_acceptance(edit before, writer, if writer == "di" { 1 } else { 2 })
   }
 
@@ -501,7 +504,7 @@ test "a new build only starts if each song has the sheet and the acceptances tha
   expect rules.stages_are_supported(db)
 
   db.songs.put("s", song_at(:final))
-  for writer in band {
+  for writer in lineup {
     expect not rules.stages_are_supported(db)
     put_acceptance(edit db, writer, 1)
   }

@@ -3,8 +3,8 @@ import tasks
 import test_tabs { css }
 import server/scenarios { becomes_true, kill, start, wait }
 import ./account
-import ./band { Band, player, uneven_ratings }
-import ./fixed_share { FixedShare, Outsider, production, sample }
+import ./band { Band, player, production, sample, uneven_ratings }
+import ./fixed_share { FixedShare, Outsider }
 import ./main { play }
 import ./manage { Listing, ShareRow }
 
