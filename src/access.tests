@@ -4,10 +4,7 @@ import server/request_search
 import server/scenarios { TestClient, anonymous, wait }
 import server/two_worlds
 import ./account
-import ./band {
-  Band, accepting, calling, id_of, invite_only, listing, player, production, sample, signed_in,
-  uneven_ratings,
-}
+import ./band { Band, accepting, calling, id_of, invite_only, listing, player, production, renaming, sample, signed_in, uneven_ratings }
 import ./credits { Credit }
 import ./main { play }
 import ./people
@@ -233,7 +230,7 @@ fn go_on_working(band: Band, id: Str) {
   latecomer = invite_only(band.admin, "Flo")
   for client in [band.bo.client, band.admin] {
     _ = client.post_call(Server.people.invite_again(latecomer))
-    _ = client.send(Server.account.rename(Edit.of(client.send(Server.account.my_name()), "Max")))
+    _ = client.send(renaming(client.send(Server.account.my_name()), "Max"))
     _ = client.post_call(band.amending(id, "Renamed", band.ids()))
     _ = client.post_call(Server.manage.withdraw(band.position(another)))
     _ = client.post_call(Server.manage.reinstate(band.position(another)))

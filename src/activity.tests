@@ -1,7 +1,6 @@
 import calls { Edit }
 import tasks
 import server/scenarios { TestClient, checkpoint, kill, start, wait }
-import ./account
 import ./band { Band, player, production, sample, uneven_ratings }
 import ./catalog
 import ./credits { Credit }
@@ -89,7 +88,7 @@ test "looking, reminding and refusals aren't activity, and correcting the title 
     expect band.admin.send(Server.manage.remind(id)) == 2
     band.amend(id, "Tin Roof", band.ids())
     _ = band.ann.client.send(Server.credits.update(Edit.of(Credit {}, Credit { ipi: "514782390" })))
-    _ = band.ann.client.send(Server.account.rename(Edit.of("Ann", "Anna")))
+    band.ann.rename("Ann", "Anna")
     expect_times(band, id, "thu 15:00", times: half_rated)
 
     wait_until(:sat, 11)

@@ -4,11 +4,11 @@
 // the result, or fails as it would on the page. `post_call` returns the whole reply. A helper such
 // as `accepting` returns the call, and one such as `accept` sends it.
 import calls { Edit, ExportCall, Seen }
-import test_tabs { BrowserTab }
+import test_tabs { BrowserTab, css }
 import server/scenarios {
   Checkpoint, TestClient, anonymous, as_user, becomes_true, checkpoint, last_as_reply,
 }
-import ./account
+import ./account { UserName }
 import ./ballot { Points, Rating }
 import ./catalog
 import ./credits { Credit }
@@ -69,6 +69,16 @@ pub fn sign_in_by_form(tab: BrowserTab, name: Str, password: Str) {
   tab.click("Sign in")
 }
 
+// `was` is the name that their form began with.
+pub fn renaming(was: Str, name: Str) -> ExportCall<UserName> {
+  Server.account.rename(Edit.of(was, name))
+}
+
+pub fn Player.rename(self, was: Str, name: Str) {
+  saved = @client.send(renaming(was, name))
+  expect saved == name
+}
+
 pub data Band { admin: TestClient, ann: Player, bo: Player, cy: Player, di: Player }
 
 // `suffix` follows each name, for a scene that has two bands.
@@ -115,6 +125,12 @@ pub fn Band.progress(self, id: Str) -> Progress { @admin.send(Server.progress.of
 // The names of the writers whom the song isn't waiting for.
 pub fn Band.done(self, id: Str) -> List<Text> {
   @progress(id).writers.filter(writer => writer.is_done).map(writer => copy writer.name)
+}
+
+// Searches in a song form's Cowriters box, and clicks the only match.
+pub fn pick_cowriter(tab: BrowserTab, name: Str) {
+  tab.type("Cowriters", "{name}@")
+  tab.click(css("[role=option]"))
 }
 
 // ## Rating

@@ -3,7 +3,9 @@ import json
 import tasks
 import test_tabs { BrowserTab, css }
 import server/scenarios { wait }
-import ./band { Band, accepting, listing, player, production, sample, uneven_ratings }
+import ./band {
+  Band, accepting, listing, pick_cowriter, player, production, sample, uneven_ratings,
+}
 import ./catalog
 import ./main { play }
 import ./manage
@@ -189,11 +191,7 @@ test "an administrator lists a song with fixed shares, and then edits them"
     band = Band()
     tab = band.admin.open_tab("/songs/new")
     tab.type("Title", "Tin Roof")
-    for name in ["Ann", "Bo", "Cy", "Di"] {
-      tab.type("Cowriters", "{name}@")
-      tab.click(css("[role=option]"))
-    }
-
+    for name in ["Ann", "Bo", "Cy", "Di"] { pick_cowriter(tab, name) }
     enter(tab, band, "Harbor Music", "12.5")
     tab.type("IPI number, if any", "00123456789")
     enter(tab, band, "Cy", "1")
@@ -260,8 +258,7 @@ test "the form keeps a replaced writer's share until it's removed too" with scen
     id = band.list_song(fixed: [production(band.bo.id, 10)])
     (song, tab) = (band.progress(id), band.admin.open_tab("/songs/{id}/edit"))
     tab.click("Remove: Bo (bo@example.com)")
-    tab.type("Cowriters", "ed@")
-    tab.click(css("[role=option]"))
+    pick_cowriter(tab, "Ed")
     tab.click("Save")
     expect tab.has_text(css(".form-error"), "Bo can't hold a writer's fixed share")
     expect band.progress(id) == song

@@ -2,8 +2,7 @@ import calls { Edit }
 import test_tabs { css }
 import unicode
 import server/scenarios
-import ./account
-import ./band { Band, listing, sample, version }
+import ./band { Band, listing, renaming, sample, version }
 import ./catalog
 import ./decisions
 import ./fixed_share { Outsider }
@@ -18,7 +17,7 @@ fn expect_name_refused(band: Band, id: Str, name: Str) {
   (song, everyone) = (band.progress(id), band.admin.send(Server.people.list()))
   fixed = [sample(5, name: name)]
   replies = [
-    band.di.client.post_call(Server.account.rename(Edit.of("Di", name))),
+    band.di.client.post_call(renaming("Di", name)),
     band.admin.post_call(Server.people.invite(name, "flo@example.com", :writer)),
     band.admin.post_call(Server.manage.add(listing("Other", band.ids(), fixed: fixed))),
     band.admin.post_call(band.amending(id, "Tin Roof", band.ids(), fixed: fixed)),
@@ -50,7 +49,7 @@ test "Hebrew, Persian and emoji are taken as a name, with their joiners" with sc
     band = Band()
     id = band.list_song()
     name = each("שרה", "علی\u{200c}رضا", "Di \u{1f469}\u{200d}\u{1f3a4}")
-    _ = band.di.client.send(Server.account.rename(Edit.of("Di", name)))
+    band.di.rename("Di", name)
     expect band.progress(id).writers[3].name == name
   })
 }

@@ -1,6 +1,6 @@
 import test_tabs { BrowserTab, css }
 import server/scenarios { checkpoint, wait }
-import ./band { Band, listing, player, production, sample, uneven_ratings }
+import ./band { Band, listing, pick_cowriter, player, production, sample, uneven_ratings }
 import ./catalog
 import ./fixed_share { Percentage }
 import ./main { play }
@@ -17,8 +17,7 @@ test "an administrator lists a song, once it has four writers" with test_tabs {
     for name in ["Di", "Ann", "Cy", "Bo"] {
       tab.click("Start the first round")
       expect tab.is_visible("Choose four or more different writers.")
-      tab.type("Cowriters", "{name}@")
-      tab.click(css("[role=option]"))
+      pick_cowriter(tab, name)
     }
 
     tab.click("Start the first round")
@@ -27,6 +26,7 @@ test "an administrator lists a song, once it has four writers" with test_tabs {
   })
 }
 
+// Like `pick_cowriter`, but by the keyboard, and the text needn't match anyone.
 fn enter_cowriter(tab: BrowserTab, text: Str) {
   tab.type("Cowriters", text)
   tab.press("enter")
@@ -173,8 +173,7 @@ test "replacing a writer starts a new round, which the history explains" with te
     tab = band.admin.open_tab("/songs/{id}")
     tab.click("Edit")
     tab.click("Remove: Di (di@example.com)")
-    tab.type("Cowriters", "ed@")
-    tab.click(css("[role=option]"))
+    pick_cowriter(tab, "Ed")
     tab.click("Save")
 
     expect tab.texts(css(".why")) == ["Admin added Ed, and removed Di."]

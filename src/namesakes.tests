@@ -1,8 +1,6 @@
-import calls { Edit }
 import tasks
 import server/scenarios
-import ./account
-import ./band { Band, invite_only, listing, player, sample }
+import ./band { Band, invite_only, listing, player, renaming, sample }
 import ./main { play }
 import ./manage
 import ./people
@@ -11,17 +9,17 @@ test "a writer can't take a cowriter's name, but can take anyone else's" with sc
   play(() => {
     (band, _) = (Band(), player("Ed"))
     _ = band.list_song()
-    expect band.di.client.send(Server.account.rename(Edit.of("Di", "Ann"))) fails e
+    expect band.di.rename("Di", "Ann") fails e
       and e.message == "Two writers of one song can't both be called Ann."
-    expect band.di.client.send(Server.account.rename(Edit.of("Di", "DI"))) == "DI"
-    expect band.di.client.send(Server.account.rename(Edit.of("DI", "Ed"))) == "Ed"
+    band.di.rename("Di", "DI")
+    band.di.rename("DI", "Ed")
   })
 }
 
 test "an administrator can't give a song two writers of one name" with scenarios {
   play(() => {
     (band, ed) = (Band(), player("Ed"))
-    _ = ed.client.send(Server.account.rename(Edit.of("Ed", "Ann")))
+    ed.rename("Ed", "Ann")
     writers = band.ids() + [invite_only(band.admin, "Flo")]
     id = band.admin.send(Server.manage.add(listing("Tin Roof", writers)))
 
@@ -47,7 +45,7 @@ test "of two cowriters who choose one name at the same moment, just one gets it"
     _ = band.list_song()
     race = [(band.ann.client, "Ann"), (band.bo.client, "Bo")]
     statuses = simulate(only: [], () => tasks.map_index(2, i => {
-      race[i].0.post_call(Server.account.rename(Edit.of(race[i].1, "Max"))).status()
+      race[i].0.post_call(renaming(race[i].1, "Max")).status()
     }))
 
     expect statuses.sorted() == [200, 400]
@@ -76,10 +74,10 @@ test "nobody gets to be a song's writer under the name of one of its outsiders" 
     (band, ed) = (Band(), player("Ed"))
     (writers, fixed) = (band.ids() + [invite_only(band.admin, "Flo")], [sample(20)])
     id = band.admin.send(Server.manage.add(listing("Tin Roof", writers, fixed: fixed)))
-    _ = ed.client.send(Server.account.rename(Edit.of("Ed", "Harbor Music")))
+    ed.rename("Ed", "Harbor Music")
 
     replies = [
-      band.ann.client.post_call(Server.account.rename(Edit.of("Ann", "Harbor Music"))),
+      band.ann.client.post_call(renaming("Ann", "Harbor Music")),
       band.admin.post_call(band.amending(id, "Tin Roof", writers + [ed.id], fixed: fixed)),
     ]
     for reply in replies {
@@ -92,6 +90,6 @@ test "nobody gets to be a song's writer under the name of one of its outsiders" 
 
     // The name is free once the share has gone.
     band.amend(id, "Tin Roof", writers)
-    _ = band.ann.client.send(Server.account.rename(Edit.of("Ann", "Harbor Music")))
+    band.ann.rename("Ann", "Harbor Music")
   })
 }

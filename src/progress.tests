@@ -13,7 +13,7 @@ test "a writer who has left can't put their note in another's name" with scenari
     id = band.rated_song()
     band.di.call_another_round(id, 1)
     band.amend(id, "Tin Roof", band.ids()[..3] + [player("Ed").id])
-    _ = band.di.client.send(Server.account.rename(Edit.of("Di", "Ann")))
+    band.di.rename("Di", "Ann")
     expect band.bo.client.open_tab("/songs/{id}").texts(css(".history p")) == [
       "Admin added Ed, and removed Di.",
       "Di called for another round.",
@@ -70,7 +70,7 @@ test "one entry gives a change of writers and of fixed shares, under the names o
     band = Band()
     id = band.list_song(fixed: [production(band.bo.id, 10)])
     Band { ..band, bo: player("Ed") }.promise(id, [])
-    _ = band.bo.client.send(Server.account.rename(Edit.of("Bo", "Max")))
+    band.bo.rename("Bo", "Max")
     tab = band.ann.client.open_tab("/songs/{id}")
     expect tab.count(css(".history li")) == 2
     expect tab.texts(css(".history li:first-child p"))

@@ -3,9 +3,8 @@
 // own arithmetic on purpose.
 import calls { Edit, ExportCall }
 import server/scenarios { checkpoint, kill, start, wait }
-import ./account
 import ./ballot { Points, Rating }
-import ./band { Band, Player, accepting, calling, player }
+import ./band { Band, Player, accepting, calling, player, renaming }
 import ./fixed_share { FixedShare, Outsider, Percentage }
 import ./main { play }
 import ./manage
@@ -350,7 +349,7 @@ fn Game.send(edit self, step: Step) -> Int {
     :call(person, screen) => @people[person].client.post_call(calling(@id, @round_on(screen)))
     :rename(person) => {
       name = @model.names[person]
-      @people[person].client.post_call(Server.account.rename(Edit.of(name, "{name}!")))
+      @people[person].client.post_call(renaming(name, "{name}!"))
     }
     :add_or_remove(person) => admin.post_call(
       @band.amending(@id, @model.title, @ids(@model.with_or_without(person)), fixed: fixed)

@@ -2,7 +2,6 @@ import calls { Edit }
 import tasks
 import test_tabs { css }
 import server/scenarios { becomes_true, kill, start, wait }
-import ./account
 import ./band { Band, player, production, sample, uneven_ratings }
 import ./fixed_share { FixedShare, Outsider }
 import ./main { play }
@@ -261,7 +260,7 @@ test "every share stays in view, however long the texts beside it are" with test
   set_time_limit(2m)
   play(() => {
     (band, long) = (Band(), each("WWWWW", "WWW W").repeat(20))
-    _ = band.ann.client.send(Server.account.rename(Edit.of("Ann", long)))
+    band.ann.rename("Ann", long)
     credit = Credit { society: long, ipi: "00514782390", publisher: long }
     _ = band.ann.client.send(Server.credits.update(Edit.of(Credit {}, credit)))
     details = Details { title: long.repeat(2), artist: long.repeat(2) }
