@@ -3,9 +3,7 @@ import json
 import tasks
 import test_tabs { BrowserTab, css }
 import server/scenarios { wait }
-import ./band {
-  Band, accepting, listing, pick_cowriter, player, production, sample, uneven_ratings,
-}
+import ./band { Band, accepting, listing, pick_cowriter, player, production, sample, uneven_ratings }
 import ./catalog
 import ./main { play }
 import ./manage

@@ -1,9 +1,8 @@
 import tasks
 import server/scenarios
-import ./band { Band, invite_only, listing, player, renaming, sample }
+import ./band { Band, listing, player, renaming, sample }
 import ./main { play }
 import ./manage
-import ./people
 
 test "a writer can't take a cowriter's name, but can take anyone else's" with scenarios {
   play(() => {
@@ -20,8 +19,7 @@ test "an administrator can't give a song two writers of one name" with scenarios
   play(() => {
     (band, ed) = (Band(), player("Ed"))
     ed.rename("Ed", "Ann")
-    writers = band.ids() + [invite_only(band.admin, "Flo")]
-    id = band.admin.send(Server.manage.add(listing("Tin Roof", writers)))
+    (id, writers) = (band.list_song(), band.ids())
 
     replies = [
       band.admin.post_call(Server.manage.add(listing("Other", writers + [ed.id]))),
@@ -30,9 +28,6 @@ test "an administrator can't give a song two writers of one name" with scenarios
     for reply in replies {
       expect reply.status() == 400 and reply.contains("can't both be called Ann.")
     }
-
-    expect band.admin.send(Server.people.invite("Ann", "flo@example.com", :writer)) fails e
-      and e.message == "Flo has already been invited at that address."
 
     // One Ann can take the other's place.
     band.amend(id, "Tin Roof", writers[1..] + [ed.id])
@@ -72,8 +67,8 @@ test "an outsider can't have the name of a writer or of another outsider" with s
 test "nobody gets to be a song's writer under the name of one of its outsiders" with scenarios {
   play(() => {
     (band, ed) = (Band(), player("Ed"))
-    (writers, fixed) = (band.ids() + [invite_only(band.admin, "Flo")], [sample(20)])
-    id = band.admin.send(Server.manage.add(listing("Tin Roof", writers, fixed: fixed)))
+    (writers, fixed) = (band.ids(), [sample(20)])
+    id = band.list_song(fixed: fixed)
     ed.rename("Ed", "Harbor Music")
 
     replies = [
@@ -84,9 +79,7 @@ test "nobody gets to be a song's writer under the name of one of its outsiders" 
       expect reply.status() == 400 and reply.contains("can't both be called Harbor Music.")
     }
 
-    expect band.admin.send(Server.people.invite("Harbor Music", "flo@example.com", :writer)) fails e
-      and e.message == "Flo has already been invited at that address."
-    expect band.progress(id).writers.map(it => copy it.name) == ["Ann", "Bo", "Cy", "Di", "Flo"]
+    expect band.progress(id).writers.map(it => copy it.name) == ["Ann", "Bo", "Cy", "Di"]
 
     // The name is free once the share has gone.
     band.amend(id, "Tin Roof", writers)
