@@ -4,7 +4,10 @@ import server/request_search
 import server/scenarios { TestClient, anonymous, wait }
 import server/two_worlds
 import ./account
-import ./band { Band, accepting, calling, id_of, invite_only, listing, player, production, renaming, sample, signed_in, uneven_ratings }
+import ./band {
+  Band, accepting, calling, id_of, invite_only, listing, player, production, renaming, sample,
+  signed_in, uneven_ratings,
+}
 import ./credits { Credit }
 import ./main { play }
 import ./people
@@ -106,7 +109,7 @@ test "nobody can tell whether Ann changed her ratings in a later round" with sce
 
     // Her round is cut short, and a newcomer gets to see the song's history.
     recast = Band { ..band, di: ed }
-    recast.amend(id, "Tin Roof", recast.ids())
+    recast.amend(id, writers: recast.ids())
     look_at(id, outsiders)
     go_on_working(recast, id)
   })
@@ -187,9 +190,9 @@ test "a writer who was taken off a song can't tell what became of it" with scena
     id = band.rated_song()
     band.bo.accept(id, 1)
     recast = Band { ..band, bo: player("Ed") }
-    recast.amend(id, "Tin Roof", recast.ids())
+    recast.amend(id, writers: recast.ids())
     _ = worlds.secretly(owner: band.ann.client, outsiders: [band.bo.client], () => {
-      recast.amend(id, "Slate Roof", recast.ids())
+      recast.amend(id, title: "Slate Roof")
       recast.rate_all(id, uneven_ratings)
       for member in recast.players()[1..] { member.accept(id, 2) }
       band.ann.client.post_call(accepting(id, 2))
@@ -231,7 +234,7 @@ fn go_on_working(band: Band, id: Str) {
   for client in [band.bo.client, band.admin] {
     _ = client.post_call(Server.people.invite_again(latecomer))
     _ = client.send(renaming(client.send(Server.account.my_name()), "Max"))
-    _ = client.post_call(band.amending(id, "Renamed", band.ids()))
+    _ = client.post_call(band.amending(id, title: "Renamed"))
     _ = client.post_call(Server.manage.withdraw(band.position(another)))
     _ = client.post_call(Server.manage.reinstate(band.position(another)))
   }
@@ -259,8 +262,8 @@ fn set_up_users(name: Str) -> Customer {
 
 fn add_songs_at_every_stage(band: Band, name: Str) {
   id = band.list_song("Sketch of {name}")
-  band.amend(id, "Song of {name}", band.ids())
-  band.promise(id, [sample(5, name: "Sampled by {name}")])
+  band.amend(id, title: "Song of {name}")
+  band.amend(id, fixed: [sample(5, name: "Sampled by {name}")])
   band.admin.send(Server.manage.withdraw(band.position(id)))
   band.admin.send(Server.manage.reinstate(band.position(id)))
   band.ann.rate(id, [1, 2, 3])

@@ -86,13 +86,13 @@ test "looking, reminding and refusals aren't activity, and correcting the title 
     wait_until(:fri, 9)
     expect band.cy.client.post_call(band.cy.rating(id, [0, 0, 0])).status() == 400
     expect band.admin.send(Server.manage.remind(id)) == 2
-    band.amend(id, "Tin Roof", band.ids())
+    band.amend(id)
     _ = band.ann.client.send(Server.credits.update(Edit.of(Credit {}, Credit { ipi: "514782390" })))
     band.ann.rename("Ann", "Anna")
     expect_times(band, id, "thu 15:00", times: half_rated)
 
     wait_until(:sat, 11)
-    band.amend(id, "Slate Roof", band.ids())
+    band.amend(id, title: "Slate Roof")
     expect_times(band, id, "sat 11:00", times: half_rated)
     expect band.progress(id).round == 1 and since(band, id) == "mon 09:00"
   })
@@ -104,16 +104,14 @@ test "an edit is only activity if it changes something" with scenarios {
     fixed = [sample(20), production(band.bo.id, 10)]
     id = half_rated_song(band, fixed: fixed)
     wait_until(:fri, 9)
-    _ = band.admin.send(
-      band.amending(id, " Tin Roof ", band.ids().reversed(), fixed: fixed.reversed())
-    )
+    band.amend(id, title: " Tin Roof ", writers: band.ids().reversed(), fixed: fixed.reversed())
     expect_times(band, id, "thu 15:00", times: half_rated)
 
-    band.promise(id, [sample(20, ipi: ""), fixed[1]])
+    band.amend(id, fixed: [sample(20, ipi: ""), fixed[1]])
     expect_times(band, id, "fri 09:00", times: half_rated)
 
     wait_until(:sat, 9)
-    Band { ..band, di: ed }.promise(id, fixed)
+    band.amend(id, writers: band.ids()[..3] + [ed.id], fixed: fixed)
     expect_times(band, id, "sat 09:00")
   })
 }
@@ -147,7 +145,7 @@ test "each stage and each round has its own times" with scenarios {
     // Neither a second acceptance nor an edit that changes nothing counts.
     wait_until(:tue, 15)
     band.ann.accept(id, 1)
-    band.amend(id, "Tin Roof", band.ids())
+    band.amend(id)
     expect_times(band, id, "tue 09:00", times: ["tue 09:00", "", "", ""])
 
     wait_until(:wed, 9)
@@ -171,7 +169,7 @@ test "a final song's last activity is its last acceptance" with scenarios {
 
     wait_until(:fri, 9)
     expect band.ann.client.get("/songs/{id}/split-sheet.csv").status() == 200
-    expect band.admin.post_call(band.amending(id, "Slate Roof", band.ids())).status() == 403
+    expect band.admin.post_call(band.amending(id, title: "Slate Roof")).status() == 403
     expect_times(band, id, "tue 16:00", times: ["tue 13:00", "tue 14:00", "tue 15:00", "tue 16:00"])
   })
 }
@@ -200,7 +198,7 @@ test "writers who rate during an edit each get their own time" with scenarios {
     wait_until(:tue, 10)
     players = band.players()
     sendings = players[..3].map(member => member.rating(id, [1, 2, 3]))
-    retitling = band.amending(id, "Slate Roof", band.ids())
+    retitling = band.amending(id, title: "Slate Roof")
     statuses = tasks.map_index(4, i => {
       wait(1m * (i % 2))
       if i == 3 { return band.admin.post_call(retitling).status() }

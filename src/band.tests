@@ -111,8 +111,15 @@ pub fn production(writer: Str, percentage: Percentage) -> FixedShare {
 }
 
 pub fn listing(title: Str, writers: List<Text>, fixed: [FixedShare] = []) -> Listing {
-  fixed_shares = List.filled_by(fixed.size, i => ShareRow { id: "{i}", share: fixed[i] })
-  Listing { details: Details { title, artist: "The Larks" }, writers, fixed_shares }
+  Listing {
+    details: Details { title, artist: "The Larks" },
+    writers,
+    fixed_shares: new_rows(fixed),
+  }
+}
+
+fn new_rows(fixed: [FixedShare]) -> List<ShareRow> {
+  List.filled_by(fixed.size, i => ShareRow { id: "{i}", share: fixed[i] })
 }
 
 // Returns the song's id.
@@ -203,12 +210,13 @@ pub fn Band.position(self, id: Str) -> Seen<Position> {
   Seen.of(Position { song_id: id, round: song.round, stage: song.stage })
 }
 
+// The call that the song's form would make now. Whatever isn't given stays as it is.
 pub fn Band.amending(
   self,
   id: Str,
-  title: Str,
-  writers: List<Text>,
-  fixed: [FixedShare] = [],
+  title: Str? = none,
+  writers: List<Text>? = none,
+  fixed: List<FixedShare>? = none,
 ) -> ExportCall<Listing> {
   song = @progress(id)
   shown = Listing {
@@ -217,23 +225,28 @@ pub fn Band.amending(
     fixed_shares: song.promises.map(it => ShareRow { id: it.id, share: it.share }),
   }
 
-  Server.manage.amend(@position(id), Edit.of(shown, listing(title, writers, fixed: fixed)))
+  var changed = copy shown
+  if title is some(given) { changed.details.title = given }
+  if writers is some(given) { changed.writers = given }
+  if fixed is some(given) { changed.fixed_shares = new_rows(given) }
+  Server.manage.amend(@position(id), Edit.of(shown, changed))
 }
 
-pub fn Band.amend(self, id: Str, title: Str, writers: List<Text>) {
-  _ = @admin.send(@amending(id, title, writers))
-}
-
-// Saves the song with these fixed shares in place of the ones that it has.
-pub fn Band.promise(self, id: Str, fixed: [FixedShare]) {
-  _ = @admin.send(@amending(id, @progress(id).details.title, @ids(), fixed: fixed))
+pub fn Band.amend(
+  self,
+  id: Str,
+  title: Str? = none,
+  writers: List<Text>? = none,
+  fixed: List<FixedShare>? = none,
+) {
+  _ = @admin.send(@amending(id, title: title, writers: writers, fixed: fixed))
 }
 
 // Checks that neither a new song nor an edit can have these, and that nothing is saved.
-pub fn Band.expect_refusal(self, id: Str, fixed: [FixedShare], reason: Str) {
+pub fn Band.expect_refusal(self, id: Str, fixed: List<FixedShare>, reason: Str) {
   (song, songs) = (@progress(id), @admin.send(Server.catalog.list()))
   adding = Server.manage.add(listing("Other", @ids(), fixed: fixed))
   expect @admin.send(adding) fails e and e.message == reason
-  expect @promise(id, fixed) fails e and e.message == reason
+  expect @amend(id, fixed: fixed) fails e and e.message == reason
   expect @progress(id) == song and @admin.send(Server.catalog.list()) == songs
 }

@@ -56,7 +56,7 @@ test "an outsider has a row after the writers', and a final song keeps it" with 
   play(() => {
     band = Band()
     id = band.final_song(fixed: [sample(20)])
-    expect band.promise(id, [sample(25)]) fails e and e.kind is :forbidden
+    expect band.amend(id, fixed: [sample(25)]) fails e and e.kind is :forbidden
 
     lines = downloaded(band, id)
     expect lines.map(cells => copy cells[6]) == ["36.00%", "24.00%", "12.00%", "8.00%", "20.00%"]

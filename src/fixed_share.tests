@@ -3,7 +3,9 @@ import json
 import tasks
 import test_tabs { BrowserTab, css }
 import server/scenarios { wait }
-import ./band { Band, accepting, listing, pick_cowriter, player, production, sample, uneven_ratings }
+import ./band {
+  Band, accepting, listing, pick_cowriter, player, production, sample, uneven_ratings,
+}
 import ./catalog
 import ./main { play }
 import ./manage
@@ -30,7 +32,7 @@ test "fixed shares that don't fit together are refused, with the reason" with sc
     for (fixed, reason) in refusals { band.expect_refusal(id, fixed, reason) }
 
     for fixed in [eleven[..10].list(), [sample(60), production(bo, 39.99)], [sample(0.01)]] {
-      band.promise(id, fixed)
+      band.amend(id, fixed: fixed)
       expect fixed_shares(band, id) == fixed
     }
   })
@@ -72,7 +74,7 @@ test "an outsider isn't a fourth writer, and a writer can't give herself a share
     adding = Server.manage.add(listing("Trio", band.ids()[..3], fixed: [sample(20)]))
     expect band.admin.send(adding) fails e and e.message == "Choose four or more different writers."
 
-    grab = band.amending(id, "Tin Roof", band.ids(), fixed: [production(band.ann.id, 10)])
+    grab = band.amending(id, fixed: [production(band.ann.id, 10)])
     expect band.ann.client.send(grab) fails e and e.kind is :forbidden
     expect fixed_shares(band, id).is_empty() and band.admin.send(Server.catalog.list()).size == 1
   })
@@ -84,20 +86,20 @@ test "details change as a title does, and a new holder cuts a round short" with 
     id = band.list_song(fixed: [sample(20)])
     for i in 0..2 { band.players()[i].rate(id, uneven_ratings[i]) }
     corrected = sample(20, ipi: "00987654321")
-    band.promise(id, [corrected])
+    band.amend(id, fixed: [corrected])
     expect band.progress(id).round == 1 and band.done(id) == ["Ann", "Bo"]
 
     for i in 2..4 { band.players()[i].rate(id, uneven_ratings[i]) }
-    band.promise(id, [corrected])
+    band.amend(id, fixed: [corrected])
     expect (band.progress(id).stage, band.progress(id).round) == (:reviewing, 1)
     expect band.progress(id).sheet?.lines.last()?.credit.ipi == "00987654321"
 
     reworded = FixedShare { ..corrected, reason: "Drum loop" }
-    band.promise(id, [reworded])
+    band.amend(id, fixed: [reworded])
     expect (band.progress(id).stage, band.progress(id).round) == (:rating, 2)
 
     band.ann.rate(id, uneven_ratings[0])
-    band.promise(id, [reworded, production(band.bo.id, 10)])
+    band.amend(id, fixed: [reworded, production(band.bo.id, 10)])
     expect band.progress(id).round == 3 and band.done(id).is_empty()
   })
 }
@@ -109,10 +111,10 @@ test "the same shares in another order, or with spaces around a text, are no cha
     fixed = [sample(20), sample(5, name: "Quay Songs"), production(band.bo.id, 10)]
     id = each(band.list_song(fixed: fixed), band.rated_song(fixed: fixed))
     song = band.progress(id)
-    band.promise(id, fixed.reversed())
-    band.promise(
+    band.amend(id, fixed: fixed.reversed())
+    band.amend(
       id,
-      [FixedShare { ..sample(20, name: " Harbor Music "), reason: "Sample " }] + fixed[1..],
+      fixed: [FixedShare { ..sample(20, name: " Harbor Music "), reason: "Sample " }] + fixed[1..],
     )
     expect band.progress(id) == song
   })
@@ -121,13 +123,13 @@ test "the same shares in another order, or with spaces around a text, are no cha
 test "a writer who holds a share is only taken off by an edit that removes it" with scenarios {
   play(() => {
     (band, ed) = (Band(), player("Ed"))
-    fixed = [production(band.bo.id, 10)]
-    id = band.list_song(fixed: fixed)
-    (song, recast) = (band.progress(id), Band { ..band, bo: ed })
-    expect recast.promise(id, fixed) fails e and e.message.starts_with("Bo can't hold a writer's")
+    id = band.list_song(fixed: [production(band.bo.id, 10)])
+    (song, writers) = (band.progress(id), Band { ..band, bo: ed }.ids())
+    expect band.amend(id, writers: writers) fails e
+      and e.message.starts_with("Bo can't hold a writer's")
     expect band.progress(id) == song
 
-    recast.promise(id, [])
+    band.amend(id, writers: writers, fixed: [])
     expect band.progress(id).round == 2 and fixed_shares(band, id).is_empty()
   })
 }
@@ -136,8 +138,8 @@ test "an edit from a form that hasn't seen another's fixed share doesn't undo it
   play(() => {
     band = Band()
     id = band.list_song(fixed: [sample(20)])
-    from_old_screen = band.amending(id, "Slate Roof", band.ids(), fixed: [sample(20)])
-    band.promise(id, [sample(20, ipi: "00987654321")])
+    from_old_screen = band.amending(id, title: "Slate Roof")
+    band.amend(id, fixed: [sample(20, ipi: "00987654321")])
     expect band.admin.send(from_old_screen) fails e and e.code == "changed_elsewhere"
   })
 }
@@ -148,7 +150,7 @@ test "of the last acceptance and a new percentage at the same moment, just one c
     band = Band()
     id = band.rated_song(fixed: [sample(20)])
     for member in band.players()[..3] { member.accept(id, 1) }
-    raising = band.amending(id, "Tin Roof", band.ids(), fixed: [sample(25)])
+    raising = band.amending(id, fixed: [sample(25)])
     worked = simulate(only: [], () => tasks.map_index(2, i => {
       reply = if i == 0 {
         band.di.client.post_call(accepting(id, 1))
@@ -218,6 +220,7 @@ test "an administrator lists a song with fixed shares, and then edits them"
 }
 
 test "the form explains each share that's refused, and saves nothing" with scenarios, test_tabs {
+  set_time_limit(2m)
   play(() => {
     band = Band()
     id = band.list_song()
@@ -274,7 +277,7 @@ test "two administrators' changes to different shares are both kept" with scenar
     id = band.list_song(fixed: [sample(20)])
     tab = band.admin.open_tab("/songs/{id}/edit")
     enter(tab, band, "Bo", "10", reason: "Production")
-    band.promise(id, [sample(25)])
+    band.amend(id, fixed: [sample(25)])
     wait(5s)
 
     // It's stopped once because the shares have changed, and once because the round has.

@@ -20,7 +20,7 @@ fn expect_name_refused(band: Band, id: Str, name: Str) {
     band.di.client.post_call(renaming("Di", name)),
     band.admin.post_call(Server.people.invite(name, "flo@example.com", :writer)),
     band.admin.post_call(Server.manage.add(listing("Other", band.ids(), fixed: fixed))),
-    band.admin.post_call(band.amending(id, "Tin Roof", band.ids(), fixed: fixed)),
+    band.admin.post_call(band.amending(id, fixed: fixed)),
   ]
   for reply in replies { expect reply.status() == 400 and reply.contains(advice) }
   expect band.progress(id) == song and band.admin.send(Server.people.list()) == everyone

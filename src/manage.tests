@@ -188,16 +188,16 @@ test "a title can be corrected while writers rate, but not under a sheet that th
     band = Band()
     id = band.list_song("Tin Rof")
     band.ann.rate(id, [1, 2, 3])
-    band.amend(id, "Tin Roof", band.ids().reversed())
+    band.amend(id, title: "Tin Roof", writers: band.ids().reversed())
     expect band.progress(id).details.title == "Tin Roof" and band.done(id) == ["Ann"]
 
-    from_old_screen = band.amending(id, "Slate Roof", band.ids())
+    from_old_screen = band.amending(id, title: "Slate Roof")
     band.rate_all(id, uneven_ratings)
     expect band.admin.send(from_old_screen) fails e and e.message.contains("has moved on")
-    band.amend(id, "Tin Roof", band.ids())
+    band.amend(id)
     expect band.progress(id).stage is :reviewing
 
-    band.amend(id, "Slate Roof", band.ids())
+    band.amend(id, title: "Slate Roof")
     expect band.progress(id).round == 2 and band.done(id).is_empty()
   })
 }
@@ -211,7 +211,7 @@ test "a withdrawn song takes no acceptances, and starts over if it's reinstated"
     tab.click("Withdraw the song")
     expect band.ann.accept(id, 1) fails e
       and e.message == "An administrator has withdrawn this song."
-    expect band.amend(id, "Other", band.ids()) fails e and e.message.starts_with("Reinstate")
+    expect band.amend(id, title: "Other") fails e and e.message.starts_with("Reinstate")
     expect tab.count(css(".review")) == 0
 
     tab.click("Reinstate")
@@ -226,7 +226,7 @@ test "a writer can't change a song, and nor can an administrator once it's final
     band = Band()
     for (client, id) in [(band.ann.client, band.rated_song()), (band.admin, band.final_song())] {
       expect not client.open_tab("/songs/{id}").is_visible("Withdraw")
-      expect client.send(band.amending(id, "Other", band.ids())) fails e and e.kind is :forbidden
+      expect client.send(band.amending(id, title: "Other")) fails e and e.kind is :forbidden
       expect client.send(Server.manage.withdraw(band.position(id))) fails e and e.kind is :forbidden
       expect client.send(Server.manage.reinstate(band.position(id))) fails e
         and e.kind is :forbidden
@@ -269,7 +269,7 @@ test "a third round, with a fifth writer, goes on from the second and not the fi
     id = band.rated_song()
     band.di.call_another_round(id, 1)
     band.rate_all(id, List.filled(4, [10, 10, 10]))
-    band.amend(id, "Tin Roof (Remix)", band.ids() + [ed.id])
+    band.amend(id, title: "Tin Roof (Remix)", writers: band.ids() + [ed.id])
 
     // Ann's ratings are now 10, 10, 10 and 50, and her portion is 20%.
     tab = band.ann.client.open_tab("/songs/{id}")
@@ -289,10 +289,8 @@ test "a change can't leave a song with three writers, or add one who can't sign 
     (band, ed) = (Band(), player("Ed"))
     id = band.list_song()
     band.admin.send(Server.people.set_disabled(ed.id, true))
-    expect band.amend(id, "Tin Roof", band.ids()[..3]) fails e
-      and e.message.contains("four or more")
-    expect band.amend(id, "Tin Roof", band.ids() + [ed.id]) fails e
-      and e.message.contains("disabled")
+    expect band.amend(id, writers: band.ids()[..3]) fails e and e.message.contains("four or more")
+    expect band.amend(id, writers: band.ids() + [ed.id]) fails e and e.message.contains("disabled")
   })
 }
 
@@ -313,7 +311,7 @@ test "a new song and an edit get the same refusal, for the first of several faul
       fixed = [sample(60, name: "Ann"), production(band.bo.id, for_bo)]
       adding = Server.manage.add(listing(title, writers, fixed: fixed))
       expect band.admin.send(adding) fails e and e.message == reason
-      expect band.admin.send(band.amending(id, title, writers, fixed: fixed)) fails e
+      expect band.amend(id, title: title, writers: writers, fixed: fixed) fails e
         and e.message == reason
     }
 
@@ -327,7 +325,7 @@ test "a writer whose account is disabled doesn't hold up an edit, but can't be o
     id = band.list_song()
     band.ann.rate(id, uneven_ratings[0])
     band.admin.send(Server.people.set_disabled(band.di.id, true))
-    band.amend(id, "Slate Roof", band.ids())
+    band.amend(id, title: "Slate Roof")
     song = band.progress(id)
     expect song.details.title == "Slate Roof" and song.round == 1
     expect song.writers.map(writer => copy writer.id) == band.ids() and band.done(id) == ["Ann"]
@@ -341,10 +339,10 @@ test "a writer who is replaced and then put back finds her ratings as she left t
   play(() => {
     (band, ed) = (Band(), player("Ed"))
     id = band.rated_song()
-    band.amend(id, "Tin Roof", band.ids()[..3] + [ed.id])
+    band.amend(id, writers: band.ids()[..3] + [ed.id])
     expect band.di.client.send(Server.progress.of_song(id)) fails e and e.kind is :not_found
 
-    band.amend(id, "Tin Roof", band.ids())
+    band.amend(id, writers: band.ids())
     expect band.progress(id).round == 3
     expect band.di.points(id) == [70, 20, 10] and band.ann.points(id) == [50, 30, 20]
     for member in band.players() { member.rate(id, []) }

@@ -23,14 +23,14 @@ test "an administrator can't give a song two writers of one name" with scenarios
 
     replies = [
       band.admin.post_call(Server.manage.add(listing("Other", writers + [ed.id]))),
-      band.admin.post_call(band.amending(id, "Tin Roof", writers + [ed.id])),
+      band.admin.post_call(band.amending(id, writers: writers + [ed.id])),
     ]
     for reply in replies {
       expect reply.status() == 400 and reply.contains("can't both be called Ann.")
     }
 
     // One Ann can take the other's place.
-    band.amend(id, "Tin Roof", writers[1..] + [ed.id])
+    band.amend(id, writers: writers[1..] + [ed.id])
   })
 }
 
@@ -67,13 +67,12 @@ test "an outsider can't have the name of a writer or of another outsider" with s
 test "nobody gets to be a song's writer under the name of one of its outsiders" with scenarios {
   play(() => {
     (band, ed) = (Band(), player("Ed"))
-    (writers, fixed) = (band.ids(), [sample(20)])
-    id = band.list_song(fixed: fixed)
+    id = band.list_song(fixed: [sample(20)])
     ed.rename("Ed", "Harbor Music")
 
     replies = [
       band.ann.client.post_call(renaming("Ann", "Harbor Music")),
-      band.admin.post_call(band.amending(id, "Tin Roof", writers + [ed.id], fixed: fixed)),
+      band.admin.post_call(band.amending(id, writers: band.ids() + [ed.id])),
     ]
     for reply in replies {
       expect reply.status() == 400 and reply.contains("can't both be called Harbor Music.")
@@ -82,7 +81,7 @@ test "nobody gets to be a song's writer under the name of one of its outsiders" 
     expect band.progress(id).writers.map(it => copy it.name) == ["Ann", "Bo", "Cy", "Di"]
 
     // The name is free once the share has gone.
-    band.amend(id, "Tin Roof", writers)
+    band.amend(id, fixed: [])
     band.ann.rename("Ann", "Harbor Music")
   })
 }

@@ -44,8 +44,10 @@ test "a writer is told if they're taken off a song, or it's withdrawn" {
   play(() => {
     (band, ed) = (Band(), player("Ed"))
     id = band.list_song()
-    expect first_line("di", () => band.amend(id, "New Name", band.ids()[..3] + [ed.id]))
-      == "An administrator has taken you off “Tin Roof”."
+    expect first_line(
+      "di",
+      () => band.amend(id, title: "New Name", writers: band.ids()[..3] + [ed.id]),
+    ) == "An administrator has taken you off “Tin Roof”."
     expect first_line("ed", () => band.admin.send(Server.manage.withdraw(band.position(id))))
       == "An administrator has withdrawn “New Name”."
   })
@@ -56,7 +58,7 @@ test "a writer who was taken off a song gets no more mail about it" {
     band = Band()
     id = band.rated_song()
     recast = Band { ..band, di: player("Ed") }
-    recast.amend(id, "Tin Roof", recast.ids())
+    recast.amend(id, writers: recast.ids())
     expect mail_to("di", () => {
       _ = band.admin.send(Server.manage.remind(id))
       recast.rate_all(id, uneven_ratings)

@@ -3,7 +3,9 @@ import test_tabs { css, open_tab }
 import unicode
 import server/scenarios { TestClient, anonymous, becomes_true, checkpoint, wait }
 import ./account
-import ./band { Band, Player, entry_for, id_of, invite_only, listing, mailed_code, player, signed_in }
+import ./band {
+  Band, Player, entry_for, id_of, invite_only, listing, mailed_code, player, signed_in,
+}
 import ./main { play }
 import ./manage
 import ./people

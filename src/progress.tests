@@ -12,7 +12,7 @@ test "a writer who has left can't put their note in another's name" with scenari
     band = Band()
     id = band.rated_song()
     band.di.call_another_round(id, 1)
-    band.amend(id, "Tin Roof", band.ids()[..3] + [player("Ed").id])
+    band.amend(id, writers: band.ids()[..3] + [player("Ed").id])
     band.di.rename("Di", "Ann")
     expect band.bo.client.open_tab("/songs/{id}").texts(css(".history p")) == [
       "Admin added Ed, and removed Di.",
@@ -57,7 +57,7 @@ test "the history gives each holder who was affected, with the old and new perce
 
     for (title, fixed, deeds) in edits {
       id = band.rated_song(fixed: [harbor, bo])
-      _ = band.admin.send(band.amending(id, title, band.ids(), fixed: fixed))
+      band.amend(id, title: title, fixed: fixed)
       expect band.ann.client.open_tab("/songs/{id}").texts(css(".history p"))
         == deeds.map(deed => "Admin {deed}.") + ["Admin listed the song."]
     }
@@ -69,7 +69,7 @@ test "one entry gives a change of writers and of fixed shares, under the names o
   play(() => {
     band = Band()
     id = band.list_song(fixed: [production(band.bo.id, 10)])
-    Band { ..band, bo: player("Ed") }.promise(id, [])
+    band.amend(id, writers: Band { ..band, bo: player("Ed") }.ids(), fixed: [])
     band.bo.rename("Bo", "Max")
     tab = band.ann.client.open_tab("/songs/{id}")
     expect tab.count(css(".history li")) == 2
@@ -83,9 +83,7 @@ test "an entry gives every part of its edit, above the rating form and after a r
   play(() => {
     (band, ed) = (Band(), player("Ed"))
     (id, writers) = (band.rated_song(fixed: [sample(10)]), band.ids() + [ed.id])
-    _ = band.admin.send(band.amending(id, "Other Song", writers, fixed: [
-      sample(15, ipi: "987654321"),
-    ]))
+    band.amend(id, title: "Other Song", writers: writers, fixed: [sample(15, ipi: "987654321")])
     expect band.progress(id).round == 2
     for _ in 0..2 {
       tab = band.bo.client.open_tab("/songs/{id}")
@@ -103,9 +101,7 @@ test "an entry gives every part of its edit, above the rating form and after a r
       start([])
     }
 
-    _ = band.admin.send(band.amending(id, "Other Song", writers, fixed: [
-      sample(20, ipi: "987654321"),
-    ]))
+    band.amend(id, fixed: [sample(20, ipi: "987654321")])
     expect band.bo.client.open_tab("/songs/{id}").texts(css(".why p"))
       == ["Admin changed Harbor Music's fixed share from 15.00% to 20.00%."]
   })

@@ -155,7 +155,7 @@ test "a writer sees the fixed shares, and what they give is still of the whole s
       expect screen.texts(css(".promises :is(small, strong)")) == ["Sample", "20.00%", "80.00%"]
     }
 
-    band.promise(id, [])
+    band.amend(id, fixed: [])
     expect becomes_true(10s, () => tab.count(css(".promises")) == 0)
   })
 }
@@ -204,7 +204,7 @@ test "a form that's half filled in when a writer is replaced moves to the new ro
     id = band.list_song()
     tab = band.ann.client.open_tab("/songs/{id}")
     tab.type("Points for Di", "99")
-    band.amend(id, "Tin Roof", band.ids()[..3] + [ed.id])
+    band.amend(id, writers: band.ids()[..3] + [ed.id])
     expect becomes_true(10s, () => tab.texts(css(".rating .swatched")) == ["Bo", "Cy", "Ed"])
 
     tab.type("Rate Bo", "20")

@@ -335,7 +335,7 @@ fn Game.step(edit self, step: Step) {
 
 // Returns the reply's status.
 fn Game.send(edit self, step: Step) -> Int {
-  (admin, fixed) = (@band.admin, @fixed_shares(@model.deals_after(step)))
+  admin = @band.admin
   reply = match step {
     :rate(person, opinion, screen) =>
       @people[person].client.post_call(@rating(person, opinion, screen))
@@ -351,13 +351,11 @@ fn Game.send(edit self, step: Step) -> Int {
       name = @model.names[person]
       @people[person].client.post_call(renaming(name, "{name}!"))
     }
-    :add_or_remove(person) => admin.post_call(
-      @band.amending(@id, @model.title, @ids(@model.with_or_without(person)), fixed: fixed)
-    )
-    :retitle =>
-      admin.post_call(@band.amending(@id, "{@model.title}!", @ids(@model.writers), fixed: fixed))
+    :add_or_remove(person) =>
+      admin.post_call(@band.amending(@id, writers: @ids(@model.with_or_without(person))))
+    :retitle => admin.post_call(@band.amending(@id, title: "{@model.title}!"))
     :promise(_, _) | :reword(_) | :reorder =>
-      admin.post_call(@band.amending(@id, @model.title, @ids(@model.writers), fixed: fixed))
+      admin.post_call(@band.amending(@id, fixed: @fixed_shares(@model.deals_after(step))))
     :withdraw => admin.post_call(Server.manage.withdraw(@band.position(@id)))
     :reinstate => admin.post_call(Server.manage.reinstate(@band.position(@id)))
   }

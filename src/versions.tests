@@ -79,7 +79,7 @@ test "outsiders are listed as they were entered, and matched between versions by
   play(() => {
     band = Band()
     id = band.rated_song(fixed: [sample(5, name: "Quay"), sample(20), sample(1, name: "Pier")])
-    band.promise(id, [sample(1, name: "Wharf"), sample(21, ipi: ""), sample(4, name: "QUAY")])
+    band.amend(id, fixed: [sample(1, name: "Wharf"), sample(21, ipi: ""), sample(4, name: "QUAY")])
     band.rate_all(id, uneven_ratings)
     [first, second] =
       [1, 2].map(round => band.admin.send(Server.versions.one(id, round))) else never
@@ -203,7 +203,7 @@ test "a new percentage voids a sheet, which keeps the old one across a restart" 
     band = Band()
     id = band.rated_song(fixed: [sample(20)])
     for member in band.players()[..3] { member.accept(id, 1) }
-    band.promise(id, [sample(25)])
+    band.amend(id, fixed: [sample(25)])
     expect band.di.accept(id, 1) fails e and e.message.contains("no longer under review")
     kill()
     start([])
@@ -231,7 +231,7 @@ test "a writer isn't taken for the outsider whose name and fixed share he gets" 
     expect band.shares(id, 1) == [2250, 2250, 2250, 2250, 1000]
 
     writers = band.ids() + [ed.id]
-    _ = band.admin.send(band.amending(id, "Tin Roof", writers, fixed: [production(ed.id, 10)]))
+    band.amend(id, writers: writers, fixed: [production(ed.id, 10)])
     for member in band.players() + [ed] { member.rate(id, []) }
     tab = ed.client.open_tab("/songs/{id}")
     expect tab.texts(css(".history li:first-child p")) == [
