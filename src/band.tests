@@ -14,7 +14,8 @@ import ./catalog
 import ./credits { Credit }
 import ./decisions
 import ./fixed_share { FixedShare, Outsider, Percentage }
-import ./manage { Listing, Position, ShareRow }
+import ./listings { Listing, ShareRow }
+import ./manage { Position }
 import ./people { Person }
 import ./progress { Progress }
 import ./ratings { OwnRatings }

@@ -6,8 +6,9 @@ import ./band { Band, listing, renaming, sample, version }
 import ./catalog
 import ./decisions
 import ./fixed_share { Outsider }
+import ./listings { Listing, ShareRow }
 import ./main { play }
-import ./manage { Listing, ShareRow }
+import ./manage
 import ./people
 
 const advice = "has a hidden character. Please retype it."

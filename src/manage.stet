@@ -1,23 +1,15 @@
 // What an administrator does to songs.
 import calls { Edit, Seen }
 import server/backend { After, Staff, Tx }
-import ../share/typed_text { isolated }
 import ./access
 import ./account
 import ./account_mail
-import ./fixed_share { FixedShare, FixedShares, Reason, max_fixed_shares, same_promises }
-import ./hidden_text { of_song, trim }
-import ./namesakes
+import ./fixed_share { FixedShare, same_promises }
+import ./listings { Listing, Terms, listing_of }
 import ./notices
 import ./rounds
-import ./song { Amendment, Details, Lineup, ShareChange, Song, Stage, Title }
-import ./state { State, UserName }
-
-// A song as its form has it. `writers` are accounts' ids.
-pub data Listing { details: Details, writers: List<Text>, fixed_shares: List<ShareRow> = [] }
-
-// `id` only tells the form's rows apart, and isn't saved. A saved share's row has its holder's id.
-pub data ShareRow { key id: Text, share: FixedShare }
+import ./song { Amendment, ShareChange, Song, Stage, not_among }
+import ./state { State }
 
 // Where a song stood when an administrator decided to change it. What a change sets aside depends
 // on that, so it's refused if the song has moved on.
@@ -25,13 +17,7 @@ pub data Position { song_id: Text, round: Int, stage: Stage }
 
 // Returns the new song's id.
 export mutation add(_: Staff, edit db: State, edit tx: Tx, listing: Listing) -> Text {
-  writers = lineup_of(listing.writers)
-  check_can_take_part(db, tx, writers)
-  namesakes.check_newcomers(db, writers, writers)
-  fixed_shares = fixed_shares_of(db, listing.fixed_shares, writers)
-  details = trimmed(listing.details)
-  hidden_text.check([], of_song(details, fixed_shares))
-  namesakes.check_outsiders(db, writers, fixed_shares)
+  Terms { details, writers, fixed_shares } = listings.check(db, tx, listing, none)
   id = tx.new_id()
   rounds.open_first(edit db, edit tx, id, details, writers, fixed_shares)
   id
@@ -49,24 +35,8 @@ export mutation amend(
     fail calls.invalid("Reinstate this song before you change it.")
   }
 
-  listing = change.over(listing_of(song))
-  chosen = lineup_of(listing.writers)
-  newcomers = not_among(chosen, song.writers)
-  check_can_take_part(db, tx, newcomers)
-  namesakes.check_newcomers(db, newcomers, chosen)
-
-  // The same people in another order aren't a change, since that only comes from picking one again.
-  writers = if chosen.sorted() == song.writers.sorted() { song.writers } else { chosen }
-  entered = fixed_shares_of(db, listing.fixed_shares, writers)
-
-  // Nor are the same fixed shares.
-  is_reordered =
-    entered.size == song.fixed_shares.size and entered.all(share => song.fixed_shares.has(share))
-  fixed_shares = if is_reordered { song.fixed_shares } else { entered }
-  details = trimmed(listing.details)
-  hidden_text.check(of_song(song.details, song.fixed_shares), of_song(details, fixed_shares))
-  namesakes.check_outsiders(db, writers, fixed_shares)
-
+  Terms { details, writers, fixed_shares } =
+    listings.check(db, tx, change.over(listing_of(song)), song)
   var amended = Song { ..song, details, writers, fixed_shares }
   if amended == song { return listing_of(song) }
 
@@ -80,11 +50,6 @@ export mutation amend(
   }
 
   listing_of(amended)
-}
-
-fn listing_of(song: Song) -> Listing {
-  fixed_shares = song.fixed_shares.map(share => ShareRow { id: share.holder.id(), share })
-  Listing { details: song.details, writers: song.writers, fixed_shares }
 }
 
 fn start_over(edit db: State, edit tx: Tx, id: Str, was: Song, amended: Song) {
@@ -146,7 +111,7 @@ Reminder is backend.Change {
     reachable = awaited.filter(writer => tx.members.get(writer)?.disabled == false)
 
     // If everyone who is awaited has been disabled, this says so.
-    if reachable.is_empty() { check_can_take_part(db, tx, awaited) }
+    if reachable.is_empty() { listings.check_can_take_part(db, tx, awaited) }
     notices.queue(edit tx, reachable, notices.news_of(song.stage), @id, song)
     reachable.size
   }
@@ -159,65 +124,4 @@ fn unmoved_song(db: State, staff: Staff, seen: Seen<Position>) -> Song {
     message: "This song has moved on since you saw it. Look at it again first.",
   )
   song
-}
-
-fn not_among(writers: [Text], lineup: [Text]) -> List<Text> {
-  writers.filter(writer => not lineup.has(writer))
-}
-
-fn lineup_of(writers: List<Text>) -> Lineup {
-  Lineup.of(writers) else fail calls.invalid("Choose four or more different writers.")
-}
-
-fn fixed_shares_of(db: State, rows: [ShareRow], writers: [Text]) -> FixedShares {
-  claim if succeeds { fixed_share.fit(result, writers) }
-
-  if rows.size > max_fixed_shares {
-    fail calls.invalid("A song can have {max_fixed_shares} fixed shares at most.")
-  }
-
-  shares = rows.map(row => trimmed_share(row.share))
-  for share in shares {
-    name = isolated(account.name_of_holder(db, share.holder))
-    if share.holder is :writer(id) and not writers.has(id) {
-      who = if name.is_empty() { "Someone" } else { name }
-      fail calls.invalid(
-        "{who} can't hold a writer's fixed share without being one of the song's writers. Remove that share."
-      )
-    }
-
-    if shares.count(other => other.holder.id() == share.holder.id()) != 1 {
-      fail calls.invalid("{name} can only hold one fixed share.")
-    }
-  }
-
-  FixedShares.of(shares) else fail calls.invalid("Fixed shares have to total less than 100%.")
-}
-
-// A song would wait forever for a writer who can't sign in.
-fn check_can_take_part(db: State, tx: Tx, writers: [Text]) {
-  for id in writers {
-    member =
-      tx.members.get(id) else fail calls.invalid("One of those writers no longer has an account.")
-    if member.disabled {
-      fail calls.invalid(
-        "{isolated(account.name_of(db, id))}'s account is disabled, so they can't take part."
-      )
-    }
-  }
-}
-
-fn trimmed(details: Details) -> Details {
-  title = Title.of(trim(details.title)) else fail calls.invalid("Enter a title.")
-  Details { title, artist: trim(details.artist) }
-}
-
-fn trimmed_share(take share: FixedShare) -> FixedShare {
-  share.reason = Reason.of(trim(share.reason)) else fail calls.invalid("Enter a reason.")
-  if edit share.holder is :outsider(outsider) {
-    outsider.name =
-      UserName.of(trim(outsider.name)) else fail calls.invalid("Enter the outsider's name.")
-  }
-
-  share
 }

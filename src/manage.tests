@@ -319,6 +319,15 @@ test "a new song and an edit get the same refusal, for the first of several faul
   })
 }
 
+test "an edit that reorders the writers is refused as if it hadn't" {
+  play(() => {
+    band = Band()
+    fixed = [sample(5, name: "Di"), sample(5, name: "Ann")]
+    expect band.amend(band.list_song(), writers: band.ids().reversed(), fixed: fixed) fails e
+      and e.message == "A writer and an outsider of one song can't both be called Ann."
+  })
+}
+
 test "a writer whose account is disabled doesn't hold up an edit, but can't be on a new song" {
   play(() => {
     band = Band()

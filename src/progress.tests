@@ -4,8 +4,9 @@ import server/scenarios { becomes_true, kill, start, wait }
 import ./band { Band, player, production, sample }
 import ./credits { Credit }
 import ./fixed_share { FixedShare, Outsider }
+import ./listings { Listing, ShareRow }
 import ./main { play }
-import ./manage { Listing, ShareRow }
+import ./manage
 
 test "a writer who has left can't put their note in another's name" with scenarios, test_tabs {
   play(() => {

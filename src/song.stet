@@ -13,6 +13,10 @@ pub data Details { title: Title, artist: Artist }
 pub type Lineup = List<Text>
   where it.size >= 4 and Set.of(it).size == it.size, "Choose four or more different writers."
 
+pub fn not_among(writers: [Text], lineup: [Text]) -> List<Text> {
+  writers.filter(writer => not lineup.has(writer))
+}
+
 pub type Stage = rating | reviewing | final | withdrawn
 
 // Rounds count from 1, and `since` is when the song reached its stage. `edited_at` is when an edit

@@ -4,8 +4,9 @@ import test_tabs { css }
 import server/scenarios { becomes_true, kill, start, wait }
 import ./band { Band, player, production, sample, uneven_ratings }
 import ./fixed_share { FixedShare, Outsider }
+import ./listings { Listing, ShareRow }
 import ./main { play }
-import ./manage { Listing, ShareRow }
+import ./manage
 
 with scenarios
 

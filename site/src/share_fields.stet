@@ -3,7 +3,7 @@ import editing { Draft }
 import icons { Icon }
 import ../../share/typed_text { isolated }
 import ../../src/fixed_share { FixedShare }
-import ../../src/manage { Listing }
+import ../../src/listings { Listing }
 import ../../src/people { Person }
 import ./layout { Field }
 

@@ -5,7 +5,8 @@ import router
 import text_search
 import widgets/combobox { MultiSelect, Option }
 import ../../share/typed_text { isolated }
-import ../../src/manage { Listing, ShareRow }
+import ../../src/listings { Listing, ShareRow }
+import ../../src/manage
 import ../../src/people { Person }
 import ../../src/progress
 import ./admin_tools { position_of }
