@@ -234,6 +234,32 @@ test "a writer can't change a song, and nor can an administrator once it's final
   })
 }
 
+test "the edit screen warns of what a change does at each stage, and is only for administrators"
+    with test_tabs {
+  play(() => {
+    band = Band()
+    withdrawn = band.list_song()
+    band.admin.send(Server.manage.withdraw(band.position(withdrawn)))
+    warnings: List<(Text, Text)> = [
+      (band.list_song(), "If you change the writers"),
+      (band.rated_song(), "A sheet is under review."),
+      (band.final_song(), "This song's sheet is final"),
+      (withdrawn, "Reinstate this song"),
+    ]
+    for (id, warning) in warnings {
+      tab = band.admin.open_tab("/songs/{id}/edit")
+      expect tab.texts(css("h1")) == ["Edit “Tin Roof”"] and tab.has_text(css(".warning"), warning)
+    }
+
+    expect band.admin.open_tab("/songs/nothing/edit").texts(css("h1"))
+      == ["There's no such song, or you aren't one of its writers."]
+    for member in [band.ann, player("Mal")] {
+      expect member.client.open_tab("/songs/{withdrawn}/edit").texts(css("h1"))
+        == ["You don't have permission to do that."]
+    }
+  })
+}
+
 test "someone who is only invited can be listed, and then their invitation can't be withdrawn" {
   play(() => {
     band = Band()
