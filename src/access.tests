@@ -209,6 +209,7 @@ fn look_at(id: Str, clients: [TestClient]) {
   for client in clients {
     _ = client.post_call(Server.catalog.list())
     _ = client.post_call(Server.progress.of_song(id))
+    _ = client.post_call(Server.manage.edit_form(id))
     _ = client.post_call(Server.ratings.mine(id))
     for round in 1..=2 { _ = client.post_call(Server.versions.one(id, round)) }
     _ = client.get("/songs/{id}/split-sheet.csv")

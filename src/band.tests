@@ -15,7 +15,7 @@ import ./credits { Credit }
 import ./decisions
 import ./fixed_share { FixedShare, Outsider, Percentage }
 import ./listings { Listing, ShareRow }
-import ./manage { Position }
+import ./manage { EditForm, Position }
 import ./people { Person }
 import ./progress { Progress }
 import ./ratings { OwnRatings }
@@ -219,18 +219,12 @@ pub fn Band.amending(
   writers: List<Text>? = none,
   fixed: List<FixedShare>? = none,
 ) -> ExportCall<Listing> {
-  song = @progress(id)
-  shown = Listing {
-    details: song.details,
-    writers: song.writers.map(writer => copy writer.id),
-    fixed_shares: song.promises.map(it => ShareRow { id: it.id, share: it.share }),
-  }
-
+  EditForm { position, listing: shown } = @admin.send(Server.manage.edit_form(id))
   var changed = copy shown
   if title is some(given) { changed.details.title = given }
   if writers is some(given) { changed.writers = given }
   if fixed is some(given) { changed.fixed_shares = new_rows(given) }
-  Server.manage.amend(@position(id), Edit.of(shown, changed))
+  Server.manage.amend(Seen.of(position), Edit.of(shown, changed))
 }
 
 pub fn Band.amend(

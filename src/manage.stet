@@ -1,6 +1,6 @@
 // What an administrator does to songs.
 import calls { Edit, Seen }
-import server/backend { After, Staff, Tx }
+import server/backend { After, Staff, Tx, User }
 import ./access
 import ./account_mail
 import ./amendments
@@ -20,6 +20,22 @@ export mutation add(_: Staff, edit db: State, edit tx: Tx, listing: Listing) -> 
   id = tx.new_id()
   rounds.open_first(edit db, edit tx, id, details, writers, fixed_shares)
   id
+}
+
+// What the form for an edit begins with, and then sends back to `amend`.
+pub data EditForm { position: Position, listing: Listing }
+
+export query edit_form(staff: Staff, db: State, id: Text) -> EditForm {
+  claim succeeds == access.may_see(db, User.of_staff(staff), id)
+  claim if succeeds and db.songs.row(id) is some(saved) {
+    result.position == Position { song_id: id, round: saved.round, stage: saved.stage }
+      and result.listing.details == saved.details
+      and result.listing.writers == saved.writers
+      and result.listing.fixed_shares.map(row => row.share) == saved.fixed_shares
+  }
+
+  song = access.song(db, User.of_staff(staff), id)
+  EditForm { position: position_of(id, song), listing: listing_of(song) }
 }
 
 export mutation amend(
@@ -59,8 +75,12 @@ export mutation remind(_: Staff, id: Text) -> After<Reminder, Int> {
 fn unmoved_song(db: State, staff: Staff, seen: Seen<Position>) -> Song {
   song = access.song_to_manage(db, staff, seen.value.song_id)
   seen.check_unchanged(
-    Position { ..seen.value, round: song.round, stage: song.stage },
+    position_of(seen.value.song_id, song),
     message: "This song has moved on since you saw it. Look at it again first.",
   )
   song
+}
+
+fn position_of(id: Str, song: Song) -> Position {
+  Position { song_id: id, round: song.round, stage: song.stage }
 }

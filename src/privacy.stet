@@ -1,12 +1,13 @@
 // Proves that replacing the ratings that someone else gave, in any round of any song, changes no
 // reply about a song and no refusal, even for an administrator. A sheet that was drawn from those
 // ratings stays as it is. Nothing calls this code. Add a function for each new query.
-import server/backend { User }
+import server/backend { Staff, User }
 import server/private_rows { Private }
 import ./access
 import ./ballot { Ballot }
 import ./catalog
 import ./download
+import ./manage
 import ./progress
 import ./ratings
 import ./state { State, Turn }
@@ -42,6 +43,16 @@ pub fn progress_keeps(secret: Secret, edit db: State, user: User, id: Text) -> P
   before = outcome(() => progress.of_song(user, db, id))
   secret.hide_from(user, edit db)
   after = outcome(() => progress.of_song(user, db, id))
+  proof_only(identical(before, after))
+}
+
+pub fn edit_form_keeps(secret: Secret, edit db: State, staff: Staff, id: Text) -> ProofOnly<Bool>
+    fails nothing {
+  claim result
+
+  before = outcome(() => manage.edit_form(staff, db, id))
+  secret.hide_from(User.of_staff(staff), edit db)
+  after = outcome(() => manage.edit_form(staff, db, id))
   proof_only(identical(before, after))
 }
 

@@ -7,12 +7,8 @@ import ../../share/typed_text { isolated }
 import ../../src/manage { Position }
 import ../../src/progress { Progress }
 
-pub fn position_of(song: Progress) -> Position {
-  Position { song_id: song.id, round: song.round, stage: song.stage }
-}
-
 pub view AdminTools(song: Progress) {
-  live decision = calls.deciding_on(position_of(song))
+  live decision = calls.deciding_on(Position { song_id: song.id, round: song.round, stage: song.stage })
 
   fn remind() {
     count = await Server.manage.remind(song.id)

@@ -5,11 +5,9 @@ import router
 import text_search
 import widgets/combobox { MultiSelect, Option }
 import ../../share/typed_text { isolated }
-import ../../src/listings { Listing, ShareRow }
+import ../../src/listings { Listing }
 import ../../src/manage
 import ../../src/people { Person }
-import ../../src/progress
-import ./admin_tools { position_of }
 import ./layout { Field, Shell, Typed }
 import ./share_fields { FixedShareFields }
 
@@ -41,16 +39,12 @@ view NewSongScreen() at "/songs/new" in Shell {
 
 view EditSongScreen(id: Text) at "/songs/{id}/edit" in Shell {
   live everyone = await Server.people.list()
-  live song = await Server.progress.of_song(id)
-  live decision = calls.deciding_on(position_of(@song))
-  var draft = Draft.of(Listing {
-    details: @song.details,
-    writers: @song.writers.map(it => copy it.id),
-    fixed_shares: @song.promises.map(it => ShareRow { id: it.id, share: it.share }),
-  })
+  live saved = await Server.manage.edit_form(id)
+  live decision = calls.deciding_on(@saved.position)
+  var draft = Draft.of(@saved.listing)
 
   <title>"Edit a song · Fair Measure"</title>
-  <h1>"Edit “" <Typed text={@song.details.title}/> "”"</h1>
+  <h1>"Edit “" <Typed text={@saved.listing.details.title}/> "”"</h1>
   <form
     class="card short-form"
     edits={edit @draft}
@@ -62,7 +56,7 @@ view EditSongScreen(id: Text) at "/songs/{id}/edit" in Shell {
   >
     <SongFields listing={edit @draft} everyone={@everyone}/>
     <p class="alert warning">
-      match @song.stage {
+      match @saved.position.stage {
         :rating => "If you change the writers, or who holds what fixed percentage, a new round begins and everyone rates again."
         :reviewing => "A sheet is under review. Any change sets it aside, and everyone rates again."
         :final => "This song's sheet is final, so it can't be changed."
