@@ -60,8 +60,8 @@ main .brand svg { width: 1.6rem; height: 1.6rem; color: var(--primary-text) }
 .swatched::before { content: ""; flex: none; border: .4rem solid var(--writer-color); border-radius: 50% }
 
 /* Rating */
-.promises li > div, .promises small { min-width: 0; white-space: normal }
-.promises .total { padding-bottom: 0; border-top: 1px solid var(--border) }
+.fixed-share-list li > div, .fixed-share-list small { min-width: 0; white-space: normal }
+.fixed-share-list .total { padding-bottom: 0; border-top: 1px solid var(--border) }
 .rating { display: grid; grid-template-columns: 11rem 1fr 4.75rem 11.5rem; gap: .25rem 1rem; align-items: center }
 .rating [type=range] { width: 100% }
 .rating .gives { color: var(--muted-foreground); text-align: end; font-variant-numeric: tabular-nums }

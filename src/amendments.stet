@@ -1,7 +1,7 @@
 // What an edit does to a song: nothing, a correction within its round, or a new round.
 import server/backend { Tx }
 import ./account
-import ./fixed_share { FixedShare, same_promises }
+import ./fixed_share { FixedShare, same_percentages }
 import ./listings { Terms }
 import ./notices
 import ./rounds
@@ -29,7 +29,7 @@ pub fn save(edit db: State, edit tx: Tx, id: Str, was: Song, terms: Terms) -> So
 fn needs_new_round(was: Song, now: Song) -> Bool {
   was.stage != :rating
     or now.writers != was.writers
-    or not same_promises(was.fixed_shares, now.fixed_shares)
+    or not same_percentages(was.fixed_shares, now.fixed_shares)
 }
 
 fn history_entry(db: State, was: Song, now: Song) -> Amendment {

@@ -14,7 +14,7 @@ import ./catalog
 import ./credits { Credit }
 import ./decisions
 import ./fixed_share { FixedShare, Outsider, Percentage }
-import ./listings { Listing, ShareRow }
+import ./listings { Listing, FixedShareRow }
 import ./manage { EditForm, Position }
 import ./people { Person }
 import ./progress { Progress }
@@ -119,8 +119,8 @@ pub fn listing(title: Str, writers: List<Text>, fixed: [FixedShare] = []) -> Lis
   }
 }
 
-fn new_rows(fixed: [FixedShare]) -> List<ShareRow> {
-  List.filled_by(fixed.size, i => ShareRow { id: "{i}", share: fixed[i] })
+fn new_rows(fixed: [FixedShare]) -> List<FixedShareRow> {
+  List.filled_by(fixed.size, i => FixedShareRow { id: "{i}", share: fixed[i] })
 }
 
 // Returns the song's id.

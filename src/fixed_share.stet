@@ -58,7 +58,7 @@ pub fn share_of(shares: [FixedShare], holder: Holder) -> read FixedShare? {
 }
 
 // Whether both give the same holders the same percentages, which is what writers rate by.
-pub fn same_promises(a: [FixedShare], b: [FixedShare]) -> Bool {
+pub fn same_percentages(a: [FixedShare], b: [FixedShare]) -> Bool {
   claim result
     == ((every share in a { share.is_kept_by(b) }) and (every share in b { share.is_kept_by(a) }))
 

@@ -11,7 +11,7 @@ import ./main { play }
 import ./manage
 
 fn fixed_shares(band: Band, id: Str) -> List<FixedShare> {
-  band.progress(id).promises.map(promise => copy promise.share)
+  band.progress(id).fixed_shares.map(it => copy it.share)
 }
 
 test "fixed shares that don't fit together are refused, with the reason" with scenarios {

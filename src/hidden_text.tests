@@ -6,7 +6,7 @@ import ./band { Band, listing, renaming, sample, version }
 import ./catalog
 import ./decisions
 import ./fixed_share { Outsider }
-import ./listings { Listing, ShareRow }
+import ./listings { Listing, FixedShareRow }
 import ./main { play }
 import ./manage
 import ./people
@@ -76,7 +76,7 @@ fn listing_with(band: Band, field: Kind, text: Str) -> Listing {
   }
 
   share = FixedShare { holder: :outsider(outsider), percentage: 10, reason }
-  fixed_shares: List<ShareRow> = [ShareRow { id: share.holder.id(), share }]
+  fixed_shares: List<FixedShareRow> = [FixedShareRow { id: share.holder.id(), share }]
   Listing { details, writers: band.ids(), fixed_shares }
 }
 
@@ -114,7 +114,7 @@ test "Hebrew, Persian and emoji are taken in each of a song's fields" with scena
       entered = listing_with(band, field, text)
       song = band.progress(band.admin.send(Server.manage.add(entered)))
       expect song.details == entered.details
-      expect song.promises[0].share == entered.fixed_shares[0].share
+      expect song.fixed_shares[0].share == entered.fixed_shares[0].share
     }
   })
 }

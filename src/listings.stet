@@ -10,13 +10,13 @@ import ./song { Details, Lineup, Song, Title, not_among }
 import ./state { State, UserName }
 
 // A song as its form has it. `writers` are accounts' ids.
-pub data Listing { details: Details, writers: List<Text>, fixed_shares: List<ShareRow> = [] }
+pub data Listing { details: Details, writers: List<Text>, fixed_shares: List<FixedShareRow> = [] }
 
 // `id` only tells the form's rows apart, and isn't saved. A saved share's row has its holder's id.
-pub data ShareRow { key id: Text, share: FixedShare }
+pub data FixedShareRow { key id: Text, share: FixedShare }
 
 pub fn listing_of(song: Song) -> Listing {
-  fixed_shares = song.fixed_shares.map(share => ShareRow { id: share.holder.id(), share })
+  fixed_shares = song.fixed_shares.map(share => FixedShareRow { id: share.holder.id(), share })
   Listing { details: song.details, writers: song.writers, fixed_shares }
 }
 
@@ -55,7 +55,7 @@ fn lineup_of(writers: List<Text>) -> Lineup {
   Lineup.of(writers) else fail calls.invalid("Choose four or more different writers.")
 }
 
-fn fixed_shares_of(db: State, rows: [ShareRow], writers: [Text]) -> FixedShares {
+fn fixed_shares_of(db: State, rows: [FixedShareRow], writers: [Text]) -> FixedShares {
   claim if succeeds { fixed_share.fit(result, writers) }
 
   if rows.size > max_fixed_shares {

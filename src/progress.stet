@@ -1,4 +1,5 @@
 // Where one song stands, as its writers and the administrators see it.
+import json { Json }
 import server/backend { User }
 import ./access
 import ./account
@@ -13,7 +14,7 @@ import ./versions { SplitSheet }
 pub data Writer { key id: Text, name: Text, is_me: Bool, is_done: Bool, done_at: Moment? }
 
 // A fixed share, with its holder's id and their present name.
-pub data Promise { key id: Text, name: Text, share: FixedShare }
+pub data NamedFixedShare { key id: Text, name: Text, share: FixedShare }
 
 pub data Round {
   key number: Int,
@@ -30,12 +31,15 @@ pub data Progress {
   stage: Stage,
   last_activity: Moment,
   writers: List<Writer>,
-  promises: List<Promise>,
-  pool: Int,  // the hundredths of a percent that the promises leave to divide
+  fixed_shares: List<NamedFixedShare>,
+  pool: Int,  // the hundredths of a percent that the fixed shares leave to divide
   sheet: SplitSheet?,
   history: List<Round>,
   may_manage: Bool,
 }
+
+// Replies keep the name that this field had when it was first released.
+pub Progress is Json { fixed_shares as "promises" }
 
 export query of_song(user: User, db: State, id: Text) -> Progress {
   claim succeeds == access.may_see(db, user, id)
@@ -63,11 +67,11 @@ export query of_song(user: User, db: State, id: Text) -> Progress {
 
   // Writers rate with these in mind.
   claim if succeeds and db.songs.row(id) is some(saved) {
-    result.promises.size == saved.fixed_shares.size
+    result.fixed_shares.size == saved.fixed_shares.size
       and result.pool + saved.fixed_shares.sum(share => share.percentage.units) == 10_000
-      and (every place, promise in result.promises {
-        promise.share == saved.fixed_shares[place]
-          and promise.name == match promise.share.holder {
+      and (every place, named in result.fixed_shares {
+        named.share == saved.fixed_shares[place]
+          and named.name == match named.share.holder {
             :writer(holder) => db.names.row(holder) else ""
             :outsider(holder) => holder.name
           }
@@ -93,7 +97,7 @@ export query of_song(user: User, db: State, id: Text) -> Progress {
       is_done: not rounds.is_waiting_for(db, id, song, writer_id),
       done_at: activity.done_at(db, id, song, writer_id),
     }),
-    promises: song.fixed_shares.map(share => Promise {
+    fixed_shares: song.fixed_shares.map(share => NamedFixedShare {
       id: share.holder.id(),
       name: account.name_of_holder(db, share.holder),
       share,

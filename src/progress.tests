@@ -4,7 +4,7 @@ import server/scenarios { becomes_true, kill, start, wait }
 import ./band { Band, player, production, sample }
 import ./credits { Credit }
 import ./fixed_share { FixedShare, Outsider }
-import ./listings { Listing, ShareRow }
+import ./listings { Listing, FixedShareRow }
 import ./main { play }
 import ./manage
 
@@ -163,7 +163,8 @@ fn listing_after(parts: [Part], band: Band, ed: Str, flo: Str) -> Listing {
   }
 
   harbor.holder = :outsider(Outsider { name: "Harbor", credit })
-  fixed_shares = ([harbor, bo] + others).map(share => ShareRow { id: share.holder.id(), share })
+  fixed_shares =
+    ([harbor, bo] + others).map(share => FixedShareRow { id: share.holder.id(), share })
   Listing { details, writers, fixed_shares }
 }
 

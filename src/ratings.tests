@@ -151,12 +151,13 @@ test "a writer sees the fixed shares, and what they give is still of the whole s
       == ["10.00", "6.00", "4.00"].map(it => "You give {it}% of the song")
     expect tab.has_text(css("form"), "one of 4 equal portions of the 80.00% that's left.")
     for screen in [tab, band.admin.open_tab("/songs/{id}", browser: "office")] {
-      expect screen.has_text(css(".promises li"), "Harbor Music")
-      expect screen.texts(css(".promises :is(small, strong)")) == ["Sample", "20.00%", "80.00%"]
+      expect screen.has_text(css(".fixed-share-list li"), "Harbor Music")
+      expect screen.texts(css(".fixed-share-list :is(small, strong)"))
+        == ["Sample", "20.00%", "80.00%"]
     }
 
     band.amend(id, fixed: [])
-    expect becomes_true(10s, () => tab.count(css(".promises")) == 0)
+    expect becomes_true(10s, () => tab.count(css(".fixed-share-list")) == 0)
   })
 }
 
@@ -166,9 +167,11 @@ test "the longest fixed shares can be read on a phone" with test_tabs {
     longest = FixedShare { ..sample(15, name: "M".repeat(100)), reason: "W".repeat(200) }
     tab = open_form(band, band.list_song(fixed: [longest, production(band.bo.id, 10)]))
     tab.resize(390, 800)
-    expect tab.has_text(css(".promises li:last-child"), "Bo")
-    expect tab.texts(css(".promises strong")) == ["15.00%", "10.00%", "75.00%"]
-    expect not tab.overflows_horizontally(css("html, .promises, .promises :is(li, div, small)"))
+    expect tab.has_text(css(".fixed-share-list li:last-child"), "Bo")
+    expect tab.texts(css(".fixed-share-list strong")) == ["15.00%", "10.00%", "75.00%"]
+    expect not tab.overflows_horizontally(
+      css("html, .fixed-share-list, .fixed-share-list :is(li, div, small)")
+    )
   })
 }
 

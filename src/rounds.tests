@@ -35,7 +35,7 @@ type Step =
   | rename(Person)
   | add_or_remove(Person)
   | retitle
-  | promise(Payee, Hundredths)
+  | set_fixed_share(Payee, Hundredths)
   | reword(Payee)
   | reorder
   | withdraw
@@ -62,7 +62,7 @@ test "the server agrees with the model when each way to end a review is tried" w
     Step.call(1, :present),
     Step.add_or_remove(4),
     Step.retitle,
-    Step.promise(5, 1),
+    Step.set_fixed_share(5, 1),
     Step.withdraw,
   )
   play_to_the_end([
@@ -84,7 +84,7 @@ test "the server agrees with the model when ratings are overtaken in each way" w
     Step.rate(0, [0; 5], :present),
     Step.add_or_remove(4),
     Step.retitle,
-    Step.promise(0, 1_000),
+    Step.set_fixed_share(0, 1_000),
   )
 
   late = Move.rate_late(0, [0, 100, 0, 0, 0], meanwhile)
@@ -95,18 +95,23 @@ test "the server agrees with the model when fixed shares are changed in each way
   set_time_limit(5m)
   before = each(Move.one(:rate_untouched(0)), Move.all_rate([[1, 1, 1, 4, 0]; 5]))
   change = each(
-    Step.promise(5, 0),
-    Step.promise(5, 1_251),
-    Step.promise(5, 1_250),
-    Step.promise(2, 5_417),  // That would make 100%.
-    Step.promise(2, 5_416),
-    Step.promise(4, 1),
+    Step.set_fixed_share(5, 0),
+    Step.set_fixed_share(5, 1_251),
+    Step.set_fixed_share(5, 1_250),
+    Step.set_fixed_share(2, 5_417),  // That would make 100%.
+    Step.set_fixed_share(2, 5_416),
+    Step.set_fixed_share(4, 1),
     Step.reword(5),
     Step.reorder,
     Step.add_or_remove(4),
   )
 
-  play_to_the_end([:one(:promise(5, 1_250)), :one(:promise(1, 3_333)), before, :one(change)])
+  play_to_the_end([
+    :one(:set_fixed_share(5, 1_250)),
+    :one(:set_fixed_share(1, 3_333)),
+    before,
+    :one(change),
+  ])
 }
 
 fn play_to_the_end(moves: [Move]) {
@@ -187,7 +192,7 @@ fn Model.step(edit self, step: Step) -> Bool {
       @last_activity = @now
       if @stage is :reviewing { @open("Admin") }
     }
-    :promise(payee, hundredths) if is_live => {
+    :set_fixed_share(payee, hundredths) if is_live => {
       deals = @deals_after(step)
       if deals.sum(deal => deal.hundredths) >= 10_000 { return false }
       if hundredths > 0 and payee < 5 and not @writers.has(payee) { return false }
@@ -241,7 +246,7 @@ fn Model.fixed(self, payee: Int) -> Int {
 fn Model.deals_after(self, step: Step) -> List<Deal> {
   var deals = copy @deals
   match step {
-    :promise(payee, hundredths) => {
+    :set_fixed_share(payee, hundredths) => {
       if @fixed(payee) == 0 { deals.push(Deal { payee, hundredths, reason: "Deal" }) }
       for edit deal in deals {
         if deal.payee == payee { deal.hundredths = hundredths }
@@ -354,7 +359,7 @@ fn Game.send(edit self, step: Step) -> Int {
     :add_or_remove(person) =>
       admin.post_call(@band.amending(@id, writers: @ids(@model.with_or_without(person))))
     :retitle => admin.post_call(@band.amending(@id, title: "{@model.title}!"))
-    :promise(_, _) | :reword(_) | :reorder =>
+    :set_fixed_share(_, _) | :reword(_) | :reorder =>
       admin.post_call(@band.amending(@id, fixed: @fixed_shares(@model.deals_after(step))))
     :withdraw => admin.post_call(Server.manage.withdraw(@band.position(@id)))
     :reinstate => admin.post_call(Server.manage.reinstate(@band.position(@id)))
@@ -405,7 +410,7 @@ fn Game.compare(self) {
   expect (song.stage, song.round) == (@model.stage, @model.round())
   expect song.details.title == @model.title
   expect song.writers.map(writer => copy writer.id) == @ids(@model.writers)
-  expect song.promises.map(promise => copy promise.share) == @fixed_shares(@model.deals)
+  expect song.fixed_shares.map(it => copy it.share) == @fixed_shares(@model.deals)
   expect song.history.map(round => copy round.opened_by) == @model.openers
   expect song.history.all(round => round.has_sheet == @model.sheets.has(round.number))
   expect @step_at(song.last_activity) == @model.last_activity

@@ -3,7 +3,7 @@
 import server/private_rows
 import server/saved_state { Tx }
 import ./credits { Credit }
-import ./fixed_share { same_promises }
+import ./fixed_share { same_percentages }
 import ./hidden_text { first_new, of_credit, of_name, of_song }
 import ./namesakes { has_namesake, has_outside_namesake }
 import ./roles { Role }
@@ -155,7 +155,7 @@ pub fn rounds_go_forward(before: State, after: State) -> Bool {
     was = old_song else return now.is_at(:rating, 1)
     if now.round != was.round { return now.round > was.round and now.stage == :rating }
     now.writers == was.writers
-      and same_promises(was.fixed_shares, now.fixed_shares)
+      and same_percentages(was.fixed_shares, now.fixed_shares)
       and may_follow(was.stage, now.stage)
       and (now.stage == :rating
         or (now.details == was.details and now.fixed_shares == was.fixed_shares))
@@ -195,7 +195,7 @@ pub fn ratings_are_kept(before: State, after: State) -> Bool {
     was.stage != :rating
       or now.round == was.round
       or now.writers != was.writers
-      or not same_promises(was.fixed_shares, now.fixed_shares)
+      or not same_percentages(was.fixed_shares, now.fixed_shares)
   })
 }
 

@@ -26,15 +26,15 @@ pub fn shares(db: State, id: Str, song: Song) -> List<Share>? {
       })
   }
 
-  // Whatever anyone rates, no writer gets less than they were promised, and the writers get all
-  // that wasn't promised to outsiders.
+  // Whatever anyone rates, no writer gets less than their fixed share, and the writers get all that
+  // the outsiders' fixed shares leave.
   claim if result is some(drawn) {
     drawn.sum(share => share.hundredths) + held_by_outsiders(song.fixed_shares) == whole_song
-      and (every promised in song.fixed_shares {
-        if promised.holder is :writer(holder) {
+      and (every fixed in song.fixed_shares {
+        if fixed.holder is :writer(holder) {
           song.writers.has(holder)
             and (every share in drawn {
-              share.writer != holder or share.hundredths >= promised.percentage.units
+              share.writer != holder or share.hundredths >= fixed.percentage.units
             })
         }
       })

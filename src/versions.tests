@@ -4,7 +4,7 @@ import test_tabs { css }
 import server/scenarios { becomes_true, kill, start, wait }
 import ./band { Band, player, production, sample, uneven_ratings }
 import ./fixed_share { FixedShare, Outsider }
-import ./listings { Listing, ShareRow }
+import ./listings { Listing, FixedShareRow }
 import ./main { play }
 import ./manage
 
@@ -267,7 +267,7 @@ test "every share stays in view, however long the texts beside it are" with test
     details = Details { title: long.repeat(2), artist: long.repeat(2) }
     outsider = Outsider { name: long.replace("W", "M"), credit }
     longest = FixedShare { holder: :outsider(outsider), percentage: 10, reason: long.repeat(2) }
-    fixed_shares = each(List<ShareRow>(), [ShareRow { id: "", share: longest }])
+    fixed_shares = each(List<FixedShareRow>(), [FixedShareRow { id: "", share: longest }])
     id = band.admin.send(Server.manage.add(Listing { details, writers: band.ids(), fixed_shares }))
     band.rate_all(id, uneven_ratings)
     band.ann.call_another_round(id, 1)

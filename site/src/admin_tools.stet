@@ -8,7 +8,8 @@ import ../../src/manage { Position }
 import ../../src/progress { Progress }
 
 pub view AdminTools(song: Progress) {
-  live decision = calls.deciding_on(Position { song_id: song.id, round: song.round, stage: song.stage })
+  live decision =
+    calls.deciding_on(Position { song_id: song.id, round: song.round, stage: song.stage })
 
   fn remind() {
     count = await Server.manage.remind(song.id)

@@ -46,7 +46,7 @@ pub view RatingForm(song: Progress, saved: OwnRatings) {
     <hgroup>
       <h2>"How much did each of the others contribute?"</h2>
       <p>
-        if song.promises.is_empty() {
+        if song.fixed_shares.is_empty() {
           "You divide one of this song's {song.writers.size} equal portions. "
         } else {
           "You divide one of {song.writers.size} equal portions of the {percent(song.pool)} that's left. "

@@ -8,9 +8,9 @@ import ../../src/ratings
 import ../../src/song { Stage }
 import ./admin_tools { AdminTools }
 import ./charts { writer_hue }
+import ./fixed_share_list { FixedShareList }
 import ./history { Cause, History }
 import ./layout { Shell, Typed }
-import ./promises { Promises }
 import ./rating_form { RatingForm }
 import ./review { Review }
 import ./stage { StageBadge, Steps }
@@ -47,7 +47,9 @@ view SongScreen(id: Text) at "/songs/{id}" in Shell {
       if @song.stage is :rating and @song.round > 1 and @song.history.last() is some(round) {
         <div class="why"><Cause round={round}/></div>
       }
-      if @song.stage is :rating and not @song.promises.is_empty() { <Promises song={@song}/> }
+      if @song.stage is :rating and not @song.fixed_shares.is_empty() {
+        <FixedShareList song={@song}/>
+      }
       if @song.stage is :rating and @my_ratings is some(saved) {
         <RatingForm song={@song} saved={saved}/>
       }

@@ -3,20 +3,20 @@ import ../../share/rounding { percent }
 import ../../src/progress { Progress }
 import ./layout { Typed }
 
-pub view Promises(song: Progress) {
-  <div class="card stack promises">
+pub view FixedShareList(song: Progress) {
+  <div class="card stack fixed-share-list">
     <hgroup>
       <h2>"Fixed shares"</h2>
       <p>"These come off the top, whatever anyone rates."</p>
     </hgroup>
     <div>
       <ul class="list">
-        for promise in song.promises {
+        for named in song.fixed_shares {
           <li>
             <div class="wrap">
-              <Typed text={promise.name}/> <small><Typed text={promise.share.reason}/></small>
+              <Typed text={named.name}/> <small><Typed text={named.share.reason}/></small>
             </div>
-            <strong>{percent(promise.share.percentage.units)}</strong>
+            <strong>{percent(named.share.percentage.units)}</strong>
           </li>
         }
       </ul>
