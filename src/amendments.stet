@@ -44,10 +44,10 @@ fn history_entry(db: State, was: Song, now: Song) -> Amendment {
 // One for each holder who is affected, beginning with those who held a share before.
 fn share_changes(db: State, was: [FixedShare], now: [FixedShare]) -> List<ShareChange> {
   altered = was.filter(share => not now.has(share))
-  added = now.filter(share => fixed_share.share_of(was, share.holder) is none)
+  added = now.filter(share => fixed_share.find(was, share.holder) is none)
   (altered + added).map(share => {
-    before = fixed_share.share_of(was, share.holder)
-    after = fixed_share.share_of(now, share.holder)
+    before = fixed_share.find(was, share.holder)
+    after = fixed_share.find(now, share.holder)
     ShareChange {
       holder: account.name_of_holder(db, share.holder),
       was: before?.percentage,

@@ -52,13 +52,14 @@ pub fn of_credit(credit: Credit) -> List<Entry> {
   [Entry { kind: :society, text: society }, Entry { kind: :publisher, text: publisher }]
 }
 
-pub fn of_song(details: Details, shares: [FixedShare]) -> List<Entry> {
+pub fn of_song(details: Details, fixed_shares: [FixedShare]) -> List<Entry> {
   Details { title, artist } = details
-  [Entry { kind: :title, text: title }, Entry { kind: :artist, text: artist }] + of_shares(shares)
+  [Entry { kind: :title, text: title }, Entry { kind: :artist, text: artist }]
+    + of_fixed_shares(fixed_shares)
 }
 
-fn of_shares(shares: [FixedShare]) -> List<Entry> {
-  shares.flat_map(share => {
+fn of_fixed_shares(fixed_shares: [FixedShare]) -> List<Entry> {
+  fixed_shares.flat_map(share => {
     reason: List<Entry> = [Entry { kind: :reason, text: share.reason }]
     :outsider(outsider) = share.holder else return reason
     of_name(outsider.name) + reason + of_credit(outsider.credit)

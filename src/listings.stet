@@ -62,8 +62,8 @@ fn fixed_shares_of(db: State, rows: [FixedShareRow], writers: [Text]) -> FixedSh
     fail calls.invalid("A song can have {max_fixed_shares} fixed shares at most.")
   }
 
-  shares = rows.map(row => trimmed_share(row.share))
-  for share in shares {
+  fixed_shares = rows.map(row => trimmed_fixed_share(row.share))
+  for share in fixed_shares {
     name = isolated(account.name_of_holder(db, share.holder))
     if share.holder is :writer(id) and not writers.has(id) {
       who = if name.is_empty() { "Someone" } else { name }
@@ -72,12 +72,12 @@ fn fixed_shares_of(db: State, rows: [FixedShareRow], writers: [Text]) -> FixedSh
       )
     }
 
-    if shares.count(other => other.holder.id() == share.holder.id()) != 1 {
+    if fixed_shares.count(other => other.holder.id() == share.holder.id()) != 1 {
       fail calls.invalid("{name} can only hold one fixed share.")
     }
   }
 
-  FixedShares.of(shares) else fail calls.invalid("Fixed shares have to total less than 100%.")
+  FixedShares.of(fixed_shares) else fail calls.invalid("Fixed shares have to total less than 100%.")
 }
 
 // A song would wait forever for a writer who can't sign in.
@@ -98,7 +98,7 @@ fn trimmed(details: Details) -> Details {
   Details { title, artist: trim(details.artist) }
 }
 
-fn trimmed_share(take share: FixedShare) -> FixedShare {
+fn trimmed_fixed_share(take share: FixedShare) -> FixedShare {
   share.reason = Reason.of(trim(share.reason)) else fail calls.invalid("Enter a reason.")
   if edit share.holder is :outsider(outsider) {
     outsider.name =

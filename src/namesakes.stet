@@ -23,20 +23,20 @@ pub fn check_new_name(db: State, writer: Str) {
 }
 
 // Call this before giving a song these writers and fixed shares.
-pub fn check_outsiders(db: State, lineup: [Text], shares: [FixedShare]) {
-  claim succeeds == outsiders_have_own_names(db.names, lineup, shares)
+pub fn check_outsiders(db: State, lineup: [Text], fixed_shares: [FixedShare]) {
+  claim succeeds == outsiders_have_own_names(db.names, lineup, fixed_shares)
 
-  for writer in lineup { check_against_outsiders(db, writer, shares) }
-  for share in shares {
-    if is_named_twice(share, shares) {
+  for writer in lineup { check_against_outsiders(db, writer, fixed_shares) }
+  for share in fixed_shares {
+    if is_named_twice(share, fixed_shares) {
       name = isolated(account.name_of_holder(db, share.holder))
       fail calls.invalid("Two outsiders of one song can't both be called {name}.")
     }
   }
 }
 
-fn check_against_outsiders(db: State, writer: Str, shares: [FixedShare]) {
-  if has_outside_namesake(db.names, writer, shares) {
+fn check_against_outsiders(db: State, writer: Str, fixed_shares: [FixedShare]) {
+  if has_outside_namesake(db.names, writer, fixed_shares) {
     name = isolated(account.name_of(db, writer))
     fail calls.invalid("A writer and an outsider of one song can't both be called {name}.")
   }
@@ -63,39 +63,39 @@ pub fn has_namesake(names: store.Table<Text, UserName>, writer: Str, lineup: [Te
 pub fn outsiders_have_own_names(
   names: store.Table<Text, UserName>,
   lineup: [Text],
-  shares: [FixedShare],
+  fixed_shares: [FixedShare],
 ) -> Bool {
   claim result
-    == ((every writer in lineup { not has_outside_namesake(names, writer, shares) })
-      and (every share in shares { not is_named_twice(share, shares) }))
+    == ((every writer in lineup { not has_outside_namesake(names, writer, fixed_shares) })
+      and (every share in fixed_shares { not is_named_twice(share, fixed_shares) }))
 
-  not lineup.any(writer => has_outside_namesake(names, writer, shares))
-    and not shares.any(share => is_named_twice(share, shares))
+  not lineup.any(writer => has_outside_namesake(names, writer, fixed_shares))
+    and not fixed_shares.any(share => is_named_twice(share, fixed_shares))
 }
 
 pub fn has_outside_namesake(
   names: store.Table<Text, UserName>,
   writer: Str,
-  shares: [FixedShare],
+  fixed_shares: [FixedShare],
 ) -> Bool {
-  claim result == (any share in shares {
+  claim result == (any share in fixed_shares {
     share.holder is :outsider(outsider)
       and as_read(outsider.name) == as_read(names.row(writer) else "")
   })
 
   name = names.get(writer) else ""
-  shares.any(share => is_outsider_called(share, name))
+  fixed_shares.any(share => is_outsider_called(share, name))
 }
 
-fn is_named_twice(share: FixedShare, shares: [FixedShare]) -> Bool {
+fn is_named_twice(share: FixedShare, fixed_shares: [FixedShare]) -> Bool {
   claim result
     == (share.holder is :outsider(own)
-      and shares.count(other => {
+      and fixed_shares.count(other => {
         other.holder is :outsider(theirs) and as_read(theirs.name) == as_read(own.name)
       }) > 1)
 
   :outsider(outsider) = share.holder else return false
-  shares.count(other => is_outsider_called(other, outsider.name)) > 1
+  fixed_shares.count(other => is_outsider_called(other, outsider.name)) > 1
 }
 
 pub fn is_outsider_called(share: FixedShare, name: Str) -> Bool {

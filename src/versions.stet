@@ -149,12 +149,12 @@ pub spec fn SplitSheet.shows(self, db: State, user: User, id: Str, round: Int) -
     and (every place, share in outside { @lines[saved.shares.size + place].is_outsiders(share) })
 }
 
-spec fn Line.gives_fixed_share_of(self, writer: Str, shares: [FixedShare]) -> Bool {
+spec fn Line.gives_fixed_share_of(self, writer: Str, fixed_shares: [FixedShare]) -> Bool {
   if @fixed is none {
-    return every share in shares { not share.is_held_by(writer) }
+    return every share in fixed_shares { not share.is_held_by(writer) }
   }
 
-  any share in shares { share.is_held_by(writer) and @gives(share) }
+  any share in fixed_shares { share.is_held_by(writer) and @gives(share) }
 }
 
 // An outsider gets exactly their fixed share, and has nothing to accept.

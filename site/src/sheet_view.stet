@@ -1,5 +1,6 @@
 // A split sheet's shares, as a picture and a table.
 import extra/data_table { column }
+import ../../share/holder_ids
 import ../../share/rounding { percent }
 import ../../src/versions { Line, SplitSheet }
 import ./charts { Record, writer_hue }
@@ -23,8 +24,9 @@ pub view Shares(sheet: SplitSheet) {
 
 pub fn writer_count(sheet: SplitSheet) -> Int { sheet.lines.count(line => line.writer is not none) }
 
-// No two of a song's outsiders have the same name.
-pub fn id_of(line: Line) -> Text { line.writer else "outsider {line.name}" }
+pub fn id_of(line: Line) -> Text {
+  if line.writer is some(id) { holder_ids.of_writer(id) } else { holder_ids.of_outsider(line.name) }
+}
 
 // Goes under a holder's name.
 pub view FixedNote(line: Line) {

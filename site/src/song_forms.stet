@@ -8,8 +8,8 @@ import ../../share/typed_text { isolated }
 import ../../src/listings { Listing }
 import ../../src/manage
 import ../../src/people { Person }
+import ./fixed_share_fields { FixedShareFields }
 import ./layout { Field, Shell, Typed }
-import ./share_fields { FixedShareFields }
 
 view NewSongScreen() at "/songs/new" in Shell {
   live everyone = await Server.people.list()
