@@ -1,9 +1,14 @@
 // The one-line text that people type, such as names, titles and reasons.
+import unicode
 
 // A control character, a line break, or one that sets the direction of all that follows it.
 pub fn is_control(char: Char) -> Bool {
   char is '\u{0}'..='\u{1f}' | '\u{7f}'..='\u{9f}' | '\u{2028}'..='\u{202e}'
     | '\u{2066}'..='\u{2069}'
+}
+
+pub fn is_visible(char: Char) -> Bool {
+  unicode.is_printable(char) and not char.is_space() and not unicode.is_default_ignorable(char)
 }
 
 // Drops the controls that earlier releases saved, and puts a space for each tab or line break.

@@ -2,10 +2,9 @@
 // such text, which stays until someone changes it.
 import calls
 import unicode
-import ../share/typed_text { is_control, isolated }
+import ../share/typed_text { is_control, is_visible, isolated }
 import ./credits { Credit }
 import ./fixed_share { FixedShare }
-import ./namesakes
 import ./song { Details }
 
 pub type Kind = name | title | artist | reason | society | publisher
@@ -19,7 +18,7 @@ fn is_blank_symbol(char: Char) -> Bool { char is '\u{2800}' | '\u{fffc}' | '\u{1
 fn Entry.has_hidden(self) -> Bool {
   chars = @text.char_list()
   chars.any(is_control)
-    or (@kind is :name and (chars.any(is_blank_symbol) or not chars.any(namesakes.is_visible)))
+    or (@kind is :name and (chars.any(is_blank_symbol) or not chars.any(is_visible)))
 }
 
 // Returns an entry that has a hidden character and wasn't there before. Another copy counts as new.

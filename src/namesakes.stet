@@ -2,7 +2,7 @@
 import calls
 import unicode
 import server/store
-import ../share/typed_text { isolated }
+import ../share/typed_text { is_visible, isolated }
 import ./account
 import ./fixed_share { FixedShare }
 import ./state { State, UserName }
@@ -24,7 +24,7 @@ pub fn check_new_name(db: State, writer: Str) {
 
 // Call this before giving a song these writers and fixed shares.
 pub fn check_outsiders(db: State, lineup: [Text], fixed_shares: [FixedShare]) {
-  claim succeeds == outsiders_have_own_names(db.names, lineup, fixed_shares)
+  claim fails == any_outsider_has_namesake(db.names, lineup, fixed_shares)
 
   for writer in lineup { check_against_outsiders(db, writer, fixed_shares) }
   for share in fixed_shares {
@@ -59,20 +59,21 @@ pub fn has_namesake(names: store.Table<Text, UserName>, writer: Str, lineup: [Te
   lineup.any(other => other != writer and as_read(names.get(other) else "") == own)
 }
 
-// Whether no outsider's name reads the same as a writer's or another outsider's.
-pub fn outsiders_have_own_names(
+// Whether an outsider's name reads the same as a writer's or another outsider's.
+pub fn any_outsider_has_namesake(
   names: store.Table<Text, UserName>,
   lineup: [Text],
   fixed_shares: [FixedShare],
 ) -> Bool {
   claim result
-    == ((every writer in lineup { not has_outside_namesake(names, writer, fixed_shares) })
-      and (every share in fixed_shares { not is_named_twice(share, fixed_shares) }))
+    == ((any writer in lineup { has_outside_namesake(names, writer, fixed_shares) })
+      or (any share in fixed_shares { is_named_twice(share, fixed_shares) }))
 
-  not lineup.any(writer => has_outside_namesake(names, writer, fixed_shares))
-    and not fixed_shares.any(share => is_named_twice(share, fixed_shares))
+  lineup.any(writer => has_outside_namesake(names, writer, fixed_shares))
+    or fixed_shares.any(share => is_named_twice(share, fixed_shares))
 }
 
+// Whether an outsider's name reads the same as this writer's.
 pub fn has_outside_namesake(
   names: store.Table<Text, UserName>,
   writer: Str,
@@ -110,10 +111,6 @@ fn as_read(name: Str) -> Text {
   }
 
   unicode.name_key(unicode.words(unicode.nfkc(visible)).join(" "))
-}
-
-pub fn is_visible(char: Char) -> Bool {
-  unicode.is_printable(char) and not char.is_space() and not unicode.is_default_ignorable(char)
 }
 
 expect as_read("Zoë Li")

@@ -5,12 +5,14 @@ import server/saved_state { Tx }
 import ./credits { Credit }
 import ./fixed_share { same_percentages }
 import ./hidden_text { first_new, of_credit, of_name, of_song }
-import ./namesakes { has_namesake, has_outside_namesake }
+import ./namesakes { any_outsider_has_namesake, has_namesake, has_outside_namesake }
 import ./roles { Role }
 import ./rounds
 import ./song { Cause, Song, Stage }
 import ./state { State, Turn }
 import ./tally
+
+// ## Names and other text
 
 // An administrator names an account as they invite it, and drops the name if they withdraw that.
 pub fn only_own_name(before: State, after: State, tx: Tx) -> Bool {
@@ -30,17 +32,9 @@ pub fn cowriters_have_own_names(before: State, after: State) -> Bool {
     })
   })
 
-  // An account is on no song when it's made, or when it's removed.
-  on_renaming = after.names.all_changes(before.names, (writer, was, now) => {
-    was is none
-      or now is none
-      or after.songs
-        .all_with_key(it => it.writer, writer)
-        .values()
-        .all(song => { not has_namesake(after.names, writer, song.writers) })
+  on_joining and all_songs_of_renamed(before, after, (writer, song) => {
+    not has_namesake(after.names, writer, song.writers)
   })
-
-  on_joining and on_renaming
 }
 
 pub fn outsiders_have_own_names(before: State, after: State) -> Bool {
@@ -49,19 +43,22 @@ pub fn outsiders_have_own_names(before: State, after: State) -> Bool {
     (old_song is some(was)
         and was.writers == song.writers
         and was.fixed_shares == song.fixed_shares)
-      or namesakes.outsiders_have_own_names(after.names, song.writers, song.fixed_shares)
+      or not any_outsider_has_namesake(after.names, song.writers, song.fixed_shares)
   })
 
-  on_renaming = after.names.all_changes(before.names, (writer, was, now) => {
+  on_listing and all_songs_of_renamed(before, after, (writer, song) => {
+    not has_outside_namesake(after.names, writer, song.fixed_shares)
+  })
+}
+
+// Whether `holds` is true of each writer who got a new name, with each of their songs.
+fn all_songs_of_renamed(before: State, after: State, holds: fn(Str, Song) -> Bool) -> Bool {
+  after.names.all_changes(before.names, (writer, was, now) => {
+    // An account is on no song when it's made, or when it's removed.
     was is none
       or now is none
-      or after.songs
-        .all_with_key(it => it.writer, writer)
-        .values()
-        .all(song => not has_outside_namesake(after.names, writer, song.fixed_shares))
+      or after.songs.all_with_key(it => it.writer, writer).values().all(song => holds(writer, song))
   })
-
-  on_listing and on_renaming
 }
 
 pub fn new_text_hides_nothing(before: State, after: State) -> Bool {

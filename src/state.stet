@@ -107,10 +107,8 @@ pub State is saved_state.Stored {
       acceptances: _,
     } = after
 
-    own_name = tx.keeps_rule(
-      "only you can change the name that you were invited under",
-      rules.only_own_name(before, after, tx),
-    )
+    own_name =
+      tx.keeps_rule("only you can change your name", rules.only_own_name(before, after, tx))
     proved require own_name
 
     told_apart = tx.keeps_rule(

@@ -37,8 +37,8 @@ fn broken_by(before: State, user_id: Str, make_edit: fn(edit State)) -> Text? {
   tx.broken_rule.map(rule => "{rule.text()}")
 }
 
-test "only you can change the name that you were invited under" {
-  rule = "only you can change the name that you were invited under"
+test "only you can change your name" {
+  rule = "only you can change your name"
   expect broken_by(State {}, each("ann", "admin"), db => db.names.put("ann", "Ann")) is none
   expect broken_by(State {}, "bo", db => db.names.put("ann", "Ann")) == rule
   expect broken_by(just_people(), "ann", db => db.names.put("ann", "Gus")) is none
