@@ -27,7 +27,7 @@ pub data Terms { details: Details, writers: Lineup, fixed_shares: FixedShares }
 // and text may stay even if they'd be refused as new.
 pub fn check(db: State, tx: Tx, listing: Listing, saved: Song?) -> Terms {
   var writers = lineup_of(listing.writers)
-  newcomers = not_among(writers, if saved is some(song) { song.writers[..] } else { [] })
+  newcomers = if saved is some(song) { not_among(writers, song.writers) } else { writers.list() }
   check_can_take_part(db, tx, newcomers)
   namesakes.check_newcomers(db, newcomers, writers)
 
