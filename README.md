@@ -82,7 +82,7 @@ About accounts (src/account.stet):
 - Races, stale screens, lost replies, restarts and crashes. That includes the rating form's part in refusing late ratings, which is to remember the revision that it began with. src/ratings.tests draws what a writer does in two forms.
 - That no mutation gives ratings away, by its reply or by what it saves. src/access.tests plays scenes twice with different ratings: before any sheet, behind equal sheets, and in a later round. It also plays one with the same ratings sent once and after two changes, and one in which they may be changed later. The compiler does check that only the three functions named in src/main.stet can open ratings. They aren't encrypted, so whoever can read the server's disk can read them, and its log has a line for each time that someone sends them.
 - That a stranger can't tell whether a song exists, and that a writer who was taken off one can't tell what became of it. No test compares how long replies take.
-- That an earlier release's accounts, ratings, sheets and acceptances still work. test/earlier_data.py and the scripts test/before_*.py start the built server on data that one saved.
+- That an earlier release's accounts, ratings, sheets and acceptances still work. The scripts test/before_*.py start the built server on data that one saved.
 - That titles, writers, fixed shares, payment details and notes are saved as they were entered, that a refusal explains itself, and that the same shares in another order are no change.
 - That the last activity misses nothing that was done at an earlier stage, that a writer who is awaited has no time, and that a restart keeps the times.
 - The history as it's shown, including the holders and percentages that it gives, and how much a share has changed since the previous version. src/progress.tests draws edits, and checks that each entry gives just the changes that were made.

@@ -2,10 +2,8 @@
 """Starts the built server on data that was saved before ratings had times. Ann, Bo, Cy and Di wrote
 two songs. Ann rated "Tin Roof" six seconds after it was listed. "Low Tide" is under review, and Ann
 has accepted it."""
-import tarfile
 import time
 from datetime import datetime
-from pathlib import Path
 
 from built_server import running, signed_in
 
@@ -21,29 +19,21 @@ def times(client, song):
     return listed["last_activity"], [(it["is_done"], it.get("done_at")) for it in progress["writers"]]
 
 
-def rate(client, song):
-    form = client.call("ratings/mine", id=song)
-    change = {"was": form["ratings"], "now": [{**it, "points": 7} for it in form["ratings"]]}
-    client.call("ratings/send", id=song, round=1, revision=form["revision"], change=change)
-
-
 WAITING, JUST_RATED = (False, None), (True, None)
 
-with tarfile.open(Path(__file__).with_name("before_activity.tar.gz")) as saved:
-    saved.extractall("data")
-with running():
+with running("before_activity.tar.gz"):
     ann, bo = signed_in("ann@example.com"), signed_in("bo@example.com")
-    songs = {it["title"]: it["id"] for it in bo.call("catalog/list")}
+    songs = bo.songs()
     tin_roof, low_tide = songs["Tin Roof"], songs["Low Tide"]
     assert times(bo, low_tide) == (ACCEPTED, [(True, ACCEPTED), WAITING, WAITING, WAITING])
     assert times(bo, tin_roof) == (LISTED, [JUST_RATED, WAITING, WAITING, WAITING])
 
     # If Ann's line gained a time, Bo would know that she had changed her ratings.
-    rate(ann, tin_roof)
+    ann.rate(tin_roof, [7, 7, 7])
     assert times(bo, tin_roof) == (LISTED, [JUST_RATED, WAITING, WAITING, WAITING])
 
     began = time.time()
-    rate(bo, tin_roof)
+    bo.rate(tin_roof, [7, 7, 7])
     rated, writers = times(bo, tin_roof)
     assert began - 0.01 <= datetime.fromisoformat(rated).timestamp() <= time.time(), rated
     assert writers == [JUST_RATED, (True, rated), WAITING, WAITING], writers

@@ -2,16 +2,9 @@
 """Starts the built server on data that was saved before there were fixed shares. Ann, Bo, Cy and Di
 wrote three songs, and always sent RATINGS. "Done" is final. Ann and Bo have rated "Half rated".
 "Retitled" got that title under review, and its second version is now under review."""
-import tarfile
-from pathlib import Path
-
 from built_server import running, signed_in
 
 RATINGS = [[50, 30, 20], [3, 1, 1], [100, 100, 0], [70, 20, 10]]
-
-
-def shares(client, song, round):
-    return [it["hundredths"] for it in client.call("versions/one", id=song, round=round)["lines"]]
 
 
 def check_final_song(ann, song):
@@ -26,27 +19,22 @@ def check_final_song(ann, song):
 
 def check_half_rated_song(writers, song):
     for client, points in zip(writers[2:], RATINGS[2:]):
-        form = client.call("ratings/mine", id=song)
-        given = [{**rating, "points": it} for rating, it in zip(form["ratings"], points)]
-        change = {"was": form["ratings"], "now": given}
-        client.call("ratings/send", id=song, round=1, revision=form["revision"], change=change)
-    assert shares(writers[0], song, 1) == [4500, 3000, 1500, 1000]
+        client.rate(song, points)
+    assert writers[0].shares(song, 1) == [4500, 3000, 1500, 1000]
 
 
 def check_song_under_review(writers, song):
     for client in writers:
-        client.call("decisions/accept", seen={"song_id": song, "round": 2})
+        client.accept(song, 2)
     progress = writers[0].call("progress/of_song", id=song)
     assert (progress["stage"], progress["promises"]) == ("final", []), progress
     assert progress["history"][1]["cause"]["amended"]["share_changes"] == [], progress
-    assert shares(writers[0], song, 2) == [4500, 3000, 1500, 1000]
+    assert writers[0].shares(song, 2) == [4500, 3000, 1500, 1000]
 
 
-with tarfile.open(Path(__file__).with_name("before_fixed_shares.tar.gz")) as saved:
-    saved.extractall("data")
-with running():
+with running("before_fixed_shares.tar.gz"):
     band = [signed_in(f"{name}@example.com") for name in ["ann", "bo", "cy", "di"]]
-    songs = {it["title"]: it["id"] for it in band[0].call("catalog/list")}
+    songs = band[0].songs()
     check_final_song(band[0], songs["Done"])
     check_half_rated_song(band, songs["Half rated"])
     check_song_under_review(band, songs["Retitled"])

@@ -2,23 +2,7 @@
 """Starts the built server on data that was saved before hidden characters were refused. Di's name
 ends in U+202E, and she holds 12.5% of "Tin Roof", whose title has a line feed. Bo wrote three more
 songs whose every field is as awkward, and so are his cowriters' names and details."""
-import tarfile
-from pathlib import Path
-
 from built_server import logged, running, signed_in
-
-
-def amend(admin, song, change_row):
-    """Saves the song's form, after `change_row` has changed each fixed share."""
-    progress = admin.call("progress/of_song", id=song)
-    was = {
-        "details": progress["details"],
-        "writers": [it["id"] for it in progress["writers"]],
-        "fixed_shares": [{"id": it["id"], "share": it["share"]} for it in progress["promises"]],
-    }
-    rows = [{**row, "share": change_row(row["share"])} for row in was["fixed_shares"]]
-    seen = {"song_id": song, "round": progress["round"], "stage": progress["stage"]}
-    admin.call("manage/amend", seen=seen, change={"was": was, "now": {**was, "fixed_shares": rows}})
 
 
 def finish(admin, song):
@@ -27,11 +11,9 @@ def finish(admin, song):
     emails = {it["id"]: it["email"] for it in admin.call("people/list")}
     writers = [signed_in(emails[it["id"]]) for it in progress["writers"]]
     for client in writers:
-        form = client.call("ratings/mine", id=song)
-        change = {"was": form["ratings"], "now": form["ratings"]}
-        client.call("ratings/send", id=song, round=progress["round"], revision=form["revision"], change=change)
+        client.rate(song, round=progress["round"])
     for client in writers:
-        client.call("decisions/accept", seen={"song_id": song, "round": progress["round"]})
+        client.accept(song, progress["round"])
     sheet = admin.call("versions/one", id=song, round=progress["round"])
     assert sheet["standing"] == "final" and sheet["details"] == progress["details"], sheet
     return [it["hundredths"] for it in sheet["lines"]]
@@ -40,7 +22,7 @@ def finish(admin, song):
 def check_tin_roof(admin, song):
     assert admin.call("manage/remind", id=song) == 4
     logged("Rate your cowriters: Tin Roof", 4)
-    amend(admin, song, lambda share: {**share, "percentage": "21"})
+    admin.amend(song, lambda share: {**share, "percentage": "21"})
     assert finish(admin, song) == [1975, 1975, 1975, 4075]
 
 
@@ -52,7 +34,7 @@ def check_awkward_song(admin, song):
             share = {**share, "holder": {"outsider": {**outsider, "name": "Zeta"}}}
         return {**share, "percentage": "4"}
 
-    amend(admin, song, mend)
+    admin.amend(song, mend)
     assert finish(admin, song) == [1200, 1600] + [1200] * 5 + [400] * 3
 
 
@@ -63,11 +45,9 @@ def check_account(writer):
     assert writer.call("credits/update", change={"was": credit, "now": numbered}) == numbered
 
 
-with tarfile.open(Path(__file__).with_name("before_hidden_text.tar.gz")) as saved:
-    saved.extractall("data")
-with running():
+with running("before_hidden_text.tar.gz"):
     admin = signed_in("admin@example.com")
-    songs = {it["title"]: it["id"] for it in admin.call("catalog/list")}
+    songs = admin.songs()
     check_tin_roof(admin, songs["Tin\nRoof"])
     check_awkward_song(admin, songs["ν\u2069\u202e"])
     check_account(signed_in("override@example.com"))

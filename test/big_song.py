@@ -19,13 +19,11 @@ def invite_writers(admin):
     return {it["id"]: signed_in(it["email"]) for it in people if it["role"] == "writer"}
 
 
-def rate(client, song, rng):
+def rate_at_random(client, song, rng):
     """Sends random ratings, and returns them by cowriter."""
-    shown = client.call("ratings/mine", id=song)
-    given = [{**rating, "points": rng.randint(0, 100)} for rating in shown["ratings"]]
-    change = {"was": shown["ratings"], "now": given}
-    client.call("ratings/send", id=song, round=1, revision=shown["revision"], change=change)
-    return {rating["writer"]: rating["points"] for rating in given}
+    given = {it["writer"]: rng.randint(0, 100) for it in client.form(song)["ratings"]}
+    client.rate(song, list(given.values()))
+    return given
 
 
 def expected_shares(writers, ballots, fixed):
@@ -59,9 +57,9 @@ def check_big_song(admin, writers, fixed):
     song = admin.call("manage/add", listing=listing)
 
     rng = random.Random(1)
-    ballots = [rate(client, song, rng) for client in writers.values()]
+    ballots = [rate_at_random(client, song, rng) for client in writers.values()]
     for client in writers.values():
-        client.call("decisions/accept", seen={"song_id": song, "round": 1})
+        client.accept(song, 1)
 
     sheet = admin.call("versions/one", id=song, round=1)
     assert sheet["standing"] == "final", sheet

@@ -3,9 +3,7 @@
 before_hidden_text.py. Its awkward texts override the direction, close or leave open an isolate,
 break the line, or are just Hebrew. None of them has any ASCII after that."""
 import json
-import tarfile
 import urllib.error
-from pathlib import Path
 
 from browser import open_tab
 from built_server import running, signed_in
@@ -125,9 +123,7 @@ def check_every_screen(tab, admin, songs):
     assert not faults, "".join(f"\n{screen}: {line}" for line, screen in faults.items())
 
 
-with tarfile.open(Path(__file__).with_name("before_hidden_text.tar.gz")) as saved:
-    saved.extractall("data")
-with running(), open_tab() as tab:
+with running("before_hidden_text.tar.gz"), open_tab() as tab:
     admin = signed_in("admin@example.com")
     songs = {it["title"]: it for it in admin.call("catalog/list")}
     check_every_screen(tab, admin, songs.values())
