@@ -1,7 +1,8 @@
 // Scenes run the real main on a simulated network, disk and clock.
+import csv
 import test_tabs { css, open_tab }
-import server/scenarios
-import ./band { Band }  // so that stet eval has it
+import server/scenarios { checkpoint }
+import ./band { Band, mailed_code, pick_cowriter, sign_in_by_form, signed_in, uneven_ratings }
 
 // Starts the server and runs a scene. Put any settings that the server needs here, as in "LIMIT=5".
 pub fn play(scene: fn()) {
@@ -45,5 +46,68 @@ test "how it works warns of what writers would misjudge, and its figure is right
     id = band.list_song()
     band.rate_all(id, [[10, 10, 10], [70, 10, 10], [70, 10, 10], [70, 10, 10]])
     expect band.shares(id, 1) == [5833, 1389, 1389, 1389]
+  })
+}
+
+test "the example in README.md goes from invitations to a downloaded sheet"
+    with scenarios, test_tabs {
+  set_time_limit(2m)
+  play(() => {
+    names: List<Text> = ["Ann", "Bo", "Cy", "Di"]
+    (office, since) = (open_tab("/"), checkpoint())
+    sign_in_by_form(office, "admin", "a-password")
+    office.click("People")
+    for name in names {
+      office.click("Invite someone")
+      office.type("Their name", name)
+      office.type("Their email", "{name.lower_ascii()}@example.com")
+      office.click("Invite")
+    }
+
+    tabs = names.map(name => {
+      tab = open_tab("/reset#{mailed_code(name, since)}", browser: name)
+      tab.type("Password", "a-password")
+      tab.click("Set password")
+      tab.click("Sign in with it")
+      sign_in_by_form(tab, name.lower_ascii(), "a-password")
+      tab
+    })
+
+    office.click("Songs")
+    office.click("List a song")
+    office.type("Title", "Tin Roof")
+    for name in names { pick_cowriter(office, name) }
+    office.click("Add a fixed share")
+    office.type("Held by", "outsider")
+    office.type("Outsider's name", "Harbor Music")
+    office.type("Percentage", "20")
+    office.type("Reason", "Sample")
+    office.click("Start the first round")
+
+    for i, tab in tabs {
+      tab.visit(office.address())
+      for place, other in names.filter(name => name != names[i]) {
+        tab.type("Points for {other}", "{uneven_ratings[i][place]}")
+      }
+
+      tab.click("Send my ratings")
+    }
+
+    for tab in tabs {
+      tab.reload()
+      tab.click("Accept this split")
+      tab.click("Accept")
+    }
+
+    tabs[3].click("Full sheet")
+    address = tabs[3].attribute("Download CSV", "href") else never
+    rows = csv.rows(signed_in("di").get(address).body, ',')[1..].list()
+    expect rows.map(cells => (cells[..7] + cells[8..]).join(",")) == [
+      "Tin Roof,,Ann,,,,36.00%,,",
+      "Tin Roof,,Bo,,,,24.00%,,",
+      "Tin Roof,,Cy,,,,12.00%,,",
+      "Tin Roof,,Di,,,,8.00%,,",
+      "Tin Roof,,Harbor Music,,,,20.00%,20.00%,Sample",
+    ]
   })
 }
