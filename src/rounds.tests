@@ -128,6 +128,7 @@ fn play_to_the_end(moves: [Move]) {
 
 // ## The model
 
+// The model's own record of a fixed share.
 type Deal { payee: Int, hundredths: Int, reason: Text }
 
 type Model {
