@@ -21,7 +21,7 @@ The split:
 
 The agreement:
 
-13. A song moves on once nobody is awaited, and no sooner. The last ratings put a sheet under review, with the shares that everyone's ratings give, and the last acceptance makes it final. It waits for a writer who never answers, and nobody rates or accepts for them.
+13. There's no sheet until everyone has rated, and a song moves on once nobody is awaited. The last ratings put a sheet under review, with the shares that everyone's ratings give, and the last acceptance makes it final. A song waits for a writer who never answers, and nobody rates or accepts for them.
 14. A sheet never changes. It keeps the names and the fixed shares that it was drawn up with, including outsiders' payment details. Another round makes a new version.
 15. Only you can accept for you, and only the version that's under review. A sheet is final only when every writer has accepted that same version, so it has just the fixed shares that they all accepted. Accepting an old one counts for nothing.
 16. Once its sheet is final, nothing about a song changes. No song is ever deleted.

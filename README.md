@@ -127,7 +127,7 @@ Everything on the page is only tested, and so are the text of the CSV, the mail 
 
 ## Limits
 **Invitations and accounts**
-- An invitation stops working after a week, or once its account has been disabled. People still shows it as "Invited" whenever the account is enabled. "Invite again" mails a link that works.
+- An invitation stops working after a week, or once its account has been disabled, but still shows as "Invited" while the account is enabled. "Invite again" mails a new link.
 - A reminder can count someone who can't get in, or can't be mailed.
 - A disabled administrator's invitations work until they're withdrawn or expire.
 - Only Stet's default limits stop one account from flooding the server. They allow it 100,000 saves a day, whose replies can take about 170 MB of memory. src/routes.stet says where to set a lower rate.
@@ -152,7 +152,7 @@ Stet is a preview and its pages are experimental, so try each build before peopl
 
 1. Build it with `stet release --scripts --target x86_64-linux-gnu`, which first proves the claims and runs every test. The page is built into the program, out/main.
 2. Copy everything in out/ to the server. The program needs the file whose name begins with stet-tls beside it.
-3. Put a proxy in front of it, which handles TLS and passes requests on to port 8080, with their Host header unchanged.
+3. Put a proxy in front of it, on the same machine or at a private address, to handle TLS. Have that pass requests on to port 8080, keep their Host header and add X-Forwarded-For.
 4. Start it with your own values for these settings, and have your host start it again whenever it stops. `/healthz` answers "ok" while it's serving.
 
        HOSTS=splits.example.com STET_BEHIND_PROXY=https DATA=splits-data \
